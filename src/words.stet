@@ -2,8 +2,11 @@
 
 import text_search
 import unicode
+import ./numbers
 
-pub type WordKind = letters | number | symbol
+// A number is written in digits. A numeral is letters that may be a number, such as "VIII" or
+// "six".
+pub type WordKind = letters | numeral | number | symbol
 
 // Two words are the same if their keys are. `start` and `end` are byte offsets in the name.
 pub data Word { key: List<Char>, kind: WordKind, start: Size, end: Size }
@@ -20,7 +23,10 @@ pub fn split(name: Str) -> List<Word> {
     decreases glyphs.size - at
 
     rest = glyphs[at..]
-    if first_word(rest) is some((kind, key, size)) {
+
+    // The dash in "F-16" isn't a minus sign, and the dot in "No.5" isn't a decimal point.
+    is_joiner = rest[0].char is '-' | '.' and at > 0 and not opens_word(glyphs[at - 1].char)
+    if not is_joiner and first_word(rest) is some((kind, key, size)) {
       words.push(Word { key, kind, start: rest[0].start, end: rest[size - 1].end })
       at += size
     } else {
@@ -31,6 +37,8 @@ pub fn split(name: Str) -> List<Word> {
   words
 }
 
+fn opens_word(char: Char) -> Bool { char.is_space() or char is '(' | '[' | '"' | '$' | '€' | '£' }
+
 // Returns the kind, the key and the number of glyphs of the word that `glyphs` begins with, if any.
 fn first_word(glyphs: [Glyph]) -> (WordKind, List<Char>, Size)? {
   claim if result is some((_, _, size)) { size >= 1 }
@@ -40,10 +48,16 @@ fn first_word(glyphs: [Glyph]) -> (WordKind, List<Char>, Size)? {
     :letter => {
       size = max(dotted_letters_size(glyphs), letters_size(glyphs))
       key = folded(glyphs[..size].filter(glyph => glyph.class is :letter | :mark))
-      if key.is_empty() { none } else { (:letters, key, size) }
+      if key.is_empty() { return none }
+      (if numbers.is_numeral(key) { :numeral } else { :letters }, key, size)
+    }
+    // These are kept apart from the digits before them, or else 10² would be 102.
+    :figure => {
+      size = glyphs.find_where(glyph => glyph.class is not :figure) else glyphs.size
+      (:number, unicode.nfkc(text_of(glyphs[..size])).replace("\u{2044}", "/").char_list(), size)
     }
     :symbol => (:symbol, [glyphs[0].char], 1)
-    :mark | :digit | :figure | :apostrophe | :separator => none
+    :mark | :digit | :apostrophe | :separator => none
   }
 }
 
@@ -79,12 +93,39 @@ fn folded(glyphs: [Glyph]) -> List<Char> {
   text_search.fold(unicode.fold_full(unicode.nfkc(text_of(glyphs)))).char_list()
 }
 
-// Returns the key and the number of glyphs of the number that `glyphs` begins with, if any.
+// Returns the key and the number of glyphs of the number that `glyphs` begins with, if any. The
+// punctuation inside a number stays in it, or else reordering would let 1.5 pass for 5.1.
 fn number_at_start(glyphs: [Glyph]) -> (List<Char>, Size)? {
   claim if result is some((_, size)) { size >= 1 }
 
-  size = glyphs.find_where(glyph => glyph.class is not :digit) else glyphs.size
-  if size == 0 { none } else { (glyphs[..size].map(glyph => glyph.char), size) }
+  var size = 0
+  if glyphs.get(size)?.char == '-' { size += 1 }
+  if glyphs.get(size)?.char == '.' { size += 1 }
+  if not has_class(glyphs, size, :digit) { return none }
+  size += 1
+  while size < glyphs.size {
+    is_inner_punctuation =
+      glyphs[size].char is '.' | ',' | '/' | ':' and has_class(glyphs, size + 1, :digit)
+    if glyphs[size].class is not :digit and not is_inner_punctuation { break }
+    size += 1
+  }
+
+  var written = ""
+  for glyph in glyphs[..size] {
+    if unicode.digit_value(glyph.char) is some(digit) {
+      written.add_int(digit)
+    } else {
+      written.push_char(glyph.char)
+    }
+  }
+
+  key = numbers.canonical(written)
+  suffix = glyphs[size..]
+  is_ordinal = has_class(suffix, 0, :letter)
+    and letters_size(suffix) == 2
+    and text_of(suffix[..2]).lower_ascii() == numbers.ordinal_suffix(key)
+
+  (key.char_list(), if is_ordinal { size + 2 } else { size })
 }
 
 fn has_class(glyphs: [Glyph], at: Int, class: Class) -> Bool { glyphs.get(at)?.class == class }
@@ -97,9 +138,10 @@ fn text_of(glyphs: [Glyph]) -> Text {
 
 fn visible_glyphs(name: Str) -> List<Glyph> {
   var glyphs = List<Glyph>(), start = 0
-  for char in name.chars {
-    end = start + char.utf8_size()
-    if Int(char) < 128 or not unicode.is_default_ignorable(char) {
+  for written in name.chars {
+    end = start + written.utf8_size()
+    if Int(written) < 128 or not unicode.is_default_ignorable(written) {
+      char = plain_form(written)
       glyphs.push(Glyph { char, class: class_of(char), start, end })
     }
 
@@ -107,6 +149,18 @@ fn visible_glyphs(name: Str) -> List<Glyph> {
   }
 
   glyphs
+}
+
+// Other forms of a number's punctuation have to be read as such.
+fn plain_form(char: Char) -> Char {
+  match char {
+    '−' | '–' => '-'
+    '\u{2044}' => '/'
+    '\u{66b}' => '.'                                           // the Arabic decimal separator
+    '\u{66c}' => ','                                           // the Arabic thousands separator
+    '！'..='～' => Char(u8(Int(char) - Int('！') + Int('!')))  // ASCII at full width
+    else => char
+  }
 }
 
 fn class_of(char: Char) -> Class {

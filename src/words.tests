@@ -44,3 +44,30 @@ test "any text splits into words that are in order and don't overlap" (name: Tex
     end = word.end
   }
 }
+
+test "equal numbers have the same key" {
+  expect keys("007 1,000 12,345.60 .5 000") == "7 1000 12345.60 0.5 0"
+  expect keys("１．５ ١٢ १२ ½ 1\u{2044}2") == "1.5 12 12 1/2 1/2"
+  expect keys("1st 22ND 103rd 11th 5th") == "1 22 103 11 5"
+}
+
+test "different numbers keep what tells them apart" {
+  expect keys("1.5 5.1 1.05 1.10 1/2 1:24") == "1.5 5.1 1.05 1.10 1/2 1:24"
+  expect keys("1,5 0,500 1234,567 1,2/3") == "1,5 0,500 1234,567 1,2/3"
+  expect keys("-20 (−5) $.99") == "-20 -5 $ 0.99"
+  expect keys("10² 1½") == "10 2 1 1/2"
+  expect keys("5st 1stop") == "5 st 1 stop"
+}
+
+test "punctuation beside a number isn't part of it" {
+  expect keys("F-16 747-400 No.5 Route - 9, Unit 2.") == "f 16 747 400 no 5 route 9 unit 2"
+}
+
+test "a whole number's key is its value" (number: Int) {
+  expect keys("{number}") == "{number}" and keys(number.with_commas()) == "{number}"
+}
+
+test "Roman numerals and number words are told from other words" {
+  expect split("VIII Ⅻ mcmxciv Sixty sixth").all(word => word.kind is :numeral)
+  expect split("civil mild vivid sixtyish").all(word => word.kind is :letters)
+}
