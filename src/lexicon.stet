@@ -1,0 +1,67 @@
+// What the caller's collection says about words.
+
+import ./words { WordKind }
+
+pub type Weight = Int where 1 <= it <= 10_000
+
+// Not quite nothing, so that "S21" is closer to "S21" than to "S21+", and "The The" has a weight.
+const filler_weight = 10
+
+// A word of a name, with what the lexicon knows about it.
+pub data Term {
+  key: List<Char>,
+  kind: WordKind,
+  start: Size,
+  end: Size,
+  weight: Weight,
+  is_filler: Bool,
+}
+
+pub data Name { text: Text, terms: List<Term> }
+
+pub fn weight_of(terms: [Term]) -> Int { terms.sum(term => Int(term.weight)) }
+
+pub type Lexicon { weights: Map<List<Char>, Weight>, unseen_weight: Weight }
+
+pub fn Lexicon.new(names: [Text]) -> Lexicon {
+  var counts = Map<List<Char>, Int>()
+  for name in names {
+    var keys = words.split(name).map(word => word.key)
+    keys.sort()
+    keys.dedup()
+    for key in keys { counts.increment(key) }
+  }
+
+  var weights = Map<List<Char>, Weight>()
+  for key, count in counts { weights[key] = rarity(count, names.size) }
+
+  Lexicon { weights, unseen_weight: rarity(0, names.size) }
+}
+
+// The inverse document frequency of a word that's in `count` of `total` names, in hundredths. It's
+// smoothed so that a word in every name still counts. Weights are whole numbers so that a score
+// doesn't depend on the order in which they're added up.
+fn rarity(count: Size, total: Size) -> Weight {
+  (100.0 * (1.0 + F64(total + 1) / F64(count + 1)).ln()).round().to_int()
+    else panic("the logarithm of a number above 1 is finite")
+}
+
+pub fn Lexicon.read(self, text: Str) -> Name {
+  var terms = List<Term>()
+  for word in take words.split(text) {
+    is_filler = word.kind is :symbol
+    weight = if is_filler { filler_weight } else { @weight(word.key) }
+    terms.push(Term {
+      key: word.key,
+      kind: word.kind,
+      start: word.start,
+      end: word.end,
+      weight,
+      is_filler,
+    })
+  }
+
+  Name { text, terms }
+}
+
+fn Lexicon.weight(self, key: [Char]) -> Weight { @weights.get(key) else @unseen_weight }

@@ -1,0 +1,22 @@
+fn weights(lexicon: Lexicon, name: Str) -> List<Int> {
+  lexicon.read(name).terms.map(term => Int(term.weight))
+}
+
+test "a word weighs more the fewer names it's in" {
+  lexicon = Lexicon(["Acme Paper Co", "Zenith Paper Co", "Orbit CO"])
+  expect weights(lexicon, "unseen acme paper co &") == [161, 110, 85, 69, 10]
+}
+
+test "a word that's repeated in one name is counted once" {
+  lexicon = Lexicon(["Walla Walla", "Spokane"])
+  expect weights(lexicon, "walla") == weights(lexicon, "spokane")
+}
+
+test "with no names, all words weigh the same" {
+  expect weights(Lexicon([]), "acme paper 12") == [69, 69, 69]
+}
+
+test "a rarer word never weighs less, and any word outweighs a filler" (a: Size, b: Size, c: Size) {
+  counts = [a, b, c].sorted()
+  expect rarity(counts[0], counts[2]) >= rarity(counts[1], counts[2]) > filler_weight
+}
