@@ -1,0 +1,69 @@
+const companies: List<Text> = [
+  "Northfield Paper Co",
+  "Southgate Paper Company",
+  "Northfield Steel Company",
+  "Acme Paper Company",
+  "Zenith Trading Company",
+]
+
+// The pairings of two names, and then the leftovers of each.
+fn Matcher.outline(self, left: Str, right: Str) -> Text {
+  comparison = @compare(left, right)
+  pairings = comparison.pairings.map(p => "{p.left.text}={p.right.text} {p.variation.name}")
+  lefts = comparison.left_leftovers.map(word => "<{word.text}")
+  rights = comparison.right_leftovers.map(word => ">{word.text}")
+  (pairings + lefts + rights).join("; ")
+}
+
+fn Matcher.score(self, left: Str, right: Str) -> F64 { @compare(left, right).score }
+
+test "words are paired in any order, and the rest are left over" {
+  matcher = Matcher(companies)
+  expect matcher.outline("Acme Paper Mill", "PAPER, Acme & Sons")
+    == "Acme=Acme same; Paper=PAPER same; <Mill; >&; >Sons"
+  expect matcher.score("Acme Paper", "paper, ACME") == 1.0
+  expect matcher.score("Acme Paper", "Zenith Steel") == 0.0
+}
+
+test "a pairing says where its words are" {
+  expect Matcher([]).compare("Le Café", "cafe").pairings == [
+    Pairing {
+      left: Phrase { text: "Café", start: 3, end: 8, from: 1, to: 2 },
+      right: Phrase { text: "cafe", start: 0, end: 4, from: 0, to: 1 },
+      variation: :same,
+      similarity: 1.0,
+    },
+  ]
+}
+
+test "a repeated word needs a partner each time" {
+  matcher = Matcher([])
+  expect matcher.outline("Walla Walla", "Walla") == "Walla=Walla same; <Walla"
+  expect matcher.score("Walla Walla", "Walla") == 2.0 / 3.0
+}
+
+test "sharing a rare word counts for more than sharing a common one" {
+  matcher = Matcher(companies)
+
+  // "Acme" weighs 139 and "Company" 79.
+  expect matcher.score("Acme Company", "Acme") == 278.0 / (278.0 + 79.0)
+  expect matcher.score("Acme Company", "Company") == 158.0 / (158.0 + 139.0)
+}
+
+test "a name with no words matches nothing" {
+  expect Matcher(companies).score(each("", " -- "), each("", "...", "Acme")) == 0.0
+}
+
+test "numbers are paired only if they're equal" {
+  matcher = Matcher([])
+  expect matcher.outline("Model 12", "Model 13") == "Model=Model same; <12; >13"
+  expect matcher.outline("1000001", "1000002") == "<1000001; >1000002"
+  expect matcher.outline("v1.5", "v5.1") == "v=v same; <1.5; >5.1"
+  expect matcher.score("Model 012", "model-12") == 1.0
+}
+
+test "different numbers halve the score, and a missing one doesn't" {
+  matcher = Matcher([])
+  expect matcher.score("Acme Turbo Model 12", "Acme Turbo Model 13") == 0.375
+  expect matcher.score("Acme Turbo Model 12", "Acme Turbo Model") == 6.0 / 7.0
+}

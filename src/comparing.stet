@@ -1,0 +1,78 @@
+// Pairs up the words of two names, and describes the outcome.
+
+import ./choosing
+import ./lexicon { Name }
+import ./links { Link, Span, Variation }
+import ./scoring
+
+// One or more neighboring words of a name.
+pub data Phrase {
+  // The words as they were written, which is `name[start..end]`.
+  text: Text,
+  start: Size,
+  end: Size,
+  // They are the words `from..to`, counting from 0.
+  from: Size,
+  to: Size,
+}
+
+// The similarity is above 0, and is 1 only for the same word.
+pub data Pairing { left: Phrase, right: Phrase, variation: Variation, similarity: F64 }
+
+pub data Comparison {
+  // From 0, if nothing was paired, to 1, if the names have the same words.
+  score: F64,
+  // In the order of their words in the left name.
+  pairings: List<Pairing>,
+  // Each leftover is a single word.
+  left_leftovers: List<Phrase>,
+  right_leftovers: List<Phrase>,
+}
+
+pub data Alignment { score: F64, chosen: List<Link> }
+
+// The work is always done with the names in the same order, so that a tie between two choices of
+// links can't be settled differently when they're swapped.
+pub fn align(left: Name, right: Name) -> Alignment {
+  if goes_first(left, right) { return align_in_order(left, right) }
+  swapped = align_in_order(right, left)
+  Alignment { score: swapped.score, chosen: swapped.chosen.map(link => link.mirrored()) }
+}
+
+fn goes_first(a: Name, b: Name) -> Bool {
+  if a.terms.size == b.terms.size { a.text <= b.text } else { a.terms.size > b.terms.size }
+}
+
+fn align_in_order(left: Name, right: Name) -> Alignment {
+  chosen = choosing.choose(links.find(left.terms, right.terms), left.terms, right.terms)
+  Alignment { score: scoring.score(chosen, left.terms, right.terms), chosen }
+}
+
+pub fn describe(alignment: Alignment, left: Name, right: Name) -> Comparison {
+  chosen = alignment.chosen.sorted_by(link => link.left.from)
+  Comparison {
+    score: alignment.score,
+    pairings: chosen.map(link => Pairing {
+      left: phrase(left, link.left),
+      right: phrase(right, link.right),
+      variation: link.variation,
+      similarity: F64(link.similarity) / 100.0,
+    }),
+    left_leftovers: leftovers(left, chosen.map(link => link.left)),
+    right_leftovers: leftovers(right, chosen.map(link => link.right)),
+  }
+}
+
+fn leftovers(name: Name, paired: [Span]) -> List<Phrase> {
+  var found = List<Phrase>()
+  for at in 0..name.terms.size {
+    if not paired.any(span => span.covers(at)) { found.push(phrase(name, links.one_word(at))) }
+  }
+
+  found
+}
+
+fn phrase(name: Name, span: Span) -> Phrase {
+  (start, end) = (name.terms[span.from].start, name.terms[span.to - 1].end)
+  Phrase { text: name.text[start..end], start, end, from: span.from, to: span.to }
+}

@@ -1,0 +1,50 @@
+// Turns the links that were chosen into a score.
+
+import ./lexicon { Term, weight_of }
+import ./links { Link }
+
+// What links are worth, in weight times percent.
+pub data Worth {
+  // How much of the two names' weight they account for.
+  explained: Int = 0,
+  // The same, but as if both sides of a link weighed what the lighter does. Otherwise a common word
+  // would become strong evidence by being misspelled, since a misspelling is rare.
+  agreement: Int = 0,
+}
+
+pub fn Worth.plus(self, other: Worth) -> Worth {
+  Worth { explained: @explained + other.explained, agreement: @agreement + other.agreement }
+}
+
+pub fn worth_of(link: Link, left: [Term], right: [Term]) -> Worth {
+  a = weight_of(left[link.left.from..link.left.to])
+  b = weight_of(right[link.right.from..link.right.to])
+  Worth { explained: link.similarity * (a + b), agreement: link.similarity * 2 * min(a, b) }
+}
+
+pub fn score(chosen: [Link], left: [Term], right: [Term]) -> F64 {
+  var worth = Worth {}
+  for link in chosen { worth = worth.plus(worth_of(link, left, right)) }
+
+  unexplained = 100 * (weight_of(left) + weight_of(right)) - worth.explained
+  share = share_of(worth.agreement, unexplained)
+  if has_number_conflict(chosen, left, right) { share / 2.0 } else { share }
+}
+
+pub fn share_of(agreement: Size, unexplained: Size) -> F64 {
+  if agreement == 0 { 0.0 } else { F64(agreement) / F64(agreement + unexplained) }
+}
+
+// A number that only one name has may just have been left out, but two that differ set them apart.
+fn has_number_conflict(chosen: [Link], left: [Term], right: [Term]) -> Bool {
+  has_spare_number(left, at => chosen.any(link => link.left.covers(at)))
+    and has_spare_number(right, at => chosen.any(link => link.right.covers(at)))
+}
+
+fn has_spare_number(terms: [Term], is_paired: fn(Size) -> Bool) -> Bool {
+  for at, term in terms {
+    if term.kind is :number and not is_paired(at) { return true }
+  }
+
+  false
+}
