@@ -67,3 +67,40 @@ test "different numbers halve the score, and a missing one doesn't" {
   expect matcher.score("Acme Turbo Model 12", "Acme Turbo Model 13") == 0.375
   expect matcher.score("Acme Turbo Model 12", "Acme Turbo Model") == 6.0 / 7.0
 }
+
+test "a typo costs less in a longer word" {
+  matcher = Matcher([])
+  expect matcher.outline("Nortfield Papre", "Paper Northfield")
+    == "Nortfield=Northfield typo; Papre=Paper typo"
+  expect matcher.score("Papre", "Paper") == 0.8 and matcher.score("Nortfield", "Northfield") == 0.9
+}
+
+test "a word goes to its equal before its typo" {
+  expect Matcher([]).outline("Pager Paper", "Paper") == "Paper=Paper same; <Pager"
+}
+
+test "misspelling a common word doesn't make it distinctive" {
+  matcher = Matcher(companies)
+  expect matcher.score("Acme Compnay", "Zenith Company")
+    < matcher.score("Acme Company", "Zenith Company")
+}
+
+test "a letter is paired with one word that begins with it" {
+  matcher = Matcher([])
+  expect matcher.outline("J. Smith", "Smith, John James")
+    == "J=John initial; Smith=Smith same; >James"
+  expect matcher.outline("Jo Smith", "John Smith") == "Smith=Smith same; <Jo; >John"
+}
+
+test "a number is never a typo or an initial, however it's written" {
+  (a, b) = each(
+    ("1", "12"),
+    ("12345678", "12345679"),
+    ("VII", "VIII"),
+    ("V", "VI"),
+    ("Sixty", "Sixth"),
+    ("Seventh", "Seventy"),
+  )
+
+  expect Matcher([]).compare(a, b).pairings.is_empty()
+}
