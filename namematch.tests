@@ -104,3 +104,34 @@ test "a number is never a typo or an initial, however it's written" {
 
   expect Matcher([]).compare(a, b).pairings.is_empty()
 }
+
+test "a word is paired with its parts" {
+  matcher = Matcher([])
+  expect matcher.outline("Northfield Paper", "Paper, North Field")
+    == "Northfield=North Field joined; Paper=Paper same"
+  expect matcher.outline("J P Morgan", "JPMorgan") == "J P Morgan=JPMorgan joined"
+  expect matcher.outline("AT&T", "ATT") == "AT&T=ATT joined"
+  expect matcher.outline("Northfield", "Field North") == "<Northfield; >Field; >North"
+}
+
+test "one of two joined words may have a typo" {
+  matcher = Matcher([])
+  word = each("Northfeild", "Nrothfield")
+  expect matcher.outline(word, "North Field") == "{word}=North Field joined_typo"
+  expect matcher.outline("Internationals", "International Co")
+    == "Internationals=International typo; >Co"
+  expect matcher.outline("HenryVIII", "Henry VII") == "<HenryVIII; >Henry; >VII"
+}
+
+test "an acronym is paired with neighboring words" {
+  matcher = Matcher([])
+  expect matcher.outline("I.B.M. Japan", "International Business Machines Japan")
+    == "I.B.M=International Business Machines acronym; Japan=Japan same"
+  expect matcher.outline("Procter & Gamble", "PG") == "Procter & Gamble=PG acronym"
+  expect matcher.compare("IBM", "International Big Office Machines").pairings.is_empty()
+}
+
+test "numbers are never joined or passed over" {
+  (a, b) = each(("12", "1 2"), ("12", "10 20"), ("AB", "Acme 2 Bolts"), ("Redbox", "Red 2 Box"))
+  expect Matcher([]).compare(a, b).pairings.is_empty()
+}

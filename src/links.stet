@@ -1,16 +1,22 @@
 // Finds every way that words of one name could be paired with words of another.
 
 import ./lexicon { Term }
+import ./numbers
 import ./typos
 
 // Why words were paired.
 pub type Variation =
   | same
-  | typo     // "Papre" and "Paper"
-  | initial  // "J" and "John"
+  | typo         // "Papre" and "Paper"
+  | initial      // "J" and "John"
+  | acronym      // "IBM" and "International Business Machines"
+  | joined       // "Northfield" and "North Field"
+  | joined_typo  // "Northfeild" and "North Field"
 
 pub type Percent = Int where 0 <= it <= 100
 
+pub const joined_similarity = 95
+pub const acronym_similarity = 75
 const initial_similarity = 60
 
 // The words of a name at the positions `from..to`.
@@ -35,6 +41,8 @@ pub fn find(left: [Term], right: [Term]) -> List<Link> {
     }
   }
 
+  links.append(word_to_run(left, right))
+  for link in word_to_run(right, left) { links.push(link.mirrored()) }
   links
 }
 
@@ -58,3 +66,104 @@ fn is_initial(letter: Term, word: Term) -> Bool { letter.key == word.key[..1] }
 fn typo_similarity(edits: Size, letters: Size) -> Percent {
   min(100 * (letters - edits) / letters, 90)
 }
+
+// Links one word of `left` with several neighboring words of `right`.
+fn word_to_run(left: [Term], right: [Term]) -> List<Link> {
+  var links = List<Link>()
+  for i, word in left {
+    for from in 0..right.size - 1 {
+      for run in runs_at_start(word, right[from..]) {
+        links.push(Link {
+          left: one_word(i),
+          right: Span { from, to: from + run.size },
+          variation: run.variation,
+          similarity: run.similarity,
+        })
+      }
+    }
+  }
+
+  links
+}
+
+pub data Run { size: Size, variation: Variation, similarity: Percent }
+
+// Returns the ways in which `word` stands for the first few of `terms`.
+pub fn runs_at_start(word: Term, terms: [Term]) -> List<Run> {
+  var runs = List<Run>()
+  if terms.size < 2 or not is_letters(word) or not is_letters(terms[0]) { return runs }
+
+  for size in spelling_sizes(word.key, terms, term => term.key.size) {
+    runs.push(Run { size, variation: :joined, similarity: joined_similarity })
+  }
+
+  if not word.is_filler {
+    for size in spelling_sizes(word.key, terms, _ => 1) {
+      runs.push(Run { size, variation: :acronym, similarity: acronym_similarity })
+    }
+  }
+
+  if joined_typo_edits(word.key, terms[0], terms[1]) is some(edits) {
+    letters = max(word.key.size, terms[0].key.size + terms[1].key.size)
+    similarity = typo_similarity(edits, letters) * joined_similarity / 100
+    runs.push(Run { size: 2, variation: :joined_typo, similarity })
+  }
+
+  runs
+}
+
+// Returns each count of leading terms, from 2 up, that spell `key` when each gives its first
+// `piece_size` letters. A filler in the middle may be passed over, as "the" is in "DOI" for
+// "Department of the Interior".
+fn spelling_sizes(key: [Char], terms: [Term], piece_size: fn(Term) -> Size) -> List<Size> {
+  first = terms[0].key[..piece_size(terms[0])]
+  if first.size >= key.size or not begins_with(key, first) { return [] }
+
+  // `spelled` has each number of letters that the terms so far could have given.
+  var sizes = List<Size>(), spelled: List<Size> = [first.size]
+  for at in 1..terms.size {
+    term = terms[at]
+    if spelled.is_empty() or term.kind is :number { break }
+    piece = term.key[..piece_size(term)]
+    var next = if term.is_filler { copy spelled } else { List<Size>() }
+    for done in spelled {
+      if not begins_with(key[done..], piece) { continue }
+      if done + piece.size == key.size {
+        sizes.push(at + 1)
+      } else {
+        next.push_unique(done + piece.size)
+      }
+    }
+
+    spelled = next
+  }
+
+  sizes
+}
+
+// One part has to be intact, and the other a typo in its own right. If the edits could fall
+// anywhere, "International" would swallow the second word of "International Co".
+fn joined_typo_edits(key: [Char], first: Term, second: Term) -> Int? {
+  if not is_letters(second) { return none }
+  if begins_with(key, first.key) and part_edits(key[first.key.size..], second) is some(edits) {
+    return edits
+  }
+
+  if ends_with(key, second.key) {
+    part_edits(key[..key.size - second.key.size], first)
+  } else {
+    none
+  }
+}
+
+fn part_edits(part: [Char], term: Term) -> Int? {
+  if term.kind is :numeral and numbers.is_numeral(part) {
+    none
+  } else {
+    typos.count(part, term.key)
+  }
+}
+
+fn begins_with(key: [Char], part: [Char]) -> Bool { key.first_items(part.size) == part }
+
+fn ends_with(key: [Char], part: [Char]) -> Bool { key.last_items(part.size) == part }
