@@ -15,7 +15,10 @@ pub type Variation = links.Variation
 pub type Matcher { lexicon: Lexicon }
 
 // Learns from `names` which words are distinctive. With no names, all words weigh the same.
-pub fn Matcher.new(names: [Text]) -> Matcher { Matcher { lexicon: Lexicon(names) } }
+// `fillers` are words or phrases that say next to nothing, such as "the" or "doing business as".
+pub fn Matcher.new(names: [Text], fillers: [Text] = []) -> Matcher {
+  Matcher { lexicon: Lexicon(names, fillers) }
+}
 
 // Pairs up the words of two names, which needn't be in the collection.
 pub fn Matcher.compare(self, left: Str, right: Str) -> Comparison {

@@ -135,3 +135,38 @@ test "numbers are never joined or passed over" {
   (a, b) = each(("12", "1 2"), ("12", "10 20"), ("AB", "Acme 2 Bolts"), ("Redbox", "Red 2 Box"))
   expect Matcher([]).compare(a, b).pairings.is_empty()
 }
+
+const fillers: List<Text> = ["a", "The", "of", "for", "Inc.", "limited", "doing business as", "-"]
+
+test "a filler counts for very little" {
+  matcher = Matcher(companies, fillers: fillers)
+  expect 0.93 < matcher.score("The Acme Paper, Inc.", "Acme Paper") < 1.0
+  expect matcher.score("The Acme, Inc.", "The Zenith, Inc.") < 0.13
+  expect matcher.score("The The", "the the") == 1.0
+}
+
+test "the words of a filler phrase are fillers only when they're together" {
+  matcher = Matcher([], fillers: fillers)
+  expect matcher.score("doing business as Acme", "Acme") == 138.0 / 168.0
+  expect matcher.score("Acme Business", "Acme") == 2.0 / 3.0
+}
+
+test "an acronym or a joined word may use a filler or pass over it" {
+  (word, run) = each(
+    ("BA", "Bank of America"),
+    ("BOA", "Bank of America"),
+    ("BankAmerica", "Bank of America"),
+    ("DOI", "Department of the Interior"),
+    ("TWC", "The Weather Channel"),
+  )
+
+  [pairing] = Matcher([], fillers: fillers).compare(word, run).pairings else panic("one pairing")
+  expect pairing.right.text == run
+}
+
+test "a filler doesn't stand in for a real word" {
+  matcher = Matcher([], fillers: fillers)
+  (a, b) = each(("for", "Ford"), ("a", "Acme"), ("T", "the"), ("Inc", "Iowa Nail Co"))
+  expect matcher.compare(a, b).pairings.is_empty()
+  expect matcher.outline("Limted", "Limited") == "Limted=Limited typo"
+}

@@ -1,5 +1,6 @@
-// What the caller's collection says about words.
+// What the caller's collection and tables say about words.
 
+import ./phrases { PhraseTable }
 import ./words { WordKind }
 
 pub type Weight = Int where 1 <= it <= 10_000
@@ -21,9 +22,9 @@ pub data Name { text: Text, terms: List<Term> }
 
 pub fn weight_of(terms: [Term]) -> Int { terms.sum(term => Int(term.weight)) }
 
-pub type Lexicon { weights: Map<List<Char>, Weight>, unseen_weight: Weight }
+pub type Lexicon { weights: Map<List<Char>, Weight>, unseen_weight: Weight, fillers: PhraseTable }
 
-pub fn Lexicon.new(names: [Text]) -> Lexicon {
+pub fn Lexicon.new(names: [Text], fillers: [Text] = []) -> Lexicon {
   var counts = Map<List<Char>, Int>()
   for name in names {
     var keys = words.split(name).map(word => word.key)
@@ -35,7 +36,18 @@ pub fn Lexicon.new(names: [Text]) -> Lexicon {
   var weights = Map<List<Char>, Weight>()
   for key, count in counts { weights[key] = rarity(count, names.size) }
 
-  Lexicon { weights, unseen_weight: rarity(0, names.size) }
+  Lexicon { weights, unseen_weight: rarity(0, names.size), fillers: filler_table(fillers) }
+}
+
+fn filler_table(fillers: [Text]) -> PhraseTable {
+  var known = PhraseTable()
+  for id, filler in fillers {
+    // A filler with no words, such as "-", is ignored in names already.
+    phrase = words.split(filler)
+    if not phrase.is_empty() { known.add(phrase, id) }
+  }
+
+  known
 }
 
 // The inverse document frequency of a word that's in `count` of `total` names, in hundredths. It's
@@ -47,9 +59,11 @@ fn rarity(count: Size, total: Size) -> Weight {
 }
 
 pub fn Lexicon.read(self, text: Str) -> Name {
+  name = words.split(text)
+  fillers = @fillers.mentions(name)
   var terms = List<Term>()
-  for word in take words.split(text) {
-    is_filler = word.kind is :symbol
+  for at, word in take name {
+    is_filler = word.kind is :symbol or fillers.any(filler => filler.from <= at < filler.to)
     weight = if is_filler { filler_weight } else { @weight(word.key) }
     terms.push(Term {
       key: word.key,

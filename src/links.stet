@@ -50,6 +50,7 @@ pub fn word_to_word(a: Term, b: Term) -> (Variation, Percent)? {
   if a.key == b.key { return (:same, 100) }
   if not can_vary(a, b) { return none }
   if is_initial(a, b) or is_initial(b, a) { return (:initial, initial_similarity) }
+  if is_short_filler(a) or is_short_filler(b) { return none }
   (:typo, typo_similarity(try typos.count(a.key, b.key), max(a.key.size, b.key.size)))
 }
 
@@ -60,7 +61,12 @@ fn can_vary(a: Term, b: Term) -> Bool {
 
 fn is_letters(term: Term) -> Bool { term.kind is :letters | :numeral }
 
-fn is_initial(letter: Term, word: Term) -> Bool { letter.key == word.key[..1] }
+fn is_initial(letter: Term, word: Term) -> Bool {
+  letter.key == word.key[..1] and not letter.is_filler and not word.is_filler
+}
+
+// "Ford" isn't a typo of "for", nor "Zinc" of "Inc". But "Compnay" is one of "Company".
+fn is_short_filler(term: Term) -> Bool { term.is_filler and term.key.size < 5 }
 
 // The share of the letters that are right, but never so high that a typo is as good as none.
 fn typo_similarity(edits: Size, letters: Size) -> Percent {
@@ -157,11 +163,8 @@ fn joined_typo_edits(key: [Char], first: Term, second: Term) -> Int? {
 }
 
 fn part_edits(part: [Char], term: Term) -> Int? {
-  if term.kind is :numeral and numbers.is_numeral(part) {
-    none
-  } else {
-    typos.count(part, term.key)
-  }
+  if is_short_filler(term) or (term.kind is :numeral and numbers.is_numeral(part)) { return none }
+  typos.count(part, term.key)
 }
 
 fn begins_with(key: [Char], part: [Char]) -> Bool { key.first_items(part.size) == part }
