@@ -3,10 +3,13 @@
 
 pub module
 
+import ./src/abbreviations as short_forms
 import ./src/comparing
 import ./src/lexicon { Lexicon }
 import ./src/links
 
+pub type Abbreviation = short_forms.Abbreviation
+pub type AbbreviationError = short_forms.AbbreviationError
 pub type Comparison = comparing.Comparison
 pub type Pairing = comparing.Pairing
 pub type Phrase = comparing.Phrase
@@ -15,9 +18,15 @@ pub type Variation = links.Variation
 pub type Matcher { lexicon: Lexicon }
 
 // Learns from `names` which words are distinctive. With no names, all words weigh the same.
+// Each of `abbreviations` is a short form and then its long form, as in ("Co", "Company").
 // `fillers` are words or phrases that say next to nothing, such as "the" or "doing business as".
-pub fn Matcher.new(names: [Text], fillers: [Text] = []) -> Matcher {
-  Matcher { lexicon: Lexicon(names, fillers) }
+pub fn Matcher.new(
+  names: [Text],
+  abbreviations: [(Text, Text)] = [],
+  fillers: [Text] = [],
+) -> Matcher fails AbbreviationError {
+  entries = abbreviations.map(((short, long)) => Abbreviation { short, long })
+  Matcher { lexicon: Lexicon(names, entries, fillers) }
 }
 
 // Pairs up the words of two names, which needn't be in the collection.

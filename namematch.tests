@@ -170,3 +170,54 @@ test "a filler doesn't stand in for a real word" {
   expect matcher.compare(a, b).pairings.is_empty()
   expect matcher.outline("Limted", "Limited") == "Limted=Limited typo"
 }
+
+const abbreviations: List<(Text, Text)> = [
+  ("Co.", "Company"),
+  ("St", "Saint"),
+  ("St", "Street"),
+  ("Intl", "International"),
+  ("Int", "International"),
+  ("NYC", "New York"),
+  ("&", "and"),
+  ("1st", "First"),
+  ("12", "dozen"),
+  ("13", "dozen"),
+]
+
+test "the example in the spec" {
+  matcher = Matcher(companies, abbreviations)
+  (a, b) = ("Northfield Paper Co", "Paper Company, North Field")
+  expect matcher.outline(a, b)
+    == "Northfield=North Field joined; Paper=Paper same; Co=Company abbreviation"
+  expect 0.93 < matcher.score(a, b) < 1.0
+}
+
+test "an abbreviation is paired with its long form, and with another for the same thing" {
+  (a, b) = each(
+    ("St", "Saint"),
+    ("Street", "St"),
+    ("Intl", "Int"),
+    ("New York", "NYC"),
+    ("&", "and"),
+    ("1st", "First"),
+  )
+  expect Matcher([], abbreviations).outline(a, b) == "{a}={b} abbreviation"
+}
+
+test "two meanings of one abbreviation stay apart" {
+  expect Matcher([], abbreviations).score("Saint", "Street") == 0.0
+}
+
+test "a table can't make two numbers match" {
+  expect Matcher([], abbreviations).score("12", "13") == 0.0
+  expect Matcher([], [("M12", "Model 13")]) fails :different_numbers(Abbreviation {
+    short: "M12",
+    long: "Model 13",
+  })
+
+  expect Matcher([], [("M12", "Model 12")]).compare("M12", "Model 12").left_leftovers == []
+}
+
+test "an abbreviation needs words on both sides" {
+  expect Matcher([], [each(("", "Company"), ("Co", "--"))]) fails :no_words(_)
+}

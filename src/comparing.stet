@@ -44,7 +44,7 @@ fn goes_first(a: Name, b: Name) -> Bool {
 }
 
 fn align_in_order(left: Name, right: Name) -> Alignment {
-  chosen = choosing.choose(links.find(left.terms, right.terms), left.terms, right.terms)
+  chosen = choosing.choose(links.find(left, right), left.terms, right.terms)
   Alignment { score: scoring.score(chosen, left.terms, right.terms), chosen }
 }
 

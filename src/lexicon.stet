@@ -1,6 +1,7 @@
 // What the caller's collection and tables say about words.
 
-import ./phrases { PhraseTable }
+import ./abbreviations { Abbreviation }
+import ./phrases { Mention, PhraseTable }
 import ./words { WordKind }
 
 pub type Weight = Int where 1 <= it <= 10_000
@@ -18,13 +19,35 @@ pub data Term {
   is_filler: Bool,
 }
 
-pub data Name { text: Text, terms: List<Term> }
+// `meanings` says where the name has a phrase from the table of abbreviations.
+pub data Name { text: Text, terms: List<Term>, meanings: List<Mention> }
 
 pub fn weight_of(terms: [Term]) -> Int { terms.sum(term => Int(term.weight)) }
 
-pub type Lexicon { weights: Map<List<Char>, Weight>, unseen_weight: Weight, fillers: PhraseTable }
+pub type Lexicon {
+  weights: Map<List<Char>, Weight>,
+  unseen_weight: Weight,
+  meanings: PhraseTable,
+  fillers: PhraseTable,
+}
 
-pub fn Lexicon.new(names: [Text], fillers: [Text] = []) -> Lexicon {
+pub fn Lexicon.new(
+  names: [Text],
+  abbreviated: [Abbreviation] = [],
+  fillers: [Text] = [],
+) -> Lexicon {
+  var lexicon = Lexicon {
+    meanings: abbreviations.table_of(abbreviated),
+    fillers: filler_table(fillers),
+    weights: learn_weights(names),
+    unseen_weight: rarity(0, names.size),
+  }
+
+  for entry in abbreviated { lexicon.limit_weight(entry) }
+  lexicon
+}
+
+fn learn_weights(names: [Text]) -> Map<List<Char>, Weight> {
   var counts = Map<List<Char>, Int>()
   for name in names {
     var keys = words.split(name).map(word => word.key)
@@ -35,8 +58,14 @@ pub fn Lexicon.new(names: [Text], fillers: [Text] = []) -> Lexicon {
 
   var weights = Map<List<Char>, Weight>()
   for key, count in counts { weights[key] = rarity(count, names.size) }
+  weights
+}
 
-  Lexicon { weights, unseen_weight: rarity(0, names.size), fillers: filler_table(fillers) }
+// "Co" isn't distinctive just because the collection always spells out "Company".
+fn Lexicon.limit_weight(edit self, entry: Abbreviation) {
+  [short] = words.split(entry.short) else return
+  long_weight = words.split(entry.long).sum(word => Int(@weight(word.key)))
+  if long_weight < @weight(short.key) { @weights[short.key] = long_weight }
 }
 
 fn filler_table(fillers: [Text]) -> PhraseTable {
@@ -60,7 +89,7 @@ fn rarity(count: Size, total: Size) -> Weight {
 
 pub fn Lexicon.read(self, text: Str) -> Name {
   name = words.split(text)
-  fillers = @fillers.mentions(name)
+  (meanings, fillers) = (@meanings.mentions(name), @fillers.mentions(name))
   var terms = List<Term>()
   for at, word in take name {
     is_filler = word.kind is :symbol or fillers.any(filler => filler.from <= at < filler.to)
@@ -75,7 +104,7 @@ pub fn Lexicon.read(self, text: Str) -> Name {
     })
   }
 
-  Name { text, terms }
+  Name { text, terms, meanings }
 }
 
 fn Lexicon.weight(self, key: [Char]) -> Weight { @weights.get(key) else @unseen_weight }

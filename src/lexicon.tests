@@ -20,3 +20,12 @@ test "a rarer word never weighs less, and any word outweighs a filler" (a: Size,
   counts = [a, b, c].sorted()
   expect rarity(counts[0], counts[2]) >= rarity(counts[1], counts[2]) > filler_weight
 }
+
+test "an abbreviation weighs no more than what it stands for" {
+  entries = [
+    Abbreviation { short: "Co", long: "Company" },
+    Abbreviation { short: "Mt", long: "Mount" },
+  ]
+  lexicon = Lexicon(["Acme Company", "Zenith Company", "Mt Hood Company"], entries)
+  expect weights(lexicon, "co company mt mount") == [69, 69, 110, 161]
+}

@@ -1,20 +1,23 @@
 // Finds every way that words of one name could be paired with words of another.
 
-import ./lexicon { Term }
+import ./abbreviations
+import ./lexicon { Name, Term }
 import ./numbers
 import ./typos
 
 // Why words were paired.
 pub type Variation =
   | same
-  | typo         // "Papre" and "Paper"
-  | initial      // "J" and "John"
-  | acronym      // "IBM" and "International Business Machines"
-  | joined       // "Northfield" and "North Field"
-  | joined_typo  // "Northfeild" and "North Field"
+  | abbreviation  // "Co" and "Company", by the caller's table
+  | typo          // "Papre" and "Paper"
+  | initial       // "J" and "John"
+  | acronym       // "IBM" and "International Business Machines"
+  | joined        // "Northfield" and "North Field"
+  | joined_typo   // "Northfeild" and "North Field"
 
 pub type Percent = Int where 0 <= it <= 100
 
+pub const abbreviation_similarity = 95
 pub const joined_similarity = 95
 pub const acronym_similarity = 75
 const initial_similarity = 60
@@ -31,7 +34,14 @@ pub data Link { left: Span, right: Span, variation: Variation, similarity: Perce
 
 pub fn Link.mirrored(self) -> Link { Link { ..self, left: @right, right: @left } }
 
-pub fn find(left: [Term], right: [Term]) -> List<Link> {
+pub fn find(left: Name, right: Name) -> List<Link> {
+  single_words(left.terms, right.terms)
+    + abbreviated(left, right)
+    + word_to_run(left.terms, right.terms)
+    + word_to_run(right.terms, left.terms).map(link => link.mirrored())
+}
+
+fn single_words(left: [Term], right: [Term]) -> List<Link> {
   var links = List<Link>()
   for i, a in left {
     for j, b in right {
@@ -41,8 +51,6 @@ pub fn find(left: [Term], right: [Term]) -> List<Link> {
     }
   }
 
-  links.append(word_to_run(left, right))
-  for link in word_to_run(right, left) { links.push(link.mirrored()) }
   links
 }
 
@@ -71,6 +79,35 @@ fn is_short_filler(term: Term) -> Bool { term.is_filler and term.key.size < 5 }
 // The share of the letters that are right, but never so high that a typo is as good as none.
 fn typo_similarity(edits: Size, letters: Size) -> Percent {
   min(100 * (letters - edits) / letters, 90)
+}
+
+// Links phrases that the table gives the same meaning.
+fn abbreviated(left: Name, right: Name) -> List<Link> {
+  var links = List<Link>()
+  for a in left.meanings {
+    for b in right.meanings {
+      if a.id == b.id and can_abbreviate(left.terms[a.from..a.to], right.terms[b.from..b.to]) {
+        links.push(Link {
+          left: Span { from: a.from, to: a.to },
+          right: Span { from: b.from, to: b.to },
+          variation: :abbreviation,
+          similarity: abbreviation_similarity,
+        })
+      }
+    }
+  }
+
+  links
+}
+
+// Two short forms can differ in a number, even though each agrees with their long form.
+fn can_abbreviate(a: [Term], b: [Term]) -> Bool {
+  a.map(term => term.key) != b.map(term => term.key)
+    and abbreviations.numbers_agree(numbers_in(a), numbers_in(b))
+}
+
+fn numbers_in(terms: [Term]) -> List<List<Char>> {
+  terms.filter(term => term.kind is :number).map(term => term.key)
 }
 
 // Links one word of `left` with several neighboring words of `right`.
