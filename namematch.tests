@@ -215,9 +215,23 @@ test "a table can't make two numbers match" {
     long: "Model 13",
   })
 
-  expect Matcher([], [("M12", "Model 12")]).compare("M12", "Model 12").left_leftovers == []
+  expect Matcher([], [("M12", "Model 12")]).score("M12", "Model 12") == 0.95
 }
 
 test "an abbreviation needs words on both sides" {
   expect Matcher([], [each(("", "Company"), ("Co", "--"))]) fails :no_words(_)
+}
+
+test "the pairings are the best together, and not the best one at a time" {
+  matcher = Matcher([])
+  expect matcher.outline("Marten Martin", "Martin Martina")
+    == "Marten=Martin typo; Martin=Martina typo"
+  expect matcher.outline("J Jones", "Jones John") == "J=John initial; Jones=Jones same"
+}
+
+test "a word isn't taken from its equal just to use up heavier words" {
+  matcher = Matcher(companies)
+  expect matcher.outline("Paper", "Pager Paper") == "Paper=Paper same; >Pager"
+  expect matcher.outline("BP", "BP Plastics") == "BP=BP same; >Plastics"
+  expect matcher.outline("Adams", "A Adams") == "Adams=Adams same; >A"
 }

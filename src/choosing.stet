@@ -2,16 +2,23 @@
 
 import ./lexicon { Term }
 import ./links { Link, Span }
-import ./scoring { worth_of }
+import ./scoring { Worth, worth_of }
 
-// Returns links that share no word.
+// Finding the best links is NP-hard, so the search gives up if it has more than this many sets of
+// words to keep track of. That can't happen unless the right name has over 12 words.
+const max_open_choices = 1 << 12
+
+// Returns links that share no word. They're the ones that are worth most together, unless the names
+// are too long and repetitive to find those, and then the closest links are taken first.
 pub fn choose(links: [Link], left: [Term], right: [Term]) -> List<Link> {
-  closest_first(links, left, right)
+  all = without_clashes(links)
+  if all.size == links.size { return all }
+  best_links(links, left, right) else closest_first(links, left, right)
 }
 
 fn closest_first(links: [Link], left: [Term], right: [Term]) -> List<Link> {
   without_clashes(
-    links.sorted_by(link => (-link.similarity, -worth_of(link, left, right).explained))
+    links.sorted_by(link => (-link.similarity, -worth_of(link, left, right).agreement))
   )
 }
 
@@ -28,3 +35,55 @@ fn without_clashes(links: [Link]) -> List<Link> {
 fn clash(a: Link, b: Link) -> Bool { overlap(a.left, b.left) or overlap(a.right, b.right) }
 
 fn overlap(a: Span, b: Span) -> Bool { a.from < b.to and b.from < a.to }
+
+// Links for the left words up to some position.
+type Plan { worth: Worth = Worth {}, links: List<Link> = [] }
+
+// The best plan for each set of right words that it uses up, with a bit for each word.
+type Plans = Map<u64, Plan>
+
+// Goes through the left words in order. Two plans that leave the same right words free can be
+// finished in the same ways, so only the better one is kept.
+fn best_links(links: [Link], left: [Term], right: [Term]) -> List<Link>? {
+  if right.size > 64 { return none }
+  var starting_at = List.filled(left.size, List<Link>())
+  for link in links { starting_at[link.left.from].push(link) }
+
+  // It no longer matters whether a right word is free once no later link could use it.
+  var wanted = List.filled(left.size + 1, u64(0))
+  for at in reverse 0..left.size {
+    wanted[at] = wanted[at + 1]
+    for link in starting_at[at] { wanted[at] |= bits_of(link.right) }
+  }
+
+  var plans = List.filled(left.size + 1, Plans())
+  plans[0][0] = Plan {}
+  for at in 0..left.size {
+    open = replace(edit plans[at], Plans())
+    if open.size > max_open_choices { return none }
+    for used, plan in open {
+      for link in starting_at[at] {
+        (bits, next) = (bits_of(link.right), link.left.to)
+        if (used & bits) != 0 { continue }
+        worth = plan.worth.plus(worth_of(link, left, right))
+        offer(edit plans[next], (used | bits) & wanted[next], worth, () => plan.links + [link])
+      }
+
+      offer(edit plans[at + 1], used & wanted[at + 1], plan.worth, () => plan.links)
+    }
+  }
+
+  best = plans[left.size].get(0) else panic("skipping every word is always a plan")
+  best.links
+}
+
+fn offer(edit plans: Plans, used: u64, worth: Worth, links: fn() -> List<Link>) {
+  if plans.get(used) is some(rival) and not worth.beats(rival.worth) { return }
+  plans[used] = Plan { worth, links: links() }
+}
+
+fn bits_of(span: Span) -> u64 {
+  var bits: u64 = 0
+  for at in span.from..span.to { bits |= u64(1) << at }
+  bits
+}

@@ -39,6 +39,7 @@ pub fn align(left: Name, right: Name) -> Alignment {
   Alignment { score: swapped.score, chosen: swapped.chosen.map(link => link.mirrored()) }
 }
 
+// The longer name goes first, since choosing links costs more for each word on the right.
 fn goes_first(a: Name, b: Name) -> Bool {
   if a.terms.size == b.terms.size { a.text <= b.text } else { a.terms.size > b.terms.size }
 }

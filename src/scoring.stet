@@ -16,6 +16,11 @@ pub fn Worth.plus(self, other: Worth) -> Worth {
   Worth { explained: @explained + other.explained, agreement: @agreement + other.agreement }
 }
 
+// Agreement comes first, or else a word would prefer a heavy typo to its own equal.
+pub fn Worth.beats(self, other: Worth) -> Bool {
+  (@agreement, @explained) > (other.agreement, other.explained)
+}
+
 pub fn worth_of(link: Link, left: [Term], right: [Term]) -> Worth {
   a = weight_of(left[link.left.from..link.left.to])
   b = weight_of(right[link.right.from..link.right.to])
