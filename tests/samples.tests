@@ -1,0 +1,42 @@
+// Random names, from words that are easily mistaken for each other.
+import namematch { Matcher }
+import random
+
+const vocabulary = """
+  North Nrth Field Feild Northfield Northfeild Nrothfield Southfield NF N F Paper Papre Pager P
+  Co Company Compnay Corp PC NPC NFPC of the & and Bank America BA BOA BankAmerica St Saint Street
+  NYC New York NewYork et al Etal 1 2 12 012 13 1.2 1st First dozen V VI VII VIII NorthVIII Café cafe
+  """
+
+pub fn random_name(edit rng: random.Rng, most_words: Size = 5) -> Text {
+  words = vocabulary.words().list()
+  var name = List<Str>(), at = 0
+  for _ in 0..rng.between(0, most_words) {
+    // Neighbors in the vocabulary often belong together.
+    at = if rng.chance(0.4) { at + rng.between(1, 2) } else { rng.below(words.size) }
+    name.push(words[at % words.size])
+  }
+
+  name.join(" ")
+}
+
+pub fn random_names(edit rng: random.Rng, count: Size) -> List<Text> {
+  List.filled_by(count, _ => random_name(edit rng))
+}
+
+pub fn matcher_with_tables(names: [Text]) -> Matcher {
+  abbreviations: List<(Text, Text)> = [
+    ("Co", "Company"),
+    ("Corp", "Company"),
+    ("St", "Saint"),
+    ("St", "Street"),
+    ("NYC", "New York"),
+    ("N F", "North Field"),
+    ("&", "and"),
+    ("1st", "First"),
+    ("12", "dozen"),
+    ("13", "dozen"),
+  ]
+
+  Matcher(names, abbreviations, fillers: ["of", "the", "and", "company", "et al"])
+}
