@@ -235,3 +235,8 @@ test "a word isn't taken from its equal just to use up heavier words" {
   expect matcher.outline("BP", "BP Plastics") == "BP=BP same; >Plastics"
   expect matcher.outline("Adams", "A Adams") == "Adams=Adams same; >A"
 }
+
+test "reordered words score 1 even if that changes which are fillers" {
+  matcher = Matcher([], fillers: ["red martin", "blue marten"])
+  expect matcher.score("red martin marten blue", "martin red blue marten") == 1.0
+}

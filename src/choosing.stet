@@ -11,9 +11,10 @@ const max_open_choices = 1 << 12
 // Returns links that share no word. They're the ones that are worth most together, unless the names
 // are too long and repetitive to find those, and then the closest links are taken first.
 pub fn choose(links: [Link], left: [Term], right: [Term]) -> List<Link> {
-  all = without_clashes(links)
-  if all.size == links.size { return all }
-  best_links(links, left, right) else closest_first(links, left, right)
+  closest = closest_first(links, left, right)
+  has_same_words = closest.count(link => link.variation is :same) == max(left.size, right.size)
+  if has_same_words or closest.size == links.size { return closest }
+  best_links(links, left, right) else closest
 }
 
 fn closest_first(links: [Link], left: [Term], right: [Term]) -> List<Link> {
