@@ -240,3 +240,29 @@ test "reordered words score 1 even if that changes which are fillers" {
   matcher = Matcher([], fillers: ["red martin", "blue marten"])
   expect matcher.score("red martin marten blue", "martin red blue marten") == 1.0
 }
+
+fn Matcher.found(self, query: Str, limit: Size = 10, min_score: Score = 0.0) -> List<Int> {
+  @search(query, limit, min_score).map(candidate => Int(candidate.index))
+}
+
+test "a search returns the best names first" {
+  matcher = Matcher(companies, abbreviations)
+  query = "Paper Company, North Field"
+  expect matcher.found(query) == [0, 2, 1, 3, 4]
+  expect matcher.found(query, limit: 2) == [0, 2] and matcher.found(query, min_score: 0.9) == [0]
+  expect matcher.search(query, limit: 1) == [
+    Candidate { index: 0, name: companies[0], comparison: matcher.compare(query, companies[0]) },
+  ]
+}
+
+test "a search may find nothing" {
+  expect Matcher(companies).found(each("", "Unrelated")) == []
+  expect Matcher(companies).found("Acme", limit: 0) == []
+  expect Matcher([]).found("Acme") == []
+}
+
+test "equal scores keep the collection's order, and may equal the minimum" {
+  matcher = Matcher(["Acme Ltd", "", "ACME", "Acme", "acme"])
+  expect matcher.found("Acme", limit: 2) == [2, 3]
+  expect matcher.found("Acme", min_score: 1.0) == [2, 3, 4]
+}

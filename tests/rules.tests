@@ -1,5 +1,5 @@
 // The rules in NOTES.md, as a user of the package sees them.
-import namematch { Matcher, Phrase }
+import namematch { Candidate, Matcher, Phrase }
 import random
 import ./samples { matcher_with_tables, random_name, random_names }
 
@@ -69,4 +69,34 @@ test "any text at all can be compared" (names: List<Text>, a: Text, b: Text) {
   comparison = matcher.compare(a, b)
   expect comparison.score == matcher.compare(b, a).score and 0.0 <= comparison.score <= 1.0
   expect matcher.compare(a, a).left_leftovers.is_empty()
+}
+
+fn plain_search(matcher: Matcher, names: [Text], query: Str) -> List<Candidate> {
+  var all = List<Candidate>()
+  for index, name in names {
+    comparison = matcher.compare(query, name)
+    if comparison.score > 0.0 { all.push(Candidate { index, name, comparison }) }
+  }
+
+  all.sorted_by(candidate => -candidate.comparison.score)
+}
+
+test "a search gives what comparing the query with every name does" (seed: u32) {
+  var rng = random.new(seed)
+  names = random_names(edit rng, 40)
+  matcher = matcher_with_tables(names)
+  for _ in 0..5 {
+    query = random_name(edit rng, most_words: 4)
+    all = plain_search(matcher, names, query)
+    for limit in [1, 3, 100] {
+      expect matcher.search(query, limit) == all.first_items(limit)
+    }
+
+    // A name's own score is the minimum that's likeliest to lose it.
+    for candidate in all {
+      min_score = candidate.comparison.score
+      expect matcher.search(query, 100, min_score)
+        == all.filter(other => other.comparison.score >= min_score)
+    }
+  }
 }
