@@ -18,8 +18,8 @@ pub type Variation =
 pub type Percent = Int where 0 <= it <= 100
 
 pub const abbreviation_similarity = 95
-pub const joined_similarity = 95
-pub const acronym_similarity = 75
+const joined_similarity = 95
+const acronym_similarity = 75
 const initial_similarity = 60
 
 // The words of a name at the positions `from..to`.
@@ -67,7 +67,7 @@ fn can_vary(a: Term, b: Term) -> Bool {
   is_letters(a) and is_letters(b) and not (a.kind is :numeral and b.kind is :numeral)
 }
 
-fn is_letters(term: Term) -> Bool { term.kind is :letters | :numeral }
+pub fn is_letters(term: Term) -> Bool { term.kind is :letters | :numeral }
 
 fn is_initial(letter: Term, word: Term) -> Bool {
   letter.key == word.key[..1] and not letter.is_filler and not word.is_filler
@@ -101,7 +101,7 @@ fn abbreviated(left: Name, right: Name) -> List<Link> {
 }
 
 // Two short forms can differ in a number, even though each agrees with their long form.
-fn can_abbreviate(a: [Term], b: [Term]) -> Bool {
+pub fn can_abbreviate(a: [Term], b: [Term]) -> Bool {
   a.map(term => term.key) != b.map(term => term.key)
     and abbreviations.numbers_agree(numbers_in(a), numbers_in(b))
 }
@@ -111,7 +111,7 @@ fn numbers_in(terms: [Term]) -> List<List<Char>> {
 }
 
 // Links one word of `left` with several neighboring words of `right`.
-fn word_to_run(left: [Term], right: [Term]) -> List<Link> {
+pub fn word_to_run(left: [Term], right: [Term]) -> List<Link> {
   var links = List<Link>()
   for i, word in left {
     for from in 0..right.size - 1 {
@@ -204,6 +204,6 @@ fn part_edits(part: [Char], term: Term) -> Int? {
   typos.count(part, term.key)
 }
 
-fn begins_with(key: [Char], part: [Char]) -> Bool { key.first_items(part.size) == part }
+pub fn begins_with(key: [Char], part: [Char]) -> Bool { key.first_items(part.size) == part }
 
-fn ends_with(key: [Char], part: [Char]) -> Bool { key.last_items(part.size) == part }
+pub fn ends_with(key: [Char], part: [Char]) -> Bool { key.last_items(part.size) == part }

@@ -1,7 +1,7 @@
 // Turns the links that were chosen into a score.
 
 import ./lexicon { Term, weight_of }
-import ./links { Link }
+import ./links { Link, Percent }
 
 // What links are worth, in weight times percent.
 pub data Worth {
@@ -10,6 +10,11 @@ pub data Worth {
   // The same, but as if both sides of a link weighed what the lighter does. Otherwise a common word
   // would become strong evidence by being misspelled, since a misspelling is rare.
   agreement: Int = 0,
+}
+
+// The worth of a link between words that weigh `a` and words that weigh `b`.
+pub fn Worth.new(similarity: Percent, a: Int, b: Int) -> Worth {
+  Worth { explained: similarity * (a + b), agreement: similarity * 2 * min(a, b) }
 }
 
 pub fn Worth.plus(self, other: Worth) -> Worth {
@@ -24,7 +29,7 @@ pub fn Worth.beats(self, other: Worth) -> Bool {
 pub fn worth_of(link: Link, left: [Term], right: [Term]) -> Worth {
   a = weight_of(left[link.left.from..link.left.to])
   b = weight_of(right[link.right.from..link.right.to])
-  Worth { explained: link.similarity * (a + b), agreement: link.similarity * 2 * min(a, b) }
+  Worth(link.similarity, a, b)
 }
 
 pub fn score(chosen: [Link], left: [Term], right: [Term]) -> F64 {

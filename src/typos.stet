@@ -9,7 +9,7 @@ pub fn count(a: [Char], b: [Char]) -> Int? {
 }
 
 // Most short words are one edit from some other word.
-table allowed_edits(longer_size: Size) -> Int {
+pub table allowed_edits(longer_size: Size) -> Int {
   0..=3 => 0
   4..=7 => 1
   else  => 2

@@ -100,3 +100,25 @@ test "a search gives what comparing the query with every name does" (seed: u32) 
     }
   }
 }
+
+test "a search finds a name by each kind of variation alone, in either direction" {
+  (a, b) = each(
+    ("Paper", "paper"),
+    ("Paper", "Caper"),
+    ("Northfield", "Southfield"),
+    ("Москва", "Моска"),
+    ("P", "Paper"),
+    ("NYC", "New York"),
+    ("Corp", "Co"),
+    ("BA", "Bank of America"),
+    ("BankAmerica", "Bank of America"),
+    ("AT&T", "ATT"),
+    ("Northfeild", "North Field"),
+    ("Morthfield", "North Field"),
+  )
+
+  (query, name) = each((a, b), (b, a))
+  matcher = matcher_with_tables([name])
+  score = matcher.compare(query, name).score
+  expect matcher.search(query, min_score: score).map(candidate => candidate.name) == [name]
+}

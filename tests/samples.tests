@@ -3,7 +3,7 @@ import namematch { Matcher }
 import random
 
 const vocabulary = """
-  North Nrth Field Feild Northfield Northfeild Nrothfield Southfield NF N F Paper Papre Pager P
+  North Nrth Field Feild Northfield Northfeild Morthfield Southfield NF N F Paper Papre Pager P
   Co Company Compnay Corp PC NPC NFPC of the & and Bank America BA BOA BankAmerica St Saint Street
   NYC New York NewYork et al Etal 1 2 12 012 13 1.2 1st First dozen V VI VII VIII NorthVIII Café cafe
   """

@@ -1,0 +1,197 @@
+// Finds the names that a query could match, and a ceiling on each one's score, without comparing
+// the query with them all. Every kind of link in links.stet needs a way to be found here.
+
+import ./lexicon { Name, Term, weight_of }
+import ./links
+import ./scoring { Worth }
+import ./typos
+
+// A set of letters. Several letters share each bit, so a set may seem to have a letter that it
+// doesn't, which only costs time.
+type Letters = u32
+
+fn bit_of(letter: Char) -> Letters { u32(1) << (Int(letter) % 32) }
+
+fn letters_of(key: [Char]) -> Letters {
+  var letters: Letters = 0
+  for letter in key { letters |= bit_of(letter) }
+  letters
+}
+
+fn initials_of(terms: [Term]) -> Letters { letters_of(terms.map(term => term.key[0])) }
+
+fn has_all(letters: Letters, wanted: Letters) -> Bool { (wanted & ~letters) == 0 }
+
+fn count_missing(letters: Letters, from: Letters) -> Int { (letters & ~from).count_ones() }
+
+// A distinct word of the collection, and the names that have it.
+type Entry { term: Term, names: List<Size> }
+
+// The same for a phrase from the table of abbreviations.
+type Form { terms: List<Term>, names: List<Size> }
+
+// Enough of a word to rule most others out, kept apart from the entries so that it's quick to scan.
+type Sketch { letters: Letters, first: Char, last: Char, size: Size }
+
+fn sketch_of(key: [Char]) -> Sketch {
+  Sketch { letters: letters_of(key), first: key[0], last: key[key.size - 1], size: key.size }
+}
+
+pub type Index {
+  entries: List<Entry>,
+  sketches: List<Sketch>,   // for each entry
+  initials: List<Letters>,  // for each name
+  weights: List<Int>,       // for each name
+  forms_by_meaning: Map<Size, List<Form>>,
+}
+
+pub fn Index.new(names: [Name]) -> Index {
+  var entries = List<Entry>(), positions = Map<(List<Char>, Bool), Size>()
+  var forms_by_meaning = Map<Size, List<Form>>()
+  for index, name in names {
+    for term in name.terms {
+      at = positions.get_or_insert((term.key, term.is_filler), entries.size)
+      if at == entries.size { entries.push(Entry { term, names: [] }) }
+      add_once(edit entries[at].names, index)
+    }
+
+    for meaning in name.meanings {
+      add_form(
+        edit forms_by_meaning.get_or_insert(meaning.id, []),
+        name.terms[meaning.from..meaning.to],
+        index,
+      )
+    }
+  }
+
+  Index {
+    sketches: entries.map(entry => sketch_of(entry.term.key)),
+    entries,
+    initials: names.map(name => initials_of(name.terms)),
+    weights: names.map(name => weight_of(name.terms)),
+    forms_by_meaning,
+  }
+}
+
+fn add_form(edit forms: List<Form>, terms: [Term], index: Size) {
+  identity = terms.map(term => (term.key, term.is_filler))
+  match forms.find_where(form => form.terms.map(term => (term.key, term.is_filler)) == identity) {
+    some(at) => add_once(edit forms[at].names, index)
+    none => forms.push(Form { terms, names: [index] })
+  }
+}
+
+// A word of the query ends up in only one link, so a name that has something twice is listed once.
+fn add_once(edit names: List<Size>, index: Size) {
+  if names.last() != index { names.push(index) }
+}
+
+// A score, or a ceiling on it, for the name at `index`.
+pub data Rank { score: F64, index: Size }
+
+// Returns a ceiling for each name that has a link with the query. It's what the name would score if
+// its links didn't compete. `names` are the ones that the index was made from.
+pub fn Index.ceilings(self, query: Name, names: [Name]) -> List<Rank> {
+  var totals = List.filled(names.size, Worth {})
+  for at, word in query.terms {
+    @add_links_to_words(query.terms[at..], edit totals)
+    @add_links_to_runs(word, names, edit totals)
+  }
+
+  @add_abbreviations(query, edit totals)
+
+  query_weight = weight_of(query.terms)
+  var ranks = List<Rank>()
+  for index, total in totals {
+    if total.agreement == 0 { continue }
+
+    // Links that compete for a word can add up to more than the names weigh.
+    unexplained = max(100 * (query_weight + @weights[index]) - total.explained, 0)
+    ranks.push(Rank { score: scoring.share_of(total.agreement, unexplained), index })
+  }
+
+  ranks
+}
+
+// Adds the links between the first one or more of `terms` and a single word of a name.
+fn Index.add_links_to_words(self, terms: [Term], edit totals: [Worth]) {
+  word = terms[0]
+  (own, next) = (sketch_of(word.key), sketch_of(terms[min(1, terms.size - 1)].key))
+  available = letters_of(terms.flat_map(term => term.key))
+  for at, other in @sketches {
+    // The other word may have `word` as its initial or its first part, or the next term as its last
+    // part. Or it may be made of pieces of the terms, as an acronym is.
+    could_begin_with_word = (other.first == own.first) & has_all(other.letters, own.letters)
+    could_end_with_next = (other.last == next.last) & has_all(other.letters, next.letters)
+    could_be_spelled = (other.first == own.first) & has_all(available, other.letters)
+    could_have_parts = could_begin_with_word | could_end_with_next | could_be_spelled
+    if not could_have_parts and not could_be_typo(own, other) { continue }
+
+    entry = @entries[at]
+    if links.word_to_word(word, entry.term) is some((_, similarity)) {
+      add(Worth(similarity, word.weight, entry.term.weight), entry.names, edit totals)
+    }
+
+    for run in links.runs_at_start(entry.term, terms) {
+      worth = Worth(run.similarity, weight_of(terms[..run.size]), entry.term.weight)
+      add(worth, entry.names, edit totals)
+    }
+  }
+}
+
+// Each edit changes the size by at most one, and takes at most one letter away.
+fn could_be_typo(a: Sketch, b: Sketch) -> Bool {
+  edits = typos.allowed_edits(max(a.size, b.size))
+  (count_missing(a.letters, b.letters) <= edits)
+    & (count_missing(b.letters, a.letters) <= edits)
+    & ((a.size - b.size).abs() <= edits)
+}
+
+// Adds the links between `word` and several words of a name.
+fn Index.add_links_to_runs(self, word: Term, names: [Name], edit totals: [Worth]) {
+  if word.key.size < 2 or not links.is_letters(word) { return }
+  alone = [word]
+  for index in @names_with_parts_of(word) {
+    terms = names[index].terms
+    for link in links.word_to_run(alone, terms) {
+      totals[index] = totals[index].plus(scoring.worth_of(link, alone, terms))
+    }
+  }
+}
+
+// The names that have the start or the end of `word` as a word, or all of its letters as initials.
+fn Index.names_with_parts_of(self, word: Term) -> List<Size> {
+  own = sketch_of(word.key)
+  var found = List<Size>()
+  for at, other in @sketches {
+    if not has_all(own.letters, other.letters) or other.size >= own.size { continue }
+    part = @entries[at].term.key
+    if links.begins_with(word.key, part) or links.ends_with(word.key, part) {
+      found.extend(@entries[at].names)
+    }
+  }
+
+  for index, initials in @initials {
+    if has_all(initials, own.letters) { found.push(index) }
+  }
+
+  found.sort()
+  found.dedup()
+  found
+}
+
+fn Index.add_abbreviations(self, query: Name, edit totals: [Worth]) {
+  for meaning in query.meanings {
+    terms = query.terms[meaning.from..meaning.to]
+    forms = @forms_by_meaning.get(meaning.id) else continue
+    for form in forms {
+      if not links.can_abbreviate(terms, form.terms) { continue }
+      worth = Worth(links.abbreviation_similarity, weight_of(terms), weight_of(form.terms))
+      add(worth, form.names, edit totals)
+    }
+  }
+}
+
+fn add(worth: Worth, names: [Size], edit totals: [Worth]) {
+  for index in names { totals[index] = totals[index].plus(worth) }
+}
