@@ -266,3 +266,10 @@ test "equal scores keep the collection's order, and may equal the minimum" {
   expect matcher.found("Acme", limit: 2) == [2, 3]
   expect matcher.found("Acme", min_score: 1.0) == [2, 3, 4]
 }
+
+test "an acronym of three letters is better evidence than a short typo, or one of two letters" {
+  matcher = Matcher(["Şuşa", "United States of America"], fillers: ["of"])
+  expect matcher.found("USA") == [1, 0]
+  expect matcher.compare("USA", "United States of America").pairings[0].similarity == 0.9
+  expect matcher.compare("US", "United States").pairings[0].similarity == 0.7
+}

@@ -19,7 +19,6 @@ pub type Percent = Int where 0 <= it <= 100
 
 pub const abbreviation_similarity = 95
 const joined_similarity = 95
-const acronym_similarity = 75
 const initial_similarity = 60
 
 // The words of a name at the positions `from..to`.
@@ -142,7 +141,7 @@ pub fn runs_at_start(word: Term, terms: [Term]) -> List<Run> {
 
   if not word.is_filler {
     for size in spelling_sizes(word.key, terms, _ => 1) {
-      runs.push(Run { size, variation: :acronym, similarity: acronym_similarity })
+      runs.push(Run { size, variation: :acronym, similarity: acronym_similarity(word.key.size) })
     }
   }
 
@@ -153,6 +152,11 @@ pub fn runs_at_start(word: Term, terms: [Term]) -> List<Run> {
   }
 
   runs
+}
+
+// Two initials often agree by chance, and three seldom do.
+fn acronym_similarity(letters: Size) -> Percent {
+  if letters > 2 { 90 } else { 70 }
 }
 
 // Returns each count of leading terms, from 2 up, that spell `key` when each gives its first
