@@ -16,6 +16,7 @@ pub table allowed_edits(longer_size: Size) -> Int {
 }
 
 // With so few edits, trying each of them at the first difference is faster than filling a table.
+// allow(deep-input): each call has one edit fewer, and there are at most two.
 fn is_within(a: [Char], b: [Char], edits: Size) -> Bool {
   decreases edits
 
