@@ -37,6 +37,12 @@ pub fn Matcher.new(
 
 // Pairs up the words of two names, which needn't be in the collection.
 pub fn Matcher.compare(self, left: Str, right: Str) -> Comparison {
+  claim comparing.accounts_for_each_word(
+    result,
+    @lexicon.read(left).terms.size,
+    @lexicon.read(right).terms.size,
+  )
+
   (a, b) = (@lexicon.read(left), @lexicon.read(right))
   comparing.describe(comparing.align(a, b), a, b)
 }

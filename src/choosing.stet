@@ -11,10 +11,19 @@ const max_open_choices = 1 << 12
 // Returns links that share no word. They're the ones that are worth most together, unless the names
 // are too long and repetitive to find those, and then the closest links are taken first.
 pub fn choose(links: [Link], left: [Term], right: [Term]) -> List<Link> {
+  claim share_no_word(result)
+
   closest = closest_first(links, left, right)
   has_same_words = closest.count(link => link.variation is :same) == max(left.size, right.size)
   if has_same_words or closest.size == links.size { return closest }
   best_links(links, left, right) else closest
+}
+
+pub spec fn share_no_word(links: [Link]) -> Bool {
+  every at: Int {
+    links.count(link => link.left.covers(at)) <= 1
+      and links.count(link => link.right.covers(at)) <= 1
+  }
 }
 
 fn closest_first(links: [Link], left: [Term], right: [Term]) -> List<Link> {
@@ -25,8 +34,12 @@ fn closest_first(links: [Link], left: [Term], right: [Term]) -> List<Link> {
 
 // Keeps each link that shares no word with one that was kept before it.
 fn without_clashes(links: [Link]) -> List<Link> {
+  claim share_no_word(result)
+
   var kept = List<Link>()
   for link in links {
+    invariant share_no_word(kept)
+
     if not kept.any(other => clash(link, other)) { kept.push(link) }
   }
 
@@ -39,6 +52,7 @@ fn overlap(a: Span, b: Span) -> Bool { a.from < b.to and b.from < a.to }
 
 // Links for the left words up to some position.
 type Plan { worth: Worth = Worth {}, links: List<Link> = [] }
+  claim share_no_word(@links)
 
 // The best plan for each set of right words that it uses up, with a bit for each word.
 type Plans = Map<u64, Plan>
@@ -46,6 +60,8 @@ type Plans = Map<u64, Plan>
 // Goes through the left words in order. Two plans that leave the same right words free can be
 // finished in the same ways, so only the better one is kept.
 fn best_links(links: [Link], left: [Term], right: [Term]) -> List<Link>? {
+  claim if result is some(best) { share_no_word(best) }
+
   if right.size > 64 { return none }
   var starting_at = List.filled(left.size, List<Link>())
   for link in links { starting_at[link.left.from].push(link) }
@@ -64,13 +80,17 @@ fn best_links(links: [Link], left: [Term], right: [Term]) -> List<Link>? {
     if open.size > max_open_choices { return none }
     for used, plan in open {
       for link in starting_at[at] {
-        (bits, next) = (bits_of(link.right), link.left.to)
-        if (used & bits) != 0 { continue }
-        worth = plan.worth.plus(worth_of(link, left, right))
-        offer(edit plans[next], (used | bits) & wanted[next], worth, () => plan.links + [link])
+        if plan.links.any(other => clash(link, other)) { continue }
+        next = link.left.to
+        longer = Plan {
+          worth: plan.worth.plus(worth_of(link, left, right)),
+          links: plan.links + [link],
+        }
+
+        offer(edit plans[next], (used | bits_of(link.right)) & wanted[next], longer)
       }
 
-      offer(edit plans[at + 1], used & wanted[at + 1], plan.worth, () => plan.links)
+      offer(edit plans[at + 1], used & wanted[at + 1], plan)
     }
   }
 
@@ -78,9 +98,9 @@ fn best_links(links: [Link], left: [Term], right: [Term]) -> List<Link>? {
   best.links
 }
 
-fn offer(edit plans: Plans, used: u64, worth: Worth, links: fn() -> List<Link>) {
-  if plans.get(used) is some(rival) and not worth.beats(rival.worth) { return }
-  plans[used] = Plan { worth, links: links() }
+fn offer(edit plans: Plans, used: u64, take plan: Plan) {
+  if plans.get(used) is some(rival) and not plan.worth.beats(rival.worth) { return }
+  plans[used] = plan
 }
 
 fn bits_of(span: Span) -> u64 {

@@ -16,6 +16,8 @@ pub data Phrase {
   to: Size,
 }
 
+fn Phrase.covers(self, word: Int) -> Bool { @from <= word < @to }
+
 // The similarity is above 0, and is 1 only for the same word.
 pub data Pairing { left: Phrase, right: Phrase, variation: Variation, similarity: F64 }
 
@@ -29,7 +31,8 @@ pub data Comparison {
   right_leftovers: List<Phrase>,
 }
 
-pub data Alignment { score: F64, chosen: List<Link> }
+pub type Alignment { pub readonly score: F64, chosen: List<Link> }
+  claim choosing.share_no_word(@chosen)
 
 // The work is always done with the names in the same order, so that a tie between two choices of
 // links can't be settled differently when they're swapped.
@@ -50,24 +53,67 @@ fn align_in_order(left: Name, right: Name) -> Alignment {
 }
 
 pub fn describe(alignment: Alignment, left: Name, right: Name) -> Comparison {
+  claim accounts_for_each_word(result, left.terms.size, right.terms.size)
+
   chosen = alignment.chosen.sorted_by(link => link.left.from)
+  pairings = chosen.map(link => Pairing {
+    left: phrase(left, link.left),
+    right: phrase(right, link.right),
+    variation: link.variation,
+    similarity: F64(link.similarity) / 100.0,
+  })
+
+  prove every word: Int {
+    pairings.count(pairing => pairing.left.covers(word))
+      == chosen.count(link => link.left.covers(word))
+  }
+
+  prove every word: Int {
+    pairings.count(pairing => pairing.right.covers(word))
+      == chosen.count(link => link.right.covers(word))
+  }
+
+  prove choosing.share_no_word(chosen)
+
   Comparison {
     score: alignment.score,
-    pairings: chosen.map(link => Pairing {
-      left: phrase(left, link.left),
-      right: phrase(right, link.right),
-      variation: link.variation,
-      similarity: F64(link.similarity) / 100.0,
-    }),
-    left_leftovers: leftovers(left, chosen.map(link => link.left)),
-    right_leftovers: leftovers(right, chosen.map(link => link.right)),
+    pairings,
+    left_leftovers: leftovers(left, pairings.map(pairing => pairing.left)),
+    right_leftovers: leftovers(right, pairings.map(pairing => pairing.right)),
   }
 }
 
-fn leftovers(name: Name, paired: [Span]) -> List<Phrase> {
+// Each word of each name is in exactly one pairing or leftover.
+pub spec fn accounts_for_each_word(
+  comparison: Comparison,
+  left_size: Int,
+  right_size: Int,
+) -> Bool {
+  (every word in 0..left_size {
+    comparison.pairings.count(pairing => pairing.left.covers(word))
+        + comparison.left_leftovers.count(phrase => phrase.covers(word))
+      == 1
+  })
+    and every word in 0..right_size {
+      comparison.pairings.count(pairing => pairing.right.covers(word))
+          + comparison.right_leftovers.count(phrase => phrase.covers(word))
+        == 1
+    }
+}
+
+fn leftovers(name: Name, paired: [Phrase]) -> List<Phrase> {
+  claim every word in 0..name.terms.size {
+    result.count(phrase => phrase.covers(word)) == Int(not paired.any(other => other.covers(word)))
+  }
+
   var found = List<Phrase>()
   for at in 0..name.terms.size {
-    if not paired.any(span => span.covers(at)) { found.push(phrase(name, links.one_word(at))) }
+    invariant every word in 0..name.terms.size {
+      found.count(phrase => phrase.covers(word))
+        == Int(word < at and not paired.any(other => other.covers(word)))
+    }
+
+    if not paired.any(other => other.covers(at)) { found.push(phrase(name, links.one_word(at))) }
   }
 
   found
