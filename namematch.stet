@@ -43,6 +43,10 @@ pub fn Matcher.compare(self, left: Str, right: Str) -> Comparison {
     @lexicon.read(right).terms.size,
   )
 
+  claim every pairing in result.pairings {
+    comparing.keeps_numbers(pairing, @lexicon.read(left), @lexicon.read(right))
+  }
+
   (a, b) = (@lexicon.read(left), @lexicon.read(right))
   comparing.describe(comparing.align(a, b), a, b)
 }

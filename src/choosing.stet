@@ -12,6 +12,7 @@ const max_open_choices = 1 << 12
 // are too long and repetitive to find those, and then the closest links are taken first.
 pub fn choose(links: [Link], left: [Term], right: [Term]) -> List<Link> {
   claim share_no_word(result)
+  claim every link in result { links.has(link) }
 
   closest = closest_first(links, left, right)
   has_same_words = closest.count(link => link.variation is :same) == max(left.size, right.size)
@@ -35,6 +36,7 @@ fn closest_first(links: [Link], left: [Term], right: [Term]) -> List<Link> {
 // Keeps each link that shares no word with one that was kept before it.
 fn without_clashes(links: [Link]) -> List<Link> {
   claim share_no_word(result)
+  claim every link in result { links.has(link) }
 
   var kept = List<Link>()
   for link in links {
@@ -60,11 +62,19 @@ type Plans = Map<u64, Plan>
 // Goes through the left words in order. Two plans that leave the same right words free can be
 // finished in the same ways, so only the better one is kept.
 fn best_links(links: [Link], left: [Term], right: [Term]) -> List<Link>? {
-  claim if result is some(best) { share_no_word(best) }
+  claim if result is some(best) {
+    share_no_word(best) and every link in best { links.has(link) }
+  }
 
   if right.size > 64 { return none }
   var starting_at = List.filled(left.size, List<Link>())
-  for link in links { starting_at[link.left.from].push(link) }
+  for link in links {
+    invariant every group in starting_at {
+      every other in group { links.has(other) }
+    }
+
+    starting_at[link.left.from].push(link)
+  }
 
   // It no longer matters whether a right word is free once no later link could use it.
   var wanted = List.filled(left.size + 1, u64(0))
@@ -76,10 +86,17 @@ fn best_links(links: [Link], left: [Term], right: [Term]) -> List<Link>? {
   var plans = List.filled(left.size + 1, Plans())
   plans[0][0] = Plan {}
   for at in 0..left.size {
+    invariant every layer in plans { only_use(layer, links) }
+
     open = replace(edit plans[at], Plans())
     if open.size > max_open_choices { return none }
+    prove only_use(open, links)
     for used, plan in open {
+      invariant every layer in plans { only_use(layer, links) }
+
       for link in starting_at[at] {
+        invariant every layer in plans { only_use(layer, links) }
+
         if plan.links.any(other => clash(link, other)) { continue }
         next = link.left.to
         longer = Plan {
@@ -87,6 +104,7 @@ fn best_links(links: [Link], left: [Term], right: [Term]) -> List<Link>? {
           links: plan.links + [link],
         }
 
+        prove every other in longer.links { links.has(other) }
         offer(edit plans[next], (used | bits_of(link.right)) & wanted[next], longer)
       }
 
@@ -96,6 +114,12 @@ fn best_links(links: [Link], left: [Term], right: [Term]) -> List<Link>? {
 
   best = plans[left.size].get(0) else panic("skipping every word is always a plan")
   best.links
+}
+
+spec fn only_use(plans: Plans, links: [Link]) -> Bool {
+  every _, plan in plans {
+    every link in plan.links { links.has(link) }
+  }
 }
 
 fn offer(edit plans: Plans, used: u64, take plan: Plan) {

@@ -31,12 +31,14 @@ pub data Comparison {
   right_leftovers: List<Phrase>,
 }
 
-pub type Alignment { pub readonly score: F64, chosen: List<Link> }
+pub type Alignment { pub readonly score: F64, pub readonly chosen: List<Link> }
   claim choosing.share_no_word(@chosen)
 
 // The work is always done with the names in the same order, so that a tie between two choices of
 // links can't be settled differently when they're swapped.
 pub fn align(left: Name, right: Name) -> Alignment {
+  claim every link in result.chosen { links.keeps_numbers(link, left.terms, right.terms) }
+
   if goes_first(left, right) { return align_in_order(left, right) }
   swapped = align_in_order(right, left)
   Alignment { score: swapped.score, chosen: swapped.chosen.map(link => link.mirrored()) }
@@ -48,12 +50,17 @@ fn goes_first(a: Name, b: Name) -> Bool {
 }
 
 fn align_in_order(left: Name, right: Name) -> Alignment {
+  claim every link in result.chosen { links.keeps_numbers(link, left.terms, right.terms) }
+
   chosen = choosing.choose(links.find(left, right), left.terms, right.terms)
   Alignment { score: scoring.score(chosen, left.terms, right.terms), chosen }
 }
 
 pub fn describe(alignment: Alignment, left: Name, right: Name) -> Comparison {
   claim accounts_for_each_word(result, left.terms.size, right.terms.size)
+  claim if every link in alignment.chosen { links.keeps_numbers(link, left.terms, right.terms) } {
+    every pairing in result.pairings { keeps_numbers(pairing, left, right) }
+  }
 
   chosen = alignment.chosen.sorted_by(link => link.left.from)
   pairings = chosen.map(link => Pairing {
@@ -99,6 +106,13 @@ pub spec fn accounts_for_each_word(
           + comparison.right_leftovers.count(phrase => phrase.covers(word))
         == 1
     }
+}
+
+pub spec fn keeps_numbers(pairing: Pairing, left: Name, right: Name) -> Bool {
+  (a, b) = (pairing.left, pairing.right)
+  a.from <= a.to <= left.terms.size
+    and b.from <= b.to <= right.terms.size
+    and links.same_numbers(left.terms[a.from..a.to], right.terms[b.from..b.to], pairing.variation)
 }
 
 fn leftovers(name: Name, paired: [Phrase]) -> List<Phrase> {

@@ -33,7 +33,36 @@ pub data Link { left: Span, right: Span, variation: Variation, similarity: Perce
 
 pub fn Link.mirrored(self) -> Link { Link { ..self, left: @right, right: @left } }
 
+// Each number on either side of the link is on its other side too. The one exception is a number
+// that the caller's table spells out, and then the other side has no number at all.
+pub spec fn keeps_numbers(link: Link, left: [Term], right: [Term]) -> Bool {
+  link.left.from <= link.left.to <= left.size
+    and link.right.from <= link.right.to <= right.size
+    and same_numbers(
+      left[link.left.from..link.left.to],
+      right[link.right.from..link.right.to],
+      link.variation,
+    )
+}
+
+pub spec fn same_numbers(a: [Term], b: [Term], variation: Variation) -> Bool {
+  (variation is :abbreviation and (has_no_number(a) or has_no_number(b)))
+    or (has_numbers_of(a, b) and has_numbers_of(b, a))
+}
+
+spec fn has_no_number(terms: [Term]) -> Bool {
+  every term in terms { term.kind is not :number }
+}
+
+spec fn has_numbers_of(a: [Term], b: [Term]) -> Bool {
+  every term in b {
+    term.kind is not :number or any other in a { other.key == term.key }
+  }
+}
+
 pub fn find(left: Name, right: Name) -> List<Link> {
+  claim every link in result { keeps_numbers(link, left.terms, right.terms) }
+
   single_words(left.terms, right.terms)
     + abbreviated(left, right)
     + word_to_run(left.terms, right.terms)
@@ -41,6 +70,8 @@ pub fn find(left: Name, right: Name) -> List<Link> {
 }
 
 fn single_words(left: [Term], right: [Term]) -> List<Link> {
+  claim every link in result { keeps_numbers(link, left, right) }
+
   var links = List<Link>()
   for i, a in left {
     for j, b in right {
@@ -82,6 +113,8 @@ fn typo_similarity(edits: Size, letters: Size) -> Percent {
 
 // Links phrases that the table gives the same meaning.
 fn abbreviated(left: Name, right: Name) -> List<Link> {
+  claim every link in result { keeps_numbers(link, left.terms, right.terms) }
+
   var links = List<Link>()
   for a in left.meanings {
     for b in right.meanings {
@@ -101,6 +134,8 @@ fn abbreviated(left: Name, right: Name) -> List<Link> {
 
 // Two short forms can differ in a number, even though each agrees with their long form.
 pub fn can_abbreviate(a: [Term], b: [Term]) -> Bool {
+  claim if result { same_numbers(a, b, :abbreviation) }
+
   a.map(term => term.key) != b.map(term => term.key)
     and abbreviations.numbers_agree(numbers_in(a), numbers_in(b))
 }
@@ -111,6 +146,8 @@ fn numbers_in(terms: [Term]) -> List<List<Char>> {
 
 // Links one word of `left` with several neighboring words of `right`.
 pub fn word_to_run(left: [Term], right: [Term]) -> List<Link> {
+  claim every link in result { keeps_numbers(link, left, right) }
+
   var links = List<Link>()
   for i, word in left {
     for from in 0..right.size - 1 {
@@ -132,6 +169,10 @@ pub data Run { size: Size, variation: Variation, similarity: Percent }
 
 // Returns the ways in which `word` stands for the first few of `terms`.
 pub fn runs_at_start(word: Term, terms: [Term]) -> List<Run> {
+  claim every run in result {
+    word.kind is not :number and run.size <= terms.size and has_no_number(terms[..run.size])
+  }
+
   var runs = List<Run>()
   if terms.size < 2 or not is_letters(word) or not is_letters(terms[0]) { return runs }
 
@@ -163,6 +204,10 @@ fn acronym_similarity(letters: Size) -> Percent {
 // `piece_size` letters. A filler in the middle may be passed over, as "the" is in "DOI" for
 // "Department of the Interior".
 fn spelling_sizes(key: [Char], terms: [Term], piece_size: fn(Term) -> Size) -> List<Size> {
+  claim every size in result {
+    size <= terms.size and every at in 1..size { terms[at].kind is not :number }
+  }
+
   first = terms[0].key[..piece_size(terms[0])]
   if first.size >= key.size or not begins_with(key, first) { return [] }
 
