@@ -47,6 +47,8 @@ pub fn Matcher.compare(self, left: Str, right: Str) -> Comparison {
     comparing.keeps_numbers(pairing, @lexicon.read(left), @lexicon.read(right))
   }
 
+  claim comparing.has_fair_score(result, @lexicon.read(left), @lexicon.read(right))
+
   (a, b) = (@lexicon.read(left), @lexicon.read(right))
   comparing.describe(comparing.align(a, b), a, b)
 }

@@ -37,6 +37,7 @@ pub type Alignment { pub readonly score: F64, pub readonly chosen: List<Link> }
 // The work is always done with the names in the same order, so that a tie between two choices of
 // links can't be settled differently when they're swapped.
 pub fn align(left: Name, right: Name) -> Alignment {
+  claim scoring.is_fair(result.score, result.chosen, left.terms, right.terms)
   claim every link in result.chosen { links.keeps_numbers(link, left.terms, right.terms) }
 
   if goes_first(left, right) { return align_in_order(left, right) }
@@ -50,6 +51,7 @@ fn goes_first(a: Name, b: Name) -> Bool {
 }
 
 fn align_in_order(left: Name, right: Name) -> Alignment {
+  claim scoring.is_fair(result.score, result.chosen, left.terms, right.terms)
   claim every link in result.chosen { links.keeps_numbers(link, left.terms, right.terms) }
 
   chosen = choosing.choose(links.find(left, right), left.terms, right.terms)
@@ -57,6 +59,10 @@ fn align_in_order(left: Name, right: Name) -> Alignment {
 }
 
 pub fn describe(alignment: Alignment, left: Name, right: Name) -> Comparison {
+  claim if scoring.is_fair(alignment.score, alignment.chosen, left.terms, right.terms) {
+    has_fair_score(result, left, right)
+  }
+
   claim accounts_for_each_word(result, left.terms.size, right.terms.size)
   claim if every link in alignment.chosen { links.keeps_numbers(link, left.terms, right.terms) } {
     every pairing in result.pairings { keeps_numbers(pairing, left, right) }
@@ -113,6 +119,19 @@ pub spec fn keeps_numbers(pairing: Pairing, left: Name, right: Name) -> Bool {
   a.from <= a.to <= left.terms.size
     and b.from <= b.to <= right.terms.size
     and links.same_numbers(left.terms[a.from..a.to], right.terms[b.from..b.to], pairing.variation)
+}
+
+// The same as `scoring.is_fair`, in terms of what the caller sees.
+pub spec fn has_fair_score(comparison: Comparison, left: Name, right: Name) -> Bool {
+  is_left_spare = any at, term in left.terms {
+    term.kind is :number and every pairing in comparison.pairings { not pairing.left.covers(at) }
+  }
+
+  is_right_spare = any at, term in right.terms {
+    term.kind is :number and every pairing in comparison.pairings { not pairing.right.covers(at) }
+  }
+
+  0.0 <= comparison.score <= if is_left_spare and is_right_spare { 0.5 } else { 1.0 }
 }
 
 fn leftovers(name: Name, paired: [Phrase]) -> List<Phrase> {

@@ -33,6 +33,8 @@ pub fn worth_of(link: Link, left: [Term], right: [Term]) -> Worth {
 }
 
 pub fn score(chosen: [Link], left: [Term], right: [Term]) -> F64 {
+  claim is_fair(result, chosen, left, right)
+
   var worth = Worth {}
   for link in chosen { worth = worth.plus(worth_of(link, left, right)) }
 
@@ -41,7 +43,22 @@ pub fn score(chosen: [Link], left: [Term], right: [Term]) -> F64 {
   if has_number_conflict(chosen, left, right) { share / 2.0 } else { share }
 }
 
+// A score is from 0 to 1, and is at most a half if each name has a number that wasn't paired.
+pub spec fn is_fair(score: F64, chosen: [Link], left: [Term], right: [Term]) -> Bool {
+  is_left_spare = any at, term in left {
+    term.kind is :number and every link in chosen { not link.left.covers(at) }
+  }
+
+  is_right_spare = any at, term in right {
+    term.kind is :number and every link in chosen { not link.right.covers(at) }
+  }
+
+  0.0 <= score <= if is_left_spare and is_right_spare { 0.5 } else { 1.0 }
+}
+
 pub fn share_of(agreement: Size, unexplained: Size) -> F64 {
+  claim 0.0 <= result <= 1.0
+
   if agreement == 0 { 0.0 } else { F64(agreement) / F64(agreement + unexplained) }
 }
 
