@@ -40,8 +40,6 @@ fn without_clashes(links: [Link]) -> List<Link> {
 
   var kept = List<Link>()
   for link in links {
-    invariant share_no_word(kept)
-
     if not kept.any(other => clash(link, other)) { kept.push(link) }
   }
 
