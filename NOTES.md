@@ -19,3 +19,21 @@
 4. A score is from 0 to 1, and names with the same words in any order score 1.
 5. A rarer word never weighs less than a commoner one, unless the caller's tables make it lighter.
 6. A search never misses a better name: it gives what comparing the query with every name would.
+
+## Other rules that a user would notice
+- A name with no words scores 0, even against itself.
+- Letters and digits are separate words, so "A380" is the same as "A 380". Numbers can be reordered
+  like any words, so "2 x 4" is the same as "4 x 2".
+- A `.`, `,`, `/` or `:` between digits is part of the number, and a hyphen isn't. A minus sign or a
+  point counts only at the start of a word: "-20" isn't 20, but "F-16" has 16.
+- A raised digit or a fraction is a number of its own, so "10²" isn't 102.
+- An apostrophe inside a word is dropped, and so are invisible characters.
+- A symbol such as `&`, `+` or `™` is a word, and always a filler. A table can abbreviate with one.
+- A filler of several words applies only where they're together. One with no words is ignored.
+- Joined words and acronyms cover neighboring words in order. They may pass over a filler, but never
+  a number.
+- A filler is never an acronym or an initial, and has no initial. One of under 5 letters has no typos.
+- Two short forms of one long form are paired. Two long forms of one short form aren't.
+- A one-word abbreviation weighs no more than what it stands for.
+- A word that isn't in the collection weighs the most. With no collection, all words but fillers weigh
+  the same.
