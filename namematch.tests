@@ -273,3 +273,20 @@ test "an acronym of three letters is better evidence than a short typo, or one o
   expect matcher.compare("USA", "United States of America").pairings[0].similarity == 0.9
   expect matcher.compare("US", "United States").pairings[0].similarity == 0.7
 }
+
+test "an abbreviation of an abbreviation is as light as it, whichever is listed first" {
+  names: List<Text> = [
+    "Alpha Corporation", "Beta Corporation", "Gamma Corporation", "Delta Corporation",
+  ]
+  table: List<(Text, Text)> = [("Co", "Corp"), ("Corp", "Corporation")]
+  matcher = Matcher(names, each(table, table.reversed()))
+  expect matcher.score(each("Beta Co", "Beta Corp"), "Beta").to_fixed(3) == "0.784"
+}
+
+test "a tie between two meanings goes to the earlier word, whichever is listed first" {
+  table: List<(Text, Text)> = [("Doz", "12"), ("Doz", "Dozen")]
+  matcher = Matcher([], each(table, table.reversed()))
+  (a, b) = ("Doz Eggs Size 3", "12 Eggs Dozen")
+  expect matcher.score(a, b).to_fixed(3) == "0.557"
+  expect matcher.outline(a, b) == "Doz=12 abbreviation; Eggs=Eggs same; <Size; <3; >Dozen"
+}
