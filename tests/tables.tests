@@ -1,0 +1,50 @@
+// The rules about the caller's tables, on random tables.
+import namematch { Matcher }
+import random
+
+// With so few words, entries often form chains and circles, and share a short or a long form.
+const vocabulary: List<Text> = [
+  "Co", "Corp", "Company", "Ltd", "Limited", "Doz", "Dozen", "12", "&",
+]
+
+fn random_phrase(edit rng: random.Rng, most_words: Size) -> Text {
+  List.filled_by(rng.between(1, most_words), _ => vocabulary[rng.below(vocabulary.size)]).join(" ")
+}
+
+// Most entries have one word on a side.
+fn random_entry(edit rng: random.Rng) -> Text {
+  most_words = if rng.chance(0.3) { 3 } else { 1 }
+  random_phrase(edit rng, most_words)
+}
+
+data Sample { names: List<Text>, abbreviations: List<(Text, Text)>, fillers: List<Text> }
+
+fn random_sample(edit rng: random.Rng) -> Sample {
+  entries = List.filled_by(rng.below(12), _ => (random_entry(edit rng), random_entry(edit rng)))
+  Sample {
+    names: List.filled_by(rng.below(12), _ => random_phrase(edit rng, 4)),
+    abbreviations: entries.filter(((short, long)) => not changes_a_number(short, long)),
+    fillers: List.filled_by(rng.below(4), _ => random_entry(edit rng)),
+  }
+}
+
+// A matcher refuses such an entry.
+fn changes_a_number(short: Str, long: Str) -> Bool {
+  (a, b) = (short.count("12"), long.count("12"))
+  a > 0 and b > 0 and a != b
+}
+
+fn Sample.matcher(self) -> Matcher { Matcher(@names, @abbreviations, @fillers) }
+
+test "the order of the entries in the tables never changes a comparison" (seed: u32) {
+  var rng = random.new(seed), sample = random_sample(edit rng)
+  matcher = sample.matcher()
+  rng.shuffle(edit sample.abbreviations)
+  rng.shuffle(edit sample.fillers)
+  shuffled = sample.matcher()
+  for _ in 0..30 {
+    // With the 3, it matters whether a 12 is left over.
+    (a, b) = ("{random_phrase(edit rng, 4)} 3", random_phrase(edit rng, 4))
+    expect shuffled.compare(a, b) == matcher.compare(a, b)
+  }
+}
