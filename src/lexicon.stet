@@ -43,7 +43,7 @@ pub fn Lexicon.new(
     unseen_weight: rarity(0, names.size),
   }
 
-  for entry in abbreviated { lexicon.limit_weight(entry) }
+  lexicon.limit_weights(abbreviated)
   lexicon
 }
 
@@ -62,10 +62,28 @@ fn learn_weights(names: [Text]) -> Map<List<Char>, Weight> {
 }
 
 // "Co" isn't distinctive just because the collection always spells out "Company".
-fn Lexicon.limit_weight(edit self, entry: Abbreviation) {
-  [short] = words.split(entry.short) else return
-  long_weight = words.split(entry.long).sum(word => Int(@weight(word.key)))
-  if long_weight < @weight(short.key) { @weights[short.key] = long_weight }
+// A long form may have short forms in it, so an entry is looked at again whenever one of those gets
+// lighter. Weights only fall, so this ends even if the entries go round in a circle.
+fn Lexicon.limit_weights(edit self, entries: [Abbreviation]) {
+  dependents = entries_by_long_word(entries)
+  var waiting = List.filled_by(entries.size, at => at)
+  while waiting.pop() is some(at) {
+    [short] = words.split(entries[at].short) else continue
+    long_weight = words.split(entries[at].long).sum(word => Int(@weight(word.key)))
+    if long_weight >= @weight(short.key) { continue }
+    @weights[short.key] = long_weight
+    if dependents.get(short.key) is some(affected) { waiting.extend(affected) }
+  }
+}
+
+// For each word, the positions of the entries that have it in their long form.
+fn entries_by_long_word(entries: [Abbreviation]) -> Map<List<Char>, List<Size>> {
+  var found = Map<List<Char>, List<Size>>()
+  for at, entry in entries {
+    for word in words.split(entry.long) { found.get_or_insert(word.key, []).push(at) }
+  }
+
+  found
 }
 
 fn filler_table(fillers: [Text]) -> PhraseTable {
