@@ -19,6 +19,7 @@
 4. A score is from 0 to 1, and names with the same words in any order score 1.
 5. A rarer word never weighs less than a commoner one, unless the caller's tables make it lighter.
 6. A search never misses a better name: it gives what comparing the query with every name would.
+7. The order of the entries in the caller's tables never changes a score.
 
 ## Other rules that a user would notice
 - A name with no words scores 0, even against itself.

@@ -129,6 +129,8 @@ fn abbreviated(left: Name, right: Name) -> List<Link> {
     }
   }
 
+  // The first of two equally good links is chosen, so their order mustn't come from the table's.
+  links.sort_by(link => (link.left.from, link.left.to, link.right.from, link.right.to))
   links
 }
 
