@@ -290,3 +290,45 @@ test "a tie between two meanings goes to the earlier word, whichever is listed f
   expect matcher.score(a, b).to_fixed(3) == "0.557"
   expect matcher.outline(a, b) == "Doz=12 abbreviation; Eggs=Eggs same; <Size; <3; >Dozen"
 }
+
+const ltd: List<(Text, Text)> = [("Ltd", "Limited")]
+
+test "an abbreviation of a filler counts for as little" {
+  matcher = Matcher([], ltd, fillers: ["Limited"])
+  expect matcher.score("Acme Ltd", "Acme").to_fixed(3) == "0.932"
+  expect matcher.score("Acme Ltd", "Zenith Ltd").to_fixed(3) == "0.127"
+  expect matcher.score("Acme Ltd", "Acme Limited").to_fixed(3) == "0.994"
+  expect matcher.outline("Acme Ltd", "Acme Limited") == "Acme=Acme same; Ltd=Limited abbreviation"
+}
+
+test "sharing an abbreviation of a filler doesn't lift a name in a search" {
+  names: List<Text> = ["Acme", "Zenith Ltd", "Orbit Paper Limited", "Acme Steel"]
+  found = Matcher(names, ltd, fillers: ["Limited"]).search("Acme Ltd")
+  expect found.map(candidate => "{candidate.name} {candidate.comparison.score.to_fixed(3)}")
+    == ["Acme 0.951", "Acme Steel 0.592", "Zenith Ltd 0.082", "Orbit Paper Limited 0.052"]
+}
+
+test "an abbreviation of a filler phrase weighs what the whole phrase does" {
+  matcher = Matcher([], [("dba", "doing business as")], fillers: ["doing business as"])
+  name = each("Acme dba Zenith", "Acme doing business as Zenith")
+  expect matcher.score(name, "Acme Zenith").to_fixed(3) == "0.902"
+}
+
+test "an abbreviation weighs what its lightest meaning does, and the others keep their weight" {
+  matcher = Matcher([], [("St", "Saint"), ("St", "Street")], fillers: ["Street"])
+  expect matcher.score("St Paul", "Paul").to_fixed(3) == "0.932"
+  expect matcher.score("Saint Paul", "Paul").to_fixed(3) == "0.667"
+}
+
+test "a long form isn't made lighter by a short form that's a filler" {
+  matcher = Matcher([], ltd, fillers: ["Ltd"])
+  expect matcher.score("Acme Ltd", "Acme").to_fixed(3) == "0.932"
+  expect matcher.score("Acme Limited", "Acme").to_fixed(3) == "0.667"
+}
+
+test "an abbreviation of a filler is still paired as an ordinary word" {
+  matcher = Matcher([], ltd, fillers: ["Limited"])
+  (other, variation) = each(("London Tile Depot", "acronym"), ("L", "initial"), ("Ltda", "typo"))
+  expect matcher.outline("Ltd", other) == "Ltd={other} {variation}"
+  expect matcher.outline("AcmeSteel", "Acme Ltd Steel") == "<AcmeSteel; >Acme; >Ltd; >Steel"
+}
