@@ -36,6 +36,15 @@ pub fn Lexicon.new(
   abbreviated: [Abbreviation] = [],
   fillers: [Text] = [],
 ) -> Lexicon {
+  // A one-word abbreviation never weighs more than anything that it stands for.
+  claim if succeeds {
+    every entry in abbreviated {
+      if words.split(entry.short).size == 1 {
+        weight_of(result.read(entry.short).terms) <= weight_of(result.read(entry.long).terms)
+      }
+    }
+  }
+
   var lexicon = Lexicon {
     meanings: abbreviations.table_of(abbreviated),
     fillers: filler_table(fillers),

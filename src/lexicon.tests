@@ -29,3 +29,7 @@ test "an abbreviation weighs no more than what it stands for" {
   lexicon = Lexicon(["Acme Company", "Zenith Company", "Mt Hood Company"], entries)
   expect weights(lexicon, "co company mt mount") == [69, 69, 110, 161]
 }
+
+test "an abbreviation of a symbol weighs what the symbol does" {
+  expect weights(Lexicon([], [Abbreviation { short: "at", long: "@" }]), "at @") == [10, 10]
+}

@@ -1,6 +1,7 @@
 // The rules about the caller's tables, on random tables.
-import namematch { Matcher }
+import namematch { Abbreviation, Matcher }
 import random
+import /src/lexicon { Lexicon }
 
 // With so few words, entries often form chains and circles, and share a short or a long form.
 const vocabulary: List<Text> = [
@@ -46,5 +47,35 @@ test "the order of the entries in the tables never changes a comparison" (seed: 
     // With the 3, it matters whether a 12 is left over.
     (a, b) = ("{random_phrase(edit rng, 4)} 3", random_phrase(edit rng, 4))
     expect shuffled.compare(a, b) == matcher.compare(a, b)
+  }
+}
+
+// What each word of a phrase should weigh, found by writing out each abbreviation in every way.
+// `plain` knows the names and the fillers, but no abbreviations. `expanding` has the short forms
+// that led here, since going round a circle can't make one lighter.
+fn Sample.model_weights(self, plain: Lexicon, phrase: Str, expanding: [Text] = []) -> List<Int> {
+  plain.read(phrase).terms.map(term => {
+    word = "{phrase[term.start..term.end]}"
+    var least = Int(term.weight)
+    for (short, long) in @abbreviations {
+      if short == word and not expanding.has(word) {
+        least = min(least, @model_weights(plain, long, expanding + [word]).sum())
+      }
+    }
+
+    least
+  })
+}
+
+test "a word weighs the least of its own weight and its long forms'" (seed: u32) {
+  var rng = random.new(seed)
+  sample = random_sample(edit rng)
+  entries = sample.abbreviations.map(((short, long)) => Abbreviation { short, long })
+  full = Lexicon(sample.names, entries, sample.fillers)
+  plain = Lexicon(sample.names, fillers: sample.fillers)
+  for phrase in vocabulary + List.filled_by(10, _ => random_phrase(edit rng, 4)) {
+    terms = full.read(phrase).terms
+    expect terms.map(term => Int(term.weight)) == sample.model_weights(plain, phrase)
+    expect terms.map(term => term.is_filler) == plain.read(phrase).terms.map(term => term.is_filler)
   }
 }
