@@ -78,7 +78,7 @@ fn Lexicon.limit_weights(edit self, entries: [Abbreviation]) {
   var waiting = List.filled_by(entries.size, at => at)
   while waiting.pop() is some(at) {
     [short] = words.split(entries[at].short) else continue
-    long_weight = words.split(entries[at].long).sum(word => Int(@weight(word.key)))
+    long_weight = weight_of(@read(entries[at].long).terms)
     if long_weight >= @weight(short.key) { continue }
     @weights[short.key] = long_weight
     if dependents.get(short.key) is some(affected) { waiting.extend(affected) }
