@@ -2,12 +2,15 @@
 
 import ./abbreviations { Abbreviation }
 import ./phrases { Mention, PhraseTable }
-import ./words { WordKind }
+import ./words { Word, WordKind }
 
 pub type Weight = Int where 1 <= it <= 10_000
 
 // Not quite nothing, so that "S21" is closer to "S21" than to "S21+", and "The The" has a weight.
 const filler_weight = 10
+
+// What a word weighs where it isn't a filler.
+type WordWeight = Weight where it >= filler_weight
 
 // A word of a name, with what the lexicon knows about it.
 pub data Term {
@@ -25,8 +28,8 @@ pub data Name { text: Text, terms: List<Term>, meanings: List<Mention> }
 pub fn weight_of(terms: [Term]) -> Int { terms.sum(term => Int(term.weight)) }
 
 pub type Lexicon {
-  weights: Map<List<Char>, Weight>,
-  unseen_weight: Weight,
+  weights: Map<List<Char>, WordWeight>,
+  unseen_weight: WordWeight,
   meanings: PhraseTable,
   fillers: PhraseTable,
 }
@@ -39,8 +42,10 @@ pub fn Lexicon.new(
   // A one-word abbreviation never weighs more than anything that it stands for.
   claim if succeeds {
     every entry in abbreviated {
-      if words.split(entry.short).size == 1 {
-        weight_of(result.read(entry.short).terms) <= weight_of(result.read(entry.long).terms)
+      if result.read(entry.short) returns short {
+        if result.read(entry.long) returns long {
+          if short.terms.size == 1 { weight_of(short.terms) <= weight_of(long.terms) }
+        }
       }
     }
   }
@@ -56,7 +61,7 @@ pub fn Lexicon.new(
   lexicon
 }
 
-fn learn_weights(names: [Text]) -> Map<List<Char>, Weight> {
+fn learn_weights(names: [Text]) -> Map<List<Char>, WordWeight> {
   var counts = Map<List<Char>, Int>()
   for name in names {
     var keys = words.split(name).map(word => word.key)
@@ -65,7 +70,7 @@ fn learn_weights(names: [Text]) -> Map<List<Char>, Weight> {
     for key in keys { counts.increment(key) }
   }
 
-  var weights = Map<List<Char>, Weight>()
+  var weights = Map<List<Char>, WordWeight>()
   for key, count in counts { weights[key] = rarity(count, names.size) }
   weights
 }
@@ -74,19 +79,52 @@ fn learn_weights(names: [Text]) -> Map<List<Char>, Weight> {
 // A long form may have short forms in it, so an entry is looked at again whenever one of those gets
 // lighter. Weights only fall, so this ends even if the entries go round in a circle.
 fn Lexicon.limit_weights(edit self, entries: [Abbreviation]) {
+  claim every entry in entries {
+    @is_limited(words.split(entry.short), words.split(entry.long))
+  }
+
   dependents = entries_by_long_word(entries)
   var waiting = List.filled_by(entries.size, at => at)
   while waiting.pop() is some(at) {
+    invariant every i, entry in entries {
+      waiting.has(i) or @is_limited(words.split(entry.short), words.split(entry.long))
+    }
+
     [short] = words.split(entries[at].short) else continue
     long_weight = weight_of(@read(entries[at].long).terms)
     if long_weight >= @weight(short.key) { continue }
+    spec before = self
     @weights[short.key] = long_weight
     if dependents.get(short.key) is some(affected) { waiting.extend(affected) }
+
+    // An entry that isn't waiting doesn't have this word in its long form.
+    prove every i, entry in entries {
+      waiting.has(i) or @weighs_as(before, words.split(entry.long))
+    }
+
+    prove every i, entry in entries {
+      waiting.has(i) or @is_limited(words.split(entry.short), words.split(entry.long))
+    } by {
+      long = words.split(entry.long)
+      same_weights(self, before, long, @fillers.mentions(long))
+    }
   }
+}
+
+spec fn Lexicon.is_limited(self, short: [Word], long: [Word]) -> Bool {
+  short.size != 1 or @weight(short[0].key) <= @weights_in(long, @fillers.mentions(long)).sum()
+}
+
+spec fn Lexicon.weighs_as(self, other: Lexicon, name: [Word]) -> Bool {
+  every word in name { @weight(word.key) == other.weight(word.key) }
 }
 
 // For each word, the positions of the entries that have it in their long form.
 fn entries_by_long_word(entries: [Abbreviation]) -> Map<List<Char>, List<Size>> {
+  claim every at, entry in entries {
+    every word in words.split(entry.long) { result.get(word.key) is some(found) and found.has(at) }
+  }
+
   var found = Map<List<Char>, List<Size>>()
   for at, entry in entries {
     for word in words.split(entry.long) { found.get_or_insert(word.key, []).push(at) }
@@ -109,12 +147,19 @@ fn filler_table(fillers: [Text]) -> PhraseTable {
 // The inverse document frequency of a word that's in `count` of `total` names, in hundredths. It's
 // smoothed so that a word in every name still counts. Weights are whole numbers so that a score
 // doesn't depend on the order in which they're added up.
-fn rarity(count: Size, total: Size) -> Weight {
+fn rarity(count: Size, total: Size) -> WordWeight {
   (100.0 * (1.0 + F64(total + 1) / F64(count + 1)).ln()).round().to_int()
     else panic("the logarithm of a number above 1 is finite")
 }
 
 pub fn Lexicon.read(self, text: Str) -> Name {
+  spec written = words.split(text)
+  claim result.text == text
+  claim result.terms.map(term => Int(term.weight))
+    == @weights_in(written, @fillers.mentions(written))
+  claim weight_of(result.terms) == @weights_in(written, @fillers.mentions(written)).sum()
+  claim if written.size == 1 { weight_of(result.terms) <= @weight(written[0].key) }
+
   name = words.split(text)
   (meanings, fillers) = (@meanings.mentions(name), @fillers.mentions(name))
   var terms = List<Term>()
@@ -134,4 +179,16 @@ pub fn Lexicon.read(self, text: Str) -> Name {
   Name { text, terms, meanings }
 }
 
-fn Lexicon.weight(self, key: [Char]) -> Weight { @weights.get(key) else @unseen_weight }
+fn Lexicon.weight(self, key: [Char]) -> WordWeight { @weights.get(key) else @unseen_weight }
+
+// What each word of a name weighs, given where its fillers are.
+spec fn Lexicon.weights_in(self, name: [Word], fillers: [Mention]) -> [Int] {
+  range_list(0, name.size).map(at => {
+    is_filler = name[at].kind is :symbol or fillers.any(filler => filler.from <= at < filler.to)
+    if is_filler { filler_weight } else { Int(@weight(name[at].key)) }
+  })
+}
+
+proof fn same_weights(a: Lexicon, b: Lexicon, name: [Word], fillers: [Mention]) {
+  claim if a.weighs_as(b, name) { a.weights_in(name, fillers) == b.weights_in(name, fillers) }
+}
