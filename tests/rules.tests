@@ -1,7 +1,7 @@
 // The rules in NOTES.md, as a user of the package sees them.
-import namematch { Candidate, Matcher, Phrase }
+import namematch { Matcher, Phrase }
 import random
-import ./samples { matcher_with_tables, random_name, random_names }
+import ./samples { matcher_with_tables, plain_search, random_name, random_names }
 
 // Calls `check` with many pairs of names. A few are too long for the search for the best pairings.
 fn with_pairs<E>(seed: u32, check: fn(Matcher, Str, Str) fails E) {
@@ -69,16 +69,6 @@ test "any text at all can be compared" (names: List<Text>, a: Text, b: Text) {
   comparison = matcher.compare(a, b)
   expect comparison.score == matcher.compare(b, a).score and 0.0 <= comparison.score <= 1.0
   expect matcher.compare(a, a).left_leftovers.is_empty()
-}
-
-fn plain_search(matcher: Matcher, names: [Text], query: Str) -> List<Candidate> {
-  var all = List<Candidate>()
-  for index, name in names {
-    comparison = matcher.compare(query, name)
-    if comparison.score > 0.0 { all.push(Candidate { index, name, comparison }) }
-  }
-
-  all.sorted_by(candidate => -candidate.comparison.score)
 }
 
 test "a search gives what comparing the query with every name does" (seed: u32) {

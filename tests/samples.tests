@@ -1,5 +1,5 @@
-// Random names, from words that are easily mistaken for each other.
-import namematch { Matcher }
+// Random names, from words that are easily mistaken for each other, and a slow search.
+import namematch { Candidate, Matcher }
 import random
 
 const vocabulary = """
@@ -39,4 +39,14 @@ pub fn matcher_with_tables(names: [Text]) -> Matcher {
   ]
 
   Matcher(names, abbreviations, fillers: ["of", "the", "and", "company", "et al"])
+}
+
+pub fn plain_search(matcher: Matcher, names: [Text], query: Str) -> List<Candidate> {
+  var all = List<Candidate>()
+  for index, name in names {
+    comparison = matcher.compare(query, name)
+    if comparison.score > 0.0 { all.push(Candidate { index, name, comparison }) }
+  }
+
+  all.sorted_by(candidate => -candidate.comparison.score)
 }

@@ -2,6 +2,7 @@
 import namematch { Abbreviation, Matcher }
 import random
 import /src/lexicon { Lexicon }
+import ./samples { plain_search }
 
 // With so few words, entries often form chains and circles, and share a short or a long form.
 const vocabulary: List<Text> = [
@@ -78,4 +79,32 @@ test "a word weighs the least of its own weight and its long forms'" (seed: u32)
     expect terms.map(term => Int(term.weight)) == sample.model_weights(plain, phrase)
     expect terms.map(term => term.is_filler) == plain.read(phrase).terms.map(term => term.is_filler)
   }
+}
+
+test "with any tables, a search gives what comparing the query with every name does" (seed: u32) {
+  var rng = random.new(seed)
+  sample = random_sample(edit rng)
+  matcher = sample.matcher()
+  for _ in 0..5 {
+    query = random_phrase(edit rng, 4)
+    all = plain_search(matcher, sample.names, query)
+    for limit in [1, 3, 100] {
+      expect matcher.search(query, limit) == all.first_items(limit)
+    }
+  }
+}
+
+// A different word for each number, with no digits in it.
+fn word_for(number: Int) -> Text {
+  var word = "w"
+  for digit in "{number}".bytes { word.push("abcdefghij"[digit - '0']) }
+  word
+}
+
+test "a filler's weight reaches all of a long chain or circle of abbreviations" {
+  size = 5000
+  entry_count = each(size - 1, size)
+  table = List.filled_by(entry_count, at => (word_for(at), word_for((at + 1) % size)))
+  matcher = Matcher([], each(table, table.reversed()), fillers: [word_for(size - 1)])
+  expect matcher.compare("Acme {word_for(0)}", "Acme").score == 138.0 / 148.0
 }
