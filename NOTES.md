@@ -20,6 +20,7 @@
 5. A rarer word never weighs less than a commoner one, unless the caller's tables make it lighter.
 6. A search never misses a better name: it gives what comparing the query with every name would.
 7. The order of the entries in the caller's tables never changes a score.
+8. A one-word abbreviation never weighs more than anything that it stands for.
 
 ## Other rules that a user would notice
 - A name with no words scores 0, even against itself.
@@ -35,6 +36,8 @@
   a number.
 - A filler is never an acronym or an initial, and has no initial. One of under 5 letters has no typos.
 - Two short forms of one long form are paired. Two long forms of one short form aren't.
-- A one-word abbreviation weighs no more than what it stands for.
+- An abbreviation of a filler is light, but isn't a filler for pairing. A long form is never made
+  lighter by its short form.
+- A short form of several words, such as "d/b/a" or "M12", weighs what its words do.
 - A word that isn't in the collection weighs the most. With no collection, all words but fillers weigh
   the same.

@@ -56,8 +56,11 @@ Other variations don't combine, so "Co" isn't paired with "Compnay". Text that's
 spaces, such as Chinese, is one long word.
 
 ## The score
-A word weighs more the fewer of your names it's in, and a filler weighs almost nothing. The score is
-`agreement / (agreement + disagreement)`:
+A word weighs more the fewer of your names it's in, and a filler weighs almost nothing. A one-word
+abbreviation weighs the least of its own weight and what each of its long forms weighs as a name. So
+if "Limited" is a filler, its abbreviation "Ltd" weighs as little.
+
+The score is `agreement / (agreement + disagreement)`:
 - Each pairing adds to the agreement its similarity, times twice the weight of its lighter side.
 - The disagreement is the weight of the leftovers, plus each pairing's weight times what its
   similarity lacks of 1.
@@ -88,10 +91,14 @@ These are proved of every call to `compare` that returns:
   whose other side has no number, such as "1st" for "First".
 - The score is from 0 to 1, and is at most 0.5 if both names have a number that wasn't paired.
 
+It's also proved that a one-word abbreviation, read as a name, weighs no more than any long form that
+your table lists for it.
+
 Those proofs start from the words that a name was split into. The splitting, which also decides what
 is a number and which numbers are equal, is only tested. So are these:
-- The weights and the score's formula, and that each variation in the table is found.
+- The exact weights and the score's formula, and that each variation in the table is found.
 - Names with the same words in any order score 1.
+- The order of the entries in your tables never changes a score.
 - Typos are counted as the textbook algorithm counts them.
 - The pairings are the best possible, compared with trying every combination.
 - `search` gives exactly what calling `compare` on every name would.
