@@ -1,16 +1,5 @@
 # Notes
 
-## Open questions about the spec
-- **What is a number?** Taken to be anything written in digits. Roman numerals and English number
-  words are ordinary words too ("Mix", "DC"), so they get a weaker rule: one is never taken for a
-  typo or an initial of another.
-- **When are two numbers equal?** 007 equals 7, 1,000 equals 1000 and 5th equals 5. But 1.10 isn't
-  1.1, since it may be a version, and 1,500 is never one and a half.
-- **Is it enough to leave 12 and 13 unpaired?** In a long name, that would cost little more than a
-  typo. So the score is also halved when each name has a number left over.
-- **May the caller's table pair a number with words,** as in "1st" and "First"? Taken to be yes. It
-  can never pair two different numbers.
-
 ## Rules that must always hold
 1. No word is used twice or lost: each is in one pairing, or else is a leftover.
 2. Swapping the two names gives the same score.
@@ -23,6 +12,14 @@
 8. A one-word abbreviation never weighs more than anything that it stands for.
 
 ## Other rules that a user would notice
+- A number is anything written in digits. Roman numerals and English number words are ordinary words
+  too ("Mix", "DC"), so they get a weaker rule: one is never taken for a typo or an initial of another.
+- 007 equals 7, 1,000 equals 1000 and 5th equals 5. But 1.10 isn't 1.1, since it may be a version, and
+  1,500 is never one and a half.
+- The score is halved when each name has a number left over. In a long name, just leaving 12 and 13
+  unpaired would cost little more than a typo.
+- The caller's table may pair a number with words, as in "1st" and "First". It can never pair two
+  different numbers.
 - A name with no words scores 0, even against itself.
 - Letters and digits are separate words, so "A380" is the same as "A 380". Numbers can be reordered
   like any words, so "2 x 4" is the same as "4 x 2".
