@@ -1,0 +1,161 @@
+// Rule 3, on numbers that are drawn as values and then written in many ways.
+import namematch { Comparison, Matcher }
+import random
+
+// `places` are the digits after the point, if there is one. Two of these are the same number only
+// if they're equal, since 1.10 isn't 1.1.
+data Number { is_negative: Bool, whole: Int, places: Text }
+
+fn pick(edit rng: random.Rng, choices: [Text]) -> Text { choices[rng.below(choices.size)] }
+
+fn random_number(edit rng: random.Rng) -> Number {
+  // Zeros and ones decide most about commas and ordinals.
+  digits =
+    List.filled_by(rng.between(1, 8), _ => pick(edit rng, ["0", "0", "1", "1", "2", "3", "9"]))
+  whole = digits.first_items(rng.between(1, 8)).join("").to_int() else panic("they're digits")
+  Number {
+    is_negative: rng.chance(0.3),
+    whole: if rng.chance(0.15) { 0 } else { whole },
+    places: pick(edit rng, ["", "", "", "", "0", "5", "05", "50", "1", "10", "500", "000"]),
+  }
+}
+
+// A number that a slip could mistake for this one. Now and then it's the same.
+fn Number.lookalike(self, edit rng: random.Rng) -> Number {
+  run_together = "{@whole}{@places}".to_int() else panic("they're digits")
+  match rng.below(9) {
+    0 => Number { ..self, is_negative: not @is_negative }
+    1 => Number { ..self, whole: @whole + 1 }
+    2 => Number { ..self, whole: @whole * [10, 1000][rng.below(2)] }
+    3 => Number { ..self, places: "" }
+    4 => Number { ..self, places: "{@places}0" }
+    5 => Number { ..self, places: "0{@places}" }
+    6 => Number { ..self, whole: run_together, places: "" }
+    7 => Number { ..self, whole: "0{@places}".to_int() else panic("digits"), places: "{@whole}" }
+    else => Number { ..self, whole: @whole / 1000, places: (@whole % 1000).zero_pad(3) }
+  }
+}
+
+fn ordinal_ending(whole: Int) -> Text {
+  if 11 <= whole % 100 <= 13 or whole % 10 > 3 {
+    "th"
+  } else {
+    ["th", "st", "nd", "rd"][whole % 10]
+  }
+}
+
+// The characters for 0 to 9, the point and the comma: ASCII, full width, Arabic and Devanagari.
+const scripts: List<Text> = [
+  "0123456789.,",
+  "０１２３４５６７８９．，",
+  "٠١٢٣٤٥٦٧٨٩\u{66b}\u{66c}",
+  "०१२३४५६७८९.,",
+]
+
+const minus_signs: List<Text> = ["-", "−", "–", "－"]
+
+fn in_script(plain: Str, script: Str) -> Text {
+  chars = script.char_list()
+  plain.bytes.map(byte => "{chars[scripts[0].find(byte) else panic("a digit or a mark")]}").join("")
+}
+
+fn Number.written(self, edit rng: random.Rng) -> Text {
+  whole = match rng.below(4) {
+    0 => @whole.with_commas()
+    1 => "0".repeat(rng.between(1, 3)) + "{@whole}"
+    2 if @whole == 0 and @places != "" => ""
+    else => "{@whole}"
+  }
+
+  plain = if @places == "" { whole } else { "{whole}.{@places}" }
+  script = if rng.chance(0.6) { scripts[0] } else { pick(edit rng, scripts) }
+  sign = if @is_negative { pick(edit rng, minus_signs) } else { "" }
+  ending = if @places == "" and rng.chance(0.3) { ordinal_ending(@whole) } else { "" }
+  sign + in_script(plain, script) + if rng.chance(0.5) { ending.upper_ascii() } else { ending }
+}
+
+// What may come before and after any number, without changing it.
+const surroundings: List<(Text, Text)> = [
+  ("", ""),
+  ("Model ", " Pro"),
+  ("Model\u{a0}", "."),
+  ("Model - ", ", Pro"),
+  ("Model (", ")"),
+  ("[", "]-Pro"),
+  ("Model \"", "\""),
+  ("$", "/kg"),
+  ("Model €", ": Pro"),
+]
+
+// What may come before a number that begins with a digit, and isn't its sign or its point.
+const joiners: List<Text> = ["F", "F-", "F–", "F--", "No.", "No:-", "(F)-", "F...", "C++-", "F'-"]
+
+// Returns a name with the number in it, and the number as it was written there.
+fn Number.in_a_name(self, edit rng: random.Rng) -> (Text, Text) {
+  written = @written(edit rng)
+  if not @is_negative and @whole > 0 and rng.chance(0.3) {
+    return (pick(edit rng, joiners) + written, written)
+  }
+
+  (before, after) = surroundings[rng.below(surroundings.size)]
+  (before + written + after, written)
+}
+
+fn is_left_over(comparison: Comparison, left: Str, right: Str) -> Bool {
+  comparison.left_leftovers.any(word => word.text == left)
+    and comparison.right_leftovers.any(word => word.text == right)
+}
+
+test "two numbers are paired just when they're equal, however they're written" (seed: u32) {
+  var rng = random.new(seed)
+  matcher = Matcher([])
+  for _ in 0..40 {
+    a = random_number(edit rng)
+    b = if rng.chance(0.4) { a } else { a.lookalike(edit rng) }
+    ((left, left_number), (right, right_number)) = (a.in_a_name(edit rng), b.in_a_name(edit rng))
+    comparison = matcher.compare(left, right)
+    if a == b {
+      expect comparison.pairings.any(pairing => {
+        (pairing.left.text, pairing.right.text) == (left_number, right_number)
+          and pairing.variation is :same
+      })
+    } else {
+      expect is_left_over(comparison, left_number, right_number) and comparison.score <= 0.5
+    }
+  }
+}
+
+test "a search tells a number from its lookalikes, however they're written" (seed: u32) {
+  var rng = random.new(seed)
+  wanted = random_number(edit rng)
+  numbers =
+    List.filled_by(12, _ => if rng.chance(0.3) { wanted } else { wanted.lookalike(edit rng) })
+  matcher = Matcher(numbers.map(number => "Acme Turbo {number.written(edit rng)}"))
+  found = matcher.search("Acme Turbo {wanted.written(edit rng)}", limit: numbers.size)
+  expect found.size == numbers.size
+  for candidate in found {
+    score = candidate.comparison.score
+    expect if numbers[candidate.index] == wanted { score == 1.0 } else { score <= 0.5 }
+  }
+}
+
+test "a table may respell a number, but never change it" (seed: u32) {
+  var rng = random.new(seed)
+  a = random_number(edit rng)
+  b = if rng.chance(0.4) { a } else { a.lookalike(edit rng) }
+  (short, long) = ("M {a.written(edit rng)}", "Model {b.written(edit rng)}")
+  if a == b {
+    expect Matcher([], [(short, long)]).compare(short, long).score == 0.95
+  } else {
+    expect Matcher([], [(short, long)]) fails :different_numbers(_)
+  }
+}
+
+test "parts that are joined by punctuation are one number, and keep their order" {
+  (mark, other_mark) = (each(".", ",", "/", ":"), each(".", ",", "/", ":"))
+  (a, b) = each((1, 2), (1, 24), (3, 16))
+  matcher = Matcher([])
+  expect matcher.compare("{a}{mark}{b}", "{a}{other_mark}{b}").score == F64(Int(mark == other_mark))
+  other = each("{b}{other_mark}{a}", "{a} {b}", "{a}-{b}", "{a}{b}")
+  expect matcher.compare("{a}{mark}{b}", other).score == 0.0
+}
