@@ -24,7 +24,9 @@
 - Letters and digits are separate words, so "A380" is the same as "A 380". Numbers can be reordered
   like any words, so "2 x 4" is the same as "4 x 2".
 - A `.`, `,`, `/` or `:` between digits is part of the number, and a hyphen isn't. A minus sign or a
-  point counts only at the start of a word: "-20" isn't 20, but "F-16" has 16.
+  point counts only at the start of a word: "-20" isn't 20, but "F-16" has 16. A word starts
+  after a space, an opening bracket or quote, a currency sign that doesn't follow a digit, or one of
+  `= < > ± , /`. A point also counts after `-`, `+` or `#`, as in ".25-.5".
 - A raised digit or a fraction is a number of its own, so "10²" isn't 102.
 - An apostrophe inside a word is dropped, and so are invisible characters.
 - A symbol such as `&`, `+` or `™` is a word, and always a filler. A table can abbreviate with one.

@@ -23,10 +23,7 @@ pub fn split(name: Str) -> List<Word> {
     decreases glyphs.size - at
 
     rest = glyphs[at..]
-
-    // The dash in "F-16" isn't a minus sign, and the dot in "No.5" isn't a decimal point.
-    is_joiner = rest[0].char is '-' | '.' and at > 0 and not opens_word(glyphs[at - 1].char)
-    if not is_joiner and first_word(rest) is some((kind, key, size)) {
+    if not is_joiner(rest[0].char, glyphs[..at]) and first_word(rest) is some((kind, key, size)) {
       words.push(Word { key, kind, start: rest[0].start, end: rest[size - 1].end })
       at += size
     } else {
@@ -37,7 +34,28 @@ pub fn split(name: Str) -> List<Word> {
   words
 }
 
-fn opens_word(char: Char) -> Bool { char.is_space() or char is '(' | '[' | '"' | '$' | '€' | '£' }
+// The dash in "F-16" isn't a minus sign, and the dot in "No.5" isn't a decimal point.
+fn is_joiner(char: Char, before: [Glyph]) -> Bool {
+  match char {
+    '-' => not opens_word(before)
+    '.' => not opens_word(before) and before.last()?.char is not some('-' | '+' | '#')
+    else => false
+  }
+}
+
+// Whether a new word can be expected after these glyphs.
+fn opens_word(before: [Glyph]) -> Bool {
+  last = before.last() else return true
+  if last.char.is_space() or last.char is '=' | '<' | '>' | '±' | ',' | '/' { return true }
+
+  // Quotes and currency signs may open a word or close one, which is told from what they follow.
+  (category, follows) = (unicode.category(last.char), before.get(before.size - 2)?.class)
+  if last.char is '"' | '\'' or category is :initial_punctuation | :final_punctuation {
+    return follows is not some(:letter | :mark | :digit | :figure)
+  }
+
+  category is :open_punctuation or (category is :currency_symbol and follows != :digit)
+}
 
 // Returns the kind, the key and the number of glyphs of the word that `glyphs` begins with, if any.
 fn first_word(glyphs: [Glyph]) -> (WordKind, List<Char>, Size)? {
@@ -154,7 +172,7 @@ fn visible_glyphs(name: Str) -> List<Glyph> {
 // Other forms of a number's punctuation have to be read as such.
 fn plain_form(char: Char) -> Char {
   match char {
-    '−' | '–' => '-'
+    '−' | '\u{2010}'..='\u{2013}' | '\u{fe63}' => '-'  // minus signs, hyphens and short dashes
     '\u{2044}' => '/'
     '\u{66b}' => '.'                                           // the Arabic decimal separator
     '\u{66c}' => ','                                           // the Arabic thousands separator

@@ -63,6 +63,16 @@ test "punctuation beside a number isn't part of it" {
   expect keys("F-16 747-400 No.5 Route - 9, Unit 2.") == "f 16 747 400 no 5 route 9 unit 2"
 }
 
+test "a sign or a point counts after anything that opens a word" {
+  expect keys("“-20” '.45' \{-5} ¥.5 T=-3") == "-20 0.45 -5 ¥ 0.5 t = -3"
+  expect keys("-20/-80 .25-.5 +.5 \u{2011}20") == "-20 -80 0.25 0.5 + 0.5 -20"
+}
+
+test "a dash after a closing quote or currency sign isn't a minus sign" {
+  expect keys(`12"-14" 5'-6" "Alpha"-5`) == "12 14 5 6 alpha 5"
+  expect keys("5€-10€ 50¢-75¢ US$-5") == "5 € 10 € 50 ¢ 75 ¢ us $ -5"
+}
+
 test "a whole number's key is its value" (number: Int) {
   expect keys("{number}") == "{number}" and keys(number.with_commas()) == "{number}"
 }

@@ -52,7 +52,16 @@ const scripts: List<Text> = [
   "०१२३४५६७८९.,",
 ]
 
-const minus_signs: List<Text> = ["-", "−", "–", "－"]
+const minus_signs: List<Text> = [
+  "-",
+  "−",
+  "–",
+  "－",
+  "\u{2010}",
+  "\u{2011}",
+  "\u{2012}",
+  "\u{fe63}",
+]
 
 fn in_script(plain: Str, script: Str) -> Text {
   chars = script.char_list()
@@ -85,10 +94,25 @@ const surroundings: List<(Text, Text)> = [
   ("Model \"", "\""),
   ("$", "/kg"),
   ("Model €", ": Pro"),
+  ("Model “", "” Pro"),
+  ("'", "'"),
+  ("(‘", "’)"),
+  ("Model »", "«"),
+  ("Model:\"", "\""),
+  ("\{", "}"),
+  ("Model「", "」"),
+  ("¥", ""),
+  ("T=", ""),
+  ("T<", ""),
+  ("±", ""),
+  ("Model,", ""),
+  ("AC/", ""),
 ]
 
 // What may come before a number that begins with a digit, and isn't its sign or its point.
-const joiners: List<Text> = ["F", "F-", "F–", "F--", "No.", "No:-", "(F)-", "F...", "C++-", "F'-"]
+const joiners: List<Text> = [
+  "F", "F-", "F–", "F--", "No.", "No:-", "(F)-", "F...", "C++-", "F'-", "\"F\"-", "„F“-",
+]
 
 // Returns a name with the number in it, and the number as it was written there.
 fn Number.in_a_name(self, edit rng: random.Rng) -> (Text, Text) {
