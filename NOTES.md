@@ -27,7 +27,8 @@
   point counts only at the start of a word: "-20" isn't 20, but "F-16" has 16. A word starts
   after a space, an opening bracket or quote, a currency sign that doesn't follow a digit, or one of
   `= < > ± , /`. A point also counts after `-`, `+` or `#`, as in ".25-.5".
-- A raised digit or a fraction is a number of its own, so "10²" isn't 102.
+- A raised digit or a fraction is a number of its own, so "10²" isn't 102. It keeps its sign and its
+  slash, so "10⁻²" has -2 and "³/₄" is 3/4. Raised and lowered digits don't run together.
 - An apostrophe inside a word is dropped, and so are invisible characters.
 - A symbol such as `&`, `+` or `™` is a word, and always a filler. A table can abbreviate with one.
 - A filler of several words applies only where they're together. One with no words is ignored.

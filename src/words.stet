@@ -62,6 +62,7 @@ fn first_word(glyphs: [Glyph]) -> (WordKind, List<Char>, Size)? {
   claim if result is some((_, _, size)) { size >= 1 }
 
   if number_at_start(glyphs) is some((key, size)) { return (:number, key, size) }
+  if figure_at_start(glyphs) is some((key, size)) { return (:number, key, size) }
   match glyphs[0].class {
     :letter => {
       size = max(dotted_letters_size(glyphs), letters_size(glyphs))
@@ -69,13 +70,8 @@ fn first_word(glyphs: [Glyph]) -> (WordKind, List<Char>, Size)? {
       if key.is_empty() { return none }
       (if numbers.is_numeral(key) { :numeral } else { :letters }, key, size)
     }
-    // These are kept apart from the digits before them, or else 10² would be 102.
-    :figure => {
-      size = glyphs.find_where(glyph => glyph.class is not :figure) else glyphs.size
-      (:number, unicode.nfkc(text_of(glyphs[..size])).replace("\u{2044}", "/").char_list(), size)
-    }
     :symbol => (:symbol, [glyphs[0].char], 1)
-    :mark | :digit | :apostrophe | :separator => none
+    :mark | :digit | :figure | :apostrophe | :separator => none
   }
 }
 
@@ -144,6 +140,36 @@ fn number_at_start(glyphs: [Glyph]) -> (List<Char>, Size)? {
     and text_of(suffix[..2]).lower_ascii() == numbers.ordinal_suffix(key)
 
   (key.char_list(), if is_ordinal { size + 2 } else { size })
+}
+
+// The same for a number such as ² or ½. It's kept apart from the digits before it, or else 10²
+// would be 102.
+fn figure_at_start(glyphs: [Glyph]) -> (List<Char>, Size)? {
+  claim if result is some((_, size)) { size >= 1 }
+
+  var size = Int(glyphs[0].char is '-' | '⁻' | '₋')
+  if not has_class(glyphs, size, :figure) { return none }
+  size += max(small_digits_size(glyphs[size..]), 1)
+  if glyphs.get(size)?.char == '/' {
+    denominator_size = small_digits_size(glyphs[size + 1..])
+    if denominator_size > 0 { size += 1 + denominator_size }
+  }
+
+  written = unicode.nfkc(text_of(glyphs[..size])).replace("\u{2044}", "/").replace("−", "-")
+  key = if written.starts_with("0") or written.starts_with("-0") {
+    numbers.canonical(written)
+  } else {
+    written
+  }
+
+  (key.char_list(), size)
+}
+
+// Raised digits in a row are one number, and so are lowered ones. But ₄² isn't 42.
+fn small_digits_size(glyphs: [Glyph]) -> Size {
+  raised = glyphs.find_where(glyph => glyph.char is not '⁰' | '¹' | '²' | '³' | '⁴'..='⁹')
+  lowered = glyphs.find_where(glyph => glyph.char is not '₀'..='₉')
+  max(raised else glyphs.size, lowered else glyphs.size)
 }
 
 fn has_class(glyphs: [Glyph], at: Int, class: Class) -> Bool { glyphs.get(at)?.class == class }

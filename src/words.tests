@@ -59,6 +59,12 @@ test "different numbers keep what tells them apart" {
   expect keys("5st 1stop") == "5 st 1 stop"
 }
 
+test "raised and lowered digits keep their sign and their slash, and don't run together" {
+  expect keys("10⁻² x₋₁ -½ F-½") == "10 -2 x -1 -1/2 f 1/2"
+  expect keys("³\u{2044}₄ ⁴/₃ ¹⁵/₁₆ m²/s") == "3/4 4/3 15/16 m 2 s"
+  expect keys("SO₄² ²½ ⑩② 2¹⁰ ⁰⁷") == "so 4 2 2 1/2 10 2 2 10 7"
+}
+
 test "punctuation beside a number isn't part of it" {
   expect keys("F-16 747-400 No.5 Route - 9, Unit 2.") == "f 16 747 400 no 5 route 9 unit 2"
 }

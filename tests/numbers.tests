@@ -183,3 +183,10 @@ test "parts that are joined by punctuation are one number, and keep their order"
   other = each("{b}{other_mark}{a}", "{a} {b}", "{a}-{b}", "{a}{b}")
   expect matcher.compare("{a}{mark}{b}", other).score == 0.0
 }
+
+test "a raised or lowered number is paired only with its value" (a: i8, b: i8) {
+  small = each("⁰¹²³⁴⁵⁶⁷⁸⁹⁻", "₀₁₂₃₄₅₆₇₈₉₋").char_list()
+  written = "{a}".bytes.map(byte => "{small[byte.to_digit(10) else 10]}").join("")
+  other = each(Int(a), -Int(a), Int(b))
+  expect Matcher([]).compare("x{written}", "x {other}").pairings.size == 1 + Int(a == other)
+}
