@@ -5,6 +5,7 @@ import ./lexicon { Name, Term, weight_of }
 import ./links
 import ./scoring { Worth }
 import ./typos
+import ./words { WordKind }
 
 // A set of letters. Several letters share each bit, so a set may seem to have a letter that it
 // doesn't, which only costs time.
@@ -23,6 +24,11 @@ fn initials_of(terms: [Term]) -> Letters { letters_of(terms.map(term => term.key
 fn has_all(letters: Letters, wanted: Letters) -> Bool { (wanted & ~letters) == 0 }
 
 fn count_missing(letters: Letters, from: Letters) -> Int { (letters & ~from).count_ones() }
+
+// All that decides what a word can be linked with, and what it weighs.
+type Identity = (List<Char>, WordKind, Bool)
+
+fn identity_of(term: Term) -> Identity { (term.key, term.kind, term.is_filler) }
 
 // A distinct word of the collection, and the names that have it.
 type Entry { term: Term, names: List<Size> }
@@ -46,11 +52,11 @@ pub type Index {
 }
 
 pub fn Index.new(names: [Name]) -> Index {
-  var entries = List<Entry>(), positions = Map<(List<Char>, Bool), Size>()
+  var entries = List<Entry>(), positions = Map<Identity, Size>()
   var forms_by_meaning = Map<Size, List<Form>>()
   for index, name in names {
     for term in name.terms {
-      at = positions.get_or_insert((term.key, term.is_filler), entries.size)
+      at = positions.get_or_insert(identity_of(term), entries.size)
       if at == entries.size { entries.push(Entry { term, names: [] }) }
       add_once(edit entries[at].names, index)
     }
@@ -74,8 +80,8 @@ pub fn Index.new(names: [Name]) -> Index {
 }
 
 fn add_form(edit forms: List<Form>, terms: [Term], index: Size) {
-  identity = terms.map(term => (term.key, term.is_filler))
-  match forms.find_where(form => form.terms.map(term => (term.key, term.is_filler)) == identity) {
+  identity = terms.map(identity_of)
+  match forms.find_where(form => form.terms.map(identity_of) == identity) {
     some(at) => add_once(edit forms[at].names, index)
     none => forms.push(Form { terms, names: [index] })
   }

@@ -85,7 +85,7 @@ fn single_words(left: [Term], right: [Term]) -> List<Link> {
 }
 
 pub fn word_to_word(a: Term, b: Term) -> (Variation, Percent)? {
-  if a.key == b.key { return (:same, 100) }
+  if a.key == b.key and a.kind == b.kind { return (:same, 100) }
   if not can_vary(a, b) { return none }
   if is_initial(a, b) or is_initial(b, a) { return (:initial, initial_similarity) }
   if is_short_filler(a) or is_short_filler(b) { return none }

@@ -112,3 +112,13 @@ test "a search finds a name by each kind of variation alone, in either direction
   score = matcher.compare(query, name).score
   expect matcher.search(query, min_score: score).map(candidate => candidate.name) == [name]
 }
+
+// "㊀" is a number, and has the key of the letter "一".
+test "a number isn't mistaken for letters that have its key" {
+  listed: List<Text> = ["㊀", "一", "㊀ Co", "一 Co"]
+  names = each(listed, listed.reversed())
+  matcher = Matcher(names, [("一 Co", "2 Company")])
+  query = each("一番", "㊀", "2 Company")
+  expect matcher.search(query) == plain_search(matcher, names, query)
+  expect matcher.compare("㊀", "一").pairings.is_empty()
+}
