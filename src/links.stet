@@ -33,8 +33,9 @@ pub data Link { left: Span, right: Span, variation: Variation, similarity: Perce
 
 pub fn Link.mirrored(self) -> Link { Link { ..self, left: @right, right: @left } }
 
-// Each number on either side of the link is on its other side too. The one exception is a number
-// that the caller's table spells out, and then the other side has no number at all.
+// The two sides of the link have the same numbers, as often and in the same order. The one
+// exception is a number that the caller's table spells out, and then the other side has no number
+// at all.
 pub spec fn keeps_numbers(link: Link, left: [Term], right: [Term]) -> Bool {
   link.left.from <= link.left.to <= left.size
     and link.right.from <= link.right.to <= right.size
@@ -47,17 +48,15 @@ pub spec fn keeps_numbers(link: Link, left: [Term], right: [Term]) -> Bool {
 
 pub spec fn same_numbers(a: [Term], b: [Term], variation: Variation) -> Bool {
   (variation is :abbreviation and (has_no_number(a) or has_no_number(b)))
-    or (has_numbers_of(a, b) and has_numbers_of(b, a))
+    or number_keys(a) == number_keys(b)
 }
 
 spec fn has_no_number(terms: [Term]) -> Bool {
   every term in terms { term.kind is not :number }
 }
 
-spec fn has_numbers_of(a: [Term], b: [Term]) -> Bool {
-  every term in b {
-    term.kind is not :number or any other in a { other.key == term.key }
-  }
+spec fn number_keys(terms: [Term]) -> [List<Char>] {
+  terms.filter(term => term.kind is :number).map(term => term.key)
 }
 
 pub fn find(left: Name, right: Name) -> List<Link> {

@@ -190,3 +190,12 @@ test "a raised or lowered number is paired only with its value" (a: i8, b: i8) {
   other = each(Int(a), -Int(a), Int(b))
   expect Matcher([]).compare("x{written}", "x {other}").pairings.size == 1 + Int(a == other)
 }
+
+test "a table can't reorder, repeat or drop the numbers of a phrase" {
+  (a, b) = each(("2 x 4", "4 by 2"), ("4 x 4", "4 by"), ("2 x 2 x 4", "2 by 4 by 4"))
+  expect Matcher([], [each((a, b), (b, a))]) fails :different_numbers(_)
+
+  // Each agrees with a long form that has no numbers.
+  comparison = Matcher([], [(a, "stud"), (b, "stud")]).compare(a, b)
+  expect comparison.pairings.all(pairing => pairing.variation is :same)
+}
