@@ -43,6 +43,7 @@ pub fn Matcher.compare(self, left: Str, right: Str) -> Comparison {
     @lexicon.read(right).terms.size,
   )
 
+  claim comparing.quotes_its_words(result, @lexicon.read(left), @lexicon.read(right))
   claim every pairing in result.pairings {
     comparing.keeps_numbers(pairing, @lexicon.read(left), @lexicon.read(right))
   }

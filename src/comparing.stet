@@ -64,6 +64,7 @@ pub fn describe(alignment: Alignment, left: Name, right: Name) -> Comparison {
   }
 
   claim accounts_for_each_word(result, left.terms.size, right.terms.size)
+  claim quotes_its_words(result, left, right)
   claim if every link in alignment.chosen { links.keeps_numbers(link, left.terms, right.terms) } {
     every pairing in result.pairings { keeps_numbers(pairing, left, right) }
   }
@@ -114,6 +115,30 @@ pub spec fn accounts_for_each_word(
     }
 }
 
+// Each phrase is the part of its name that has its words. A leftover is one word, and the pairings
+// are in the order of the left name.
+pub spec fn quotes_its_words(comparison: Comparison, left: Name, right: Name) -> Bool {
+  pairings = comparison.pairings
+  (every pairing in pairings {
+    is_quote(pairing.left, left) and is_quote(pairing.right, right)
+  })
+    and (every at in 1..pairings.size { pairings[at - 1].left.from <= pairings[at].left.from })
+    and are_single_words(comparison.left_leftovers, left)
+    and are_single_words(comparison.right_leftovers, right)
+}
+
+spec fn is_quote(phrase: Phrase, name: Name) -> Bool {
+  phrase.from < phrase.to <= name.terms.size
+    and phrase.start == name.terms[phrase.from].start
+    and phrase.end == name.terms[phrase.to - 1].end
+    and phrase.start <= phrase.end <= name.text.size
+    and phrase.text.bytes == name.text.bytes[phrase.start..phrase.end]
+}
+
+spec fn are_single_words(phrases: [Phrase], name: Name) -> Bool {
+  every phrase in phrases { is_quote(phrase, name) and phrase.to == phrase.from + 1 }
+}
+
 pub spec fn keeps_numbers(pairing: Pairing, left: Name, right: Name) -> Bool {
   (a, b) = (pairing.left, pairing.right)
   a.from <= a.to <= left.terms.size
@@ -135,6 +160,7 @@ pub spec fn has_fair_score(comparison: Comparison, left: Name, right: Name) -> B
 }
 
 fn leftovers(name: Name, paired: [Phrase]) -> List<Phrase> {
+  claim are_single_words(result, name)
   claim every word in 0..name.terms.size {
     result.count(phrase => phrase.covers(word)) == Int(not paired.any(other => other.covers(word)))
   }
@@ -153,6 +179,8 @@ fn leftovers(name: Name, paired: [Phrase]) -> List<Phrase> {
 }
 
 fn phrase(name: Name, span: Span) -> Phrase {
+  claim is_quote(result, name) and (result.from, result.to) == (span.from, span.to)
+
   (start, end) = (name.terms[span.from].start, name.terms[span.to - 1].end)
   Phrase { text: name.text[start..end], start, end, from: span.from, to: span.to }
 }

@@ -79,15 +79,13 @@ fn learn_weights(names: [Text]) -> Map<List<Char>, WordWeight> {
 // A long form may have short forms in it, so an entry is looked at again whenever one of those gets
 // lighter. Weights only fall, so this ends even if the entries go round in a circle.
 fn Lexicon.limit_weights(edit self, entries: [Abbreviation]) {
-  claim every entry in entries {
-    @is_limited(words.split(entry.short), words.split(entry.long))
-  }
+  claim every entry in entries { @is_limited(words_of(entry.short), words_of(entry.long)) }
 
   dependents = entries_by_long_word(entries)
   var waiting = List.filled_by(entries.size, at => at)
   while waiting.pop() is some(at) {
     invariant every i, entry in entries {
-      waiting.has(i) or @is_limited(words.split(entry.short), words.split(entry.long))
+      waiting.has(i) or @is_limited(words_of(entry.short), words_of(entry.long))
     }
 
     [short] = words.split(entries[at].short) else continue
@@ -98,18 +96,22 @@ fn Lexicon.limit_weights(edit self, entries: [Abbreviation]) {
     if dependents.get(short.key) is some(affected) { waiting.extend(affected) }
 
     // An entry that isn't waiting doesn't have this word in its long form.
-    prove every i, entry in entries {
-      waiting.has(i) or @weighs_as(before, words.split(entry.long))
-    }
+    prove every i, entry in entries { waiting.has(i) or @weighs_as(before, words_of(entry.long)) }
 
     prove every i, entry in entries {
-      waiting.has(i) or @is_limited(words.split(entry.short), words.split(entry.long))
+      waiting.has(i) or @is_limited(words_of(entry.short), words_of(entry.long))
     } by {
-      long = words.split(entry.long)
+      long = words_of(entry.long)
       same_weights(self, before, long, @fillers.mentions(long))
     }
   }
 }
+
+// `words.split` for proofs, which then needn't show that it returns. To a proof, a function with an
+// optional result gives none if it doesn't.
+spec fn words_of(text: Str) -> [Word] { try_split(text) else [] }
+
+fn try_split(text: Str) -> List<Word>? { words.split(text) }
 
 spec fn Lexicon.is_limited(self, short: [Word], long: [Word]) -> Bool {
   short.size != 1 or @weight(short[0].key) <= @weights_in(long, @fillers.mentions(long)).sum()
@@ -122,7 +124,7 @@ spec fn Lexicon.weighs_as(self, other: Lexicon, name: [Word]) -> Bool {
 // For each word, the positions of the entries that have it in their long form.
 fn entries_by_long_word(entries: [Abbreviation]) -> Map<List<Char>, List<Size>> {
   claim every at, entry in entries {
-    every word in words.split(entry.long) { result.get(word.key) is some(found) and found.has(at) }
+    every word in words_of(entry.long) { result.get(word.key) is some(found) and found.has(at) }
   }
 
   var found = Map<List<Char>, List<Size>>()
@@ -155,6 +157,7 @@ fn rarity(count: Size, total: Size) -> WordWeight {
 pub fn Lexicon.read(self, text: Str) -> Name {
   spec written = words.split(text)
   claim result.text == text
+  claim result.terms.size == written.size and has_words(result.terms, written)
   claim result.terms.map(term => Int(term.weight))
     == @weights_in(written, @fillers.mentions(written))
   claim weight_of(result.terms) == @weights_in(written, @fillers.mentions(written)).sum()
@@ -177,6 +180,15 @@ pub fn Lexicon.read(self, text: Str) -> Name {
   }
 
   Name { text, terms, meanings }
+}
+
+// The terms are the words, with their keys, kinds and offsets.
+pub spec fn has_words(terms: [Term], written: [Word]) -> Bool {
+  opaque
+  terms.size == written.size and every at, word in written {
+    term = terms[at]
+    (term.key, term.kind, term.start, term.end) == (word.key, word.kind, word.start, word.end)
+  }
 }
 
 fn Lexicon.weight(self, key: [Char]) -> WordWeight { @weights.get(key) else @unseen_weight }

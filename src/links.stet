@@ -22,7 +22,7 @@ const joined_similarity = 95
 const initial_similarity = 60
 
 // The words of a name at the positions `from..to`.
-pub data Span { from: Size, to: Size }
+pub data Span { from: Size, to: Size } where from < to
 
 pub fn Span.covers(self, at: Int) -> Bool { @from <= at < @to }
 

@@ -17,10 +17,17 @@ type Class = letter | mark | digit | figure | symbol | apostrophe | separator
 type Glyph { char: Char, class: Class, start: Size, end: Size }
 
 pub fn split(name: Str) -> List<Word> {
+  // The words are in order, and no byte of the name is in two of them.
+  claim every word in result { word.start < word.end }
+  claim every at in 1..result.size { result[at - 1].end <= result[at].start }
+
   glyphs = visible_glyphs(name)
   var words = List<Word>(), at = 0
   while at < glyphs.size {
     decreases glyphs.size - at
+    invariant every word in words { word.start < word.end }
+    invariant every i in 1..words.size { words[i - 1].end <= words[i].start }
+    invariant at >= glyphs.size or words.is_empty() or words[words.size - 1].end <= glyphs[at].start
 
     rest = glyphs[at..]
     if not is_joiner(rest[0].char, glyphs[..at]) and first_word(rest) is some((kind, key, size)) {
@@ -181,8 +188,12 @@ fn text_of(glyphs: [Glyph]) -> Text {
 }
 
 fn visible_glyphs(name: Str) -> List<Glyph> {
+  claim are_in_order(result)
+
   var glyphs = List<Glyph>(), start = 0
   for written in name.chars {
+    invariant are_in_order(glyphs) and every glyph in glyphs { glyph.end <= start }
+
     end = start + written.utf8_size()
     if Int(written) < 128 or not unicode.is_default_ignorable(written) {
       char = plain_form(written)
@@ -193,6 +204,12 @@ fn visible_glyphs(name: Str) -> List<Glyph> {
   }
 
   glyphs
+}
+
+spec fn are_in_order(glyphs: [Glyph]) -> Bool {
+  every at, glyph in glyphs {
+    glyph.start < glyph.end and every i in 0..at { glyphs[i].end <= glyph.start }
+  }
 }
 
 // Other forms of a number's punctuation have to be read as such.
