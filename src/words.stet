@@ -15,16 +15,21 @@ type Class = letter | mark | digit | figure | symbol | apostrophe | separator
 
 // A visible character, and the bytes that it takes up in the name.
 type Glyph { char: Char, class: Class, start: Size, end: Size }
+  claim if @char is '-' | '.' { @class is :separator }
 
 pub fn split(name: Str) -> List<Word> {
   // The words are in order, and no byte of the name is in two of them.
   claim every word in result { word.start < word.end }
   claim every at in 1..result.size { result[at - 1].end <= result[at].start }
 
+  // No digit is dropped, or ends up among letters, where it could pass as a typo.
+  claim every glyph in visible_glyphs(name) { is_in_a_number(glyph, result) }
+
   glyphs = visible_glyphs(name)
   var words = List<Word>(), at = 0
   while at < glyphs.size {
     decreases glyphs.size - at
+    invariant at <= glyphs.size and every i in 0..at { is_in_a_number(glyphs[i], words) }
     invariant every word in words { word.start < word.end }
     invariant every i in 1..words.size { words[i - 1].end <= words[i].start }
     invariant at >= glyphs.size or words.is_empty() or words[words.size - 1].end <= glyphs[at].start
@@ -39,6 +44,17 @@ pub fn split(name: Str) -> List<Word> {
   }
 
   words
+}
+
+// True of any glyph that isn't a digit.
+spec fn is_in_a_number(glyph: Glyph, words: [Word]) -> Bool {
+  glyph.class is not :digit | :figure or any word in words {
+    word.kind is :number and word.start <= glyph.start and glyph.end <= word.end
+  }
+}
+
+spec fn has_no_digit(glyphs: [Glyph], size: Int) -> Bool {
+  every at, glyph in glyphs { at >= size or glyph.class is not :digit | :figure }
 }
 
 // The dash in "F-16" isn't a minus sign, and the dot in "No.5" isn't a decimal point.
@@ -67,6 +83,8 @@ fn opens_word(before: [Glyph]) -> Bool {
 // Returns the kind, the key and the number of glyphs of the word that `glyphs` begins with, if any.
 fn first_word(glyphs: [Glyph]) -> (WordKind, List<Char>, Size)? {
   claim if result is some((_, _, size)) { size >= 1 }
+  claim if result is some((kind, _, size)) { kind is :number or has_no_digit(glyphs, size) }
+  claim if result is none { has_no_digit(glyphs, 1) }
 
   if number_at_start(glyphs) is some((key, size)) { return (:number, key, size) }
   if figure_at_start(glyphs) is some((key, size)) { return (:number, key, size) }
@@ -85,6 +103,7 @@ fn first_word(glyphs: [Glyph]) -> (WordKind, List<Char>, Size)? {
 // An apostrophe between letters doesn't end a word, so "O'Brien" is the same as "OBrien".
 fn letters_size(glyphs: [Glyph]) -> Size {
   claim result >= 1
+  claim if has_no_digit(glyphs, 1) { has_no_digit(glyphs, result) }
 
   for at in 1..glyphs.size {
     class = glyphs[at].class
@@ -97,8 +116,12 @@ fn letters_size(glyphs: [Glyph]) -> Size {
 
 // Single letters with dots between them are one word, so "I.B.M." is the same as "IBM".
 fn dotted_letters_size(glyphs: [Glyph]) -> Size {
+  claim if has_no_digit(glyphs, 1) { has_no_digit(glyphs, result) }
+
   var size = 1
   while size + 1 < glyphs.size and glyphs[size].char == '.' and glyphs[size + 1].class is :letter {
+    invariant if has_no_digit(glyphs, 1) { has_no_digit(glyphs, size) }
+
     if letters_size(glyphs[size + 1..]) > 1 { break }
     size += 2
   }
@@ -154,7 +177,7 @@ fn number_at_start(glyphs: [Glyph]) -> (List<Char>, Size)? {
 fn figure_at_start(glyphs: [Glyph]) -> (List<Char>, Size)? {
   claim if result is some((_, size)) { size >= 1 }
 
-  var size = Int(glyphs[0].char is '-' | '⁻' | '₋')
+  var size = Int(glyphs[0].char is '-' | '⁻' | '₋' and has_class(glyphs, 1, :figure))
   if not has_class(glyphs, size, :figure) { return none }
   size += max(small_digits_size(glyphs[size..]), 1)
   if glyphs.get(size)?.char == '/' {
@@ -228,7 +251,7 @@ fn class_of(char: Char) -> Class {
   match char {
     'a'..='z' | 'A'..='Z' => :letter
     '0'..='9' => :digit
-    ' ' => :separator
+    ' ' | '-' | '.' => :separator
     '\'' | '`' | '´' | '‘' | '’' | 'ʻ' | 'ʼ' => :apostrophe
     // Unicode calls these punctuation, but they stand for words.
     '&' | '#' | '%' | '@' => :symbol

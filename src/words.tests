@@ -45,6 +45,21 @@ test "any text splits into words that are in order and don't overlap" (name: Tex
   }
 }
 
+const tricky_chars = "aZé一ß\u{301}\u{ad}stndh 0127٢²₄½⁻-−.,/:'’\"“($&+"
+
+test "each letter and digit is in a word, and each digit in a number" (picks: List<u8>) {
+  chars = tricky_chars.char_list()
+  name = picks.map(pick => "{chars[Int(pick) % chars.size]}").join("")
+  found = split(name)
+  for (at, char) in unicode.char_indices(name) {
+    kind = found.first_where(word => word.start <= at < word.end)?.kind
+    if "0127٢²₄½".contains("{char}") { expect kind == :number }
+    if unicode.is_letter(char) { expect kind is not none }
+  }
+}
+
+test "a letter that is only decoration isn't a word" { expect keys("Acme \u{640} Co") == "acme co" }
+
 test "equal numbers have the same key" {
   expect keys("007 1,000 12,345.60 .5 000") == "7 1000 12345.60 0.5 0"
   expect keys("１．５ ١٢ १२ ½ 1\u{2044}2") == "1.5 12 12 1/2 1/2"
