@@ -44,6 +44,7 @@ pub fn Matcher.compare(self, left: Str, right: Str) -> Comparison {
   )
 
   claim comparing.quotes_its_words(result, @lexicon.read(left), @lexicon.read(right))
+  claim comparing.pairs_shared_words(result, @lexicon.read(left), @lexicon.read(right))
   claim every pairing in result.pairings {
     comparing.keeps_numbers(pairing, @lexicon.read(left), @lexicon.read(right))
   }

@@ -13,11 +13,15 @@ const max_open_choices = 1 << 12
 pub fn choose(links: [Link], left: [Term], right: [Term]) -> List<Link> {
   claim share_no_word(result)
   claim every link in result { links.has(link) }
+  claim leaves_no_room(result, links)
 
   closest = closest_first(links, left, right)
   has_same_words = closest.count(link => link.variation is :same) == max(left.size, right.size)
   if has_same_words or closest.size == links.size { return closest }
-  best_links(links, left, right) else closest
+  best = best_links(links, left, right) else return closest
+
+  // No link can be added to the best ones, but only this cheap pass is proved to leave none out.
+  without_clashes(best + links)
 }
 
 pub spec fn share_no_word(links: [Link]) -> Bool {
@@ -26,6 +30,17 @@ pub spec fn share_no_word(links: [Link]) -> Bool {
       and links.count(link => link.right.covers(at)) <= 1
   }
 }
+
+// Each of `links` was chosen, or else needs a word that's taken.
+pub spec fn leaves_no_room(chosen: [Link], links: [Link]) -> Bool {
+  every link in links {
+    any other in chosen {
+      share_a_word(link.left, other.left) or share_a_word(link.right, other.right)
+    }
+  }
+}
+
+spec fn share_a_word(a: Span, b: Span) -> Bool { max(a.from, b.from) < min(a.to, b.to) }
 
 fn closest_first(links: [Link], left: [Term], right: [Term]) -> List<Link> {
   without_clashes(
@@ -37,6 +52,7 @@ fn closest_first(links: [Link], left: [Term], right: [Term]) -> List<Link> {
 fn without_clashes(links: [Link]) -> List<Link> {
   claim share_no_word(result)
   claim every link in result { links.has(link) }
+  claim leaves_no_room(result, links)
 
   var kept = List<Link>()
   for link in links {

@@ -39,6 +39,7 @@ pub type Alignment { pub readonly score: F64, pub readonly chosen: List<Link> }
 pub fn align(left: Name, right: Name) -> Alignment {
   claim scoring.is_fair(result.score, result.chosen, left.terms, right.terms)
   claim every link in result.chosen { links.keeps_numbers(link, left.terms, right.terms) }
+  claim links_shared_words(result.chosen, left, right)
 
   if goes_first(left, right) { return align_in_order(left, right) }
   swapped = align_in_order(right, left)
@@ -53,9 +54,20 @@ fn goes_first(a: Name, b: Name) -> Bool {
 fn align_in_order(left: Name, right: Name) -> Alignment {
   claim scoring.is_fair(result.score, result.chosen, left.terms, right.terms)
   claim every link in result.chosen { links.keeps_numbers(link, left.terms, right.terms) }
+  claim links_shared_words(result.chosen, left, right)
 
   chosen = choosing.choose(links.find(left, right), left.terms, right.terms)
   Alignment { score: scoring.score(chosen, left.terms, right.terms), chosen }
+}
+
+// If both names have a word, it's linked in at least one of them.
+pub spec fn links_shared_words(chosen: [Link], left: Name, right: Name) -> Bool {
+  every i, a in left.terms {
+    every j, b in right.terms {
+      not links.are_same_word(a, b)
+        or any link in chosen { link.left.covers(i) or link.right.covers(j) }
+    }
+  }
 }
 
 pub fn describe(alignment: Alignment, left: Name, right: Name) -> Comparison {
@@ -65,6 +77,10 @@ pub fn describe(alignment: Alignment, left: Name, right: Name) -> Comparison {
 
   claim accounts_for_each_word(result, left.terms.size, right.terms.size)
   claim quotes_its_words(result, left, right)
+  claim if links_shared_words(alignment.chosen, left, right) {
+    pairs_shared_words(result, left, right)
+  }
+
   claim if every link in alignment.chosen { links.keeps_numbers(link, left.terms, right.terms) } {
     every pairing in result.pairings { keeps_numbers(pairing, left, right) }
   }
@@ -137,6 +153,17 @@ spec fn is_quote(phrase: Phrase, name: Name) -> Bool {
 
 spec fn are_single_words(phrases: [Phrase], name: Name) -> Bool {
   every phrase in phrases { is_quote(phrase, name) and phrase.to == phrase.from + 1 }
+}
+
+// The same as `links_shared_words`, in terms of what the caller sees. So no word is left over in
+// both names.
+pub spec fn pairs_shared_words(comparison: Comparison, left: Name, right: Name) -> Bool {
+  every i, a in left.terms {
+    every j, b in right.terms {
+      not links.are_same_word(a, b)
+        or any pairing in comparison.pairings { pairing.left.covers(i) or pairing.right.covers(j) }
+    }
+  }
 }
 
 pub spec fn keeps_numbers(pairing: Pairing, left: Name, right: Name) -> Bool {

@@ -59,8 +59,25 @@ spec fn number_keys(terms: [Term]) -> [List<Char>] {
   terms.filter(term => term.kind is :number).map(term => term.key)
 }
 
+pub spec fn are_same_word(a: Term, b: Term) -> Bool { a.key == b.key and a.kind == b.kind }
+
+// Whether each word of `left` is linked with each place where `right` has it too.
+pub spec fn has_same_links(links: [Link], left: [Term], right: [Term]) -> Bool {
+  every i, a in left {
+    every j, b in right {
+      not are_same_word(a, b) or any link in links { is_same_link(link, i, j) }
+    }
+  }
+}
+
+pub spec fn is_same_link(link: Link, i: Int, j: Int) -> Bool {
+  link.variation is :same
+    and (link.left.from, link.left.to, link.right.from, link.right.to) == (i, i + 1, j, j + 1)
+}
+
 pub fn find(left: Name, right: Name) -> List<Link> {
   claim every link in result { keeps_numbers(link, left.terms, right.terms) }
+  claim has_same_links(result, left.terms, right.terms)
 
   single_words(left.terms, right.terms)
     + abbreviated(left, right)
@@ -70,10 +87,25 @@ pub fn find(left: Name, right: Name) -> List<Link> {
 
 fn single_words(left: [Term], right: [Term]) -> List<Link> {
   claim every link in result { keeps_numbers(link, left, right) }
+  claim has_same_links(result, left, right)
 
   var links = List<Link>()
   for i, a in left {
+    invariant every x in 0..i {
+      every y, b in right {
+        not are_same_word(left[x], b) or any link in links { is_same_link(link, x, y) }
+      }
+    }
+
     for j, b in right {
+      invariant every x in 0..=i {
+        every y, other in right {
+          (x == i and y >= j)
+            or not are_same_word(left[x], other)
+            or any link in links { is_same_link(link, x, y) }
+        }
+      }
+
       if word_to_word(a, b) is some((variation, similarity)) {
         links.push(Link { left: one_word(i), right: one_word(j), variation, similarity })
       }

@@ -35,6 +35,19 @@ test "swapping the names gives the same score, which is from 0 to 1" (seed: u32)
   })
 }
 
+test "no two leftovers could have been paired" (seed: u32) {
+  with_pairs(seed, (matcher, a, b) => {
+    comparison = matcher.compare(a, b)
+
+    // "et al" is a filler only as a phrase, so each of its words reads differently alone.
+    lefts = comparison.left_leftovers.filter(word => word.text is not "et" | "al")
+    rights = comparison.right_leftovers.filter(word => word.text is not "et" | "al")
+    for left in lefts {
+      for right in rights { expect matcher.compare(left.text, right.text).pairings == [] }
+    }
+  })
+}
+
 fn numbers_in(phrase: Phrase) -> List<F64> {
   phrase.text.words().filter_map(word => word.trim_suffix("st").to_float())
 }
