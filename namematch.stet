@@ -47,9 +47,11 @@ pub fn Matcher.compare(self, left: Str, right: Str) -> Comparison {
   claim comparing.pairs_shared_words(result, @lexicon.read(left), @lexicon.read(right))
   claim every pairing in result.pairings {
     comparing.keeps_numbers(pairing, @lexicon.read(left), @lexicon.read(right))
+      and comparing.is_well_labeled(pairing, @lexicon.read(left), @lexicon.read(right))
   }
 
   claim comparing.has_fair_score(result, @lexicon.read(left), @lexicon.read(right))
+  claim (result.score > 0.0) == (result.pairings.size > 0)
 
   (a, b) = (@lexicon.read(left), @lexicon.read(right))
   comparing.describe(comparing.align(a, b), a, b)

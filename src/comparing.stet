@@ -2,7 +2,7 @@
 
 import ./choosing
 import ./lexicon { Name }
-import ./links { Link, Span, Variation }
+import ./links { Link, Percent, Span, Variation }
 import ./scoring
 
 // One or more neighboring words of a name.
@@ -38,8 +38,9 @@ pub type Alignment { pub readonly score: F64, pub readonly chosen: List<Link> }
 // links can't be settled differently when they're swapped.
 pub fn align(left: Name, right: Name) -> Alignment {
   claim scoring.is_fair(result.score, result.chosen, left.terms, right.terms)
-  claim every link in result.chosen { links.keeps_numbers(link, left.terms, right.terms) }
+  claim every link in result.chosen { links.is_sound(link, left.terms, right.terms) }
   claim links_shared_words(result.chosen, left, right)
+  claim (result.score > 0.0) == (result.chosen.size > 0)
 
   if goes_first(left, right) { return align_in_order(left, right) }
   swapped = align_in_order(right, left)
@@ -53,8 +54,9 @@ fn goes_first(a: Name, b: Name) -> Bool {
 
 fn align_in_order(left: Name, right: Name) -> Alignment {
   claim scoring.is_fair(result.score, result.chosen, left.terms, right.terms)
-  claim every link in result.chosen { links.keeps_numbers(link, left.terms, right.terms) }
+  claim every link in result.chosen { links.is_sound(link, left.terms, right.terms) }
   claim links_shared_words(result.chosen, left, right)
+  claim (result.score > 0.0) == (result.chosen.size > 0)
 
   chosen = choosing.choose(links.find(left, right), left.terms, right.terms)
   Alignment { score: scoring.score(chosen, left.terms, right.terms), chosen }
@@ -77,21 +79,19 @@ pub fn describe(alignment: Alignment, left: Name, right: Name) -> Comparison {
 
   claim accounts_for_each_word(result, left.terms.size, right.terms.size)
   claim quotes_its_words(result, left, right)
+  claim identical(result.score, alignment.score) and result.pairings.size == alignment.chosen.size
   claim if links_shared_words(alignment.chosen, left, right) {
     pairs_shared_words(result, left, right)
   }
 
-  claim if every link in alignment.chosen { links.keeps_numbers(link, left.terms, right.terms) } {
-    every pairing in result.pairings { keeps_numbers(pairing, left, right) }
+  claim if every link in alignment.chosen { links.is_sound(link, left.terms, right.terms) } {
+    every pairing in result.pairings {
+      keeps_numbers(pairing, left, right) and is_well_labeled(pairing, left, right)
+    }
   }
 
   chosen = alignment.chosen.sorted_by(link => link.left.from)
-  pairings = chosen.map(link => Pairing {
-    left: phrase(left, link.left),
-    right: phrase(right, link.right),
-    variation: link.variation,
-    similarity: F64(link.similarity) / 100.0,
-  })
+  pairings = chosen.map(link => pairing_of(link, left, right))
 
   prove every word: Int {
     pairings.count(pairing => pairing.left.covers(word))
@@ -173,6 +173,16 @@ pub spec fn keeps_numbers(pairing: Pairing, left: Name, right: Name) -> Bool {
     and links.same_numbers(left.terms[a.from..a.to], right.terms[b.from..b.to], pairing.variation)
 }
 
+// The similarity is above 0, and is 1 only for two of the same word.
+pub spec fn is_well_labeled(pairing: Pairing, left: Name, right: Name) -> Bool {
+  (a, b) = (pairing.left, pairing.right)
+  if pairing.variation is not :same { return 0.0 < pairing.similarity < 1.0 }
+  pairing.similarity == 1.0
+    and a.from + 1 == a.to <= left.terms.size
+    and b.from + 1 == b.to <= right.terms.size
+    and links.are_same_word(left.terms[a.from], right.terms[b.from])
+}
+
 // The same as `scoring.is_fair`, in terms of what the caller sees.
 pub spec fn has_fair_score(comparison: Comparison, left: Name, right: Name) -> Bool {
   is_left_spare = any at, term in left.terms {
@@ -184,6 +194,27 @@ pub spec fn has_fair_score(comparison: Comparison, left: Name, right: Name) -> B
   }
 
   0.0 <= comparison.score <= if is_left_spare and is_right_spare { 0.5 } else { 1.0 }
+}
+
+fn pairing_of(link: Link, left: Name, right: Name) -> Pairing {
+  claim if links.is_sound(link, left.terms, right.terms) {
+    keeps_numbers(result, left, right) and is_well_labeled(result, left, right)
+  }
+
+  Pairing {
+    left: phrase(left, link.left),
+    right: phrase(right, link.right),
+    variation: link.variation,
+    similarity: fraction_of(link.similarity),
+  }
+}
+
+fn fraction_of(percent: Percent) -> F64 {
+  claim if percent == 100 { result == 1.0 } else { percent == 0 or 0.0 < result < 1.0 } by {
+    cases percent
+  }
+
+  F64(percent) / 100.0
 }
 
 fn leftovers(name: Name, paired: [Phrase]) -> List<Phrase> {

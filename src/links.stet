@@ -33,10 +33,25 @@ pub data Link { left: Span, right: Span, variation: Variation, similarity: Perce
 
 pub fn Link.mirrored(self) -> Link { Link { ..self, left: @right, right: @left } }
 
+pub spec fn is_sound(link: Link, left: [Term], right: [Term]) -> Bool {
+  keeps_numbers(link, left, right) and is_well_labeled(link, left, right)
+}
+
+// A link counts for something, and counts in full only if it's between two of the same word.
+spec fn is_well_labeled(link: Link, left: [Term], right: [Term]) -> Bool {
+  (i, j) = (link.left.from, link.right.from)
+  if link.variation is not :same { return 0 < link.similarity < 100 }
+  link.similarity == 100
+    and is_same_link(link, i, j)
+    and i < left.size
+    and j < right.size
+    and are_same_word(left[i], right[j])
+}
+
 // The two sides of the link have the same numbers, as often and in the same order. The one
 // exception is a number that the caller's table spells out, and then the other side has no number
 // at all.
-pub spec fn keeps_numbers(link: Link, left: [Term], right: [Term]) -> Bool {
+spec fn keeps_numbers(link: Link, left: [Term], right: [Term]) -> Bool {
   link.left.from <= link.left.to <= left.size
     and link.right.from <= link.right.to <= right.size
     and same_numbers(
@@ -76,7 +91,7 @@ pub spec fn is_same_link(link: Link, i: Int, j: Int) -> Bool {
 }
 
 pub fn find(left: Name, right: Name) -> List<Link> {
-  claim every link in result { keeps_numbers(link, left.terms, right.terms) }
+  claim every link in result { is_sound(link, left.terms, right.terms) }
   claim has_same_links(result, left.terms, right.terms)
 
   single_words(left.terms, right.terms)
@@ -86,7 +101,7 @@ pub fn find(left: Name, right: Name) -> List<Link> {
 }
 
 fn single_words(left: [Term], right: [Term]) -> List<Link> {
-  claim every link in result { keeps_numbers(link, left, right) }
+  claim every link in result { is_sound(link, left, right) }
   claim has_same_links(result, left, right)
 
   var links = List<Link>()
@@ -144,7 +159,7 @@ fn typo_similarity(edits: Size, letters: Size) -> Percent {
 
 // Links phrases that the table gives the same meaning.
 fn abbreviated(left: Name, right: Name) -> List<Link> {
-  claim every link in result { keeps_numbers(link, left.terms, right.terms) }
+  claim every link in result { is_sound(link, left.terms, right.terms) }
 
   var links = List<Link>()
   for a in left.meanings {
@@ -179,7 +194,7 @@ fn numbers_in(terms: [Term]) -> List<List<Char>> {
 
 // Links one word of `left` with several neighboring words of `right`.
 pub fn word_to_run(left: [Term], right: [Term]) -> List<Link> {
-  claim every link in result { keeps_numbers(link, left, right) }
+  claim every link in result { is_sound(link, left, right) }
 
   var links = List<Link>()
   for i, word in left {
@@ -205,6 +220,8 @@ pub fn runs_at_start(word: Term, terms: [Term]) -> List<Run> {
   claim every run in result {
     word.kind is not :number and run.size <= terms.size and has_no_number(terms[..run.size])
   }
+
+  claim every run in result { run.variation is not :same and 0 < run.similarity < 100 }
 
   var runs = List<Run>()
   if terms.size < 2 or not is_letters(word) or not is_letters(terms[0]) { return runs }

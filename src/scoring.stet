@@ -34,9 +34,17 @@ pub fn worth_of(link: Link, left: [Term], right: [Term]) -> Worth {
 
 pub fn score(chosen: [Link], left: [Term], right: [Term]) -> F64 {
   claim is_fair(result, chosen, left, right)
+  claim if every link in chosen { link.similarity > 0 } { (result > 0.0) == (chosen.size > 0) }
 
   var worth = Worth {}
-  for link in chosen { worth = worth.plus(worth_of(link, left, right)) }
+  for at, link in chosen {
+    invariant worth.agreement >= 0
+    invariant if every other in chosen { other.similarity > 0 } {
+      (worth.agreement > 0) == (at > 0)
+    }
+
+    worth = worth.plus(worth_of(link, left, right))
+  }
 
   unexplained = 100 * (weight_of(left) + weight_of(right)) - worth.explained
   share = share_of(worth.agreement, unexplained)
@@ -58,6 +66,7 @@ pub spec fn is_fair(score: F64, chosen: [Link], left: [Term], right: [Term]) -> 
 
 pub fn share_of(agreement: Size, unexplained: Size) -> F64 {
   claim 0.0 <= result <= 1.0
+  claim if agreement == 0 { result == 0.0 } else { result >= 1e-20 }
 
   if agreement == 0 { 0.0 } else { F64(agreement) / F64(agreement + unexplained) }
 }

@@ -3,6 +3,9 @@
 // Returns the number of edits between two different words, if that's few enough for their length.
 // An edit adds, drops or changes a letter, or swaps two neighbors.
 pub fn count(a: [Char], b: [Char]) -> Int? {
+  // At least three quarters of the letters are right.
+  claim if result is some(edits) { edits >= 1 and 4 * edits <= max(a.size, b.size) }
+
   allowed = allowed_edits(max(a.size, b.size))
   if (a.size - b.size).abs() > allowed or not is_within(a, b, allowed) or a == b { return none }
   if is_within(a, b, 1) { 1 } else { 2 }
@@ -19,6 +22,7 @@ pub table allowed_edits(longer_size: Size) -> Int {
 // allow(deep-input): each call has one edit fewer, and there are at most two.
 fn is_within(a: [Char], b: [Char], edits: Size) -> Bool {
   decreases edits
+  claim if result and edits == 0 { a == b }
 
   var at = 0
   while at < a.size and at < b.size and a[at] == b[at] { at += 1 }
