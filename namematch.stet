@@ -20,6 +20,8 @@ pub type Variation = links.Variation
 pub type Score = F64 where 0.0 <= it <= 1.0
 
 pub type Matcher { lexicon: Lexicon, collection: Collection }
+  // The names were read with this lexicon, as a query will be.
+  claim every name in @collection.names { identical(name, @lexicon.read(name.text)) }
 
 // Learns from `names` which words are distinctive. With no names, all words weigh the same.
 // Each of `abbreviations` is a short form and then its long form, as in ("Co", "Company").
@@ -29,6 +31,8 @@ pub fn Matcher.new(
   abbreviations: [(Text, Text)] = [],
   fillers: [Text] = [],
 ) -> Matcher fails AbbreviationError {
+  claim if succeeds { result.collection.names.map(name => name.text) == names }
+
   entries = abbreviations.map(((short, long)) => Abbreviation { short, long })
   lexicon = Lexicon(names, entries, fillers)
   collection = Collection(names.map(name => lexicon.read(name)))
@@ -37,24 +41,9 @@ pub fn Matcher.new(
 
 // Pairs up the words of two names, which needn't be in the collection.
 pub fn Matcher.compare(self, left: Str, right: Str) -> Comparison {
-  claim comparing.accounts_for_each_word(
-    result,
-    @lexicon.read(left).terms.size,
-    @lexicon.read(right).terms.size,
-  )
+  claim comparing.keeps_the_rules(result, @lexicon.read(left), @lexicon.read(right))
 
-  claim comparing.quotes_its_words(result, @lexicon.read(left), @lexicon.read(right))
-  claim comparing.pairs_shared_words(result, @lexicon.read(left), @lexicon.read(right))
-  claim every pairing in result.pairings {
-    comparing.keeps_numbers(pairing, @lexicon.read(left), @lexicon.read(right))
-      and comparing.is_well_labeled(pairing, @lexicon.read(left), @lexicon.read(right))
-  }
-
-  claim comparing.has_fair_score(result, @lexicon.read(left), @lexicon.read(right))
-  claim (result.score > 0.0) == (result.pairings.size > 0)
-
-  (a, b) = (@lexicon.read(left), @lexicon.read(right))
-  comparing.describe(comparing.align(a, b), a, b)
+  comparing.compare(@lexicon.read(left), @lexicon.read(right))
 }
 
 // Returns up to `limit` names from the collection that score at least `min_score` against the
@@ -66,5 +55,17 @@ pub fn Matcher.search(
   limit: Size = 10,
   min_score: Score = 0.0,
 ) -> List<Candidate> {
+  claim result.size <= limit and searching.are_best_first(result)
+  claim every candidate in result {
+    candidate.comparison.score > 0.0 and candidate.comparison.score >= min_score
+  }
+
+  claim every candidate in result { @collection.describes(candidate, @lexicon.read(query)) }
+  claim every candidate in result {
+    if @compare(query, candidate.name) returns comparison {
+      identical(candidate.comparison, comparison)
+    }
+  }
+
   @collection.search(@lexicon.read(query), limit, min_score)
 }

@@ -31,16 +31,15 @@ pub data Comparison {
   right_leftovers: List<Phrase>,
 }
 
+pub fn compare(left: Name, right: Name) -> Comparison { describe(align(left, right), left, right) }
+
 pub type Alignment { pub readonly score: F64, pub readonly chosen: List<Link> }
   claim choosing.share_no_word(@chosen)
 
 // The work is always done with the names in the same order, so that a tie between two choices of
 // links can't be settled differently when they're swapped.
 pub fn align(left: Name, right: Name) -> Alignment {
-  claim scoring.is_fair(result.score, result.chosen, left.terms, right.terms)
-  claim every link in result.chosen { links.is_sound(link, left.terms, right.terms) }
-  claim links_shared_words(result.chosen, left, right)
-  claim (result.score > 0.0) == (result.chosen.size > 0)
+  claim is_sound(result, left, right)
 
   if goes_first(left, right) { return align_in_order(left, right) }
   swapped = align_in_order(right, left)
@@ -53,17 +52,21 @@ fn goes_first(a: Name, b: Name) -> Bool {
 }
 
 fn align_in_order(left: Name, right: Name) -> Alignment {
-  claim scoring.is_fair(result.score, result.chosen, left.terms, right.terms)
-  claim every link in result.chosen { links.is_sound(link, left.terms, right.terms) }
-  claim links_shared_words(result.chosen, left, right)
-  claim (result.score > 0.0) == (result.chosen.size > 0)
+  claim is_sound(result, left, right)
 
   chosen = choosing.choose(links.find(left, right), left.terms, right.terms)
   Alignment { score: scoring.score(chosen, left.terms, right.terms), chosen }
 }
 
+pub spec fn is_sound(alignment: Alignment, left: Name, right: Name) -> Bool {
+  scoring.is_fair(alignment.score, alignment.chosen, left.terms, right.terms)
+    and (alignment.score > 0.0) == (alignment.chosen.size > 0)
+    and links_shared_words(alignment.chosen, left, right)
+    and every link in alignment.chosen { links.is_sound(link, left.terms, right.terms) }
+}
+
 // If both names have a word, it's linked in at least one of them.
-pub spec fn links_shared_words(chosen: [Link], left: Name, right: Name) -> Bool {
+spec fn links_shared_words(chosen: [Link], left: Name, right: Name) -> Bool {
   every i, a in left.terms {
     every j, b in right.terms {
       not links.are_same_word(a, b)
@@ -73,22 +76,12 @@ pub spec fn links_shared_words(chosen: [Link], left: Name, right: Name) -> Bool 
 }
 
 pub fn describe(alignment: Alignment, left: Name, right: Name) -> Comparison {
-  claim if scoring.is_fair(alignment.score, alignment.chosen, left.terms, right.terms) {
-    has_fair_score(result, left, right)
-  }
-
-  claim accounts_for_each_word(result, left.terms.size, right.terms.size)
-  claim quotes_its_words(result, left, right)
-  claim identical(result.score, alignment.score) and result.pairings.size == alignment.chosen.size
+  claim identical(result.score, alignment.score)
   claim if links_shared_words(alignment.chosen, left, right) {
     pairs_shared_words(result, left, right)
   }
 
-  claim if every link in alignment.chosen { links.is_sound(link, left.terms, right.terms) } {
-    every pairing in result.pairings {
-      keeps_numbers(pairing, left, right) and is_well_labeled(pairing, left, right)
-    }
-  }
+  claim if is_sound(alignment, left, right) { keeps_the_rules(result, left, right) }
 
   chosen = alignment.chosen.sorted_by(link => link.left.from)
   pairings = chosen.map(link => pairing_of(link, left, right))
@@ -113,12 +106,20 @@ pub fn describe(alignment: Alignment, left: Name, right: Name) -> Comparison {
   }
 }
 
+// What a caller can rely on in any comparison, whether it came from `compare` or from a search.
+pub spec fn keeps_the_rules(comparison: Comparison, left: Name, right: Name) -> Bool {
+  accounts_for_each_word(comparison, left.terms.size, right.terms.size)
+    and quotes_its_words(comparison, left, right)
+    and pairs_shared_words(comparison, left, right)
+    and has_fair_score(comparison, left, right)
+    and (comparison.score > 0.0) == (comparison.pairings.size > 0)
+    and every pairing in comparison.pairings {
+      keeps_numbers(pairing, left, right) and is_well_labeled(pairing, left, right)
+    }
+}
+
 // Each word of each name is in exactly one pairing or leftover.
-pub spec fn accounts_for_each_word(
-  comparison: Comparison,
-  left_size: Int,
-  right_size: Int,
-) -> Bool {
+spec fn accounts_for_each_word(comparison: Comparison, left_size: Int, right_size: Int) -> Bool {
   (every word in 0..left_size {
     comparison.pairings.count(pairing => pairing.left.covers(word))
         + comparison.left_leftovers.count(phrase => phrase.covers(word))
@@ -133,7 +134,7 @@ pub spec fn accounts_for_each_word(
 
 // Each phrase is the part of its name that has its words. A leftover is one word, and the pairings
 // are in the order of the left name.
-pub spec fn quotes_its_words(comparison: Comparison, left: Name, right: Name) -> Bool {
+spec fn quotes_its_words(comparison: Comparison, left: Name, right: Name) -> Bool {
   pairings = comparison.pairings
   (every pairing in pairings {
     is_quote(pairing.left, left) and is_quote(pairing.right, right)
@@ -157,7 +158,7 @@ spec fn are_single_words(phrases: [Phrase], name: Name) -> Bool {
 
 // The same as `links_shared_words`, in terms of what the caller sees. So no word is left over in
 // both names.
-pub spec fn pairs_shared_words(comparison: Comparison, left: Name, right: Name) -> Bool {
+spec fn pairs_shared_words(comparison: Comparison, left: Name, right: Name) -> Bool {
   every i, a in left.terms {
     every j, b in right.terms {
       not links.are_same_word(a, b)
@@ -166,7 +167,7 @@ pub spec fn pairs_shared_words(comparison: Comparison, left: Name, right: Name) 
   }
 }
 
-pub spec fn keeps_numbers(pairing: Pairing, left: Name, right: Name) -> Bool {
+spec fn keeps_numbers(pairing: Pairing, left: Name, right: Name) -> Bool {
   (a, b) = (pairing.left, pairing.right)
   a.from <= a.to <= left.terms.size
     and b.from <= b.to <= right.terms.size
@@ -174,7 +175,7 @@ pub spec fn keeps_numbers(pairing: Pairing, left: Name, right: Name) -> Bool {
 }
 
 // The similarity is above 0, and is 1 only for two of the same word.
-pub spec fn is_well_labeled(pairing: Pairing, left: Name, right: Name) -> Bool {
+spec fn is_well_labeled(pairing: Pairing, left: Name, right: Name) -> Bool {
   (a, b) = (pairing.left, pairing.right)
   if pairing.variation is not :same { return 0.0 < pairing.similarity < 1.0 }
   pairing.similarity == 1.0
@@ -184,7 +185,7 @@ pub spec fn is_well_labeled(pairing: Pairing, left: Name, right: Name) -> Bool {
 }
 
 // The same as `scoring.is_fair`, in terms of what the caller sees.
-pub spec fn has_fair_score(comparison: Comparison, left: Name, right: Name) -> Bool {
+spec fn has_fair_score(comparison: Comparison, left: Name, right: Name) -> Bool {
   is_left_spare = any at, term in left.terms {
     term.kind is :number and every pairing in comparison.pairings { not pairing.left.covers(at) }
   }

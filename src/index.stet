@@ -98,6 +98,8 @@ pub data Rank { score: F64, index: Size }
 // Returns a ceiling for each name that has a link with the query. It's what the name would score if
 // its links didn't compete. `names` are the ones that the index was made from.
 pub fn Index.ceilings(self, query: Name, names: [Name]) -> List<Rank> {
+  claim result.all_distinct(rank => rank.index)
+
   var totals = List.filled(names.size, Worth {})
   for at, word in query.terms {
     @add_links_to_words(query.terms[at..], edit totals)
@@ -109,6 +111,8 @@ pub fn Index.ceilings(self, query: Name, names: [Name]) -> List<Rank> {
   query_weight = weight_of(query.terms)
   var ranks = List<Rank>()
   for index, total in totals {
+    invariant ranks.all_distinct(rank => rank.index) and every rank in ranks { rank.index < index }
+
     if total.agreement == 0 { continue }
 
     // Links that compete for a word can add up to more than the names weigh.

@@ -7,7 +7,7 @@ import ./lexicon { Name }
 // The name at `index` in the collection. In the comparison, the query is on the left.
 pub data Candidate { index: Size, name: Text, comparison: Comparison }
 
-pub type Collection { names: List<Name>, index: Index }
+pub type Collection { pub readonly names: List<Name>, index: Index }
 
 pub fn Collection.new(take names: List<Name>) -> Collection {
   Collection { index: Index(names), names }
@@ -21,30 +21,106 @@ data Found { rank: Rank, alignment: Alignment }
 
 fn is_worse(a: Found, b: Found) -> Bool { is_ahead(b.rank, a.rank) }
 
-// Compares names in the order of their ceilings, until none that's left could make the list.
 pub fn Collection.search(self, query: Name, limit: Size, min_score: F64) -> List<Candidate> {
+  claim result.size <= limit and are_best_first(result)
+  claim every candidate in result {
+    candidate.comparison.score > 0.0 and candidate.comparison.score >= min_score
+  }
+
+  claim every candidate in result { @describes(candidate, query) }
+  claim every candidate in result {
+    if comparing.compare(query, @names[candidate.index]) returns comparison {
+      identical(candidate.comparison, comparison)
+    }
+  }
+
   if limit == 0 { return [] }
+  var ranked = @best_matches(query, limit, min_score)
+  ranked.sort_with((a, b) => is_ahead(a.rank, b.rank))
+  ranked.map(found => @candidate(found, query))
+}
+
+// Ties keep the collection's order, and no name is there twice.
+pub spec fn are_best_first(candidates: [Candidate]) -> Bool {
+  every at, later in candidates {
+    every i in 0..at {
+      (a, b) = (candidates[i].comparison.score, later.comparison.score)
+      candidates[i].index != later.index
+        and (a > b or (a == b and candidates[i].index < later.index))
+    }
+  }
+}
+
+// The candidate is a name of the collection, and its comparison keeps the rules for that name.
+pub spec fn Collection.describes(self, candidate: Candidate, query: Name) -> Bool {
+  candidate.index < @names.size
+    and candidate.name == @names[candidate.index].text
+    and comparing.keeps_the_rules(candidate.comparison, query, @names[candidate.index])
+}
+
+fn Collection.candidate(self, found: Found, query: Name) -> Candidate {
+  name = @names[found.rank.index]
+  Candidate {
+    index: found.rank.index,
+    name: name.text,
+    comparison: comparing.describe(found.alignment, query, name),
+  }
+}
+
+// Compares names in the order of their ceilings, until none that's left could make the list.
+fn Collection.best_matches(self, query: Name, limit: Size, min_score: F64) -> List<Found> {
+  claim result.size <= limit
+  claim every found in result { @is_match(found, query, min_score) }
+  claim result.all_distinct(found => found.rank.index)
+
   ceilings = @index.ceilings(query, @names).filter(ceiling => ceiling.score >= min_score)
   var waiting = Heap.of(ceilings, is_ahead), best = Heap<Found>()
   while waiting.pop(is_ahead) is some(ceiling) {
+    invariant best.size <= limit
+    invariant every found in best.items() { @is_match(found, query, min_score) }
+    invariant waiting.items().all_distinct(other => other.index)
+    invariant best.items().all_distinct(found => found.rank.index)
+    invariant every other in waiting.items() { not has_index(best.items(), other.index) }
+
     if best.size == limit and best.peek() is some(last) and is_ahead(last.rank, ceiling) { break }
     alignment = comparing.align(query, @names[ceiling.index])
     if alignment.score == 0.0 or alignment.score < min_score { continue }
-    best.push(
-      Found { rank: Rank { score: alignment.score, index: ceiling.index }, alignment },
-      is_worse,
-    )
-    if best.size > limit { best.pop(is_worse) }
+    rank = Rank { score: alignment.score, index: ceiling.index }
+    offer(edit best, Found { rank, alignment }, limit)
   }
 
-  var ranked = best.into_list()
-  ranked.sort_with((a, b) => is_ahead(a.rank, b.rank))
-  ranked.map(found => {
-    name = @names[found.rank.index]
-    Candidate {
-      index: found.rank.index,
-      name: name.text,
-      comparison: comparing.describe(found.alignment, query, name),
-    }
-  })
+  best.into_list()
+}
+
+// Adds a match, and then drops the worst one if there are too many.
+fn offer(edit best: Heap<Found>, take found: Found, limit: Size) {
+  spec all = (old best).items() + [old found]
+  claim best.size == if all.size > limit { all.size - 1 } else { all.size }
+  claim every kept in best.items() {
+    any other in all { identical(kept, other) }
+  }
+
+  claim if all.all_distinct(other => other.rank.index) {
+    best.items().all_distinct(kept => kept.rank.index)
+  }
+
+  best.push(found, is_worse)
+  spec pushed = best.items()
+  proof permutation_distinct(pushed, all, other => other.rank.index)
+  if best.size > limit and best.pop(is_worse) is some(worst) {
+    proof permutation_distinct(best.items() + [worst], pushed, other => other.rank.index)
+  }
+}
+
+spec fn has_index(matches: [Found], index: Int) -> Bool {
+  any found in matches { found.rank.index == index }
+}
+
+spec fn Collection.is_match(self, found: Found, query: Name, min_score: F64) -> Bool {
+  found.rank.index < @names.size
+    and identical(found.alignment, comparing.align(query, @names[found.rank.index]))
+    and comparing.is_sound(found.alignment, query, @names[found.rank.index])
+    and identical(found.rank.score, found.alignment.score)
+    and found.rank.score > 0.0
+    and found.rank.score >= min_score
 }
