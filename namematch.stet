@@ -67,5 +67,7 @@ pub fn Matcher.search(
     }
   }
 
+  claim @collection.misses_nothing(result, @lexicon.read(query), limit, min_score)
+
   @collection.search(@lexicon.read(query), limit, min_score)
 }

@@ -93,7 +93,7 @@ fn add_once(edit names: List<Size>, index: Size) {
 }
 
 // A score, or a ceiling on it, for the name at `index`.
-pub data Rank { score: F64, index: Size }
+pub data Rank { score: F64, index: Size } where 0.0 <= score <= 1.0
 
 // Returns a ceiling for each name that has a link with the query. It's what the name would score if
 // its links didn't compete. `names` are the ones that the index was made from.

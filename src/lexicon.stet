@@ -20,10 +20,11 @@ pub data Term {
   end: Size,
   weight: Weight,
   is_filler: Bool,
-}
+} where not key.is_empty()
 
 // `meanings` says where the name has a phrase from the table of abbreviations.
 pub data Name { text: Text, terms: List<Term>, meanings: List<Mention> }
+  where every meaning in meanings { meaning.from < meaning.to <= terms.size }
 
 pub fn weight_of(terms: [Term]) -> Int { terms.sum(term => Int(term.weight)) }
 
