@@ -1,8 +1,65 @@
 // Laws that relate several calls. This file is only here for its proofs.
 import ./namematch { Matcher }
+import ./src/comparing { Comparison, Phrase }
+import ./src/lexicon { Name, Term }
+import ./src/links
 
 pub proof fn swapping_keeps_the_score(matcher: Matcher, a: Str, b: Str) {
   claim if matcher.compare(a, b) returns forward {
     if matcher.compare(b, a) returns backward { identical(forward.score, backward.score) }
+  }
+}
+
+// The harm that rule 3 is there to prevent, without a word about how numbers are paired: Model 12
+// never passes for Model 13, unless the caller's table was used.
+pub proof fn different_numbers_never_pass(comparison: Comparison, left: Name, right: Name) {
+  require comparing.keeps_the_rules(comparison, left, right)
+  require every pairing in comparison.pairings { pairing.variation is not :abbreviation }
+  require has_own_number(left, right) and has_own_number(right, left)
+
+  claim comparison.score <= 0.5
+
+  prove every pairing in comparison.pairings {
+    has_partners(left.terms, pairing.left, right.terms)
+      and has_partners(right.terms, pairing.right, left.terms)
+  } by {
+    numbers_have_partners(left.terms, pairing.left, right.terms, pairing.right)
+    numbers_have_partners(right.terms, pairing.right, left.terms, pairing.left)
+  }
+}
+
+spec fn has_own_number(name: Name, other: Name) -> Bool {
+  any term in name.terms {
+    term.kind is :number and every rival in other.terms { rival.key != term.key }
+  }
+}
+
+// Each number in the phrase is somewhere in `others` too.
+spec fn has_partners(terms: [Term], phrase: Phrase, others: [Term]) -> Bool {
+  every at, term in terms {
+    at < phrase.from
+      or at >= phrase.to
+      or term.kind is not :number
+      or any other in others { other.key == term.key }
+  }
+}
+
+proof fn numbers_have_partners(terms: [Term], a: Phrase, others: [Term], b: Phrase) {
+  require a.from <= a.to <= terms.size and b.from <= b.to <= others.size
+  require links.number_keys(terms[a.from..a.to]) == links.number_keys(others[b.from..b.to])
+  claim has_partners(terms, a, others)
+
+  number_keys_has(terms[a.from..a.to])
+  number_keys_has(others[b.from..b.to])
+  prove every at in a.from..a.to { identical(terms[at], terms[a.from..a.to][at - a.from]) }
+}
+
+proof fn number_keys_has(terms: [Term]) {
+  claim every term in terms {
+    term.kind is not :number or links.number_keys(terms).has(term.key)
+  }
+
+  claim every key in links.number_keys(terms) {
+    any term in terms { term.key == key }
   }
 }

@@ -70,7 +70,7 @@ spec fn has_no_number(terms: [Term]) -> Bool {
   every term in terms { term.kind is not :number }
 }
 
-spec fn number_keys(terms: [Term]) -> [List<Char>] {
+pub spec fn number_keys(terms: [Term]) -> [List<Char>] {
   terms.filter(term => term.kind is :number).map(term => term.key)
 }
 
