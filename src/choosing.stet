@@ -2,6 +2,7 @@
 
 import ./lexicon { Term }
 import ./links { Link, Span }
+import ./same_words { are_exact, could_be_exact }
 import ./scoring { Worth, worth_of }
 
 // Finding the best links is NP-hard, so the search gives up if it has more than this many sets of
@@ -14,8 +15,12 @@ pub fn choose(links: [Link], left: [Term], right: [Term]) -> List<Link> {
   claim share_no_word(result)
   claim every link in result { links.has(link) }
   claim leaves_no_room(result, links)
+  claim if could_be_exact(links, left, right) {
+    are_exact(result, left, right) and result.size == left.size
+  }
 
   closest = closest_first(links, left, right)
+  proof same_words.exact_links_win(closest, links, left, right)
   has_same_words = closest.count(link => link.variation is :same) == max(left.size, right.size)
   if has_same_words or closest.size == links.size { return closest }
   best = best_links(links, left, right) else return closest
@@ -34,15 +39,27 @@ pub spec fn share_no_word(links: [Link]) -> Bool {
 // Each of `links` was chosen, or else needs a word that's taken.
 pub spec fn leaves_no_room(chosen: [Link], links: [Link]) -> Bool {
   every link in links {
-    any other in chosen {
-      share_a_word(link.left, other.left) or share_a_word(link.right, other.right)
-    }
+    any other in chosen { compete(link, other) }
   }
+}
+
+pub spec fn compete(a: Link, b: Link) -> Bool {
+  share_a_word(a.left, b.left) or share_a_word(a.right, b.right)
 }
 
 spec fn share_a_word(a: Span, b: Span) -> Bool { max(a.from, b.from) < min(a.to, b.to) }
 
+// Each of `links` was chosen, or else needs a word that a link at least as close has taken.
+pub spec fn closest_win(chosen: [Link], links: [Link]) -> Bool {
+  every link in links {
+    any other in chosen { other.similarity >= link.similarity and compete(link, other) }
+  }
+}
+
 fn closest_first(links: [Link], left: [Term], right: [Term]) -> List<Link> {
+  claim share_no_word(result) and closest_win(result, links)
+  claim every link in result { links.has(link) }
+
   without_clashes(
     links.sorted_by(link => (-link.similarity, -worth_of(link, left, right).agreement))
   )
@@ -53,9 +70,21 @@ fn without_clashes(links: [Link]) -> List<Link> {
   claim share_no_word(result)
   claim every link in result { links.has(link) }
   claim leaves_no_room(result, links)
+  spec is_sorted = every at, link in links {
+    every i in 0..at { links[i].similarity >= link.similarity }
+  }
+
+  claim if is_sorted { closest_win(result, links) }
 
   var kept = List<Link>()
-  for link in links {
+  for at, link in links {
+    invariant if is_sorted { closest_win(kept, links[..at]) }
+    invariant if is_sorted {
+      every other in kept {
+        every i in at..links.size { other.similarity >= links[i].similarity }
+      }
+    }
+
     if not kept.any(other => clash(link, other)) { kept.push(link) }
   }
 

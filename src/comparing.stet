@@ -3,6 +3,7 @@
 import ./choosing
 import ./lexicon { Name }
 import ./links { Link, Percent, Span, Variation }
+import ./same_words { have_same_words }
 import ./scoring
 
 // One or more neighboring words of a name.
@@ -59,25 +60,21 @@ fn align_in_order(left: Name, right: Name) -> Alignment {
 }
 
 pub spec fn is_sound(alignment: Alignment, left: Name, right: Name) -> Bool {
+  opaque
   scoring.is_fair(alignment.score, alignment.chosen, left.terms, right.terms)
+    and same_words_score_1(alignment.score, left, right)
     and (alignment.score > 0.0) == (alignment.chosen.size > 0)
-    and links_shared_words(alignment.chosen, left, right)
+    and links.links_shared_words(alignment.chosen, left.terms, right.terms)
     and every link in alignment.chosen { links.is_sound(link, left.terms, right.terms) }
 }
 
-// If both names have a word, it's linked in at least one of them.
-spec fn links_shared_words(chosen: [Link], left: Name, right: Name) -> Bool {
-  every i, a in left.terms {
-    every j, b in right.terms {
-      not links.are_same_word(a, b)
-        or any link in chosen { link.left.covers(i) or link.right.covers(j) }
-    }
-  }
+spec fn same_words_score_1(score: F64, left: Name, right: Name) -> Bool {
+  left.terms.is_empty() or not have_same_words(left.terms, right.terms) or score == 1.0
 }
 
 pub fn describe(alignment: Alignment, left: Name, right: Name) -> Comparison {
   claim identical(result.score, alignment.score)
-  claim if links_shared_words(alignment.chosen, left, right) {
+  claim if links.links_shared_words(alignment.chosen, left.terms, right.terms) {
     pairs_shared_words(result, left, right)
   }
 
@@ -108,10 +105,12 @@ pub fn describe(alignment: Alignment, left: Name, right: Name) -> Comparison {
 
 // What a caller can rely on in any comparison, whether it came from `compare` or from a search.
 pub spec fn keeps_the_rules(comparison: Comparison, left: Name, right: Name) -> Bool {
+  opaque
   accounts_for_each_word(comparison, left.terms.size, right.terms.size)
     and quotes_its_words(comparison, left, right)
     and pairs_shared_words(comparison, left, right)
     and has_fair_score(comparison, left, right)
+    and same_words_score_1(comparison.score, left, right)
     and (comparison.score > 0.0) == (comparison.pairings.size > 0)
     and every pairing in comparison.pairings {
       keeps_numbers(pairing, left, right) and is_well_labeled(pairing, left, right)
@@ -156,8 +155,8 @@ spec fn are_single_words(phrases: [Phrase], name: Name) -> Bool {
   every phrase in phrases { is_quote(phrase, name) and phrase.to == phrase.from + 1 }
 }
 
-// The same as `links_shared_words`, in terms of what the caller sees. So no word is left over in
-// both names.
+// The same as `links.links_shared_words`, in terms of what the caller sees. So no word is left over
+// in both names.
 spec fn pairs_shared_words(comparison: Comparison, left: Name, right: Name) -> Bool {
   every i, a in left.terms {
     every j, b in right.terms {

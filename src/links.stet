@@ -85,6 +85,15 @@ pub spec fn has_same_links(links: [Link], left: [Term], right: [Term]) -> Bool {
   }
 }
 
+// If both names have a word, it's linked in at least one of them.
+pub spec fn links_shared_words(chosen: [Link], left: [Term], right: [Term]) -> Bool {
+  every i, a in left {
+    every j, b in right {
+      not are_same_word(a, b) or any link in chosen { link.left.covers(i) or link.right.covers(j) }
+    }
+  }
+}
+
 pub spec fn is_same_link(link: Link, i: Int, j: Int) -> Bool {
   link.variation is :same
     and (link.left.from, link.left.to, link.right.from, link.right.to) == (i, i + 1, j, j + 1)

@@ -2,6 +2,7 @@
 
 import ./lexicon { Term, weight_of }
 import ./links { Link, Percent }
+import ./same_words { are_exact, weight_at }
 
 // What links are worth, in weight times percent.
 pub data Worth {
@@ -35,10 +36,19 @@ pub fn worth_of(link: Link, left: [Term], right: [Term]) -> Worth {
 pub fn score(chosen: [Link], left: [Term], right: [Term]) -> F64 {
   claim is_fair(result, chosen, left, right)
   claim if every link in chosen { link.similarity > 0 } { (result > 0.0) == (chosen.size > 0) }
+  spec is_exact =
+    are_exact(chosen, left, right) and left.size > 0 and chosen.size == left.size == right.size
+  claim if is_exact { result == 1.0 }
 
   var worth = Worth {}
   for at, link in chosen {
     invariant worth.agreement >= 0
+    invariant if is_exact {
+      worth.explained
+        == 100 * chosen[..at].sum(other => weight_at(left, other.left.from))
+          + 100 * chosen[..at].sum(other => weight_at(right, other.right.from))
+    }
+
     invariant if every other in chosen { other.similarity > 0 } {
       (worth.agreement > 0) == (at > 0)
     }
@@ -47,6 +57,14 @@ pub fn score(chosen: [Link], left: [Term], right: [Term]) -> F64 {
   }
 
   unexplained = 100 * (weight_of(left) + weight_of(right)) - worth.explained
+  prove if is_exact {
+    unexplained == 0 and every at in 0..left.size {
+      any link in chosen { link.left.covers(at) }
+    }
+  } by {
+    same_words.all_is_linked(chosen, left, right)
+  }
+
   share = share_of(worth.agreement, unexplained)
   if has_number_conflict(chosen, left, right) { share / 2.0 } else { share }
 }
@@ -67,6 +85,7 @@ pub spec fn is_fair(score: F64, chosen: [Link], left: [Term], right: [Term]) -> 
 pub fn share_of(agreement: Size, unexplained: Size) -> F64 {
   claim 0.0 <= result <= 1.0
   claim if agreement == 0 { result == 0.0 } else { result >= 1e-20 }
+  claim if agreement > 0 and unexplained == 0 { result == 1.0 }
 
   if agreement == 0 { 0.0 } else { F64(agreement) / F64(agreement + unexplained) }
 }
