@@ -5,7 +5,7 @@ pub module
 
 import ./src/abbreviations as short_forms
 import ./src/comparing
-import ./src/lexicon { Lexicon }
+import ./src/lexicon { Lexicon, weight_of }
 import ./src/links
 import ./src/searching { Collection }
 
@@ -32,6 +32,15 @@ pub fn Matcher.new(
   fillers: [Text] = [],
 ) -> Matcher fails AbbreviationError {
   claim if succeeds { result.collection.names.map(name => name.text) == names }
+  claim if succeeds {
+    every (short, long) in abbreviations {
+      if result.lexicon.read(short) returns a {
+        if result.lexicon.read(long) returns b {
+          if a.terms.size == 1 { weight_of(a.terms) <= weight_of(b.terms) }
+        }
+      }
+    }
+  }
 
   entries = abbreviations.map(((short, long)) => Abbreviation { short, long })
   lexicon = Lexicon(names, entries, fillers)

@@ -63,17 +63,41 @@ pub fn Lexicon.new(
 }
 
 fn learn_weights(names: [Text]) -> Map<List<Char>, WordWeight> {
-  var counts = Map<List<Char>, Int>()
-  for name in names {
-    var keys = words.split(name).map(word => word.key)
-    keys.sort()
-    keys.dedup()
-    for key in keys { counts.increment(key) }
+  var weights = Map<List<Char>, WordWeight>()
+  for key, count in name_counts(names) { weights[key] = rarity(count, names.size) }
+  weights
+}
+
+// How many of the names each word is in.
+fn name_counts(names: [Text]) -> Map<List<Char>, Int> {
+  claim every key: List<Char> {
+    (result.get(key) else 0) == names.count(name => has_key(name, key))
   }
 
-  var weights = Map<List<Char>, WordWeight>()
-  for key, count in counts { weights[key] = rarity(count, names.size) }
-  weights
+  var counts = Map<List<Char>, Int>()
+  for at, name in names {
+    invariant every key: List<Char> {
+      (counts.get(key) else 0) == names[..at].count(other => has_key(other, key))
+    }
+
+    spec before = counts
+    keys = Set.of(words.split(name).map(word => word.key))
+    prove every key: List<Char> { keys.has(key) == has_key(name, key) }
+    for key in keys {
+      invariant every other: List<Char> {
+        (counts.get(other) else 0)
+          == (before.get(other) else 0) + Int(keys.has(other) and not _rest.has(other))
+      }
+
+      counts.increment(key)
+    }
+  }
+
+  counts
+}
+
+spec fn has_key(name: Str, key: [Char]) -> Bool {
+  any word in words_of(name) { word.key == key }
 }
 
 // "Co" isn't distinctive just because the collection always spells out "Company".
