@@ -50,8 +50,6 @@ proof fn numbers_have_partners(terms: [Term], a: Phrase, others: [Term], b: Phra
   claim has_partners(terms, a, others)
 
   number_keys_has(terms[a.from..a.to])
-  number_keys_has(others[b.from..b.to])
-  prove every at in a.from..a.to { identical(terms[at], terms[a.from..a.to][at - a.from]) }
 }
 
 proof fn number_keys_has(terms: [Term]) {

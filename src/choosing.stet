@@ -78,7 +78,6 @@ fn without_clashes(links: [Link]) -> List<Link> {
 
   var kept = List<Link>()
   for at, link in links {
-    invariant if is_sorted { closest_win(kept, links[..at]) }
     invariant if is_sorted {
       every other in kept {
         every i in at..links.size { other.similarity >= links[i].similarity }

@@ -74,8 +74,16 @@ spec fn same_words_score_1(score: F64, left: Name, right: Name) -> Bool {
 
 pub fn describe(alignment: Alignment, left: Name, right: Name) -> Comparison {
   claim identical(result.score, alignment.score)
+
+  // The last claim is much quicker to prove with its parts proved first.
+  claim accounts_for_each_word(result, left.terms.size, right.terms.size)
+  claim quotes_its_words(result, left, right) and result.pairings.size == alignment.chosen.size
   claim if links.links_shared_words(alignment.chosen, left.terms, right.terms) {
     pairs_shared_words(result, left, right)
+  }
+
+  claim if scoring.is_fair(alignment.score, alignment.chosen, left.terms, right.terms) {
+    has_fair_score(result, left, right)
   }
 
   claim if is_sound(alignment, left, right) { keeps_the_rules(result, left, right) }
@@ -210,9 +218,7 @@ fn pairing_of(link: Link, left: Name, right: Name) -> Pairing {
 }
 
 fn fraction_of(percent: Percent) -> F64 {
-  claim if percent == 100 { result == 1.0 } else { percent == 0 or 0.0 < result < 1.0 } by {
-    cases percent
-  }
+  claim if percent == 100 { result == 1.0 } else { percent == 0 or 0.0 < result < 1.0 }
 
   F64(percent) / 100.0
 }

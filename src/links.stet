@@ -115,21 +115,7 @@ fn single_words(left: [Term], right: [Term]) -> List<Link> {
 
   var links = List<Link>()
   for i, a in left {
-    invariant every x in 0..i {
-      every y, b in right {
-        not are_same_word(left[x], b) or any link in links { is_same_link(link, x, y) }
-      }
-    }
-
     for j, b in right {
-      invariant every x in 0..=i {
-        every y, other in right {
-          (x == i and y >= j)
-            or not are_same_word(left[x], other)
-            or any link in links { is_same_link(link, x, y) }
-        }
-      }
-
       if word_to_word(a, b) is some((variation, similarity)) {
         links.push(Link { left: one_word(i), right: one_word(j), variation, similarity })
       }

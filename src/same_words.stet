@@ -48,8 +48,6 @@ pub proof fn exact_links_win(chosen: [Link], links: [Link], left: [Term], right:
   if could_be_exact(links, left, right) {
     exact = chosen.filter(link => link.variation is :same)
     prove every link in chosen { is_sound(link, left, right) }
-    prove share_no_word(exact)
-    prove are_exact(exact, left, right)
     prove every link in links {
       link.variation is not :same or any other in exact { compete(link, other) }
     }
@@ -100,8 +98,10 @@ proof fn is_linked(chosen: [Link], left: [Term], right: [Term], at: Int) {
   prove a.sum() == times_in(left, word) and b.sum() == times_in(right, word)
   sum_same(chosen, link => a.get(link.left.from) else 0, link => b.get(link.right.from) else 0)
   prove sum_at(lefts(chosen), a) == sum_at(rights(chosen), b)
-  if not lefts(chosen).has(at) {
-    prove every j, value in b { value == 0 or rights(chosen).has(j) }
+
+  // With the word free on the left, all of it is linked on the right, so the two counts differ.
+  prove if not lefts(chosen).has(at) {
+    every j, value in b { value == 0 or rights(chosen).has(j) }
   }
 }
 
@@ -150,6 +150,8 @@ proof fn positions_differ(chosen: [Link], left: [Term], right: [Term]) {
   }
 
   once_each(lefts(chosen), left.size)
+
+  // The same goes for the right.
   once_each(rights(chosen), right.size)
 }
 
@@ -171,9 +173,6 @@ proof fn covers_all(positions: [Int], terms: [Term]) {
 
   ones = terms.map(_ => 1)
   sum_at_positions(positions, ones)
-  sum_bounds(positions, at => ones.get(at) else 0, 1, 1)
-  prove ones.sum() == terms.size
-  prove every at in 0..terms.size { ones[at] == 1 }
 }
 
 spec fn sum_at(positions: [Int], values: [Int]) -> Int {
@@ -190,8 +189,5 @@ proof fn sum_at_positions(positions: [Int], values: [Int]) {
   if positions.last() is some(last) {
     (rest, others) = (positions[..positions.size - 1], values.with_item_at(last, 0))
     sum_at_positions(rest, others)
-    sum_same(rest, at => values.get(at) else 0, at => others.get(at) else 0)
-    prove every at, value in values { at == last or others[at] == value }
-    prove every at in 0..values.size { positions.has(at) == (at == last or rest.has(at)) }
   }
 }

@@ -30,8 +30,6 @@ pub fn split(name: Str) -> List<Word> {
   while at < glyphs.size {
     decreases glyphs.size - at
     invariant at <= glyphs.size and every i in 0..at { is_in_a_number(glyphs[i], words) }
-    invariant every word in words { word.start < word.end }
-    invariant every i in 1..words.size { words[i - 1].end <= words[i].start }
     invariant at >= glyphs.size or words.is_empty() or words[words.size - 1].end <= glyphs[at].start
 
     rest = glyphs[at..]
@@ -120,8 +118,6 @@ fn dotted_letters_size(glyphs: [Glyph]) -> Size {
 
   var size = 1
   while size + 1 < glyphs.size and glyphs[size].char == '.' and glyphs[size + 1].class is :letter {
-    invariant if has_no_digit(glyphs, 1) { has_no_digit(glyphs, size) }
-
     if letters_size(glyphs[size + 1..]) > 1 { break }
     size += 2
   }
