@@ -1,8 +1,8 @@
 // The rules about the caller's tables, on random tables.
-import namematch { Abbreviation, Matcher }
+import namematch { Abbreviation, Matcher, Phrase }
 import random
-import /src/lexicon { Lexicon }
-import ./samples { plain_search }
+import /src/lexicon { Lexicon, Name }
+import ./samples { plain_search, random_name }
 
 // With so few words, entries often form chains and circles, and share a short or a long form.
 const vocabulary: List<Text> = [
@@ -79,6 +79,38 @@ test "a word weighs the least of its own weight and its long forms'" (seed: u32)
     expect terms.map(term => Int(term.weight)) == sample.model_weights(plain, phrase)
     expect terms.map(term => term.is_filler) == plain.read(phrase).terms.map(term => term.is_filler)
   }
+}
+
+test "the score is what README.md's formula makes of the pairings and leftovers" (seed: u32) {
+  var rng = random.new(seed)
+  sample = random_sample(edit rng)
+  entries = sample.abbreviations.map(((short, long)) => Abbreviation { short, long })
+  (matcher, known) = (sample.matcher(), Lexicon(sample.names, entries, sample.fillers))
+  for _ in 0..10 {
+    a = "{random_phrase(edit rng, 3)} {random_name(edit rng)}"
+    b = "{random_name(edit rng)} {random_phrase(edit rng, 3)}"
+    (left, right, comparison) = (known.read(a), known.read(b), matcher.compare(a, b))
+    var agreement = 0.0, disagreement = 0.0
+    for pairing in comparison.pairings {
+      (x, y) = (weight_in(left, pairing.left), weight_in(right, pairing.right))
+      agreement += pairing.similarity * 2.0 * min(x, y)
+      disagreement += (x + y) * (1.0 - pairing.similarity)
+    }
+
+    for word in comparison.left_leftovers { disagreement += weight_in(left, word) }
+    for word in comparison.right_leftovers { disagreement += weight_in(right, word) }
+    is_halved = has_digit(comparison.left_leftovers) and has_digit(comparison.right_leftovers)
+    expected = agreement / (agreement + disagreement) * if is_halved { 0.5 } else { 1.0 }
+    expect (comparison.score - expected).abs() < 1e-12
+  }
+}
+
+fn weight_in(name: Name, phrase: Phrase) -> F64 {
+  F64(name.terms[phrase.from..phrase.to].sum(term => Int(term.weight)))
+}
+
+fn has_digit(words: [Phrase]) -> Bool {
+  words.any(word => word.text.bytes.any(byte => byte.is_digit()))
 }
 
 test "with any tables, a search gives what comparing the query with every name does" (seed: u32) {
