@@ -12,7 +12,7 @@ fn random_name(edit rng: random.Rng, letters: [Char], most_words: Size) -> Text 
   List.filled_by(rng.between(1, most_words), _ => random_word(edit rng, letters)).join(" ")
 }
 
-// A name's words or their initials run together, perhaps with a letter changed.
+// A name's words or their initials run together, with up to two letters changed or dropped.
 fn shortened(edit rng: random.Rng, name: Str) -> Text {
   is_acronym = rng.chance(0.3)
   var chars = List<Char>()
@@ -20,7 +20,15 @@ fn shortened(edit rng: random.Rng, name: Str) -> Text {
     chars.extend(word.char_list().first_items(if is_acronym { 1 } else { 9 }))
   }
 
-  if rng.chance(0.5) { chars[rng.below(chars.size)] = 'z' }
+  for _ in 0..rng.below(3) {
+    at = rng.below(chars.size)
+    if chars.size > 1 and rng.chance(0.5) {
+      chars.remove(at)
+    } else {
+      chars[at] = ['y', 'z'][rng.below(2)]
+    }
+  }
+
   chars.map(char => "{char}").join("")
 }
 

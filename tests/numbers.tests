@@ -199,3 +199,11 @@ test "a table can't reorder, repeat or drop the numbers of a phrase" {
   comparison = Matcher([], [(a, "stud"), (b, "stud")]).compare(a, b)
   expect comparison.pairings.all(pairing => pairing.variation is :same)
 }
+
+test "commas are dropped only if they set off thousands" {
+  first = each("0", "1", "12", "012", "123", "1234")
+  groups = each("5", "50", "500", "5000", "500,000", "50,000", "500,00", "500,0000")
+  is_thousands = first is "1" | "12" | "123" and groups is "500" | "500,000"
+  written = "{first},{groups}"
+  expect Matcher([]).compare(written, written.replace(",", "")).score == F64(Int(is_thousands))
+}

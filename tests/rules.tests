@@ -109,6 +109,7 @@ test "a search finds a name by each kind of variation alone, in either direction
     ("Paper", "paper"),
     ("Paper", "Caper"),
     ("Northfield", "Southfield"),
+    ("Northfield", "Nrthfeld"),
     ("Москва", "Моска"),
     ("P", "Paper"),
     ("NYC", "New York"),
