@@ -1,7 +1,13 @@
 # Notes
 
+## Open questions
+- Should thousands that are set off by a space or an apostrophe, as in "1 000" and "1'000", be one
+  number? Today they're two, 1 and 0, since "747 400" and 5'11 look just the same.
+- Should "-$5" be negative? Today it's the same as "$5", since a sign has to touch its number.
+
 ## Rules that must always hold
-1. No word is used twice or lost: each is in one pairing, or else is a leftover.
+1. No word is used twice or lost: each is in one pairing, or else is a leftover. No word is left over
+   in both names.
 2. Swapping the two names gives the same score.
 3. A number is never paired with a different number, and names that disagree on a number never score
    above 0.5.

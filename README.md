@@ -84,23 +84,52 @@ product of their word counts. Two names that repeat one word 1,000 times take 0.
 so limit the length of names that come from strangers.
 
 ## What's proved, and what's tested
-These are proved of every call to `compare` that returns:
-- Each word of each name is in exactly one pairing or leftover.
+Each proof is about the calls that return.
+
+**Proved of every comparison,** whether it comes from `compare` or from `search`:
+- Each word of each name is in exactly one pairing or leftover, and a leftover is one word.
+- A phrase's offsets are where its first word starts and its last word ends, and its text is that part
+  of the name. Pairings are in the order of the left name.
+- No word is left over in both names.
+- Only two of the same word are paired as `same`, and only those have a similarity of 1.
+- The two sides of a pairing have the same numbers, as often and in the same order. The one exception
+  is an abbreviation with no number on one side, such as "1st" for "First".
+- The score is from 0 to 1, and is 0 just when nothing was paired.
+- It's at most 0.5 if both names have a number that wasn't paired. So if each has a number that the
+  other lacks, only an abbreviation from your table can lift it above that.
+- It's 1 if the names have the same words, each as often, in any order, and have at least one.
 - Swapping the two names gives the same score.
-- A number on one side of a pairing is on its other side too. The one exception is an abbreviation
-  whose other side has no number, such as "1st" for "First".
-- The score is from 0 to 1, and is at most 0.5 if both names have a number that wasn't paired.
 
-It's also proved that a one-word abbreviation, read as a name, weighs no more than any long form that
-your table lists for it.
+**Proved of a search:**
+- It returns at most `limit` names, each once, and each scores above 0 and at least `min_score`.
+- The best come first, and ties keep the collection's order.
+- Each candidate's `index` and `name` are from your collection, and its comparison is the one that
+  `compare` gives.
+- A name that scores enough is left out only if the list is full of names that are ahead of it,
+  provided that the index didn't underrate it. That the index never does is only tested.
 
-Those proofs start from the words that a name was split into. The splitting, which also decides what
-is a number and which numbers are equal, is only tested. So are these:
-- The exact weights and the score's formula, and that each variation in the table is found.
-- Names with the same words in any order score 1.
-- The order of the entries in your tables never changes a score.
-- Typos are counted as the textbook algorithm counts them.
-- The pairings are the best possible, compared with trying every combination.
-- `search` gives exactly what calling `compare` on every name would.
+**Proved of the weights:**
+- The count that a word's weight is worked out from is the number of your names that have the word.
+- A one-word abbreviation, read as a name, weighs no more than any long form that your table lists
+  for it.
 
-Indexes and arithmetic that the compiler can't prove safe are checked at run time.
+**Proved of splitting a name:** its words are in order and don't overlap, and each character that's
+taken for a digit is in a number.
+
+**Only tested:**
+- The rest of the splitting, which the proofs above start from: which characters are letters and
+  digits, where a word ends, and which words and numbers are the same. Numbers are drawn as values,
+  and written with signs, points, commas, leading zeros and ordinals, in four scripts.
+- That a word in fewer names never weighs less, on drawn collections, and that your tables only make
+  fillers and short forms lighter.
+- The exact weights and the score's formula, and that names with different words score under 1.
+- That each variation other than `same` is found where it should be, and nowhere else. Typos are
+  compared with the textbook algorithm.
+- That the pairings are the best possible, compared with trying every combination.
+- That the order of the entries in your tables never changes a score.
+- That a table is refused just when an entry has no words or changes a number.
+- That the index never underrates a name, and so `search` gives exactly what calling `compare` on
+  every name would.
+
+**Checked at run time:** indexes and arithmetic that the compiler can't prove safe, and that no word
+or phrase is empty. That a call never panics isn't proved.
