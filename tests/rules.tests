@@ -110,6 +110,7 @@ test "a search finds a name by each kind of variation alone, in either direction
     ("Paper", "Caper"),
     ("Northfield", "Southfield"),
     ("Northfield", "Nrthfeld"),
+    ("Northfield", "Orthfiel"),
     ("Москва", "Моска"),
     ("P", "Paper"),
     ("NYC", "New York"),
