@@ -174,11 +174,13 @@ spec fn pairs_shared_words(comparison: Comparison, left: Name, right: Name) -> B
   }
 }
 
+// The rules for numbers in digits, and the weaker one for numerals.
 spec fn keeps_numbers(pairing: Pairing, left: Name, right: Name) -> Bool {
   (a, b) = (pairing.left, pairing.right)
   a.from <= a.to <= left.terms.size
     and b.from <= b.to <= right.terms.size
     and links.same_numbers(left.terms[a.from..a.to], right.terms[b.from..b.to], pairing.variation)
+    and links.keeps_numerals(left.terms[a.from..a.to], right.terms[b.from..b.to], pairing.variation)
 }
 
 // The similarity is above 0, and is 1 only for two of the same word.

@@ -34,7 +34,28 @@ pub data Link { left: Span, right: Span, variation: Variation, similarity: Perce
 pub fn Link.mirrored(self) -> Link { Link { ..self, left: @right, right: @left } }
 
 pub spec fn is_sound(link: Link, left: [Term], right: [Term]) -> Bool {
-  keeps_numbers(link, left, right) and is_well_labeled(link, left, right)
+  keeps_numbers(link, left, right)
+    and is_well_labeled(link, left, right)
+    and keeps_numerals(
+      left[link.left.from..link.left.to],
+      right[link.right.from..link.right.to],
+      link.variation,
+    )
+}
+
+// A numeral isn't a guess at other numerals, on either side of a link.
+pub spec fn keeps_numerals(a: [Term], b: [Term], variation: Variation) -> Bool {
+  not (a.size == 1 and a[0].kind is :numeral and guesses_at_numerals(b, variation))
+    and not (b.size == 1 and b[0].kind is :numeral and guesses_at_numerals(a, variation))
+}
+
+// Whether the link takes just the initial of a numeral, or has a typo and nothing but numerals.
+spec fn guesses_at_numerals(terms: [Term], variation: Variation) -> Bool {
+  match variation {
+    :same | :abbreviation | :joined => false
+    :acronym => any term in terms { term.kind is :numeral and not term.is_filler }
+    :initial | :typo | :joined_typo => every term in terms { term.kind is :numeral }
+  }
 }
 
 // A link counts for something, and counts in full only if it's between two of the same word.
@@ -217,6 +238,10 @@ pub fn runs_at_start(word: Term, terms: [Term]) -> List<Run> {
   }
 
   claim every run in result { run.variation is not :same and 0 < run.similarity < 100 }
+  claim every run in result {
+    run.size >= 2
+      and not (word.kind is :numeral and guesses_at_numerals(terms[..run.size], run.variation))
+  }
 
   var runs = List<Run>()
   if terms.size < 2 or not is_letters(word) or not is_letters(terms[0]) { return runs }

@@ -36,3 +36,56 @@ test "a numeral is still an ordinary word beside words that aren't numerals" {
   expect pairings.map(pairing => (pairing.right.text[..], pairing.variation.name))
     == [(b, variation)]
 }
+
+fn roman(value: Int) -> Text {
+  var text = "I".repeat(value)
+  for (from, to) in [("IIIII", "V"), ("VV", "X"), ("VIIII", "IX"), ("IIII", "IV")] {
+    text = text.replace(from, to)
+  }
+
+  text
+}
+
+// Each way to write a number as one English word. A tens word and a unit may be run together.
+fn number_words() -> List<Text> {
+  units = "one two three four five six seven eight nine".words().map(word => "{word}")
+    + "first second third fourth fifth sixth seventh eighth ninth".words().map(word => "{word}")
+  var all = units + ["zero", "twelve", "twelfth"]
+  for word in "ten eleven hundred thousand million billion trillion".words() {
+    all.extend(["{word}", "{word}th"])
+  }
+
+  for stem in "thir four fif six seven eigh nine".words() {
+    all.extend(["{stem}teen", "{stem}teenth"])
+  }
+
+  for stem in "twen thir for fif six seven eigh nine".words() {
+    all.extend(["{stem}ty", "{stem}tieth"])
+    all.extend(units.map(unit => "{stem}ty{unit}"))
+  }
+
+  all
+}
+
+test "no numeral is paired with another, whatever word is beside it" {
+  neighbor = each("", "Investors", "Ventures", "Xchange")
+  numerals = List.filled_by(39, at => roman(at + 1))
+    + if neighbor == "" { number_words() } else { [] }
+  matcher = Matcher([])
+  for a in numerals {
+    for b in numerals {
+      if a == b { continue }
+      for name in ["{b} {neighbor}", "{neighbor} {b}"] {
+        expect matcher.compare(a, name).pairings.all(pairing => pairing.right.text == neighbor)
+      }
+    }
+  }
+}
+
+test "each character for a Roman numeral is a word, whatever letters touch it" {
+  numeral = "{Char.of(u32(each(0x2160..0x2180))) else panic("it's a character")}"
+  (before, after) = each(("Mark", ""), ("", "Pro"), ("三國志", "完全版"))
+  leftovers = Matcher([]).compare("{before}{numeral}{after}", "").left_leftovers
+  expect leftovers.map(word => word.text)
+    == [before, numeral, after].filter(part => part != "").map(part => "{part}")
+}
