@@ -20,6 +20,8 @@
 ## Other rules that a user would notice
 - A number is anything written in digits. Roman numerals and English number words are ordinary words
   too ("Mix", "DC"), so they get a weaker rule: one is never taken for a typo or an initial of another.
+  So "II" isn't an acronym of "III Investors", though "DC" is still "D C" joined. In an acronym, a
+  filler such as "di" doesn't count as a numeral. A character such as Ⅷ is never part of a longer word.
 - 007 equals 7, 1,000 equals 1000 and 5th equals 5. But 1.10 isn't 1.1, since it may be a version, and
   1,500 is never one and a half.
 - The score is halved when each name has a number left over. In a long name, just leaving 12 and 13

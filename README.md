@@ -94,6 +94,8 @@ Each proof is about the calls that return.
 - Only two of the same word are paired as `same`, and only those have a similarity of 1.
 - The two sides of a pairing have the same numbers, as often and in the same order. The one exception
   is an abbreviation with no number on one side, such as "1st" for "First".
+- A Roman numeral or number word is never paired with another as a typo or an initial, nor as an
+  acronym of words that include one, fillers aside.
 - The score is from 0 to 1, and is 0 just when nothing was paired.
 - It's at most 0.5 if both names have a number that wasn't paired. So if each has a number that the
   other lacks, only an abbreviation from your table can lift it above that.
@@ -118,8 +120,8 @@ taken for a digit is in a number.
 
 **Only tested:**
 - The rest of the splitting, which the proofs above start from: which characters are letters and
-  digits, where a word ends, and which words and numbers are the same. Numbers are drawn as values,
-  and written with signs, points, commas, leading zeros and ordinals, in four scripts.
+  digits, where a word ends, which words are numerals, and which words and numbers are the same.
+  Numbers are drawn as values, and written with signs, points, commas, leading zeros and ordinals, in four scripts.
 - That a word in fewer names never weighs less, on drawn collections, and that your tables only make
   fillers and short forms lighter.
 - The exact weights and the score's formula, and that names with different words score under 1.

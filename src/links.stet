@@ -252,11 +252,15 @@ pub fn runs_at_start(word: Term, terms: [Term]) -> List<Run> {
 
   if not word.is_filler {
     for size in spelling_sizes(word.key, terms, _ => 1) {
+      // "II" isn't short for "III Investors".
+      if word.kind is :numeral and terms[..size].any(is_numeral_that_counts) { continue }
       runs.push(Run { size, variation: :acronym, similarity: acronym_similarity(word.key.size) })
     }
   }
 
-  if joined_typo_edits(word.key, terms[0], terms[1]) is some(edits) {
+  // "Seventeen" isn't a typo of "Seven Ten".
+  are_all_numerals = word.kind is :numeral and terms[..2].all(term => term.kind is :numeral)
+  if not are_all_numerals and joined_typo_edits(word.key, terms[0], terms[1]) is some(edits) {
     letters = max(word.key.size, terms[0].key.size + terms[1].key.size)
     similarity = typo_similarity(edits, letters) * joined_similarity / 100
     runs.push(Run { size: 2, variation: :joined_typo, similarity })
@@ -264,6 +268,9 @@ pub fn runs_at_start(word: Term, terms: [Term]) -> List<Run> {
 
   runs
 }
+
+// A filler such as the Italian "di" is a numeral only by chance.
+fn is_numeral_that_counts(term: Term) -> Bool { term.kind is :numeral and not term.is_filler }
 
 // Two initials often agree by chance, and three seldom do.
 fn acronym_similarity(letters: Size) -> Percent {
@@ -275,7 +282,7 @@ fn acronym_similarity(letters: Size) -> Percent {
 // "Department of the Interior".
 fn spelling_sizes(key: [Char], terms: [Term], piece_size: fn(Term) -> Size) -> List<Size> {
   claim every size in result {
-    size <= terms.size and every at in 1..size { terms[at].kind is not :number }
+    2 <= size <= terms.size and every at in 1..size { terms[at].kind is not :number }
   }
 
   first = terms[0].key[..piece_size(terms[0])]

@@ -33,19 +33,31 @@ pub fn ordinal_suffix(number: Str) -> Str {
 // Whether a lower-case word is a Roman numeral or an English number word.
 pub fn is_numeral(key: [Char]) -> Bool { numerals.has(key) }
 
-const english = """
-  zero one two three four five six seven eight nine ten eleven twelve thirteen fourteen fifteen
-  sixteen seventeen eighteen nineteen twenty thirty forty fifty sixty seventy eighty ninety hundred
-  thousand million billion trillion first second third fourth fifth sixth seventh eighth ninth tenth
-  eleventh twelfth thirteenth fourteenth fifteenth sixteenth seventeenth eighteenth nineteenth
-  twentieth thirtieth fortieth fiftieth sixtieth seventieth eightieth ninetieth hundredth thousandth
+const unit_words = """
+  one two three four five six seven eight nine
+  first second third fourth fifth sixth seventh eighth ninth
+  """
+
+const tens_words = "twenty thirty forty fifty sixty seventy eighty ninety"
+
+const other_number_words = """
+  zero ten eleven twelve thirteen fourteen fifteen sixteen seventeen eighteen nineteen
+  tenth eleventh twelfth thirteenth fourteenth fifteenth sixteenth seventeenth eighteenth nineteenth
+  twentieth thirtieth fortieth fiftieth sixtieth seventieth eightieth ninetieth
+  hundred thousand million billion trillion hundredth thousandth millionth billionth trillionth
   """
 
 const numerals: Set<List<Char>> = all_numerals()
 
 fn all_numerals() -> Set<List<Char>> {
   var all = Set<List<Char>>()
-  for word in english.words() { all.add(word.char_list()) }
+  for word in "{unit_words} {tens_words} {other_number_words}".words() { all.add(word.char_list()) }
+
+  // As in "Twentynine Palms".
+  for tens in tens_words.words() {
+    for unit in unit_words.words() { all.add("{tens}{unit}".char_list()) }
+  }
+
   for number in 1..4000 { all.add(roman(number).char_list()) }
   all
 }

@@ -11,7 +11,8 @@ pub type WordKind = letters | numeral | number | symbol
 // Two words are the same if their keys are. `start` and `end` are byte offsets in the name.
 pub data Word { key: List<Char>, kind: WordKind, start: Size, end: Size }
 
-type Class = letter | mark | digit | figure | symbol | apostrophe | separator
+// `roman` is a character such as Ⅷ, which is never a letter of a longer word.
+type Class = letter | roman | mark | digit | figure | symbol | apostrophe | separator
 
 // A visible character, and the bytes that it takes up in the name.
 type Glyph { char: Char, class: Class, start: Size, end: Size }
@@ -72,7 +73,7 @@ fn opens_word(before: [Glyph]) -> Bool {
   // Quotes and currency signs may open a word or close one, which is told from what they follow.
   (category, follows) = (unicode.category(last.char), before.get(before.size - 2)?.class)
   if last.char is '"' | '\'' or category is :initial_punctuation | :final_punctuation {
-    return follows is not some(:letter | :mark | :digit | :figure)
+    return follows is not some(:letter | :roman | :mark | :digit | :figure)
   }
 
   category is :open_punctuation or (category is :currency_symbol and follows != :digit)
@@ -91,11 +92,20 @@ fn first_word(glyphs: [Glyph]) -> (WordKind, List<Char>, Size)? {
       size = max(dotted_letters_size(glyphs), letters_size(glyphs))
       key = folded(glyphs[..size].filter(glyph => glyph.class is :letter | :mark))
       if key.is_empty() { return none }
-      (if numbers.is_numeral(key) { :numeral } else { :letters }, key, size)
+      (kind_of_letters(key), key, size)
+    }
+    :roman => {
+      size = glyphs.find_where(glyph => glyph.class is not :roman) else glyphs.size
+      key = folded(glyphs[..size])
+      (kind_of_letters(key), key, size)
     }
     :symbol => (:symbol, [glyphs[0].char], 1)
     :mark | :digit | :figure | :apostrophe | :separator => none
   }
+}
+
+fn kind_of_letters(key: [Char]) -> WordKind {
+  if numbers.is_numeral(key) { :numeral } else { :letters }
 }
 
 // An apostrophe between letters doesn't end a word, so "O'Brien" is the same as "OBrien".
@@ -246,6 +256,7 @@ fn plain_form(char: Char) -> Char {
 fn class_of(char: Char) -> Class {
   match char {
     'a'..='z' | 'A'..='Z' => :letter
+    '\u{2160}'..='\u{217f}' => :roman
     '0'..='9' => :digit
     ' ' | '-' | '.' => :separator
     '\'' | '`' | '´' | '‘' | '’' | 'ʻ' | 'ʼ' => :apostrophe
