@@ -207,3 +207,21 @@ test "commas are dropped only if they set off thousands" {
   written = "{first},{groups}"
   expect Matcher([]).compare(written, written.replace(",", "")).score == F64(Int(is_thousands))
 }
+
+test "a point or a sign isn't lost after an operator or a label" {
+  (a, b) = each(
+    ("Screw M3x.5", "Screw M3x5"),
+    ("Shim 2×.5", "Shim 2×5"),
+    ("Size:.5", "Size:5"),
+    ("Filter ≤.5", "Filter ≤5"),
+    ("Freezer -20~-80", "Freezer -20~80"),
+    ("Buffer 10^-2", "Buffer 10^2"),
+  )
+
+  expect Matcher([]).compare(a, b).score <= 0.5
+}
+
+test "a dash after any closing quote or currency sign isn't a minus sign" {
+  (a, b) = each((`12''-14''`, "12 14"), (`"Acme Inc."-5`, "Acme Inc 5"), ("½€-1€", "½€ 1€"))
+  expect Matcher([]).compare(a, b).score == 1.0
+}
