@@ -1,6 +1,7 @@
 // Rule 3, on numbers that are drawn as values and then written in many ways.
 import namematch { Comparison, Matcher }
 import random
+import unicode
 
 // `places` are the digits after the point, if there is one. Two of these are the same number only
 // if they're equal, since 1.10 isn't 1.1.
@@ -107,6 +108,10 @@ const surroundings: List<(Text, Text)> = [
   ("±", ""),
   ("Model,", ""),
   ("AC/", ""),
+  ("Model;", ""),
+  ("x^", ""),
+  ("L*", ""),
+  ("Model@", ""),
 ]
 
 // What may come before a number that begins with a digit, and isn't its sign or its point.
@@ -224,4 +229,39 @@ test "a point or a sign isn't lost after an operator or a label" {
 test "a dash after any closing quote or currency sign isn't a minus sign" {
   (a, b) = each((`12''-14''`, "12 14"), (`"Acme Inc."-5`, "Acme Inc 5"), ("½€-1€", "½€ 1€"))
   expect Matcher([]).compare(a, b).score == 1.0
+}
+
+// The number that a name ends with, as it's written there.
+fn last_word(name: Str) -> Text {
+  Matcher([]).compare(name, "").left_leftovers.last()?.text else ""
+}
+
+// The characters come from Unicode, so that this doesn't share a list with the code.
+test "a number keeps its point and its sign after any operator, bracket or currency sign" {
+  for code in 0..0x20000 {
+    char = Char.of(u32(code)) else continue
+    if unicode.category(char) is not :math_symbol | :open_punctuation | :currency_symbol {
+      continue
+    }
+
+    expect last_word("T{char}.5") == ".5"
+
+    // In "C++-11", "F--16" and "No:-5", the dash isn't a sign.
+    if unicode.nfkc("{char}") is not "+" | "−" | "\u{2236}" {
+      expect last_word("T{char}-5") == "-5"
+    }
+  }
+}
+
+test "a point after a label, a dash or the x of a size is the number's own" {
+  before = each("Size:", "Size—", "Size-", "#", "3x", "M3X", "½x")
+  expect last_word("{before}.5") == ".5"
+  expect last_word("{each("No", "X", "Max", "N°", "№", "(a)")}.5") == "5"
+}
+
+test "any run of quotes opens a word or closes one, as a single quote would" {
+  quotes = each("'", "\"", "’", "“", "»") + each("", "'", "\"", "”") + each("", "'")
+  number = each("-5", ".5")
+  expect last_word(each("", "Model ", "Model:", "Model-", "(", "T=") + quotes + number) == number
+  expect last_word(each("12", "½", "F", "Inc.", "Wow!", "(F)", "C++") + quotes + number) == "5"
 }
