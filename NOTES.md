@@ -33,8 +33,11 @@
   like any words, so "2 x 4" is the same as "4 x 2".
 - A `.`, `,`, `/` or `:` between digits is part of the number, and a hyphen isn't. A minus sign or a
   point counts only at the start of a word: "-20" isn't 20, but "F-16" has 16. A word starts
-  after a space, an opening bracket or quote, a currency sign that doesn't follow a digit, or one of
-  `= < > ± , /`. A point also counts after `-`, `+` or `#`, as in ".25-.5".
+  after a space, an opening bracket or quote, a currency sign that doesn't follow a digit, any
+  mathematical sign but `+`, or one of `, ; / * ^ @`. A point also counts after `: - — + #`, as in
+  ".25-.5", and after an x that follows a digit, as in "M3x.5".
+- Quotes open a word where one could start anyway, or after `: - — #`. Elsewhere they close one, so
+  12''-14'' has no minus.
 - A raised digit or a fraction is a number of its own, so "10²" isn't 102. It keeps its sign and its
   slash, so "10⁻²" has -2 and "³/₄" is 3/4. Raised and lowered digits don't run together.
 - An apostrophe inside a word is dropped, and so are invisible characters.

@@ -60,24 +60,44 @@ spec fn has_no_digit(glyphs: [Glyph], size: Int) -> Bool {
 fn is_joiner(char: Char, before: [Glyph]) -> Bool {
   match char {
     '-' => not opens_word(before)
-    '.' => not opens_word(before) and before.last()?.char is not some('-' | '+' | '#')
+    '.' => not opens_word(before) and not leads_to_a_value(before)
     else => false
   }
 }
 
-// Whether a new word can be expected after these glyphs.
+// Whether a new word can be expected after these glyphs. Quotes may open a word or close one, which
+// is told from what they follow.
 fn opens_word(before: [Glyph]) -> Bool {
-  last = before.last() else return true
-  if last.char.is_space() or last.char is '=' | '<' | '>' | '±' | ',' | '/' { return true }
-
-  // Quotes and currency signs may open a word or close one, which is told from what they follow.
-  (category, follows) = (unicode.category(last.char), before.get(before.size - 2)?.class)
-  if last.char is '"' | '\'' or category is :initial_punctuation | :final_punctuation {
-    return follows is not some(:letter | :roman | :mark | :digit | :figure)
-  }
-
-  category is :open_punctuation or (category is :currency_symbol and follows != :digit)
+  at = before.find_last_where(glyph => not is_quote(glyph.char)) else return true
+  unquoted = before[..at + 1]
+  ends_with_opener(unquoted) or (unquoted.size < before.size and is_lead_in(before[at].char))
 }
+
+fn is_quote(char: Char) -> Bool {
+  char is '"' | '\'' or unicode.category(char) is :initial_punctuation | :final_punctuation
+}
+
+fn ends_with_opener(before: [Glyph]) -> Bool {
+  last = before.last() else return true
+  match unicode.category(last.char) {
+    :open_punctuation => true
+    :math_symbol => last.char != '+'  // as in "C++-11"
+    :currency_symbol => not ends_with_digit(before[..before.size - 1])
+    else => last.char.is_space() or last.char is ',' | ';' | '/' | '*' | '^' | '@'
+  }
+}
+
+// A dash after one of these is only more punctuation, as in "No:-5", but a point or a quote isn't.
+fn is_lead_in(char: Char) -> Bool { char is ':' | '-' | '—' | '#' }
+
+// A point here is a decimal point, as in "Size:.5" and "M3x.5".
+fn leads_to_a_value(before: [Glyph]) -> Bool {
+  last = before.last() else return true
+  is_times = last.char is 'x' | 'X' and ends_with_digit(before[..before.size - 1])
+  is_times or last.char == '+' or is_lead_in(last.char)
+}
+
+fn ends_with_digit(glyphs: [Glyph]) -> Bool { glyphs.last()?.class is some(:digit | :figure) }
 
 // Returns the kind, the key and the number of glyphs of the word that `glyphs` begins with, if any.
 fn first_word(glyphs: [Glyph]) -> (WordKind, List<Char>, Size)? {
