@@ -332,3 +332,21 @@ test "an abbreviation of a filler is still paired as an ordinary word" {
   expect matcher.outline("Ltd", other) == "Ltd={other} {variation}"
   expect matcher.outline("AcmeSteel", "Acme Ltd Steel") == "<AcmeSteel; >Acme; >Ltd; >Steel"
 }
+
+test "the way that a character is typed doesn't change a name" {
+  (a, b) = each(
+    ("É.D.F.", "E\u{301}.D.F."),
+    ("5ᵗʰ Avenue", "5th Avenue"),
+    ("\u{1e62}an\u{2bf}ā\u{2be}", "Sanaa"),
+    ("1\u{2215}2", "1/2"),
+    ("1\u{fe52}5", "1.5"),
+    ("\u{ffe5}100", "¥100"),
+  )
+
+  expect Matcher([]).score(a, b) == 1.0
+}
+
+test "another form of a slash, a colon or a point doesn't let a number be reordered" {
+  mark = each("\u{2215}", "\u{2236}", "\u{fe52}")
+  expect Matcher([]).score("1{mark}2", "2{mark}1") == 0.0
+}
