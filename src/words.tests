@@ -102,3 +102,59 @@ test "Roman numerals and number words are told from other words" {
   expect split("VIII Ⅻ mcmxciv Sixty sixth").all(word => word.kind is :numeral)
   expect split("civil mild vivid sixtyish").all(word => word.kind is :letters)
 }
+
+// Each character that Unicode has another way to write, with that way.
+fn respellings(respell: fn(Char) -> Text) -> List<(Text, Text)> {
+  var found = List<(Text, Text)>()
+  for code in 0x80..0x20000 {
+    char = Char.of(u32(code)) else continue
+    other = respell(char)
+    if other != "{char}" { found.push(("{char}", other)) }
+  }
+
+  found
+}
+
+// The places where one character can decide where a word ends. It goes in place of the _.
+const places: List<Text> = ["_", "a_b", "_.b", "a._.b", "1_2", "a_5", "a _5", "a_-5", "4_h", "4t_"]
+
+fn expect_same_keys(pairs: [(Text, Text)], place: Str) {
+  expect pairs.size > 20
+  for (a, b) in pairs {
+    expect keys(place.replace("_", a)) == keys(place.replace("_", b))
+  }
+}
+
+test "a letter is read the same with its accents as characters of their own" {
+  pairs =
+    respellings(char => if unicode.is_letter(char) { unicode.nfd("{char}") } else { "{char}" })
+
+  // Korean has 11,172 syllables, which all come apart in the same way.
+  expect_same_keys(pairs.first_items(1500), each(places))
+}
+
+test "a character is read the same in either case" {
+  // A Greek iota that's written under a letter is a mark, and its capital is a letter.
+  pairs = respellings(char => "{if char == '\u{345}' { char } else { unicode.upper_char(char) }}")
+  expect_same_keys(pairs, each(places))
+}
+
+test "a wide, small or raised form of a letter or a sign is read as the plain one" {
+  pairs = respellings(char => {
+    plain = unicode.nfkc("{char}")
+    is_letter = unicode.is_letter(char) and plain.size == 1
+    is_sign = unicode.is_punctuation_or_symbol(char)
+      and plain.char_count() == 1
+      and plain.chars.all(unicode.is_punctuation_or_symbol)
+
+    // A raised or lowered minus has a rule of its own.
+    if is_letter or (is_sign and plain != "−") { plain } else { "{char}" }
+  })
+
+  expect_same_keys(pairs, each(places))
+}
+
+test "each apostrophe that's used to spell a foreign name is dropped" {
+  mark = "{Char.of(u32(each(0x2b9..=0x2bf))) else panic("it's a character")}"
+  expect keys("{mark}Amman San{mark}a{mark}") == "amman sana"
+}
