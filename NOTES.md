@@ -40,7 +40,9 @@
   12''-14'' has no minus.
 - A raised digit or a fraction is a number of its own, so "10²" isn't 102. It keeps its sign and its
   slash, so "10⁻²" has -2 and "³/₄" is 3/4. Raised and lowered digits don't run together.
-- An apostrophe inside a word is dropped, and so are invisible characters.
+- An apostrophe inside a word is dropped, and so are invisible characters. That includes the marks
+  like it that spell foreign names, as in "Ṣanʿāʾ".
+- A wide, small or raised form of a letter or a sign is read as the plain one, so "5ᵗʰ" is "5th".
 - A symbol such as `&`, `+` or `™` is a word, and always a filler. A table can abbreviate with one.
 - A filler of several words applies only where they're together. One with no words is ignored.
 - Joined words and acronyms cover neighboring words in order. They may pass over a filler, but never

@@ -337,7 +337,7 @@ test "the way that a character is typed doesn't change a name" {
   (a, b) = each(
     ("É.D.F.", "E\u{301}.D.F."),
     ("5ᵗʰ Avenue", "5th Avenue"),
-    ("\u{1e62}an\u{2bf}ā\u{2be}", "Sanaa"),
+    ("\u{1e62}an\u{2bf}ā\u{2be}", "Sana"),
     ("1\u{2215}2", "1/2"),
     ("1\u{fe52}5", "1.5"),
     ("\u{ffe5}100", "¥100"),

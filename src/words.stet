@@ -109,7 +109,7 @@ fn first_word(glyphs: [Glyph]) -> (WordKind, List<Char>, Size)? {
   if figure_at_start(glyphs) is some((key, size)) { return (:number, key, size) }
   match glyphs[0].class {
     :letter => {
-      size = max(dotted_letters_size(glyphs), letters_size(glyphs))
+      size = dotted_letters_size(glyphs)
       key = folded(glyphs[..size].filter(glyph => glyph.class is :letter | :mark))
       if key.is_empty() { return none }
       (kind_of_letters(key), key, size)
@@ -119,7 +119,7 @@ fn first_word(glyphs: [Glyph]) -> (WordKind, List<Char>, Size)? {
       key = folded(glyphs[..size])
       (kind_of_letters(key), key, size)
     }
-    :symbol => (:symbol, [glyphs[0].char], 1)
+    :symbol => (:symbol, [unicode.fold_char(glyphs[0].char)], 1)
     :mark | :digit | :figure | :apostrophe | :separator => none
   }
 }
@@ -142,17 +142,27 @@ fn letters_size(glyphs: [Glyph]) -> Size {
   max(glyphs.size, 1)
 }
 
-// Single letters with dots between them are one word, so "I.B.M." is the same as "IBM".
+// The same, but single letters with dots between them are one word, so "I.B.M." is "IBM".
 fn dotted_letters_size(glyphs: [Glyph]) -> Size {
+  require not glyphs.is_empty()
+  claim result >= 1
   claim if has_no_digit(glyphs, 1) { has_no_digit(glyphs, result) }
 
-  var size = 1
+  var size = letters_size(glyphs)
+  if glyphs.get(size)?.char != '.' or not is_one_letter(glyphs[..size]) { return size }
   while size + 1 < glyphs.size and glyphs[size].char == '.' and glyphs[size + 1].class is :letter {
-    if letters_size(glyphs[size + 1..]) > 1 { break }
-    size += 2
+    rest = glyphs[size + 1..]
+    next_size = letters_size(rest)
+    if not is_one_letter(rest[..next_size]) { break }
+    size += 1 + next_size
   }
 
   size
+}
+
+// A letter's accents may be characters of their own.
+fn is_one_letter(glyphs: [Glyph]) -> Bool {
+  glyphs.size == 1 or unicode.grapheme_count(text_of(glyphs)) == 1
 }
 
 fn folded(glyphs: [Glyph]) -> List<Char> {
@@ -193,7 +203,7 @@ fn number_at_start(glyphs: [Glyph]) -> (List<Char>, Size)? {
   suffix = glyphs[size..]
   is_ordinal = has_class(suffix, 0, :letter)
     and letters_size(suffix) == 2
-    and text_of(suffix[..2]).lower_ascii() == numbers.ordinal_suffix(key)
+    and unicode.nfkc(text_of(suffix[..2])).lower_ascii() == numbers.ordinal_suffix(key)
 
   (key.char_list(), if is_ordinal { size + 2 } else { size })
 }
@@ -262,15 +272,28 @@ spec fn are_in_order(glyphs: [Glyph]) -> Bool {
 }
 
 // Other forms of a number's punctuation have to be read as such.
-fn plain_form(char: Char) -> Char {
+fn plain_form(written: Char) -> Char {
+  char = full_size_sign(written) else written
   match char {
-    '−' | '\u{2010}'..='\u{2013}' | '\u{fe63}' => '-'  // minus signs, hyphens and short dashes
-    '\u{2044}' => '/'
-    '\u{66b}' => '.'                                           // the Arabic decimal separator
-    '\u{66c}' => ','                                           // the Arabic thousands separator
+    '−' | '\u{2010}'..='\u{2013}' => '-'  // the minus sign, hyphens and short dashes
+    '\u{2044}' | '\u{2215}' => '/'  // the slashes for fractions and division
+    '\u{2236}' => ':'  // the colon for ratios
+    '\u{66b}' => '.'  // the Arabic decimal separator
+    '\u{66c}' => ','  // the Arabic thousands separator
     '！'..='～' => Char(u8(Int(char) - Int('！') + Int('!')))  // ASCII at full width
     else => char
   }
+}
+
+// The sign that this is a wide, small or raised form of. A raised or lowered minus stays as it is,
+// since it's a sign even where a dash wouldn't be, as in 10⁻².
+fn full_size_sign(char: Char) -> Char? {
+  if Int(char) < 128 or char is '⁻' | '₋' or not unicode.is_punctuation_or_symbol(char) {
+    return none
+  }
+
+  [plain] = unicode.nfkc("{char}").char_list() else return none
+  if unicode.is_punctuation_or_symbol(plain) { plain } else { none }
 }
 
 fn class_of(char: Char) -> Class {
@@ -279,7 +302,9 @@ fn class_of(char: Char) -> Class {
     '\u{2160}'..='\u{217f}' => :roman
     '0'..='9' => :digit
     ' ' | '-' | '.' => :separator
-    '\'' | '`' | '´' | '‘' | '’' | 'ʻ' | 'ʼ' => :apostrophe
+    '\'' | '`' | '´' | '‘' | '’' => :apostrophe
+    // Unicode calls these letters. They spell names such as Hawaiʻi, and are often left out.
+    '\u{2b9}'..='\u{2bf}' | '\u{374}' => :apostrophe
     // Unicode calls these punctuation, but they stand for words.
     '&' | '#' | '%' | '@' => :symbol
     else => match unicode.category(char) {
