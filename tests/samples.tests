@@ -50,3 +50,10 @@ pub fn plain_search(matcher: Matcher, names: [Text], query: Str) -> List<Candida
 
   all.sorted_by(candidate => -candidate.comparison.score)
 }
+
+// A different word for each number, with no digits in it.
+pub fn word_for(number: Int) -> Text {
+  var word = "w"
+  for digit in "{number}".bytes { word.push("abcdefghij"[digit - '0']) }
+  word
+}

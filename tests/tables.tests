@@ -2,7 +2,7 @@
 import namematch { Abbreviation, Matcher, Phrase }
 import random
 import /src/lexicon { Lexicon, Name }
-import ./samples { plain_search, random_name }
+import ./samples { plain_search, random_name, word_for }
 
 // With so few words, entries often form chains and circles, and share a short or a long form.
 const vocabulary: List<Text> = [
@@ -124,13 +124,6 @@ test "with any tables, a search gives what comparing the query with every name d
       expect matcher.search(query, limit) == all.first_items(limit)
     }
   }
-}
-
-// A different word for each number, with no digits in it.
-fn word_for(number: Int) -> Text {
-  var word = "w"
-  for digit in "{number}".bytes { word.push("abcdefghij"[digit - '0']) }
-  word
 }
 
 test "a filler's weight reaches all of a long chain or circle of abbreviations" {

@@ -1,0 +1,21 @@
+// Large inputs, which would run into a test's time limit if the work grew with their square.
+import namematch { Matcher }
+import ./samples { word_for }
+
+test "a table can have many long forms that begin with the same word" {
+  table = List.filled_by(50_000, at => ("U{word_for(at)}", "University of {word_for(at)}"))
+  matcher = Matcher(table.map(((_, long)) => long), table)
+  (short, long) = table[123]
+  expect matcher.compare(short, long).pairings[0].variation == :abbreviation
+}
+
+test "a long text with many fillers can be compared and searched for" {
+  matcher = Matcher(["Zenith"], fillers: ["the"])
+  text = "the Acme ".repeat(100_000) + "Zenith"
+  expect matcher.compare(text, "Zenith").pairings.size == 1
+  expect matcher.search(text).size == 1
+}
+
+test "a long line of Arabic stretching marks is passed over" {
+  expect Matcher([]).compare("\u{640}".repeat(200_000) + " Acme", "Acme").score == 1.0
+}
