@@ -100,9 +100,10 @@ pub data Rank { score: F64, index: Size } where 0.0 <= score <= 1.0
 pub fn Index.ceilings(self, query: Name, names: [Name]) -> List<Rank> {
   claim result.all_distinct(rank => rank.index)
 
-  var totals = List.filled(names.size, Worth {})
-  for at, word in query.terms {
-    @add_links_to_words(query.terms[at..], edit totals)
+  var totals = List.filled(names.size, Worth {}), available: Letters = 0
+  for at, word in reverse query.terms {
+    available |= letters_of(word.key)
+    @add_links_to_words(query.terms[at..], available, edit totals)
     @add_links_to_runs(word, names, edit totals)
   }
 
@@ -124,10 +125,10 @@ pub fn Index.ceilings(self, query: Name, names: [Name]) -> List<Rank> {
 }
 
 // Adds the links between the first one or more of `terms` and a single word of a name.
-fn Index.add_links_to_words(self, terms: [Term], edit totals: [Worth]) {
+// `available` has the letters of all the terms.
+fn Index.add_links_to_words(self, terms: [Term], available: Letters, edit totals: [Worth]) {
   word = terms[0]
   (own, next) = (sketch_of(word.key), sketch_of(terms[min(1, terms.size - 1)].key))
-  available = letters_of(terms.flat_map(term => term.key))
   for at, other in @sketches {
     // The other word may have `word` as its initial or its first part, or the next term as its last
     // part. Or it may be made of pieces of the terms, as an acronym is.

@@ -189,10 +189,11 @@ pub fn Lexicon.read(self, text: Str) -> Name {
   claim if written.size == 1 { weight_of(result.terms) <= @weight(written[0].key) }
 
   name = words.split(text)
-  (meanings, fillers) = (@meanings.mentions(name), @fillers.mentions(name))
+  meanings = @meanings.mentions(name)
+  is_listed = phrases.coverage(@fillers.mentions(name), name.size)
   var terms = List<Term>()
   for at, word in take name {
-    is_filler = word.kind is :symbol or fillers.any(filler => filler.from <= at < filler.to)
+    is_filler = word.kind is :symbol or is_listed[at]
     weight = if is_filler { filler_weight } else { @weight(word.key) }
     terms.push(Term {
       key: word.key,

@@ -2,42 +2,52 @@
 
 import ./words { Word }
 
-type Entry { keys: List<List<Char>>, id: Size }
+// The ids of the phrases that end here, and the node that each next word leads to.
+type Node { ids: List<Size> = [], next: Map<List<Char>, Size> = Map() }
 
-// The entries are listed under their first word.
-pub type PhraseTable { entries: Map<List<Char>, List<Entry>> }
+// A tree of words, so that a lookup doesn't depend on how many phrases begin alike. The first node
+// is the root.
+pub type PhraseTable { nodes: List<Node> }
 
 // The words `from..to` of a name are a phrase that was added with this id.
 pub data Mention { from: Size, to: Size, id: Size }
 
-pub fn PhraseTable.new() -> PhraseTable { PhraseTable { entries: Map() } }
+pub fn PhraseTable.new() -> PhraseTable { PhraseTable { nodes: [Node {}] } }
 
 pub fn PhraseTable.add(edit self, phrase: [Word], id: Size) {
   require not phrase.is_empty()
 
-  entry = Entry { keys: phrase.map(word => word.key), id }
-  @entries.get_or_insert(phrase[0].key, []).push_unique(entry)
+  var node: Size = 0
+  for word in phrase {
+    unused = @nodes.size
+    node = @nodes[node].next.get_or_insert(word.key, unused)
+    if node == unused { @nodes.push(Node {}) }
+  }
+
+  @nodes[node].ids.push_unique(id)
 }
 
 pub fn PhraseTable.mentions(self, name: [Word]) -> List<Mention> {
   var found = List<Mention>()
-  for from, word in name {
-    entries = @entries.get(word.key) else continue
-    for entry in entries {
-      if begins_with(name[from..], entry.keys) {
-        found.push(Mention { from, to: from + entry.keys.size, id: entry.id })
-      }
+  for from in 0..name.size {
+    var node: Size = 0
+    for at in from..name.size {
+      node = @nodes[node].next.get(name[at].key) else break
+      for id in @nodes[node].ids { found.push(Mention { from, to: at + 1, id }) }
     }
   }
 
   found
 }
 
-fn begins_with(name: [Word], keys: [List<Char>]) -> Bool {
-  if keys.size > name.size { return false }
-  for at, key in keys {
-    if name[at].key != key { return false }
+// For each of a name's words, whether it's in one of the mentions.
+pub fn coverage(mentions: [Mention], word_count: Size) -> List<Bool> {
+  claim result.size == word_count
+  claim every at, is_covered in result {
+    is_covered == mentions.any(mention => mention.from <= at < mention.to)
   }
 
-  true
+  var covered = List.filled(word_count, false)
+  for mention in mentions { covered[mention.from..mention.to].fill(true) }
+  covered
 }

@@ -305,6 +305,8 @@ fn class_of(char: Char) -> Class {
     '\'' | '`' | '´' | '‘' | '’' => :apostrophe
     // Unicode calls these letters. They spell names such as Hawaiʻi, and are often left out.
     '\u{2b9}'..='\u{2bf}' | '\u{374}' => :apostrophe
+    // Unicode calls these letters too, but they only stretch an Arabic word or show its vowels.
+    '\u{640}' | '\u{fcf2}'..='\u{fcf4}' | '\u{fe70}'..='\u{fe7f}' => :mark
     // Unicode calls these punctuation, but they stand for words.
     '&' | '#' | '%' | '@' => :symbol
     else => match unicode.category(char) {
