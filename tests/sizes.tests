@@ -19,3 +19,8 @@ test "a long text with many fillers can be compared and searched for" {
 test "a long line of Arabic stretching marks is passed over" {
   expect Matcher([]).compare("\u{640}".repeat(200_000) + " Acme", "Acme").score == 1.0
 }
+
+test "a short name that's all fillers doesn't stall a comparison with their acronyms" {
+  comparison = Matcher([], fillers: ["a"]).compare("a ".repeat(250), "aaa ".repeat(12))
+  expect comparison.right_leftovers == []
+}
