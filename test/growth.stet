@@ -1,5 +1,7 @@
-// Checks that the time to read, learn or search for something grows in step with its size.
+// Checks that the time to read, learn or search for something grows in step with its size, and that
+// no short name is slow.
 import namematch { Matcher }
+import random
 
 // One of each kind of character, a filler and an abbreviation.
 const pieces: List<Text> = [
@@ -35,7 +37,7 @@ fn grows_in_step<E>(size: Size, work: fn(Size) fails E) -> Bool {
 
 fn use_long_name(name: Text) {
   matcher = Matcher([name, "Zenith"], [("Co", "Company")], fillers: ["the"])
-  _ = matcher.compare(name, "Zenith")
+  _ = matcher.compare(name, "Zenith tea")
   _ = matcher.search("Zenith")
   _ = Matcher(["Zenith"]).search(name)
 }
@@ -44,6 +46,29 @@ fn use_long_name(name: Text) {
 fn use_large_tables(shape: Str, size: Size) {
   phrases = List.filled_by(size, at => shape.replace("_", "{at}"))
   _ = Matcher(phrases, phrases.map(phrase => ("{phrase} Co", phrase)), fillers: phrases)
+}
+
+// A name of up to 500 bytes, whose few words are each other's initials, acronyms, parts and typos.
+fn tangled_name(edit rng: random.Rng) -> Text {
+  words = List.filled_by(rng.between(1, 3), _ => "a".repeat([1, 1, 2, 3, 5, 40, 200][rng.below(7)]))
+  name = List.filled_by([11, 12, 13, 64, 250][rng.below(5)], _ => words[rng.below(words.size)])
+  name.join(" ").first_bytes(500)
+}
+
+// The slowest take about a tenth of this, which leaves room for a busy machine.
+const patience = 3s
+
+fn find_slow_pair() -> (Text, Text)? {
+  var rng = random.new(1)
+  matcher = Matcher([], [("aa", "a a a")], fillers: ["a", "aa"])
+  for _ in 0..200 {
+    (left, right) = (tangled_name(edit rng), tangled_name(edit rng))
+    start = Clock.monotonic()
+    _ = matcher.compare(left, right)
+    if Clock.monotonic() - start > patience { return (left, right) }
+  }
+
+  none
 }
 
 fn main() -> u8 {
@@ -62,6 +87,8 @@ fn main() -> u8 {
       slow.push("tables of \"{shape}\"")
     }
   }
+
+  if find_slow_pair() is some((left, right)) { slow.push("\"{left}\" against \"{right}\"") }
 
   for input in slow { Log.line("time grows too fast for {input}") }
   if slow.is_empty() { 0 } else { 1 }
