@@ -46,7 +46,7 @@
 - A symbol such as `&`, `+` or `™` is a word, and always a filler. A table can abbreviate with one.
 - A filler of several words applies only where they're together. One with no words is ignored.
 - Joined words and acronyms cover neighboring words in order. They may pass over a filler, but never
-  a number.
+  a number. A word stands for at most 8 more words than it has letters.
 - A filler is never an acronym or an initial, and has no initial. One of under 5 letters has no typos.
 - Two short forms of one long form are paired. Two long forms of one short form aren't.
 - An abbreviation of a filler is light, but isn't a filler for pairing. A long form is never made

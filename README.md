@@ -66,8 +66,9 @@ The score is `agreement / (agreement + disagreement)`:
   similarity lacks of 1.
 - If both names have a number left over, as Model 12 and Model 13 do, the score is halved.
 
-Where words compete, the pairings with the most agreement in all are chosen. If both names have over
-12 words, that may be too costly to work out, and then the closest pairings are taken first.
+Where words compete, the pairings with the most agreement in all are chosen. If a name has over 12
+words and many of them compete, that may be too costly to work out, and then the closest pairings are
+taken first.
 
 Scores depend on the collection, so choose a `min_score` by trying it on your own names.
 
@@ -81,7 +82,9 @@ On bench/main.stet's made-up names, a comparison takes about 5 µs.
 
 A name's length isn't limited, and comparing two takes time and memory that grow at least with the
 product of their word counts. Two names that repeat one word 1,000 times take 0.3 s and over 500 MB,
-so limit the length of names that come from strangers.
+so limit the length of names that come from strangers. The slowest comparison that a random search
+found took 0.3 s for names of up to 500 bytes, and 1.5 s for 1,000. A search may make that comparison
+with each name in the collection.
 
 ## What's proved, and what's tested
 Each proof is about the calls that return.

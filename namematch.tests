@@ -350,3 +350,16 @@ test "another form of a slash, a colon or a point doesn't let a number be reorde
   mark = each("\u{2215}", "\u{2236}", "\u{fe52}")
   expect Matcher([]).score("1{mark}2", "2{mark}1") == 0.0
 }
+
+test "an acronym passes over up to 8 fillers" {
+  count = each(8, 9)
+  name = "Bank {"of ".repeat(count)}America"
+  variations = Matcher([], fillers: fillers).compare("BA", name).pairings.map(p => p.variation)
+  expect variations == if count == 8 { [:acronym] } else { [] }
+}
+
+test "a name of hundreds of different words still gets the best pairings" {
+  name = "Marten Martin " + List.filled_by(500, at => "{at}").join(" ")
+  pairings = Matcher([]).compare(name, "Martin Martina").pairings
+  expect pairings.map(pairing => pairing.right.text) == ["Martin", "Martina"]
+}

@@ -5,9 +5,12 @@ import ./links { Link, Span }
 import ./same_words { are_exact, could_be_exact }
 import ./scoring { Worth, worth_of }
 
-// Finding the best links is NP-hard, so the search gives up if it has more than this many sets of
-// words to keep track of. That can't happen unless the right name has over 12 words.
-const max_open_choices = 1 << 12
+// Finding the best links is NP-hard, so the search may give up if a name has more words than this.
+const always_best_size = 12
+
+// It then gives up if it has too many sets of words to keep track of, or too many links to try.
+const max_open_choices = 1 << always_best_size
+const max_tries = 1 << 20
 
 // Returns links that share no word. They're the ones that are worth most together, unless the names
 // are too long and repetitive to find those, and then the closest links are taken first.
@@ -125,13 +128,15 @@ fn best_links(links: [Link], left: [Term], right: [Term]) -> List<Link>? {
     for link in starting_at[at] { wanted[at] |= bits_of(link.right) }
   }
 
-  var plans = List.filled(left.size + 1, Plans())
+  var plans = List.filled(left.size + 1, Plans()), tries = 0
   plans[0][0] = Plan {}
   for at in 0..left.size {
     invariant every layer in plans { only_use(layer, links) }
 
     open = replace(edit plans[at], Plans())
-    if open.size > max_open_choices { return none }
+    tries += open.size * starting_at[at].size
+    is_too_costly = open.size > max_open_choices or tries > max_tries
+    if is_too_costly and max(left.size, right.size) > always_best_size { return none }
     prove only_use(open, links)
     for used, plan in open {
       invariant every layer in plans { only_use(layer, links) }

@@ -277,6 +277,10 @@ fn acronym_similarity(letters: Size) -> Percent {
   if letters > 2 { 90 } else { 70 }
 }
 
+// A run has at most this many more words than its word has letters. A long acronym passes over four
+// or five fillers, and with no limit every two of a row of fillers could begin and end one.
+const max_extra_words = 8
+
 // Returns each count of leading terms, from 2 up, that spell `key` when each gives its first
 // `piece_size` letters. A filler in the middle may be passed over, as "the" is in "DOI" for
 // "Department of the Interior".
@@ -290,20 +294,18 @@ fn spelling_sizes(key: [Char], terms: [Term], piece_size: fn(Term) -> Size) -> L
 
   // `spelled` has each number of letters that the terms so far could have given.
   var sizes = List<Size>(), spelled: List<Size> = [first.size]
-  for at in 1..terms.size {
+  for at in 1..min(terms.size, key.size + max_extra_words) {
     term = terms[at]
     if spelled.is_empty() or term.kind is :number { break }
     piece = term.key[..piece_size(term)]
     var next = if term.is_filler { copy spelled } else { List<Size>() }
     for done in spelled {
       if not begins_with(key[done..], piece) { continue }
-      if done + piece.size == key.size {
-        sizes.push(at + 1)
-      } else {
-        next.push_unique(done + piece.size)
-      }
+      if done + piece.size == key.size { sizes.push(at + 1) } else { next.push(done + piece.size) }
     }
 
+    next.sort()
+    next.dedup()
     spelled = next
   }
 
