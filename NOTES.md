@@ -2,8 +2,24 @@
 
 ## Open questions
 - Should thousands that are set off by a space or an apostrophe, as in "1 000" and "1'000", be one
-  number? Today they're two, 1 and 0, since "747 400" and 5'11 look just the same.
+  number? Today they're two, 1 and 0, since "747 400" looks just the same. So "Gift Card 1 000" scores
+  0.89 against "Gift Card 1 000 000", and 0.29 against "Gift Card 1000".
 - Should "-$5" be negative? Today it's the same as "$5", since a sign has to touch its number.
+- Should a dash or a point count after a letter or a label? Today "1e-5" is the same as "1e5", "Ø.5"
+  as "Ø5" and "Zone:-5" as "Zone:5", since they look like "F-16", "No.5" and "No:-5". The other way
+  round, "5 €-10 €" has minus 10.
+- Should a word that the table gives for a number count as that number in rule 3? Today it doesn't.
+  With "1st" for "First" and "2nd" for "Second", "1st National Bank" scores 0.67 against "Second
+  National Bank", and 0.33 against "2nd National Bank". "First Bank Branch 1" scores 0.75 against "1st
+  Bank Branch 2". If 12 and 13 are both "dozen", "Dozen Eggs Model 12" scores 0.98 against "Dozen Eggs
+  Model 13".
+- Should numbers have to keep their order? Today "Model 12 Rev 13" scores 1 against "Model 13 Rev 12",
+  as rule 4 requires, and so does 5'11 against 11'5.
+- Should a numeral be found inside a word? Today "HenryVIII" is a typo of "HenryVII", and "第一银行" of
+  "第二银行".
+- Where two choices of pairings are worth the same, should the one with the higher score win? Today
+  the earlier word does. With "Doz" for both "12" and "Dozen", "Doz Eggs Size 3" scores 0.56 against "12
+  Eggs Dozen", and 0.28 against "Dozen Eggs 12".
 
 ## Rules that must always hold
 1. No word is used twice or lost: each is in one pairing, or else is a leftover. No word is left over

@@ -124,7 +124,8 @@ taken for a digit is in a number.
 **Only tested:**
 - The rest of the splitting, which the proofs above start from: which characters are letters and
   digits, where a word ends, which words are numerals, and which words and numbers are the same.
-  Numbers are drawn as values, and written with signs, points, commas, leading zeros and ordinals, in four scripts.
+  Numbers are drawn as values, and written with signs, points, commas, leading zeros and ordinals, in
+  four scripts. Other ways to type a character are taken from Unicode's tables.
 - That a word in fewer names never weighs less, on drawn collections, and that your tables only make
   fillers and short forms lighter.
 - The exact weights and the score's formula, and that names with different words score under 1.
@@ -135,6 +136,8 @@ taken for a digit is in a number.
 - That a table is refused just when an entry has no words or changes a number.
 - That the index never underrates a name, and so `search` gives exactly what calling `compare` on
   every name would.
+- That the time grows in step with one long name or a large table, and that short names are never
+  slow, on made-up ones.
 
 **Checked at run time:** indexes and arithmetic that the compiler can't prove safe, and that no word
 or phrase is empty. That a call never panics isn't proved.
