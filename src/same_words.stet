@@ -97,7 +97,6 @@ proof fn is_linked(chosen: [Link], left: [Term], right: [Term], at: Int) {
   sum_at_positions(rights(chosen), b)
   prove a.sum() == times_in(left, word) and b.sum() == times_in(right, word)
   sum_same(chosen, link => a.get(link.left.from) else 0, link => b.get(link.right.from) else 0)
-  prove sum_at(lefts(chosen), a) == sum_at(rights(chosen), b)
 
   // With the word free on the left, all of it is linked on the right, so the two counts differ.
   prove if not lefts(chosen).has(at) {

@@ -30,7 +30,11 @@ pub fn split(name: Str) -> List<Word> {
   var words = List<Word>(), at = 0
   while at < glyphs.size {
     decreases glyphs.size - at
+
+    // The digits so far are in numbers.
     invariant at <= glyphs.size and every i in 0..at { is_in_a_number(glyphs[i], words) }
+
+    // The next word can't overlap the last.
     invariant at >= glyphs.size or words.is_empty() or words[words.size - 1].end <= glyphs[at].start
 
     rest = glyphs[at..]
