@@ -1,5 +1,7 @@
 // Words that the caller's table gives for numbers.
 import namematch { Abbreviation, Matcher }
+import random
+import ./samples { plain_search }
 
 fn rounded_score(matcher: Matcher, a: Str, b: Str) -> Text {
   score = matcher.compare(a, b).score
@@ -34,4 +36,137 @@ test "a table can't give one word for two numbers" {
 test "a table can give a word for two ways to write one number" {
   matcher = Matcher([], [("12", "Dozen"), ("012", "Dozen")])
   expect rounded_score(matcher, "12", "Dozen") == "0.950"
+}
+
+// The rest are drawn tables, and a model that works on their text.
+type Entry = (Text, Text)
+
+const numbers: List<Text> = ["6", "60", "70"]
+
+// These are each other's typos, initials, acronyms and parts, and some are inside others.
+const phrases: List<Text> = [
+  "sesenta", "setenta", "sesanta", "mil", "sesenta mil", "setenta mil", "sesentamil", "setentamil",
+  "s", "sm", "s m", "mil 6", "s 60",
+]
+
+fn random_phrase(edit rng: random.Rng, chance_of_number: F64) -> Text {
+  choices = if rng.chance(chance_of_number) { numbers } else { phrases }
+  choices[rng.below(choices.size)]
+}
+
+fn random_table(edit rng: random.Rng) -> List<Entry> {
+  List.filled_by(
+    rng.between(1, 6),
+    _ => (random_phrase(edit rng, 0.5), random_phrase(edit rng, 0.2)),
+  )
+}
+
+// Each entry is kept if the table is still allowed with it.
+fn allowed_table(edit rng: random.Rng) -> List<Entry> {
+  var table = List<Entry>()
+  for entry in random_table(edit rng) + random_table(edit rng) {
+    if not is_faulty(table + [entry]) { table.push(entry) }
+  }
+
+  table
+}
+
+fn digits_in(phrase: Str) -> List<Text> { numbers.filter(number => phrase.words().has(number)) }
+
+fn have_different_digits(a: Str, b: Str) -> Bool {
+  digits_in(a) != [] and digits_in(b) != [] and digits_in(a) != digits_in(b)
+}
+
+// An entry's two sides are paired, and so are two short forms of one long form.
+fn would_pair(table: [Entry], a: Text, b: Text) -> Bool {
+  is_listed = table.has((a, b))
+    or table.has((b, a))
+    or table.any(((short, long)) => short == a and table.has((b, long)))
+
+  is_listed and a != b and not have_different_digits(a, b)
+}
+
+// The numbers that a phrase is, or is a word for.
+fn values_of(table: [Entry], phrase: Text) -> List<Text> {
+  numbers.filter(number => number == phrase or would_pair(table, phrase, number))
+}
+
+fn is_faulty(table: [Entry]) -> Bool {
+  table.any(((short, long)) => {
+    have_different_digits(short, long) or [short, long].any(side => values_of(table, side).size > 1)
+  })
+}
+
+// Some of the other entries are allowed without this one, and not with it.
+fn is_at_fault(table: [Entry], entry: Entry) -> Bool {
+  for subset in 0..1 << table.size {
+    var others = List<Entry>()
+    for at, other in table {
+      if ((subset >> at) & 1) == 1 { others.push(other) }
+    }
+
+    if not is_faulty(others) and is_faulty(others + [entry]) { return true }
+  }
+
+  false
+}
+
+test "a table is refused just when it mixes numbers up, with an entry at fault" (seed: u32) {
+  var rng = random.new(seed)
+  for _ in 0..10 {
+    table = random_table(edit rng)
+    _ = Matcher([], table) catch :different_numbers(entry) {
+      expect table.has((entry.short, entry.long)) and is_at_fault(table, (entry.short, entry.long))
+      continue
+    }
+
+    expect not is_faulty(table)
+  }
+}
+
+test "a number and all its words are each other's abbreviations" (seed: u32) {
+  var rng = random.new(seed)
+  table = allowed_table(edit rng)
+  matcher = Matcher([], table)
+  for number in numbers {
+    forms = (numbers + phrases).filter(phrase => values_of(table, phrase) == [number])
+    for a in forms {
+      for b in forms {
+        // A word that both have may be better paired with itself.
+        if a.words().any(word => b.words().has(word)) { continue }
+        comparison = matcher.compare(a, b)
+        expect comparison.left_leftovers == [] and comparison.right_leftovers == []
+        expect comparison.pairings.all(pairing => pairing.similarity == 0.95)
+        if comparison.pairings is [pairing] { expect pairing.variation == :abbreviation }
+      }
+    }
+  }
+}
+
+fn random_name(edit rng: random.Rng) -> Text {
+  List.filled_by(rng.between(1, 3), _ => random_phrase(edit rng, 0.2)).join(" ")
+}
+
+test "only what the table pairs, or gives for one number, is an abbreviation" (seed: u32) {
+  var rng = random.new(seed)
+  table = allowed_table(edit rng)
+  matcher = Matcher([], table)
+  for _ in 0..20 {
+    for pairing in matcher.compare(random_name(edit rng), random_name(edit rng)).pairings {
+      if pairing.variation is not :abbreviation { continue }
+      (a, b) = (pairing.left.text, pairing.right.text)
+      expect would_pair(table, a, b)
+        or values_of(table, a).any(number => values_of(table, b).has(number))
+    }
+  }
+}
+
+test "a search with words for numbers gives what comparing with every name does" (seed: u32) {
+  var rng = random.new(seed)
+  names = List.filled_by(12, _ => random_name(edit rng))
+  matcher = Matcher(names, allowed_table(edit rng))
+  query = random_name(edit rng)
+  for limit in [1, 3, 100] {
+    expect matcher.search(query, limit) == plain_search(matcher, names, query).first_items(limit)
+  }
 }
