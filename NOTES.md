@@ -11,8 +11,7 @@
 - Should a word that the table gives for a number count as that number in rule 3? Today it doesn't.
   With "1st" for "First" and "2nd" for "Second", "1st National Bank" scores 0.67 against "Second
   National Bank", and 0.33 against "2nd National Bank". "First Bank Branch 1" scores 0.75 against "1st
-  Bank Branch 2". If 12 and 13 are both "dozen", "Dozen Eggs Model 12" scores 0.98 against "Dozen Eggs
-  Model 13".
+  Bank Branch 2".
 - Should numbers have to keep their order? Today "Model 12 Rev 13" scores 1 against "Model 13 Rev 12",
   as rule 4 requires, and so does 5'11 against 11'5.
 - Should a numeral be found inside a word? Today "HenryVIII" is a typo of "HenryVII", and "第一银行" of
@@ -43,7 +42,8 @@
 - The score is halved when each name has a number left over. In a long name, just leaving 12 and 13
   unpaired would cost little more than a typo.
 - The caller's table may pair a number with words, as in "1st" and "First". It can never pair two
-  different numbers.
+  different numbers. If "12" and "Doz" are both short for "Dozen", "Doz" is a word for 12 too. So is a
+  phrase that has the number in it, as with ("66", "Route 66").
 - A name with no words scores 0, even against itself.
 - Letters and digits are separate words, so "A380" is the same as "A 380". Numbers can be reordered
   like any words, so "2 x 4" is the same as "4 x 2".
@@ -64,7 +64,8 @@
 - Joined words and acronyms cover neighboring words in order. They may pass over a filler, but never
   a number. A word stands for at most 8 more words than it has letters.
 - A filler is never an acronym or an initial, and has no initial. One of under 5 letters has no typos.
-- Two short forms of one long form are paired. Two long forms of one short form aren't.
+- Two short forms of one long form are paired. Two long forms of one short form aren't, unless it's a
+  number.
 - An abbreviation of a filler is light, but isn't a filler for pairing. A long form is never made
   lighter by its short form.
 - A short form of several words, such as "d/b/a" or "M12", weighs what its words do.

@@ -35,7 +35,7 @@ demo/main.stet is a longer example. Build it with `stet build demo/main.stet -o 
 ## Calls
 | Call | What it does |
 |-|-|
-| `Matcher(names, abbreviations, fillers)` | Learns from the names. Both tables are optional, and none is built in. An abbreviation is `(short, long)`, and any entry may have several words. It fails with an `AbbreviationError` if a side has no words, or the sides have different numbers. |
+| `Matcher(names, abbreviations, fillers)` | Learns from the names. Both tables are optional, and none is built in. An abbreviation is `(short, long)`, and any entry may have several words. It fails with an `AbbreviationError` if a side has no words, the sides have different numbers, or the table makes one word or phrase a word for two numbers. |
 | `compare(left, right)` | Returns a `Comparison`, with a `score` from 0 to 1, `pairings`, `left_leftovers` and `right_leftovers`. Each phrase in those has its text, byte offsets and word positions. The names needn't be in the collection. |
 | `search(query, limit, min_score)` | Returns the best `Candidate`s first, each with its `index`, `name` and `comparison`. By default that's up to 10 that score above 0. Ties keep the collection's order. |
 
@@ -54,6 +54,11 @@ Case, accents and punctuation are ignored, and so is the order of the words.
 
 Other variations don't combine, so "Co" isn't paired with "Compnay". Text that's written without
 spaces, such as Chinese, is one long word.
+
+## Numbers
+A word or phrase that your table pairs with a number alone is a *word for* that number, as "First" is
+with `("1st", "First")`. An entry such as `("3M", "Minnesota Mining")` doesn't make one.
+- Words for the same number are paired as an abbreviation, even if both are its long forms.
 
 ## The score
 A word weighs more the fewer of your names it's in, and a filler weighs almost nothing. A one-word
@@ -133,7 +138,8 @@ taken for a digit is in a number.
   compared with the textbook algorithm.
 - That the pairings are the best possible, compared with trying every combination.
 - That the order of the entries in your tables never changes a score.
-- That a table is refused just when an entry has no words or changes a number.
+- That a table is refused just when an entry has no words, changes a number or gives a word a second
+  number. Which phrases are words for a number is compared with a model, on drawn tables.
 - That the index never underrates a name, and so `search` gives exactly what calling `compare` on
   every name would.
 - That the time grows in step with one long name or a large table, and that short names are never

@@ -181,7 +181,6 @@ const abbreviations: List<(Text, Text)> = [
   ("&", "and"),
   ("1st", "First"),
   ("12", "dozen"),
-  ("13", "dozen"),
 ]
 
 test "the example in the spec" {
@@ -209,7 +208,7 @@ test "two meanings of one abbreviation stay apart" {
 }
 
 test "a table can't make two numbers match" {
-  expect Matcher([], abbreviations).score("12", "13") == 0.0
+  expect Matcher([], abbreviations + [("13 pk", "dozen")]).score("12", "13 pk") == 0.0
   expect Matcher([], [("M12", "Model 13")]) fails :different_numbers(Abbreviation {
     short: "M12",
     long: "Model 13",

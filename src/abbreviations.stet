@@ -1,12 +1,13 @@
 // The caller's table of abbreviations.
 
-import ./phrases { PhraseTable }
+import ./phrases { Mention, PhraseTable }
 import ./words { Word }
 
 pub data Abbreviation { short: Text, long: Text }
 
 pub type AbbreviationError =
   | no_words(Abbreviation)  // One side is empty, or is only punctuation.
+  // The sides have different numbers, or the entry makes one a word for a second number.
   | different_numbers(Abbreviation)
 
 AbbreviationError is Shown {
@@ -18,10 +19,20 @@ AbbreviationError is Shown {
   }
 }
 
+type Keys = List<List<Char>>
+
+fn keys_of(phrase: [Word]) -> Keys { phrase.map(word => word.key) }
+
 // Each long form gets an id, which its short forms share. So "Intl" can be paired with "Int", while
 // "Saint" and "Street" stay apart even though both are "St".
-pub fn table_of(entries: [Abbreviation]) -> PhraseTable {
-  var known = PhraseTable(), ids = Map<List<List<Char>>, Size>()
+//
+// A phrase that the table pairs with a number alone is a word for that number. It's kept as a short
+// form of the number, however it was listed, so that "VII" and "Seven" share the id of 7.
+pub type Meanings { phrases: PhraseTable, ids: Map<Keys, Size>, number_by_word: Map<Keys, Size> }
+
+pub fn Meanings.new(entries: [Abbreviation]) -> Meanings {
+  var meanings = Meanings { phrases: PhraseTable(), ids: Map(), number_by_word: Map() }
+  var number_by_long_form = Map<Keys, List<Word>>()
   for entry in entries {
     (short, long) = (words.split(entry.short), words.split(entry.long))
     if short.is_empty() or long.is_empty() { fail AbbreviationError.no_words(entry) }
@@ -29,14 +40,39 @@ pub fn table_of(entries: [Abbreviation]) -> PhraseTable {
       fail AbbreviationError.different_numbers(entry)
     }
 
-    next_id = ids.size
-    id = ids.get_or_insert(long.map(word => word.key), next_id)
-    known.add(short, id)
-    known.add(long, id)
+    if is_number(short) {
+      meanings.add(long, short, entry)
+      number_by_long_form[keys_of(long)] = short
+    } else {
+      meanings.add(short, long, entry)
+    }
   }
 
-  known
+  // If "12" and "Doz" are both short for "Dozen", then "Doz" is a word for 12 too.
+  for entry in entries {
+    number = number_by_long_form.get(keys_of(words.split(entry.long))) else continue
+    short = words.split(entry.short)
+    if numbers_agree(numbers_in(short), numbers_in(number)) { meanings.add(short, number, entry) }
+  }
+
+  meanings
 }
+
+// Fails with `entry` if this would make `short` a word for a second number.
+fn Meanings.add(edit self, short: [Word], long: [Word], entry: Abbreviation) {
+  next_id = @ids.size
+  id = @ids.get_or_insert(keys_of(long), next_id)
+  if is_number(long) and @number_by_word.get_or_insert(keys_of(short), id) != id {
+    fail AbbreviationError.different_numbers(entry)
+  }
+
+  @phrases.add(short, id)
+  @phrases.add(long, id)
+}
+
+pub fn Meanings.mentions(self, name: [Word]) -> List<Mention> { @phrases.mentions(name) }
+
+fn is_number(phrase: [Word]) -> Bool { phrase is [word] and word.kind is :number }
 
 // A table may spell a number out, as in "1st" for "First", but may not change it.
 pub fn numbers_agree(a: [List<Char>], b: [List<Char>]) -> Bool {

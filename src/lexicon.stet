@@ -1,6 +1,6 @@
 // What the caller's collection and tables say about words.
 
-import ./abbreviations { Abbreviation }
+import ./abbreviations { Abbreviation, Meanings }
 import ./phrases { Mention, PhraseTable }
 import ./words { Word, WordKind }
 
@@ -31,7 +31,7 @@ pub fn weight_of(terms: [Term]) -> Int { terms.sum(term => Int(term.weight)) }
 pub type Lexicon {
   weights: Map<List<Char>, WordWeight>,
   unseen_weight: WordWeight,
-  meanings: PhraseTable,
+  meanings: Meanings,
   fillers: PhraseTable,
 }
 
@@ -52,7 +52,7 @@ pub fn Lexicon.new(
   }
 
   var lexicon = Lexicon {
-    meanings: abbreviations.table_of(abbreviated),
+    meanings: Meanings(abbreviated),
     fillers: filler_table(fillers),
     weights: learn_weights(names),
     unseen_weight: rarity(0, names.size),

@@ -35,7 +35,7 @@ pub fn matcher_with_tables(names: [Text]) -> Matcher {
     ("&", "and"),
     ("1st", "First"),
     ("12", "dozen"),
-    ("13", "dozen"),
+    ("13 1.2", "dozen"),
   ]
 
   Matcher(names, abbreviations, fillers: ["of", "the", "and", "company", "et al"])
