@@ -38,6 +38,40 @@ test "a table can give a word for two ways to write one number" {
   expect rounded_score(matcher, "12", "Dozen") == "0.950"
 }
 
+const ordinals: List<(Text, Text)> = [("1st", "First"), ("2nd", "Second")]
+
+test "a word for a number that's left over halves the score, as the number would" {
+  (a, b, score) = each(
+    ("1st National Bank", "Second National Bank", "0.333"),
+    ("First National Bank", "Second National Bank", "0.333"),
+    ("First Bank Branch 1", "1st Bank Branch 2", "0.375"),
+    ("First National Bank", "National Bank", "0.800"),
+  )
+
+  expect rounded_score(Matcher([], ordinals), a, b) == score
+}
+
+test "so does a word of a phrase for a number, where the name has that phrase" {
+  matcher = Matcher([], spelled)
+  comparison = matcher.compare("Club One Hundred", "Club Two Hundred")
+  leftovers = comparison.left_leftovers + comparison.right_leftovers
+  expect leftovers.map(word => word.text) == ["One", "Two"]
+  expect rounded_score(matcher, "Club One Hundred", "Club Two Hundred") == "0.333"
+  expect rounded_score(matcher, "Club Hundred One", "Club Hundred Two") == "0.667"
+}
+
+test "a filler never counts as a word for a number, but digits always count" {
+  matcher = Matcher([], [("2", "to"), ("4", "for")], fillers: ["to", "for", "2", "4"])
+  expect rounded_score(matcher, "Toys for Kids", "Toys to Kids") == "0.932"
+  expect rounded_score(matcher, "Toys 4 Kids", "Toys 2 Kids") == "0.466"
+}
+
+test "an entry with more than a number on each side makes no word for it" {
+  matcher = Matcher([], [("3M", "Minnesota Mining")])
+  expect rounded_score(matcher, "3M", "Minnesota Mining") == "0.950"
+  expect rounded_score(matcher, "Minnesota Mining Tape", "Tape 5") == "0.400"
+}
+
 // The rest are drawn tables, and a model that works on their text.
 type Entry = (Text, Text)
 
