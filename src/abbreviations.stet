@@ -28,11 +28,15 @@ fn keys_of(phrase: [Word]) -> Keys { phrase.map(word => word.key) }
 //
 // A phrase that the table pairs with a number alone is a word for that number. It's kept as a short
 // form of the number, however it was listed, so that "VII" and "Seven" share the id of 7.
-pub type Meanings { phrases: PhraseTable, ids: Map<Keys, Size>, number_by_word: Map<Keys, Size> }
+pub type Meanings {
+  phrases: PhraseTable = PhraseTable(),
+  ids: Map<Keys, Size> = Map(),
+  number_ids: Set<Size> = Set(),
+  number_by_word: Map<Keys, Size> = Map(),
+}
 
 pub fn Meanings.new(entries: [Abbreviation]) -> Meanings {
-  var meanings = Meanings { phrases: PhraseTable(), ids: Map(), number_by_word: Map() }
-  var number_by_long_form = Map<Keys, List<Word>>()
+  var meanings = Meanings {}, number_by_long_form = Map<Keys, List<Word>>()
   for entry in entries {
     (short, long) = (words.split(entry.short), words.split(entry.long))
     if short.is_empty() or long.is_empty() { fail AbbreviationError.no_words(entry) }
@@ -62,8 +66,11 @@ pub fn Meanings.new(entries: [Abbreviation]) -> Meanings {
 fn Meanings.add(edit self, short: [Word], long: [Word], entry: Abbreviation) {
   next_id = @ids.size
   id = @ids.get_or_insert(keys_of(long), next_id)
-  if is_number(long) and @number_by_word.get_or_insert(keys_of(short), id) != id {
-    fail AbbreviationError.different_numbers(entry)
+  if is_number(long) {
+    @number_ids.add(id)
+    if @number_by_word.get_or_insert(keys_of(short), id) != id {
+      fail AbbreviationError.different_numbers(entry)
+    }
   }
 
   @phrases.add(short, id)
@@ -71,6 +78,9 @@ fn Meanings.add(edit self, short: [Word], long: [Word], entry: Abbreviation) {
 }
 
 pub fn Meanings.mentions(self, name: [Word]) -> List<Mention> { @phrases.mentions(name) }
+
+// Whether the mention is of a number alone, or of a word for one.
+pub fn Meanings.is_for_a_number(self, mention: Mention) -> Bool { @number_ids.has(mention.id) }
 
 fn is_number(phrase: [Word]) -> Bool { phrase is [word] and word.kind is :number }
 

@@ -56,12 +56,12 @@ fn align_in_order(left: Name, right: Name) -> Alignment {
   claim is_sound(result, left, right)
 
   chosen = choosing.choose(links.find(left, right), left.terms, right.terms)
-  Alignment { score: scoring.score(chosen, left.terms, right.terms), chosen }
+  Alignment { score: scoring.score(chosen, left, right), chosen }
 }
 
 pub spec fn is_sound(alignment: Alignment, left: Name, right: Name) -> Bool {
   opaque
-  scoring.is_fair(alignment.score, alignment.chosen, left.terms, right.terms)
+  scoring.is_fair(alignment.score, alignment.chosen, left, right)
     and same_words_score_1(alignment.score, left, right)
     and (alignment.score > 0.0) == (alignment.chosen.size > 0)
     and links.links_shared_words(alignment.chosen, left.terms, right.terms)
@@ -82,7 +82,7 @@ pub fn describe(alignment: Alignment, left: Name, right: Name) -> Comparison {
     pairs_shared_words(result, left, right)
   }
 
-  claim if scoring.is_fair(alignment.score, alignment.chosen, left.terms, right.terms) {
+  claim if scoring.is_fair(alignment.score, alignment.chosen, left, right) {
     has_fair_score(result, left, right)
   }
 
@@ -195,12 +195,14 @@ spec fn is_well_labeled(pairing: Pairing, left: Name, right: Name) -> Bool {
 
 // The same as `scoring.is_fair`, in terms of what the caller sees.
 spec fn has_fair_score(comparison: Comparison, left: Name, right: Name) -> Bool {
-  is_left_spare = any at, term in left.terms {
-    term.kind is :number and every pairing in comparison.pairings { not pairing.left.covers(at) }
+  is_left_spare = any at in 0..left.terms.size {
+    left.counts_as_number(at)
+      and every pairing in comparison.pairings { not pairing.left.covers(at) }
   }
 
-  is_right_spare = any at, term in right.terms {
-    term.kind is :number and every pairing in comparison.pairings { not pairing.right.covers(at) }
+  is_right_spare = any at in 0..right.terms.size {
+    right.counts_as_number(at)
+      and every pairing in comparison.pairings { not pairing.right.covers(at) }
   }
 
   0.0 <= comparison.score <= if is_left_spare and is_right_spare { 0.5 } else { 1.0 }

@@ -22,9 +22,17 @@ pub data Term {
   is_filler: Bool,
 } where not key.is_empty()
 
-// `meanings` says where the name has a phrase from the table of abbreviations.
-pub data Name { text: Text, terms: List<Term>, meanings: List<Mention> }
+// `meanings` says where the name has a phrase from the table of abbreviations. `numbers` are
+// those of them that are a word for a number, or that number itself, with one id for each number.
+pub data Name { text: Text, terms: List<Term>, meanings: List<Mention>, numbers: List<Mention> }
   where every meaning in meanings { meaning.from < meaning.to <= terms.size }
+
+// Whether the word at `at` is a number, or is in a word for one and isn't a filler.
+pub spec fn Name.counts_as_number(self, at: Int) -> Bool {
+  0 <= at < @terms.size
+    and (@terms[at].kind is :number
+      or (not @terms[at].is_filler and any number in @numbers { number.from <= at < number.to }))
+}
 
 pub fn weight_of(terms: [Term]) -> Int { terms.sum(term => Int(term.weight)) }
 
@@ -205,7 +213,8 @@ pub fn Lexicon.read(self, text: Str) -> Name {
     })
   }
 
-  Name { text, terms, meanings }
+  numbers = meanings.filter(meaning => @meanings.is_for_a_number(meaning))
+  Name { text, terms, meanings, numbers }
 }
 
 // The terms are the words, with their keys, kinds and offsets.

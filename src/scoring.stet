@@ -1,6 +1,6 @@
 // Turns the links that were chosen into a score.
 
-import ./lexicon { Term, weight_of }
+import ./lexicon { Name, Term, weight_of }
 import ./links { Link, Percent }
 import ./same_words { are_exact, weight_at }
 
@@ -33,11 +33,12 @@ pub fn worth_of(link: Link, left: [Term], right: [Term]) -> Worth {
   Worth(link.similarity, a, b)
 }
 
-pub fn score(chosen: [Link], left: [Term], right: [Term]) -> F64 {
+pub fn score(chosen: [Link], left: Name, right: Name) -> F64 {
   claim is_fair(result, chosen, left, right)
   claim if every link in chosen { link.similarity > 0 } { (result > 0.0) == (chosen.size > 0) }
-  spec is_exact =
-    are_exact(chosen, left, right) and left.size > 0 and chosen.size == left.size == right.size
+  spec is_exact = are_exact(chosen, left.terms, right.terms)
+    and chosen.size > 0
+    and chosen.size == left.terms.size == right.terms.size
   claim if is_exact { result == 1.0 }
 
   var worth = Worth {}
@@ -45,38 +46,39 @@ pub fn score(chosen: [Link], left: [Term], right: [Term]) -> F64 {
     invariant worth.agreement >= 0
     invariant if is_exact {
       worth.explained
-        == 100 * chosen[..at].sum(other => weight_at(left, other.left.from))
-          + 100 * chosen[..at].sum(other => weight_at(right, other.right.from))
+        == 100 * chosen[..at].sum(other => weight_at(left.terms, other.left.from))
+          + 100 * chosen[..at].sum(other => weight_at(right.terms, other.right.from))
     }
 
     invariant if every other in chosen { other.similarity > 0 } {
       (worth.agreement > 0) == (at > 0)
     }
 
-    worth = worth.plus(worth_of(link, left, right))
+    worth = worth.plus(worth_of(link, left.terms, right.terms))
   }
 
-  unexplained = 100 * (weight_of(left) + weight_of(right)) - worth.explained
+  unexplained = 100 * (weight_of(left.terms) + weight_of(right.terms)) - worth.explained
   prove if is_exact {
-    unexplained == 0 and every at in 0..left.size {
+    unexplained == 0 and every at in 0..left.terms.size {
       any link in chosen { link.left.covers(at) }
     }
   } by {
-    same_words.all_is_linked(chosen, left, right)
+    same_words.all_is_linked(chosen, left.terms, right.terms)
   }
 
   share = share_of(worth.agreement, unexplained)
-  if has_number_conflict(chosen, left, right) { share / 2.0 } else { share }
+  if has_number_conflict(chosen, left.terms, right.terms) { share / 2.0 } else { share }
 }
 
-// A score is from 0 to 1, and is at most a half if each name has a number that wasn't paired.
-pub spec fn is_fair(score: F64, chosen: [Link], left: [Term], right: [Term]) -> Bool {
-  is_left_spare = any at, term in left {
-    term.kind is :number and every link in chosen { not link.left.covers(at) }
+// A score is from 0 to 1, and is at most a half if each name has a number that wasn't paired, in
+// digits or in the table's words.
+pub spec fn is_fair(score: F64, chosen: [Link], left: Name, right: Name) -> Bool {
+  is_left_spare = any at in 0..left.terms.size {
+    left.counts_as_number(at) and every link in chosen { not link.left.covers(at) }
   }
 
-  is_right_spare = any at, term in right {
-    term.kind is :number and every link in chosen { not link.right.covers(at) }
+  is_right_spare = any at in 0..right.terms.size {
+    right.counts_as_number(at) and every link in chosen { not link.right.covers(at) }
   }
 
   0.0 <= score <= if is_left_spare and is_right_spare { 0.5 } else { 1.0 }

@@ -1,5 +1,5 @@
 // Words that the caller's table gives for numbers.
-import namematch { Abbreviation, Matcher }
+import namematch { Abbreviation, Matcher, Phrase }
 import random
 import ./samples { plain_search }
 
@@ -192,6 +192,39 @@ test "only what the table pairs, or gives for one number, is an abbreviation" (s
       expect would_pair(table, a, b)
         or values_of(table, a).any(number => values_of(table, b).has(number))
     }
+  }
+}
+
+// The numbers of the phrases that the word at `at` is in.
+fn values_around(table: [Entry], name: Str, at: Size) -> List<Text> {
+  words = name.words().list()
+  var values = List<Text>()
+  for from in max(at - 1, 0)..=at {
+    for to in at + 1..=min(from + 2, words.size) {
+      values.extend(values_of(table, words[from..to].join(" ")))
+    }
+  }
+
+  values
+}
+
+fn has_spare_number(table: [Entry], filler: Str, name: Str, leftovers: [Phrase]) -> Bool {
+  leftovers.any(word => word.text != filler and values_around(table, name, word.from) != [])
+}
+
+test "a score is halved just when each name has a number left over, in any form" (seed: u32) {
+  var rng = random.new(seed)
+  (table, filler) = (allowed_table(edit rng), ["s", "mil", "setenta", "of"][rng.below(4)])
+  matcher = Matcher([], table, fillers: ["{filler}"])
+
+  // With so much in common, the names score over 0.5 unless it's halved.
+  common = " 1 2 3 4 5 7 8 9 10 11"
+  for _ in 0..10 {
+    (a, b) = (random_name(edit rng), random_name(edit rng))
+    comparison = matcher.compare(a + common, b + common)
+    is_halved = has_spare_number(table, filler, a, comparison.left_leftovers)
+      and has_spare_number(table, filler, b, comparison.right_leftovers)
+    expect (comparison.score <= 0.5) == is_halved
   }
 }
 
