@@ -8,10 +8,6 @@
 - Should a dash or a point count after a letter or a label? Today "1e-5" is the same as "1e5", "Ø.5"
   as "Ø5" and "Zone:-5" as "Zone:5", since they look like "F-16", "No.5" and "No:-5". The other way
   round, "5 €-10 €" has minus 10.
-- Should a word that the table gives for a number count as that number in rule 3? Today it doesn't.
-  With "1st" for "First" and "2nd" for "Second", "1st National Bank" scores 0.67 against "Second
-  National Bank", and 0.33 against "2nd National Bank". "First Bank Branch 1" scores 0.75 against "1st
-  Bank Branch 2".
 - Should numbers have to keep their order? Today "Model 12 Rev 13" scores 1 against "Model 13 Rev 12",
   as rule 4 requires, and so does 5'11 against 11'5.
 - Should a numeral be found inside a word? Today "HenryVIII" is a typo of "HenryVII", and "第一银行" of
@@ -24,8 +20,8 @@
 1. No word is used twice or lost: each is in one pairing, or else is a leftover. No word is left over
    in both names.
 2. Swapping the two names gives the same score.
-3. A number is never paired with a different number, and names that disagree on a number never score
-   above 0.5.
+3. A number is never paired with a different number. Two names that each have a number left over, in
+   digits or in the table's words, never score above 0.5.
 4. A score is from 0 to 1, and names with the same words in any order score 1.
 5. A rarer word never weighs less than a commoner one, unless the caller's tables make it lighter.
 6. A search never misses a better name: it gives what comparing the query with every name would.
@@ -40,7 +36,7 @@
 - 007 equals 7, 1,000 equals 1000 and 5th equals 5. But 1.10 isn't 1.1, since it may be a version, and
   1,500 is never one and a half.
 - The score is halved when each name has a number left over. In a long name, just leaving 12 and 13
-  unpaired would cost little more than a typo.
+  unpaired would cost little more than a typo. Digits count even if they're listed as a filler.
 - The caller's table may pair a number with words, as in "1st" and "First". It can never pair two
   different numbers. If "12" and "Doz" are both short for "Dozen", "Doz" is a word for 12 too. So is a
   phrase that has the number in it, as with ("66", "Route 66").

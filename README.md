@@ -59,6 +59,8 @@ spaces, such as Chinese, is one long word.
 A word or phrase that your table pairs with a number alone is a *word for* that number, as "First" is
 with `("1st", "First")`. An entry such as `("3M", "Minnesota Mining")` doesn't make one.
 - Words for the same number are paired as an abbreviation, even if both are its long forms.
+- A leftover counts as a number if it's a word for one, or is in such a phrase in its name. A filler
+  doesn't, unless it's digits.
 
 ## The score
 A word weighs more the fewer of your names it's in, and a filler weighs almost nothing. A one-word

@@ -2,6 +2,7 @@
 
 import ./lexicon { Name, Term, weight_of }
 import ./links { Link, Percent }
+import ./phrases
 import ./same_words { are_exact, weight_at }
 
 // What links are worth, in weight times percent.
@@ -67,7 +68,7 @@ pub fn score(chosen: [Link], left: Name, right: Name) -> F64 {
   }
 
   share = share_of(worth.agreement, unexplained)
-  if has_number_conflict(chosen, left.terms, right.terms) { share / 2.0 } else { share }
+  if has_number_conflict(chosen, left, right) { share / 2.0 } else { share }
 }
 
 // A score is from 0 to 1, and is at most a half if each name has a number that wasn't paired, in
@@ -93,14 +94,16 @@ pub fn share_of(agreement: Size, unexplained: Size) -> F64 {
 }
 
 // A number that only one name has may just have been left out, but two that differ set them apart.
-fn has_number_conflict(chosen: [Link], left: [Term], right: [Term]) -> Bool {
+fn has_number_conflict(chosen: [Link], left: Name, right: Name) -> Bool {
   has_spare_number(left, at => chosen.any(link => link.left.covers(at)))
     and has_spare_number(right, at => chosen.any(link => link.right.covers(at)))
 }
 
-fn has_spare_number(terms: [Term], is_paired: fn(Size) -> Bool) -> Bool {
-  for at, term in terms {
-    if term.kind is :number and not is_paired(at) { return true }
+fn has_spare_number(name: Name, is_paired: fn(Size) -> Bool) -> Bool {
+  is_spelled_out = phrases.coverage(name.numbers, name.terms.size)
+  for at, term in name.terms {
+    is_number = term.kind is :number or (is_spelled_out[at] and not term.is_filler)
+    if is_number and not is_paired(at) { return true }
   }
 
   false

@@ -99,7 +99,8 @@ test "the score is what README.md's formula makes of the pairings and leftovers"
 
     for word in comparison.left_leftovers { disagreement += weight_in(left, word) }
     for word in comparison.right_leftovers { disagreement += weight_in(right, word) }
-    is_halved = has_digit(comparison.left_leftovers) and has_digit(comparison.right_leftovers)
+    is_halved =
+      has_number(left, comparison.left_leftovers) and has_number(right, comparison.right_leftovers)
     expected = agreement / (agreement + disagreement) * if is_halved { 0.5 } else { 1.0 }
     expect (comparison.score - expected).abs() < 1e-12
   }
@@ -109,8 +110,13 @@ fn weight_in(name: Name, phrase: Phrase) -> F64 {
   F64(name.terms[phrase.from..phrase.to].sum(term => Int(term.weight)))
 }
 
-fn has_digit(words: [Phrase]) -> Bool {
-  words.any(word => word.text.bytes.any(byte => byte.is_digit()))
+// number_words.tests checks that the words for numbers are found.
+fn has_number(name: Name, words: [Phrase]) -> Bool {
+  words.any(word => {
+    is_spelled_out = name.numbers.any(number => number.from <= word.from < number.to)
+    word.text.bytes.any(byte => byte.is_digit())
+      or (is_spelled_out and not name.terms[word.from].is_filler)
+  })
 }
 
 test "with any tables, a search gives what comparing the query with every name does" (seed: u32) {
