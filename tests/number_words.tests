@@ -72,6 +72,41 @@ test "an entry with more than a number on each side makes no word for it" {
   expect rounded_score(matcher, "Minnesota Mining Tape", "Tape 5") == "0.400"
 }
 
+test "words for different numbers aren't typos of each other" {
+  expect rounded_score(Matcher([], spelled), "Calle Sesenta", "Calle Setenta") == "0.250"
+}
+
+test "nor are they paired by any other variation, whole or in part" {
+  (a, b) = each(
+    ("V", "Vingt"),
+    ("Cd", "Cent Dix"),
+    ("Quatrevingt", "Quatre Vingt"),
+    ("Quatrevingts", "Quatre Vingt"),
+    ("Sesenta Mil", "Mil Setenta"),
+  )
+
+  pairings = Matcher([], [("1", a), ("2", b)]).compare(a, b).pairings
+  expect pairings.all(pairing => pairing.variation is :same)
+}
+
+test "the table itself can't pair a word for a number with a different one" {
+  (short, long) = each(("First", "Second"), ("3M", "First"))
+  matcher = Matcher([], [("1st", "First"), ("Second", "2nd"), (short, long)])
+  expect rounded_score(matcher, short, long) == "0.000"
+}
+
+test "a word for a number is still paired with words that have no other number" {
+  (a, b, variation) = each(
+    ("Sesenta", "Sesanta", "typo"),
+    ("One Hundred", "OneHundred", "joined"),
+    ("One Hundred", "100", "abbreviation"),
+    ("21C", "Twenty First Century", "abbreviation"),
+  )
+
+  matcher = Matcher([], spelled + ordinals + [("1", "One"), ("21C", "Twenty First Century")])
+  expect matcher.compare(a, b).pairings.map(pairing => pairing.variation.name) == [variation]
+}
+
 // The rest are drawn tables, and a model that works on their text.
 type Entry = (Text, Text)
 
