@@ -31,7 +31,7 @@ pub data Name { text: Text, terms: List<Term>, meanings: List<Mention>, numbers:
 pub spec fn Name.counts_as_number(self, at: Int) -> Bool {
   0 <= at < @terms.size
     and (@terms[at].kind is :number
-      or (not @terms[at].is_filler and any number in @numbers { number.from <= at < number.to }))
+      or (not @terms[at].is_filler and any number in @numbers { number.covers(at) }))
 }
 
 pub fn weight_of(terms: [Term]) -> Int { terms.sum(term => Int(term.weight)) }

@@ -2,6 +2,7 @@
 
 import ./abbreviations
 import ./lexicon { Name, Term }
+import ./number_words { keeps_numbers_apart }
 import ./numbers
 import ./typos
 
@@ -122,6 +123,7 @@ pub spec fn is_same_link(link: Link, i: Int, j: Int) -> Bool {
 
 pub fn find(left: Name, right: Name) -> List<Link> {
   claim every link in result { is_sound(link, left.terms, right.terms) }
+  claim every link in result { keeps_numbers_apart(left, link.left, right, link.right, link.variation) }
   claim has_same_links(result, left.terms, right.terms)
 
   single_words(left.terms, right.terms)

@@ -12,6 +12,8 @@ pub type PhraseTable { nodes: List<Node> }
 // The words `from..to` of a name are a phrase that was added with this id.
 pub data Mention { from: Size, to: Size, id: Size }
 
+pub fn Mention.covers(self, at: Int) -> Bool { @from <= at < @to }
+
 pub fn PhraseTable.new() -> PhraseTable { PhraseTable { nodes: [Node {}] } }
 
 pub fn PhraseTable.add(edit self, phrase: [Word], id: Size) {

@@ -263,6 +263,43 @@ test "a score is halved just when each name has a number left over, in any form"
   }
 }
 
+test "a word for a number is never paired with another number, or a word for one" (seed: u32) {
+  var rng = random.new(seed)
+  table = allowed_table(edit rng)
+  matcher = Matcher([], table)
+  for _ in 0..40 {
+    (a, b) = (random_name(edit rng), random_name(edit rng))
+    for pairing in matcher.compare(a, b).pairings {
+      for (word, other) in [
+        (pairing.left.text, pairing.right.text),
+        (pairing.right.text, pairing.left.text),
+      ] {
+        [number] = values_of(table, word) else continue
+        parts = if values_of(table, other) == [] {
+          other.words().map(part => "{part}")
+        } else {
+          [other]
+        }
+
+        expect parts.flat_map(part => values_of(table, part)).all(value => value == number)
+      }
+    }
+  }
+}
+
+test "a word for a number changes nothing against a name that has no number" (seed: u32) {
+  var rng = random.new(seed)
+  words = phrases.filter(phrase => digits_in(phrase) == [])
+  word = words[rng.below(words.size)]
+  (plain, matcher) = (Matcher([]), Matcher([], [("7", word)]))
+  for _ in 0..20 {
+    (a, b) = ("{word} {random_name(edit rng)}", random_name(edit rng))
+    if digits_in(b) == [] and not " {b} ".contains(" {word} ") {
+      expect matcher.compare(a, b) == plain.compare(a, b)
+    }
+  }
+}
+
 test "a search with words for numbers gives what comparing with every name does" (seed: u32) {
   var rng = random.new(seed)
   names = List.filled_by(12, _ => random_name(edit rng))

@@ -113,7 +113,7 @@ fn weight_in(name: Name, phrase: Phrase) -> F64 {
 // number_words.tests checks that the words for numbers are found.
 fn has_number(name: Name, words: [Phrase]) -> Bool {
   words.any(word => {
-    is_spelled_out = name.numbers.any(number => number.from <= word.from < number.to)
+    is_spelled_out = name.numbers.any(number => number.covers(word.from))
     word.text.bytes.any(byte => byte.is_digit())
       or (is_spelled_out and not name.terms[word.from].is_filler)
   })
