@@ -20,8 +20,8 @@
 1. No word is used twice or lost: each is in one pairing, or else is a leftover. No word is left over
    in both names.
 2. Swapping the two names gives the same score.
-3. A number is never paired with a different number. Two names that each have a number left over, in
-   digits or in the table's words, never score above 0.5.
+3. A number, or the table's word for one, is never paired with a different number or a word for one.
+   Two names that each have a number left over, in digits or in those words, never score above 0.5.
 4. A score is from 0 to 1, and names with the same words in any order score 1.
 5. A rarer word never weighs less than a commoner one, unless the caller's tables make it lighter.
 6. A search never misses a better name: it gives what comparing the query with every name would.
@@ -40,6 +40,9 @@
 - The caller's table may pair a number with words, as in "1st" and "First". It can never pair two
   different numbers. If "12" and "Doz" are both short for "Dozen", "Doz" is a word for 12 too. So is a
   phrase that has the number in it, as with ("66", "Route 66").
+- A word for a number, or a part of such a phrase, isn't paired with words that have another number
+  among them, even if the table lists the two. So with words for 6, 5 and 1, "VI" isn't "V I" joined.
+  But a word is always paired with its equal, and a phrase with any form of its own number.
 - A name with no words scores 0, even against itself.
 - Letters and digits are separate words, so "A380" is the same as "A 380". Numbers can be reordered
   like any words, so "2 x 4" is the same as "4 x 2".

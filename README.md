@@ -58,6 +58,7 @@ spaces, such as Chinese, is one long word.
 ## Numbers
 A word or phrase that your table pairs with a number alone is a *word for* that number, as "First" is
 with `("1st", "First")`. An entry such as `("3M", "Minnesota Mining")` doesn't make one.
+- Words for different numbers are never paired, by any variation.
 - Words for the same number are paired as an abbreviation, even if both are its long forms.
 - A leftover counts as a number if it's a word for one, or is in such a phrase in its name. A filler
   doesn't, unless it's digits.
@@ -104,11 +105,14 @@ Each proof is about the calls that return.
 - Only two of the same word are paired as `same`, and only those have a similarity of 1.
 - The two sides of a pairing have the same numbers, as often and in the same order. The one exception
   is an abbreviation with no number on one side, such as "1st" for "First".
+- If one side of a pairing is a word for a number, the other is the same word, or that number or a word
+  for it, or has no other number in it, in digits or in your table's words.
 - A Roman numeral or number word is never paired with another as a typo or an initial, nor as an
   acronym of words that include one, fillers aside.
 - The score is from 0 to 1, and is 0 just when nothing was paired.
-- It's at most 0.5 if both names have a number that wasn't paired. So if each has a number that the
-  other lacks, only an abbreviation from your table can lift it above that.
+- It's at most 0.5 if both names have a number that wasn't paired, in digits or in your table's words.
+  So if each has digits that the other lacks, only an abbreviation from your table can lift it above
+  that.
 - It's 1 if the names have the same words, each as often, in any order, and have at least one.
 - Swapping the two names gives the same score.
 
@@ -140,8 +144,10 @@ taken for a digit is in a number.
   compared with the textbook algorithm.
 - That the pairings are the best possible, compared with trying every combination.
 - That the order of the entries in your tables never changes a score.
+- Which phrases are words for a number, and where a name has them, which the proofs above also start
+  from. They're compared with a model, on drawn tables.
 - That a table is refused just when an entry has no words, changes a number or gives a word a second
-  number. Which phrases are words for a number is compared with a model, on drawn tables.
+  number.
 - That the index never underrates a name, and so `search` gives exactly what calling `compare` on
   every name would.
 - That the time grows in step with one long name or a large table, and that short names are never

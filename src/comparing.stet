@@ -66,7 +66,10 @@ pub spec fn is_sound(alignment: Alignment, left: Name, right: Name) -> Bool {
     and same_words_score_1(alignment.score, left, right)
     and (alignment.score > 0.0) == (alignment.chosen.size > 0)
     and links.links_shared_words(alignment.chosen, left.terms, right.terms)
-    and every link in alignment.chosen { links.is_sound(link, left.terms, right.terms) and keeps_numbers_apart(left, link.left, right, link.right, link.variation) }
+    and every link in alignment.chosen {
+      links.is_sound(link, left.terms, right.terms)
+        and keeps_numbers_apart(left, link.left, right, link.right, link.variation)
+    }
 }
 
 spec fn same_words_score_1(score: F64, left: Name, right: Name) -> Bool {
@@ -122,7 +125,9 @@ pub spec fn keeps_the_rules(comparison: Comparison, left: Name, right: Name) -> 
     and same_words_score_1(comparison.score, left, right)
     and (comparison.score > 0.0) == (comparison.pairings.size > 0)
     and every pairing in comparison.pairings {
-      keeps_numbers(pairing, left, right) and keeps_number_words(pairing, left, right) and is_well_labeled(pairing, left, right)
+      keeps_numbers(pairing, left, right)
+        and keeps_number_words(pairing, left, right)
+        and is_well_labeled(pairing, left, right)
     }
 }
 
@@ -187,7 +192,15 @@ spec fn keeps_numbers(pairing: Pairing, left: Name, right: Name) -> Bool {
 // The rule for the table's words for numbers.
 spec fn keeps_number_words(pairing: Pairing, left: Name, right: Name) -> Bool {
   (a, b) = (pairing.left, pairing.right)
-  a.from < a.to and b.from < b.to and keeps_numbers_apart(left, Span { from: a.from, to: a.to }, right, Span { from: b.from, to: b.to }, pairing.variation)
+  a.from < a.to
+    and b.from < b.to
+    and keeps_numbers_apart(
+      left,
+      Span { from: a.from, to: a.to },
+      right,
+      Span { from: b.from, to: b.to },
+      pairing.variation,
+    )
 }
 
 // The similarity is above 0, and is 1 only for two of the same word.
@@ -220,7 +233,9 @@ fn pairing_of(link: Link, left: Name, right: Name) -> Pairing {
     keeps_numbers(result, left, right) and is_well_labeled(result, left, right)
   }
 
-  claim if keeps_numbers_apart(left, link.left, right, link.right, link.variation) { keeps_number_words(result, left, right) }
+  claim if keeps_numbers_apart(left, link.left, right, link.right, link.variation) {
+    keeps_number_words(result, left, right)
+  }
 
   Pairing {
     left: phrase(left, link.left),

@@ -25,7 +25,11 @@ pub data Term {
 // `meanings` says where the name has a phrase from the table of abbreviations. `numbers` are
 // those of them that are a word for a number, or that number itself, with one id for each number.
 pub data Name { text: Text, terms: List<Term>, meanings: List<Mention>, numbers: List<Mention> }
-  where every meaning in meanings { meaning.from < meaning.to <= terms.size }
+  where are_within(meanings, terms.size) and are_within(numbers, terms.size)
+
+fn are_within(mentions: [Mention], size: Size) -> Bool {
+  mentions.all(mention => mention.from < mention.to <= size)
+}
 
 // Whether the word at `at` is a number, or is in a word for one and isn't a filler.
 pub spec fn Name.counts_as_number(self, at: Int) -> Bool {

@@ -123,13 +123,18 @@ pub spec fn is_same_link(link: Link, i: Int, j: Int) -> Bool {
 
 pub fn find(left: Name, right: Name) -> List<Link> {
   claim every link in result { is_sound(link, left.terms, right.terms) }
-  claim every link in result { keeps_numbers_apart(left, link.left, right, link.right, link.variation) }
+  claim every link in result {
+    keeps_numbers_apart(left, link.left, right, link.right, link.variation)
+  }
+
   claim has_same_links(result, left.terms, right.terms)
 
-  single_words(left.terms, right.terms)
+  links = single_words(left.terms, right.terms)
     + abbreviated(left, right)
     + word_to_run(left.terms, right.terms)
     + word_to_run(right.terms, left.terms).map(link => link.mirrored())
+
+  number_words.without_mixed_numbers(links, left, right)
 }
 
 fn single_words(left: [Term], right: [Term]) -> List<Link> {

@@ -1,12 +1,19 @@
 // Keeps a word that the caller's table gives for a number from being linked with another number.
 
 import ./lexicon { Name }
-import ./links { Span, Variation }
+import ./links { Link, Span, Variation }
+import ./phrases { Mention }
 
 // If one side is a word for a number, or is part of one, the other side has no other number in it.
 // But two forms of one number may, since "One Hundred" has a word for 1. And a word can always be
 // linked with its equal, as "Hundred" is in "One Hundred" and "Two Hundred".
-pub spec fn keeps_numbers_apart(left: Name, a: Span, right: Name, b: Span, variation: Variation) -> Bool {
+pub spec fn keeps_numbers_apart(
+  left: Name,
+  a: Span,
+  right: Name,
+  b: Span,
+  variation: Variation,
+) -> Bool {
   variation is :same
     or are_one_number(left, a, right, b)
     or not (meets_other_number(left, a, right, b) or meets_other_number(right, b, left, a))
@@ -14,9 +21,8 @@ pub spec fn keeps_numbers_apart(left: Name, a: Span, right: Name, b: Span, varia
 
 spec fn are_one_number(left: Name, a: Span, right: Name, b: Span) -> Bool {
   any x in left.numbers {
-    (x.from, x.to) == (a.from, a.to) and any y in right.numbers {
-      (y.from, y.to) == (b.from, b.to) and x.id == y.id
-    }
+    (x.from, x.to) == (a.from, a.to)
+      and any y in right.numbers { (y.from, y.to) == (b.from, b.to) and x.id == y.id }
   }
 }
 
@@ -33,4 +39,71 @@ spec fn is_other_number(name: Name, at: Int, id: Size) -> Bool {
   is_digits = 0 <= at < name.terms.size and name.terms[at].kind is :number
   (any number in name.numbers { number.covers(at) and number.id != id })
     or (is_digits and every number in name.numbers { not number.covers(at) })
+}
+
+// Returns the links that keep numbers apart.
+pub fn without_mixed_numbers(take links: List<Link>, left: Name, right: Name) -> List<Link> {
+  claim every link in result {
+    (old links).has(link)
+      and keeps_numbers_apart(left, link.left, right, link.right, link.variation)
+  }
+
+  claim every link in old links { link.variation is not :same or result.has(link) }
+
+  if left.numbers.is_empty() and right.numbers.is_empty() { return links }
+  (a, b) = (Layout(left), Layout(right))
+  links.retain(link => {
+    link.variation is :same
+      or a.has_number_of(link.left, b, link.right)
+      or not (a.is_at_odds(link.left, b, link.right) or b.is_at_odds(link.right, a, link.left))
+  })
+
+  links
+}
+
+// A name, and the table's numbers that each of its words is in. With those, the time to check a
+// link doesn't grow with the name.
+type Layout { name: read Name, numbers: List<List<Mention>> }
+  claim @numbers.size == @name.terms.size and every at, found in @numbers {
+    (every number in found { @name.numbers.has(number) and number.covers(at) })
+      and every number in @name.numbers { not number.covers(at) or found.has(number) }
+  }
+
+fn Layout.new(name: Name) -> Layout {
+  claim identical(result.name, name)
+
+  var numbers = List.filled(name.terms.size, List<Mention>())
+  for number in name.numbers {
+    for at in number.from..number.to { numbers[at].push(number) }
+  }
+
+  Layout { name, numbers }
+}
+
+fn Layout.has_number_of(self, span: Span, other: Layout, other_span: Span) -> Bool {
+  claim if result { are_one_number(@name, span, other.name, other_span) }
+
+  @numbers[span.from].any(word => {
+    twin = Mention { from: other_span.from, to: other_span.to, id: word.id }
+    (word.from, word.to) == (span.from, span.to) and other.numbers[twin.from].has(twin)
+  })
+}
+
+fn Layout.is_at_odds(self, span: Span, other: Layout, other_span: Span) -> Bool {
+  claim result or not meets_other_number(@name, span, other.name, other_span)
+
+  @numbers[span.from].any(
+    word => span.to <= word.to and other.has_other_number(other_span, word.id)
+  )
+}
+
+fn Layout.has_other_number(self, span: Span, id: Size) -> Bool {
+  claim result == any at in span.from..span.to { is_other_number(@name, at, id) }
+
+  for at in span.from..span.to {
+    is_unlisted = @name.terms[at].kind is :number and @numbers[at].is_empty()
+    if is_unlisted or @numbers[at].any(number => number.id != id) { return true }
+  }
+
+  false
 }
