@@ -82,6 +82,13 @@ fn main() -> u8 {
     }
   }
 
+  // Each group could begin a number, which depends on all the groups after it.
+  for unit in ["111 ", "111'", "111 000 "] {
+    if not grows_in_step(16000, size => use_long_name(unit.repeat(size))) {
+      slow.push("a name that repeats \"{unit}\"")
+    }
+  }
+
   for shape in ["_", "Bank of _", "_ Bank", "Bank of _ Trust"] {
     if not grows_in_step(4000, size => use_large_tables(shape, size)) {
       slow.push("tables of \"{shape}\"")
