@@ -1,9 +1,6 @@
 # Notes
 
 ## Open questions
-- Should thousands that are set off by a space or an apostrophe, as in "1 000" and "1'000", be one
-  number? Today they're two, 1 and 0, since "747 400" looks just the same. So "Gift Card 1 000" scores
-  0.89 against "Gift Card 1 000 000", and 0.29 against "Gift Card 1000".
 - Should "-$5" be negative? Today it's the same as "$5", since a sign has to touch its number.
 - Should a dash or a point count after a letter or a label? Today "1e-5" is the same as "1e5", "Ø.5"
   as "Ø5" and "Zone:-5" as "Zone:5", since they look like "F-16", "No.5" and "No:-5". The other way
@@ -35,6 +32,9 @@
   filler such as "di" doesn't count as a numeral. A character such as Ⅷ is never part of a longer word.
 - 007 equals 7, 1,000 equals 1000 and 5th equals 5. But 1.10 isn't 1.1, since it may be a version, and
   1,500 is never one and a half.
+- Thousands are set off only in a number's first digits, and in one way. So "1:50 000", "1,000 000" and
+  "1'000 000" are two numbers each. A tab or a line break is a space there too. Digits after the last
+  full group are a number of their own, as in "1'000'25".
 - The score is halved when each name has a number left over. In a long name, just leaving 12 and 13
   unpaired would cost little more than a typo. Digits count even if they're listed as a filler.
 - The caller's table may pair a number with words, as in "1st" and "First". It can never pair two

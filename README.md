@@ -56,6 +56,10 @@ Other variations don't combine, so "Co" isn't paired with "Compnay". Text that's
 spaces, such as Chinese, is one long word.
 
 ## Numbers
+Thousands may be set off by commas, apostrophes or single spaces, as in "12,500", "12'500" and
+"1 500 000". With spaces, it's one number only as far as its last group of 000, so "747 400" and
+"2 500" are two numbers each.
+
 A word or phrase that your table pairs with a number alone is a *word for* that number, as "First" is
 with `("1st", "First")`. An entry such as `("3M", "Minnesota Mining")` doesn't make one.
 - Words for different numbers are never paired, by any variation.
@@ -136,7 +140,8 @@ taken for a digit is in a number.
 - The rest of the splitting, which the proofs above start from: which characters are letters and
   digits, where a word ends, which words are numerals, and which words and numbers are the same.
   Numbers are drawn as values, and written with signs, points, commas, leading zeros and ordinals, in
-  four scripts. Other ways to type a character are taken from Unicode's tables.
+  four scripts. Groups of thousands are drawn too. Other ways to type a character are taken from
+  Unicode's tables.
 - That a word in fewer names never weighs less, on drawn collections, and that your tables only make
   fillers and short forms lighter.
 - The exact weights and the score's formula, and that names with different words score under 1.

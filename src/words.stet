@@ -14,8 +14,9 @@ pub data Word { key: List<Char>, kind: WordKind, start: Size, end: Size }
 // `roman` is a character such as Ⅷ, which is never a letter of a longer word.
 type Class = letter | roman | mark | digit | figure | symbol | apostrophe | separator
 
-// A visible character, and the bytes that it takes up in the name.
-type Glyph { char: Char, class: Class, start: Size, end: Size }
+// A visible character, and the bytes that it takes up in the name. `leads_to_zeros` is for a space
+// that begins a row of groups that ends in 000, as both do in "1 500 000".
+type Glyph { char: Char, class: Class, start: Size, end: Size, leads_to_zeros: Bool = false }
   claim if @char is '-' | '.' { @class is :separator }
 
 pub fn split(name: Str) -> List<Word> {
@@ -184,9 +185,10 @@ fn number_at_start(glyphs: [Glyph]) -> (List<Char>, Size)? {
 
   var size = 0
   if glyphs.get(size)?.char == '-' { size += 1 }
-  if glyphs.get(size)?.char == '.' { size += 1 }
+  has_point = glyphs.get(size)?.char == '.'
+  if has_point { size += 1 }
   if not has_class(glyphs, size, :digit) { return none }
-  size += 1
+  size += if has_point { 1 } else { whole_part_size(glyphs[size..]) }
   while size < glyphs.size {
     is_inner_punctuation =
       glyphs[size].char is '.' | ',' | '/' | ':' and has_class(glyphs, size + 1, :digit)
@@ -198,6 +200,8 @@ fn number_at_start(glyphs: [Glyph]) -> (List<Char>, Size)? {
   for glyph in glyphs[..size] {
     if unicode.digit_value(glyph.char) is some(digit) {
       written.add_int(digit)
+    } else if glyph.char.is_space() or is_plain_apostrophe(glyph) {
+      written.push(',')
     } else {
       written.push_char(glyph.char)
     }
@@ -212,8 +216,38 @@ fn number_at_start(glyphs: [Glyph]) -> (List<Char>, Size)? {
   (key.char_list(), if is_ordinal { size + 2 } else { size })
 }
 
-// The same for a number such as ² or ½. It's kept apart from the digits before it, or else 10²
-// would be 102.
+// The number of digits that `glyphs` begins with, and of any thousands that apostrophes or spaces
+// set off after them. Spaces count only up to a group of 000, since "747 400" may be two numbers.
+fn whole_part_size(glyphs: [Glyph]) -> Size {
+  require has_class(glyphs, 0, :digit)
+  claim result >= 1
+
+  var size = glyphs.find_where(glyph => glyph.class is not :digit) else glyphs.size
+  if size > 3 or is_zero(glyphs[0]) { return size }
+  is_by_spaces = glyphs.get(size)?.leads_to_zeros == true
+  while starts_with_group(glyphs[size..]) {
+    mark = glyphs[size]
+    goes_on = if is_by_spaces { mark.leads_to_zeros } else { is_plain_apostrophe(mark) }
+    if not goes_on { break }
+    size += 4
+  }
+
+  size
+}
+
+// Whether the first glyph is followed by exactly three digits.
+fn starts_with_group(glyphs: [Glyph]) -> Bool {
+  glyphs.size >= 4
+    and glyphs[1..4].all(glyph => glyph.class is :digit)
+    and not has_class(glyphs, 4, :digit)
+}
+
+fn is_zero(glyph: Glyph) -> Bool { unicode.digit_value(glyph.char) == 0 }
+
+fn is_plain_apostrophe(glyph: Glyph) -> Bool { glyph.char is '\'' | '‘' | '’' }
+
+// Like `number_at_start`, for a number such as ² or ½. It's kept apart from the digits before it,
+// or else 10² would be 102.
 fn figure_at_start(glyphs: [Glyph]) -> (List<Char>, Size)? {
   claim if result is some((_, size)) { size >= 1 }
 
@@ -266,7 +300,20 @@ fn visible_glyphs(name: Str) -> List<Glyph> {
     start = end
   }
 
+  mark_spaces_before_zeros(edit glyphs)
   glyphs
+}
+
+// This goes from the end, or else each group in a long row would have to look at all the rest.
+fn mark_spaces_before_zeros(edit glyphs: [Glyph]) {
+  claim if are_in_order(old glyphs) { are_in_order(glyphs) }
+
+  for at in reverse 0..glyphs.size {
+    if starts_with_group(glyphs[at..]) and glyphs[at].char.is_space() {
+      is_last = glyphs[at + 1..at + 4].all(is_zero)
+      glyphs[at].leads_to_zeros = is_last or glyphs.get(at + 4)?.leads_to_zeros == true
+    }
+  }
 }
 
 spec fn are_in_order(glyphs: [Glyph]) -> Bool {
