@@ -89,3 +89,15 @@ test "each character for a Roman numeral is a word, whatever letters touch it" {
   expect leftovers.map(word => word.text)
     == [before, numeral, after].filter(part => part != "").map(part => "{part}")
 }
+
+test "a typo doesn't change a Chinese numeral" {
+  (a, b, score) = each(
+    ("北京市第一中学", "北京市第二中学", 0.0),
+    ("北京市 第一中学", "北京市第二中学", 0.0),
+    ("北京市第十二中学", "北京市第二十中学", 0.0),
+    ("北京市第一中学", "北京市第一中字", 0.85),
+  )
+
+  matcher = Matcher([])
+  expect matcher.compare(a, b).score == score and matcher.compare(b, a).score == score
+}
