@@ -1,5 +1,6 @@
 // A Roman numeral or a number word is never taken for a typo or an initial of another.
 import namematch { Matcher }
+import random
 
 test "a numeral isn't an acronym or a typo of words that have another numeral" {
   (a, b) =
@@ -100,4 +101,52 @@ test "a typo doesn't change a Chinese numeral" {
 
   matcher = Matcher([])
   expect matcher.compare(a, b).score == score and matcher.compare(b, a).score == score
+}
+
+const chinese_numerals = "〇零一二三四五六七八九十百千万"
+const chinese_letters = "{chinese_numerals}北京市第中学"
+
+fn text_of(chars: [Char]) -> Text { chars.map(char => "{char}").join("") }
+
+fn chinese_numerals_in(name: Str) -> List<Char> {
+  name.char_list().filter(char => chinese_numerals.contains("{char}"))
+}
+
+// The same name in letters that are never numerals.
+fn in_cyrillic(name: Str) -> Text {
+  (from, to) = ("{chinese_letters} ".char_list(), "абвгдежзиклмнопрстуфх ".char_list())
+  text_of(name.char_list().map(char => to[from.find(char) else panic("it's one of the letters")]))
+}
+
+test "a Chinese word has the typos of any other, but for those that change its numerals" (
+  seed: u32,
+) {
+  var rng = random.new(seed)
+  (matcher, letters) = (Matcher([]), chinese_letters.char_list())
+  for _ in 0..40 {
+    word = List.filled_by(rng.between(4, 12), _ => letters[rng.below(letters.size)])
+    var other = copy word
+    for _ in 0..rng.between(1, 2) {
+      (at, letter) = (rng.below(other.size - 1), letters[rng.below(letters.size)])
+      match rng.below(4) {
+        0 => other[at] = letter
+        1 => other.insert(at, letter)
+        2 => other.swap(at, at + 1)
+        else => { other.remove(at) }
+      }
+    }
+
+    if rng.chance(0.5) { other.insert(rng.between(1, other.size - 1), ' ') }
+    (a, b) = (text_of(word), text_of(other))
+    comparison = matcher.compare(a, b)
+    for pairing in comparison.pairings {
+      expect pairing.variation is not :typo | :joined_typo
+        or chinese_numerals_in(pairing.left.text) == chinese_numerals_in(pairing.right.text)
+    }
+
+    plain = matcher.compare(in_cyrillic(a), in_cyrillic(b))
+    if plain.right_leftovers == [] and chinese_numerals_in(a) == chinese_numerals_in(b) {
+      expect comparison.score == plain.score
+    }
+  }
 }
