@@ -7,8 +7,7 @@
   round, "5 €-10 €" has minus 10.
 - Should numbers have to keep their order? Today "Model 12 Rev 13" scores 1 against "Model 13 Rev 12",
   as rule 4 requires, and so does 5'11 against 11'5.
-- Should a numeral be found inside a word? Today "HenryVIII" is a typo of "HenryVII", and "第一银行" of
-  "第二银行".
+- Should a numeral be found inside a word? Today "HenryVIII" is a typo of "HenryVII".
 - Where two choices of pairings are worth the same, should the one with the higher score win? Today
   the earlier word does. With "Doz" for both "12" and "Dozen", "Doz Eggs Size 3" scores 0.56 against "12
   Eggs Dozen", and 0.28 against "Dozen Eggs 12".

@@ -53,7 +53,8 @@ Case, accents and punctuation are ignored, and so is the order of the words.
 | `initial` | J and John | 0.6 |
 
 Other variations don't combine, so "Co" isn't paired with "Compnay". Text that's written without
-spaces, such as Chinese, is one long word.
+spaces, such as Chinese, is one long word. A typo, joined or not, has to leave the characters
+〇零一二三四五六七八九十百千万 as they were, in the same order. They're otherwise letters.
 
 ## Numbers
 Thousands may be set off by commas, apostrophes or single spaces, as in "12,500", "12'500" and
@@ -146,7 +147,7 @@ taken for a digit is in a number.
   fillers and short forms lighter.
 - The exact weights and the score's formula, and that names with different words score under 1.
 - That each variation other than `same` is found where it should be, and nowhere else. Typos are
-  compared with the textbook algorithm.
+  compared with the textbook algorithm, and drawn in Chinese to see that they keep its numerals.
 - That the pairings are the best possible, compared with trying every combination.
 - That the order of the entries in your tables never changes a score.
 - Which phrases are words for a number, and where a name has them, which the proofs above also start

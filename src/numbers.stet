@@ -33,6 +33,11 @@ pub fn ordinal_suffix(number: Str) -> Str {
 // Whether a lower-case word is a Roman numeral or an English number word.
 pub fn is_numeral(key: [Char]) -> Bool { numerals.has(key) }
 
+pub fn is_chinese_numeral(char: Char) -> Bool {
+  char is '〇' | '零' | '一' | '二' | '三' | '四' | '五' | '六' | '七' | '八' | '九' | '十' | '百'
+    | '千' | '万'
+}
+
 const unit_words = """
   one two three four five six seven eight nine
   first second third fourth fifth sixth seventh eighth ninth

@@ -1,13 +1,17 @@
 // Decides whether one word could be a typo of another.
 
+import ./numbers
+
 // Returns the number of edits between two different words, if that's few enough for their length.
-// An edit adds, drops or changes a letter, or swaps two neighbors.
+// An edit adds, drops or changes a letter, or swaps two neighbors. The edits have to leave any
+// Chinese numerals as they were, since those are written inside words.
 pub fn count(a: [Char], b: [Char]) -> Int? {
   // At least three quarters of the letters are right.
   claim if result is some(edits) { edits >= 1 and 4 * edits <= max(a.size, b.size) }
 
   allowed = allowed_edits(max(a.size, b.size))
   if (a.size - b.size).abs() > allowed or not is_within(a, b, allowed) or a == b { return none }
+  if a.filter(numbers.is_chinese_numeral) != b.filter(numbers.is_chinese_numeral) { return none }
   if is_within(a, b, 1) { 1 } else { 2 }
 }
 
