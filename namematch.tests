@@ -362,3 +362,16 @@ test "a name of hundreds of different words still gets the best pairings" {
   pairings = Matcher([]).compare(name, "Martin Martina").pairings
   expect pairings.map(pairing => pairing.right.text) == ["Martin", "Martina"]
 }
+
+test "a name of 12 words gets the best pairings against a long, repetitive one" {
+  matcher = Matcher([])
+  (a, b) = ("Lot ".repeat(120) + "Paper Pager", "Lot ".repeat(10) + "Paper Taper")
+  expect matcher.score(a, b).to_fixed(3) == "0.173" and matcher.score(b, a) == matcher.score(a, b)
+  expect matcher.outline(a, b).contains("Paper=Taper typo; Pager=Paper typo")
+}
+
+test "a tie in a long, repetitive name goes to the earlier words" {
+  pairings = Matcher([]).compare("North Field ".repeat(60), "Northfield ".repeat(12)).pairings
+  expect pairings.map(pairing => (Int(pairing.left.from), Int(pairing.right.from)))
+    == List.filled_by(12, at => (2 * at, Int(at)))
+}

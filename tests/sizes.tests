@@ -22,5 +22,5 @@ test "a long line of Arabic stretching marks is passed over" {
 
 test "a short name that's all fillers doesn't stall a comparison with their acronyms" {
   comparison = Matcher([], fillers: ["a"]).compare("a ".repeat(250), "aaa ".repeat(12))
-  expect comparison.right_leftovers == []
+  expect comparison.right_leftovers == [] and comparison.score.to_fixed(3) == "0.550"
 }
