@@ -23,6 +23,7 @@
 6. A search never misses a better name: it gives what comparing the query with every name would.
 7. The order of the entries in the caller's tables never changes a score.
 8. A one-word abbreviation never weighs more than anything that it stands for.
+9. If either name has at most 12 words, the pairings are the best possible.
 
 ## Other rules that a user would notice
 - A number is anything written in digits. Roman numerals and English number words are ordinary words

@@ -79,9 +79,9 @@ The score is `agreement / (agreement + disagreement)`:
   similarity lacks of 1.
 - If both names have a number left over, as Model 12 and Model 13 do, the score is halved.
 
-Where words compete, the pairings with the most agreement in all are chosen. If a name has over 12
-words and many of them compete, that may be too costly to work out, and then the closest pairings are
-taken first.
+Where words compete, the pairings with the most agreement in all are chosen. That's always so if either
+name has at most 12 words. If both have more and many of them compete, it may be too costly to work
+out, and then the closest pairings are taken first.
 
 Scores depend on the collection, so choose a `min_score` by trying it on your own names.
 

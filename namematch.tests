@@ -375,3 +375,11 @@ test "a tie in a long, repetitive name goes to the earlier words" {
   expect pairings.map(pairing => (Int(pairing.left.from), Int(pairing.right.from)))
     == List.filled_by(12, at => (2 * at, Int(at)))
 }
+
+test "so does a tie where the closest pairings aren't the best" {
+  matcher = Matcher([], [("Doz", "12"), ("Doz", "Dozen")])
+  (a, b) = ("Lot ".repeat(600) + "Doz Paper Pager", "Lot ".repeat(8) + "12 Dozen Paper Taper")
+  pairings = matcher.compare(a, b).pairings
+  expect pairings.map(pairing => Int(pairing.left.from)) == [0, 1, 2, 3, 4, 5, 6, 7, 600, 601, 602]
+  expect pairings.map(pairing => Int(pairing.right.from)) == [0, 1, 2, 3, 4, 5, 6, 7, 8, 11, 10]
+}

@@ -4,6 +4,7 @@ import ./lexicon { Term }
 import ./links { Link, Span }
 import ./same_words { are_exact, could_be_exact }
 import ./scoring { Worth, worth_of }
+import ./subsets
 
 // Finding the best links is NP-hard, so the search may give up if a name has more words than this.
 const always_best_size = 12
@@ -12,8 +13,9 @@ const always_best_size = 12
 const max_open_choices = 1 << always_best_size
 const max_tries = 1 << 20
 
-// Returns links that share no word. They're the ones that are worth most together, unless the names
-// are too long and repetitive to find those, and then the closest links are taken first.
+// Returns links that share no word. They're the ones that are worth most together, unless the right
+// name has over 12 words and the names are too repetitive to find those. Then the closest links are
+// taken first.
 pub fn choose(links: [Link], left: [Term], right: [Term]) -> List<Link> {
   claim share_no_word(result)
   claim every link in result { links.has(link) }
@@ -26,10 +28,30 @@ pub fn choose(links: [Link], left: [Term], right: [Term]) -> List<Link> {
   proof same_words.exact_links_win(closest, links, left, right)
   has_same_words = closest.count(link => link.variation is :same) == max(left.size, right.size)
   if has_same_words or closest.size == links.size { return closest }
-  best = best_links(links, left, right) else return closest
+  best = best_links(links, left, right)
+    else better_by_subsets(closest, links, left, right)
+    else return closest
 
   // No link can be added to the best ones, but only this cheap pass is proved to leave none out.
   without_clashes(best + links)
+}
+
+// For names that `best_links` gives up on. It's tried first because it's much quicker for ordinary
+// names, and a tie has to be settled its way. Here a tie goes to the closest links.
+fn better_by_subsets(closest: [Link], links: [Link], left: [Term], right: [Term]) -> List<Link>? {
+  claim if result is some(best) {
+    every link in best { links.has(link) }
+  }
+
+  if right.size > subsets.max_words { return none }
+  best = subsets.best_links(links, left, right)
+  if total_worth(best, left, right).beats(total_worth(closest, left, right)) { best } else { none }
+}
+
+fn total_worth(links: [Link], left: [Term], right: [Term]) -> Worth {
+  var total = Worth {}
+  for link in links { total = total.plus(worth_of(link, left, right)) }
+  total
 }
 
 pub spec fn share_no_word(links: [Link]) -> Bool {
@@ -125,7 +147,7 @@ fn best_links(links: [Link], left: [Term], right: [Term]) -> List<Link>? {
   var wanted = List.filled(left.size + 1, u64(0))
   for at in reverse 0..left.size {
     wanted[at] = wanted[at + 1]
-    for link in starting_at[at] { wanted[at] |= bits_of(link.right) }
+    for link in starting_at[at] { wanted[at] |= link.right.bits() }
   }
 
   var plans = List.filled(left.size + 1, Plans()), tries = 0
@@ -152,7 +174,7 @@ fn best_links(links: [Link], left: [Term], right: [Term]) -> List<Link>? {
         }
 
         prove every other in longer.links { links.has(other) }
-        offer(edit plans[next], (used | bits_of(link.right)) & wanted[next], longer)
+        offer(edit plans[next], (used | link.right.bits()) & wanted[next], longer)
       }
 
       offer(edit plans[at + 1], used & wanted[at + 1], plan)
@@ -172,10 +194,4 @@ spec fn only_use(plans: Plans, links: [Link]) -> Bool {
 fn offer(edit plans: Plans, used: u64, take plan: Plan) {
   if plans.get(used) is some(rival) and not plan.worth.beats(rival.worth) { return }
   plans[used] = plan
-}
-
-fn bits_of(span: Span) -> u64 {
-  var bits: u64 = 0
-  for at in span.from..span.to { bits |= u64(1) << at }
-  bits
 }

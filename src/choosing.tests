@@ -69,6 +69,7 @@ test "no other subset of the links is worth more" (seed: u32) {
   expect chosen.all(link => links.has(link))
   expect plain_worth(chosen, left, right) == best
   expect best_links(links, left, right) is some(found) and plain_worth(found, left, right) == best
+  expect plain_worth(subsets.best_links(links, left, right), left, right) == best
 }
 
 fn every_pair(size: Size) -> List<Link> {

@@ -27,6 +27,13 @@ pub data Span { from: Size, to: Size } where from < to
 
 pub fn Span.covers(self, at: Int) -> Bool { @from <= at < @to }
 
+// A bit for each word, in a name of up to 64.
+pub fn Span.bits(self) -> u64 {
+  var bits: u64 = 0
+  for at in @from..@to { bits |= u64(1) << at }
+  bits
+}
+
 pub fn one_word(at: Size) -> Span { Span { from: at, to: at + 1 } }
 
 // A pairing that could be made. Links may compete for a word.

@@ -55,7 +55,7 @@ fn tangled_name(edit rng: random.Rng) -> Text {
   name.join(" ").first_bytes(500)
 }
 
-// The slowest take about a tenth of this, which leaves room for a busy machine.
+// The slowest take about a fifth of this, which leaves room for a busy machine.
 const patience = 3s
 
 fn find_slow_pair() -> (Text, Text)? {
