@@ -24,3 +24,9 @@ test "a short name that's all fillers doesn't stall a comparison with their acro
   comparison = Matcher([], fillers: ["a"]).compare("a ".repeat(250), "aaa ".repeat(12))
   expect comparison.right_leftovers == [] and comparison.score.to_fixed(3) == "0.550"
 }
+
+test "a short form with many meanings doesn't stall a comparison of short names" {
+  table = List.filled_by(1000, at => (word_for(0), word_for(at + 1)))
+  name = "{word_for(0)} ".repeat(165)
+  expect Matcher([], table).compare(name, name + "x").right_leftovers.size == 1
+}
