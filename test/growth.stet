@@ -36,7 +36,8 @@ fn grows_in_step<E>(size: Size, work: fn(Size) fails E) -> Bool {
 }
 
 fn use_long_name(name: Text) {
-  matcher = Matcher([name, "Zenith"], [("Co", "Company")], fillers: ["the"])
+  matcher =
+    Matcher([name, "Zenith"], [("Co", "Company"), ("1", "a"), ("2", "tea")], fillers: ["the"])
   _ = matcher.compare(name, "Zenith tea")
   _ = matcher.search("Zenith")
   _ = Matcher(["Zenith"]).search(name)
@@ -58,9 +59,18 @@ fn tangled_name(edit rng: random.Rng) -> Text {
 // The slowest take about a fifth of this, which leaves room for a busy machine.
 const patience = 3s
 
-fn find_slow_pair() -> (Text, Text)? {
+type Table = List<(Text, Text)>
+
+// Tables for those words: a small one, short forms that share many meanings, and words for numbers.
+fn tangled_tables() -> List<Table> {
+  var many_meanings = Table()
+  for at in 0..500 { many_meanings.extend([("a", "x {at}"), ("aaa", "x {at}")]) }
+  [[("aa", "a a a")], many_meanings, [("1", "a"), ("1", "aaa"), ("1", "a a"), ("2", "aaaaa")]]
+}
+
+fn find_slow_pair(table: Table) -> (Text, Text)? {
   var rng = random.new(1)
-  matcher = Matcher([], [("aa", "a a a")], fillers: ["a", "aa"])
+  matcher = Matcher([], table, fillers: ["a", "aa"])
   for _ in 0..200 {
     (left, right) = (tangled_name(edit rng), tangled_name(edit rng))
     start = Clock.monotonic()
@@ -95,7 +105,11 @@ fn main() -> u8 {
     }
   }
 
-  if find_slow_pair() is some((left, right)) { slow.push("\"{left}\" against \"{right}\"") }
+  for at, table in tangled_tables() {
+    if find_slow_pair(table) is some((left, right)) {
+      slow.push("table {at}, with \"{left}\" against \"{right}\"")
+    }
+  }
 
   for input in slow { Log.line("time grows too fast for {input}") }
   if slow.is_empty() { 0 } else { 1 }
