@@ -4,6 +4,7 @@ import ./abbreviations
 import ./lexicon { Name, Term }
 import ./number_words { keeps_numbers_apart }
 import ./numbers
+import ./phrases { Mention }
 import ./typos
 
 // Why words were paired.
@@ -187,14 +188,20 @@ fn typo_similarity(edits: Size, letters: Size) -> Percent {
   min(100 * (letters - edits) / letters, 90)
 }
 
-// Links phrases that the table gives the same meaning.
+// Links phrases that the table gives the same meaning. Two phrases get one link, however many
+// meanings they have, and the links are in the order of the names and not of the table.
 fn abbreviated(left: Name, right: Name) -> List<Link> {
   claim every link in result { is_sound(link, left.terms, right.terms) }
 
   var links = List<Link>()
-  for a in left.meanings {
-    for b in right.meanings {
-      if a.id == b.id and can_abbreviate(left.terms[a.from..a.to], right.terms[b.from..b.to]) {
+  if left.meanings.is_empty() or right.meanings.is_empty() { return links }
+  others = by_phrase(right.meanings)
+  for own in by_phrase(left.meanings) {
+    ids = Set.of(own.map(meaning => meaning.id))
+    for other in others {
+      if not other.any(meaning => ids.has(meaning.id)) { continue }
+      (a, b) = (own[0], other[0])
+      if can_abbreviate(left.terms[a.from..a.to], right.terms[b.from..b.to]) {
         links.push(Link {
           left: Span { from: a.from, to: a.to },
           right: Span { from: b.from, to: b.to },
@@ -205,9 +212,11 @@ fn abbreviated(left: Name, right: Name) -> List<Link> {
     }
   }
 
-  // The first of two equally good links is chosen, so their order mustn't come from the table's.
-  links.sort_by(link => (link.left.from, link.left.to, link.right.from, link.right.to))
   links
+}
+
+fn by_phrase(meanings: [Mention]) -> List<[Mention]> {
+  meanings.chunks_by(meaning => (meaning.from, meaning.to))
 }
 
 // Two short forms can differ in a number, even though each agrees with their long form.

@@ -29,6 +29,7 @@ pub fn PhraseTable.add(edit self, phrase: [Word], id: Size) {
   @nodes[node].ids.push_unique(id)
 }
 
+// They're in order of where they start, and then of where they end.
 pub fn PhraseTable.mentions(self, name: [Word]) -> List<Mention> {
   var found = List<Mention>()
   for from in 0..name.size {
