@@ -1,16 +1,9 @@
 # Notes
 
 ## Open questions
-- Should "-$5" be negative? Today it's the same as "$5", since a sign has to touch its number.
-- Should a dash or a point count after a letter or a label? Today "1e-5" is the same as "1e5", "Ø.5"
-  as "Ø5" and "Zone:-5" as "Zone:5", since they look like "F-16", "No.5" and "No:-5". The other way
-  round, "5 €-10 €" has minus 10.
-- Should numbers have to keep their order? Today "Model 12 Rev 13" scores 1 against "Model 13 Rev 12",
-  as rule 4 requires, and so does 5'11 against 11'5.
-- Should a numeral be found inside a word? Today "HenryVIII" is a typo of "HenryVII".
-- Where two choices of pairings are worth the same, should the one with the higher score win? Today
-  the earlier word does. With "Doz" for both "12" and "Dozen", "Doz Eggs Size 3" scores 0.56 against "12
-  Eggs Dozen", and 0.28 against "Dozen Eggs 12".
+- Should a table be limited, so that the 3 seconds for names of up to 500 bytes hold with any table?
+  Today it isn't. If it gives one meaning to twelve phrases that overlap, as "a", "a a", "a a a" and so
+  on do, two names of 250 a's have 9 million possible pairings and take about 4 s.
 
 ## Rules that must always hold
 1. No word is used twice or lost: each is in one pairing, or else is a leftover. No word is left over
@@ -23,7 +16,8 @@
 6. A search never misses a better name: it gives what comparing the query with every name would.
 7. The order of the entries in the caller's tables never changes a score.
 8. A one-word abbreviation never weighs more than anything that it stands for.
-9. If either name has at most 12 words, the pairings are the best possible.
+9. If either name has at most 12 words, the pairings are the best possible. Rule 4 comes first: names
+   with the same words have each paired with its equal, even if other pairings would weigh more.
 
 ## Other rules that a user would notice
 - A number is anything written in digits. Roman numerals and English number words are ordinary words
@@ -44,8 +38,7 @@
   among them, even if the table lists the two. So with words for 6, 5 and 1, "VI" isn't "V I" joined.
   But a word is always paired with its equal, and a phrase with any form of its own number.
 - A name with no words scores 0, even against itself.
-- Letters and digits are separate words, so "A380" is the same as "A 380". Numbers can be reordered
-  like any words, so "2 x 4" is the same as "4 x 2".
+- Letters and digits are separate words, so "A380" is the same as "A 380".
 - A `.`, `,`, `/` or `:` between digits is part of the number, and a hyphen isn't. A minus sign or a
   point counts only at the start of a word: "-20" isn't 20, but "F-16" has 16. A word starts
   after a space, an opening bracket or quote, a currency sign that doesn't follow a digit, any

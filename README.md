@@ -63,7 +63,8 @@ Thousands may be set off by commas, apostrophes or single spaces, as in "12,500"
 
 A word or phrase that your table pairs with a number alone is a *word for* that number, as "First" is
 with `("1st", "First")`. An entry such as `("3M", "Minnesota Mining")` doesn't make one.
-- Words for different numbers are never paired, by any variation.
+- Words for different numbers are never paired, by any variation. A word that two such phrases share,
+  as "One Hundred" and "Two Hundred" do, is still paired with itself.
 - Words for the same number are paired as an abbreviation, even if both are its long forms.
 - A leftover counts as a number if it's a word for one, or is in such a phrase in its name. A filler
   doesn't, unless it's digits.
@@ -79,11 +80,20 @@ The score is `agreement / (agreement + disagreement)`:
   similarity lacks of 1.
 - If both names have a number left over, as Model 12 and Model 13 do, the score is halved.
 
-Where words compete, the pairings with the most agreement in all are chosen. That's always so if either
-name has at most 12 words. If both have more and many of them compete, it may be too costly to work
-out, and then the closest pairings are taken first.
+Where words compete, the pairings with the most agreement in all are chosen, except that names with
+the same words have each paired with its equal. That's always so if either name has at most 12 words.
+If both have more and many of them compete, it may be too costly to work out, and then the closest
+pairings are taken first.
 
 Scores depend on the collection, so choose a `min_score` by trying it on your own names.
+
+## Limits
+- "-$5" is the same as "$5", since a sign has to touch its number.
+- A dash or a point after a letter or a label is only punctuation, as in "F-16" and "No.5". So "1e-5" is
+  the same as "1e5", "Ø.5" as "Ø5" and "Zone:-5" as "Zone:5". But "5 €-10 €" has minus 10.
+- Numbers needn't keep their order, so "Model 12 Rev 13" scores 1 against "Model 13 Rev 12".
+- A Roman numeral isn't looked for inside a word, so "HenryVIII" is a typo of "HenryVII".
+- A tie between two choices of pairings usually goes to the earlier word, and not to the higher score.
 
 ## Speed
 On bench/main.stet's made-up names, a comparison takes about 5 µs.
@@ -91,13 +101,16 @@ On bench/main.stet's made-up names, a comparison takes about 5 µs.
 | Names | Learning | A search | Memory |
 |-|-|-|-|
 | 100,000 | 0.3 s | 4 ms | 80 MB |
-| 1,000,000 | 3 s | 45 ms | 770 MB |
+| 1,000,000 | 3 s | 45 ms | 790 MB |
 
 A name's length isn't limited, and comparing two takes time and memory that grow at least with the
 product of their word counts. Two names that repeat one word 1,000 times take 0.3 s and over 500 MB,
-so limit the length of names that come from strangers. The slowest comparison that a random search
-found took 0.3 s for names of up to 500 bytes, and 1.5 s for 1,000. A search may make that comparison
-with each name in the collection.
+so limit the length of names that come from strangers. A name of 12 words can take 6 s against one
+that repeats them 100,000 times. A search may make such a comparison with each name in the collection.
+
+No two names of up to 500 bytes should take over 3 s. The slowest that a random search found took
+0.6 s, and 1.5 s for 1,000 bytes. The one known exception is a table that gives one meaning to a dozen
+or more phrases that overlap, such as "a", "a a" and "a a a".
 
 ## What's proved, and what's tested
 Each proof is about the calls that return.
@@ -115,9 +128,9 @@ Each proof is about the calls that return.
 - A Roman numeral or number word is never paired with another as a typo or an initial, nor as an
   acronym of words that include one, fillers aside.
 - The score is from 0 to 1, and is 0 just when nothing was paired.
-- It's at most 0.5 if both names have a number that wasn't paired, in digits or in your table's words.
-  So if each has digits that the other lacks, only an abbreviation from your table can lift it above
-  that.
+- It's at most 0.5 if both names have a number that wasn't paired, in digits or in your table's words,
+  unless that word is a filler. So if each has digits that the other lacks, only an abbreviation from
+  your table can lift it above that.
 - It's 1 if the names have the same words, each as often, in any order, and have at least one.
 - Swapping the two names gives the same score.
 
@@ -148,7 +161,8 @@ taken for a digit is in a number.
 - The exact weights and the score's formula, and that names with different words score under 1.
 - That each variation other than `same` is found where it should be, and nowhere else. Typos are
   compared with the textbook algorithm, and drawn in Chinese to see that they keep its numerals.
-- That the pairings are the best possible, compared with trying every combination.
+- That the pairings are the best possible, compared with trying every combination, also beside a long
+  and repetitive name.
 - That the order of the entries in your tables never changes a score.
 - Which phrases are words for a number, and where a name has them, which the proofs above also start
   from. They're compared with a model, on drawn tables.
