@@ -5,6 +5,7 @@ pub module
 
 import ./src/abbreviations as short_forms
 import ./src/comparing
+import ./src/duplicates
 import ./src/lexicon { Lexicon, weight_of }
 import ./src/links
 import ./src/searching { Collection }
@@ -13,6 +14,10 @@ pub type Abbreviation = short_forms.Abbreviation
 pub type AbbreviationError = short_forms.AbbreviationError
 pub type Candidate = searching.Candidate
 pub type Comparison = comparing.Comparison
+pub type Doubt = duplicates.Doubt
+pub type Duplicates = duplicates.Duplicates
+pub type Group = duplicates.Group
+pub type Member = duplicates.Member
 pub type Pairing = comparing.Pairing
 pub type Phrase = comparing.Phrase
 pub type Variation = links.Variation
@@ -79,4 +84,11 @@ pub fn Matcher.search(
   claim @collection.misses_nothing(result, @lexicon.read(query), limit, min_score)
 
   @collection.search(@lexicon.read(query), limit, min_score)
+}
+
+// Returns the collection's groups of duplicates, and the doubts that a person should look at.
+// Every two names in a group are alike: they score above 0 and at least `min_score`, and don't each
+// have a number left over. Two groups with alike names that couldn't be joined have a doubt.
+pub fn Matcher.find_duplicates(self, min_score: Score) -> Duplicates {
+  duplicates.find(@collection.names, min_score)
 }

@@ -94,7 +94,7 @@ pub fn share_of(agreement: Size, unexplained: Size) -> F64 {
 }
 
 // A number that only one name has may just have been left out, but two that differ set them apart.
-fn has_number_conflict(chosen: [Link], left: Name, right: Name) -> Bool {
+pub fn has_number_conflict(chosen: [Link], left: Name, right: Name) -> Bool {
   has_spare_number(left, at => chosen.any(link => link.left.covers(at)))
     and has_spare_number(right, at => chosen.any(link => link.right.covers(at)))
 }

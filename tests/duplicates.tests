@@ -1,0 +1,78 @@
+// Examples of finding duplicates.
+import namematch { Duplicates, Matcher }
+
+// A line for each group and each doubt.
+fn outline(found: Duplicates) -> List<Text> {
+  groups = found.groups.map(group => {
+    indexes = group.members.map(member => member.index)
+    "{indexes} main {group.main.index} lowest {group.lowest_score.to_fixed(3)}"
+  })
+
+  doubts = found.doubts.map(
+    doubt => "{doubt.left_index} ? {doubt.right_index} at {doubt.comparison.score.to_fixed(3)}"
+  )
+  groups + doubts
+}
+
+test "duplicates are grouped, and each is compared with the main name" {
+  names: List<Text> = [
+    "Paper Company, North Field",
+    "Southgate Steel",
+    "Northfeild Paper Co",
+    "Eastlake Glass",
+    "SOUTHGATE STEEL",
+    "Northfield Paper Company",
+    "---",
+    "---",
+  ]
+
+  matcher = Matcher(names, [("Co", "Company")])
+  found = matcher.find_duplicates(0.8)
+  expect outline(found) == ["[0, 2, 5] main 5 lowest 0.897", "[1, 4] main 1 lowest 1.000"]
+
+  members = found.groups[0].members
+  expect members.map(member => member.comparison.score.to_fixed(3)) == ["0.970", "0.944", "1.000"]
+  expect members[1].name == names[2]
+    and members[1].comparison == matcher.compare(names[5], names[2])
+  expect found.groups[0].main == members[2]
+}
+
+test "an empty collection has no duplicates, and nor have names with no words" {
+  min_score = each(0.0, 0.8, 1.0)
+  expect outline(Matcher([]).find_duplicates(min_score)) == []
+  expect outline(Matcher(["", "", "-", "Acme"]).find_duplicates(min_score)) == []
+}
+
+test "the end of a chain is a doubt, and a tie goes by position" {
+  listed: List<Text> = ["Kara", "Kars", "Fars"]
+  names = each(listed, listed.reversed())
+  matcher = Matcher(names)
+  found = matcher.find_duplicates(0.7)
+  expect outline(found) == ["[0, 1] main 0 lowest 0.750", "1 ? 2 at 0.750"]
+
+  doubt = found.doubts[0]
+  expect doubt.left_name == names[1] and doubt.right_name == names[2]
+  expect doubt.comparison == matcher.compare(names[1], names[2])
+}
+
+test "the closest names are joined first, and two groups have only one doubt" {
+  matcher = Matcher(["Eastlake", "Eastlake Glass", "Glass, Eastlake", "Eastlake Glass Works"])
+  expect outline(matcher.find_duplicates(0.6))
+    == ["[1, 2, 3] main 1 lowest 0.706", "0 ? 1 at 0.630"]
+}
+
+test "names with different numbers aren't alike, however low the minimum is" {
+  pumps = Matcher(["Acme Pump 12", "Acme Pump", "Acme Pump 13"])
+  expect pumps.compare("Acme Pump 12", "Acme Pump 13").score.to_fixed(3) == "0.278"
+  expect outline(pumps.find_duplicates(0.1)) == ["[0, 1] main 0 lowest 0.715", "1 ? 2 at 0.715"]
+
+  names = ["First", "Second", "1st", "2nd"].map(rank => "{rank} National Bank")
+  banks = Matcher(names, [("1st", "First"), ("2nd", "Second")]).find_duplicates(0.0)
+  expect banks.groups.map(group => group.members.map(member => member.index)) == [[0, 2], [1, 3]]
+  expect banks.doubts == []
+}
+
+test "the commonest spelling is the main name, even if another is closer to the rest" {
+  matcher = Matcher(["Acme Paper Mill", "Acme Paper", "Acme Paper Mill Works", "ACME-PAPER"])
+  expect matcher.find_duplicates(0.3).groups.map(group => group.main.index) == [1]
+}
