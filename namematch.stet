@@ -9,6 +9,7 @@ import ./src/duplicates
 import ./src/lexicon { Lexicon, weight_of }
 import ./src/links
 import ./src/searching { Collection }
+import ./src/spellings
 
 pub type Abbreviation = short_forms.Abbreviation
 pub type AbbreviationError = short_forms.AbbreviationError
@@ -17,7 +18,9 @@ pub type Comparison = comparing.Comparison
 pub type Doubt = duplicates.Doubt
 pub type Duplicates = duplicates.Duplicates
 pub type Group = duplicates.Group
+pub type KeepApartError = spellings.KeepApartError
 pub type Member = duplicates.Member
+pub type NamePair = spellings.NamePair
 pub type Pairing = comparing.Pairing
 pub type Phrase = comparing.Phrase
 pub type Variation = links.Variation
@@ -87,8 +90,14 @@ pub fn Matcher.search(
 }
 
 // Returns the collection's groups of duplicates, and the doubts that a person should look at.
-// Every two names in a group are alike: they score above 0 and at least `min_score`, and don't each
-// have a number left over. Two groups with alike names that couldn't be joined have a doubt.
-pub fn Matcher.find_duplicates(self, min_score: Score) -> Duplicates {
-  duplicates.find(@collection.names, min_score)
+// Every two names in a group are alike: they score above 0 and at least `min_score`, don't each
+// have a number left over, and aren't kept apart. Two groups that stay separate have a doubt if a
+// name in one is alike to a name in the other.
+// Each of `keep_apart` applies, either way round, to all names that are spelled like its two.
+pub fn Matcher.find_duplicates(
+  self,
+  min_score: Score,
+  keep_apart: [(Text, Text)] = [],
+) -> Duplicates fails KeepApartError {
+  duplicates.find(@collection.names, min_score, keep_apart)
 }

@@ -4,6 +4,7 @@ import ./comparing { Comparison }
 import ./grouping { Pair }
 import ./lexicon { Name }
 import ./scoring
+import ./spellings { spelling_of }
 
 // The name at `index` in the collection. In the comparison, the group's main name is on the left.
 pub data Member { index: Size, name: Text, comparison: Comparison }
@@ -36,10 +37,13 @@ pub data Duplicates {
 // Two names that are alike.
 type Bond { names: Pair, score: F64 }
 
-pub fn find(names: [Name], min_score: F64) -> Duplicates {
+pub fn find(names: [Name], min_score: F64, keep_apart: [(Text, Text)]) -> Duplicates {
+  apart = Set.of(spellings.kept_apart(keep_apart))
+  spelled = names.map(name => spelling_of(name.text))
   var bonds = List<Bond>()
   for b in 0..names.size {
     for a in 0..b {
+      if apart.has((spelled[a], spelled[b])) or apart.has((spelled[b], spelled[a])) { continue }
       score = likeness(names[a], names[b], min_score)
       if score > 0.0 { bonds.push(Bond { names: Pair(a, b), score }) }
     }
@@ -78,10 +82,10 @@ fn likeness(a: Name, b: Name, min_score: F64) -> F64 {
 }
 
 fn describe_group(indexes: [Size], names: [Name], lowest: [F64]) -> Group {
-  spellings = indexes.map(index => names[index].terms.map(term => (term.key, term.kind)))
+  spelled = indexes.map(index => spelling_of(names[index].text))
   main = List
       .filled_by(indexes.size, at => at)
-      .find_min_by(at => (-spellings.count(other => other == spellings[at]), -lowest[indexes[at]]))
+      .find_min_by(at => (-spelled.count(other => other == spelled[at]), -lowest[indexes[at]]))
     else panic("a group has members")
 
   members = indexes.map(index => Member {

@@ -1,5 +1,5 @@
 // Examples of finding duplicates.
-import namematch { Duplicates, Matcher }
+import namematch { Duplicates, Matcher, NamePair }
 
 // A line for each group and each doubt.
 fn outline(found: Duplicates) -> List<Text> {
@@ -75,4 +75,47 @@ test "names with different numbers aren't alike, however low the minimum is" {
 test "the commonest spelling is the main name, even if another is closer to the rest" {
   matcher = Matcher(["Acme Paper Mill", "Acme Paper", "Acme Paper Mill Works", "ACME-PAPER"])
   expect matcher.find_duplicates(0.3).groups.map(group => group.main.index) == [1]
+}
+
+test "a pair that's kept apart applies to all names with its spellings" {
+  matcher = Matcher(["Hebei Sheng", "Hubei Sheng", "HEBEI SHENG", "Hubei Sheng"])
+  expect outline(matcher.find_duplicates(0.8)) == ["[0, 1, 2, 3] main 0 lowest 0.883"]
+  expect outline(matcher.find_duplicates(0.8, [("hubei sheng", "Hebei-Sheng"), ("Acme", "Zenith")]))
+    == ["[0, 2] main 0 lowest 1.000", "[1, 3] main 1 lowest 1.000"]
+}
+
+test "the same words in another order can be kept apart" {
+  matcher = Matcher(["Baker Miller", "Miller Baker", "Baker Millar"])
+  found = matcher.find_duplicates(0.8, keep_apart: [("Baker Miller", "Miller Baker")])
+  expect outline(found) == ["[0, 2] main 0 lowest 0.894", "1 ? 2 at 0.894"]
+}
+
+test "a pair to keep apart is refused if a side has no words or both are spelled the same" {
+  matcher = if each(false, true) { Matcher([]) } else { Matcher(["Acme Co", "Acme"]) }
+  expect matcher.find_duplicates(0.8, [
+    ("Acme", "Zenith"),
+    ("Acme Co", "ACME CO."),
+  ]) fails :same_spelling(NamePair { left: "Acme Co", right: "ACME CO." })
+  expect matcher.find_duplicates(0.8, [("Pump 012", "Pump 12")]) fails :same_spelling(NamePair {
+    left: "Pump 012",
+    right: "Pump 12",
+  })
+
+  (left, right) = each(("Acme", "--"), ("", "Acme"), ("--", "--"))
+  expect matcher.find_duplicates(0.8, [(left, right)]) fails :no_words(NamePair { left, right })
+}
+
+test "the error for a refused pair shows it" {
+  (left, right, reason) =
+    each(("Acme", "--", "one has no words"), ("Acme Co", "ACME CO.", "they have the same spelling"))
+
+  var message = ""
+  _ = Matcher([]).find_duplicates(0.8, [(left, right)]) catch e { message = "{e}" }
+  expect message == "can't keep \"{left}\" and \"{right}\" apart: {reason}"
+}
+
+// "㊀" is a number, and has the key of the letter "一".
+test "a number isn't spelled like letters that have its key" {
+  found = Matcher(["㊀", "一", "㊀"]).find_duplicates(0.0, [("㊀", "一")])
+  expect outline(found) == ["[0, 2] main 0 lowest 1.000"]
 }
