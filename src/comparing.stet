@@ -49,7 +49,7 @@ pub fn align(left: Name, right: Name) -> Alignment {
 }
 
 // The longer name goes first, since choosing links costs more for each word on the right.
-fn goes_first(a: Name, b: Name) -> Bool {
+pub fn goes_first(a: Name, b: Name) -> Bool {
   if a.terms.size == b.terms.size { a.text <= b.text } else { a.terms.size > b.terms.size }
 }
 

@@ -1,10 +1,10 @@
 // Finds the groups of duplicates in a collection, and the doubts between them.
 
+import ./bonds { Bond }
 import ./comparing { Comparison }
 import ./grouping { Pair }
 import ./lexicon { Name }
-import ./scoring
-import ./spellings { spelling_of }
+import ./spellings { Copies, Spellings }
 
 // The name at `index` in the collection. In the comparison, the group's main name is on the left.
 pub data Member { index: Size, name: Text, comparison: Comparison }
@@ -34,68 +34,93 @@ pub data Duplicates {
   doubts: List<Doubt>,
 }
 
-// Two names that are alike.
-type Bond { names: Pair, score: F64 }
-
+// This groups spellings and not names, so that a name's copies cost next to nothing. The groups are
+// the same: copies score 1, and can only be kept from a name together, so they're in one group
+// before any lower score's turn comes. Of the pairs between two spellings, only the first can then
+// join anything.
 pub fn find(names: [Name], min_score: F64, keep_apart: [(Text, Text)]) -> Duplicates {
-  apart = Set.of(spellings.kept_apart(keep_apart))
-  spelled = names.map(name => spelling_of(name.text))
-  var bonds = List<Bond>()
-  for b in 0..names.size {
+  known = Spellings(names)
+  apart = known.kept_apart(keep_apart)
+  copies = known.copies
+  var found = List<Bond>()
+  for b in 0..copies.size {
     for a in 0..b {
-      if apart.has((spelled[a], spelled[b])) or apart.has((spelled[b], spelled[a])) { continue }
-      score = likeness(names[a], names[b], min_score)
-      if score > 0.0 { bonds.push(Bond { names: Pair(a, b), score }) }
+      if apart.has(Pair(a, b)) { continue }
+      if bonds.bond_between(Pair(a, b), copies, names, min_score) is some(bond) { found.push(bond) }
     }
   }
 
-  bonds.sort_by(bond => (-bond.score, bond.names.low, bond.names.high))
-  pairs = bonds.map(bond => bond.names)
-  group_of = grouping.join(names.size, pairs)
+  found.sort_by(bond => (-bond.likeness.highest(), bond.first_names.low, bond.first_names.high))
+  complete = found.filter(bond => bond.likeness.is_complete()).map(bond => bond.spellings)
+  group_of = grouping.join(copies.size, complete)
+  doubtful = grouping.first_between_groups(found.map(bond => bond.spellings), group_of)
+  Duplicates {
+    groups: describe_groups(group_of, copies, names, standings(found, group_of, copies, names)),
+    doubts: doubtful.map(at => doubt_about(found[at].first_names, names)),
+  }
+}
 
-  // Each name's lowest score against the others in its group.
-  var lowest = List.filled(names.size, 1.0)
-  for bond in bonds {
-    (a, b) = (bond.names.low, bond.names.high)
-    if group_of[a] != group_of[b] { continue }
-    for index in [a, b] { lowest[index] = min(lowest[index], bond.score) }
+// What decides whether a name is its group's main one: how many members have its spelling, and its
+// lowest score against the others.
+type Standing { count: Size = 0, lowest_score: F64 = 1.0 }
+
+// Returns the standing of each name.
+fn standings(found: [Bond], group_of: [Size], copies: [Copies], names: [Name]) -> List<Standing> {
+  var all = List.filled(names.size, Standing {})
+  for same in copies {
+    for index in same.indexes { all[index].count = same.indexes.size }
   }
 
+  for bond in found {
+    (a, b) = (bond.spellings.low, bond.spellings.high)
+    if group_of[a] != group_of[b] { continue }
+    for (own, other, likeness) in [(a, b, bond.likeness), (b, a, bond.likeness.mirrored())] {
+      for index in copies[own].indexes {
+        (lowest, _) = likeness.range(names[index], copies[other])
+        all[index].lowest_score = min(all[index].lowest_score, lowest)
+      }
+    }
+  }
+
+  all
+}
+
+fn describe_groups(
+  group_of: [Size],
+  copies: [Copies],
+  names: [Name],
+  standing_of: [Standing],
+) -> List<Group> {
   var indexes_by_group = Map<Size, List<Size>>()
-  for index, group in group_of { indexes_by_group.get_or_insert(group, []).push(index) }
+  for id, same in copies {
+    indexes_by_group.get_or_insert(group_of[id], []).extend(same.indexes)
+  }
 
   var groups = List<Group>()
   for _, indexes in indexes_by_group {
-    if indexes.size > 1 { groups.push(describe_group(indexes, names, lowest)) }
+    if indexes.size > 1 {
+      groups.push(describe_group(indexes.sorted(), names, standing_of))
+    }
   }
 
-  doubts = grouping.first_between_groups(pairs, group_of).map(at => doubt_about(pairs[at], names))
-  Duplicates { groups, doubts }
+  groups
 }
 
-// The score of two names if they're alike, and otherwise 0.
-fn likeness(a: Name, b: Name, min_score: F64) -> F64 {
-  alignment = comparing.align(a, b)
-  is_alike =
-    alignment.score >= min_score and not scoring.has_number_conflict(alignment.chosen, a, b)
-  if is_alike { alignment.score } else { 0.0 }
-}
+fn describe_group(indexes: [Size], names: [Name], standing_of: [Standing]) -> Group {
+  own = indexes.map(index => standing_of[index])
+  main_at = own.find_min_by(it => (-it.count, -it.lowest_score)) else panic("a group has members")
+  lowest_score = own.map(it => it.lowest_score).min() else panic("a group has members")
 
-fn describe_group(indexes: [Size], names: [Name], lowest: [F64]) -> Group {
-  spelled = indexes.map(index => spelling_of(names[index].text))
-  main = List
-      .filled_by(indexes.size, at => at)
-      .find_min_by(at => (-spelled.count(other => other == spelled[at]), -lowest[indexes[at]]))
-    else panic("a group has members")
+  // A comparison can be slow, and a name may be there many times.
+  main = names[indexes[main_at]]
+  var by_text = Map<Text, Comparison>(), members = List<Member>()
+  for index in indexes {
+    name = names[index]
+    comparison = by_text.get_or_insert_by(name.text, () => comparing.compare(main, name))
+    members.push(Member { index, name: name.text, comparison })
+  }
 
-  members = indexes.map(index => Member {
-    index,
-    name: names[index].text,
-    comparison: comparing.compare(names[indexes[main]], names[index]),
-  })
-
-  lowest_score = indexes.map(index => lowest[index]).min() else panic("a group has members")
-  Group { main: members[main], members, lowest_score }
+  Group { main: members[main_at], members, lowest_score }
 }
 
 fn doubt_about(pair: Pair, names: [Name]) -> Doubt {

@@ -119,3 +119,10 @@ test "a number isn't spelled like letters that have its key" {
   found = Matcher(["㊀", "一", "㊀"]).find_duplicates(0.0, [("㊀", "一")])
   expect outline(found) == ["[0, 2] main 0 lowest 1.000"]
 }
+
+test "names with one spelling may differ in whether they're alike to another" {
+  names: List<Text> = ["dozen 12 dozen", "doz dozen 5", "DOZEN 12 DOZEN", "12 Zenith"]
+  matcher = Matcher(names, [("Doz", "12"), ("Doz", "Dozen")])
+  expect matcher.compare(names[0], names[1]).score.to_fixed(3) == "0.298"
+  expect outline(matcher.find_duplicates(0.5)) == ["[0, 2] main 0 lowest 1.000", "1 ? 2 at 0.596"]
+}

@@ -30,3 +30,10 @@ test "a short form with many meanings doesn't stall a comparison of short names"
   name = "{word_for(0)} ".repeat(165)
   expect Matcher([], table).compare(name, name + "x").right_leftovers.size == 1
 }
+
+test "50,000 copies of a name are one group, with a misspelling that comes first" {
+  names: List<Text> = ["Acme Papre"] + List.filled(49_999, "Acme Paper")
+  found = Matcher(names).find_duplicates(0.4)
+  expect found.groups is [group] and group.main.index == 1 and group.members.size == 50_000
+  expect found.doubts == []
+}
