@@ -302,7 +302,7 @@ fn acronym_similarity(letters: Size) -> Percent {
 
 // A run has at most this many more words than its word has letters. A long acronym passes over four
 // or five fillers, and with no limit every two of a row of fillers could begin and end one.
-const max_extra_words = 8
+pub const max_extra_words = 8
 
 // Returns each count of leading terms, from 2 up, that spell `key` when each gives its first
 // `piece_size` letters. A filler in the middle may be passed over, as "the" is in "DOI" for

@@ -1,0 +1,119 @@
+// Looks up the words that could be linked with a word or a run of words, without trying them all.
+// Each lookup may return too many, and links.stet decides.
+
+import ./lexicon { Term }
+import ./links
+import ./typos
+
+// A word's id is its position in the list that this was made from.
+pub type Vocabulary {
+  // A tree of letters, whose first node is the root, and the words that end at each node.
+  next: Map<(Size, Char), Size> = Map(),
+  ending_at: List<List<Size>> = [[]],
+  by_initial: Map<Char, List<Size>> = Map(),
+  by_stem: Map<Stem, List<Size>> = Map(),
+  longest: Size = 0,
+}
+
+// Numbers and symbols are left out, since they have no variations.
+pub fn Vocabulary.new(words: [Term]) -> Vocabulary {
+  var vocabulary = Vocabulary {}
+  for id, word in words {
+    if links.is_letters(word) { vocabulary.add(word.key, id) }
+  }
+
+  vocabulary
+}
+
+fn Vocabulary.add(edit self, key: [Char], id: Size) {
+  var node: Size = 0
+  for letter in key {
+    unused = @ending_at.size
+    node = @next.get_or_insert((node, letter), unused)
+    if node == unused { @ending_at.push([]) }
+  }
+
+  @ending_at[node].push(id)
+  @by_initial.get_or_insert(key[0], []).push(id)
+  for stem in stems_of(key) { @by_stem.get_or_insert(stem, []).push(id) }
+  @longest = max(@longest, key.size)
+}
+
+// The words that have the same key, or are a typo of this one, or that it's the initial of.
+pub fn Vocabulary.like_word(self, word: Term) -> List<Size> {
+  if word.key.size > 1 { return @near(word.key) }
+  @by_initial.get(word.key[0]) else []
+}
+
+// The words that stand for the first few of `terms`.
+pub fn Vocabulary.like_run(self, terms: [Term]) -> List<Size> {
+  if terms.size < 2 or not links.is_letters(terms[0]) { return [] }
+  once_each(
+    @spelled_by(terms, term => term.key.size)
+      + @spelled_by(terms, _ => 1)
+      + @near(terms[0].key + terms[1].key)
+  )
+}
+
+fn Vocabulary.near(self, key: [Char]) -> List<Size> {
+  var found = List<Size>()
+  for stem in stems_of(key) {
+    if @by_stem.get(stem) is some(ids) { found.extend(ids) }
+  }
+
+  once_each(found)
+}
+
+// The words that are spelled when each term in turn gives its first `piece_size` letters, or is a
+// filler and is passed over.
+fn Vocabulary.spelled_by(self, terms: [Term], piece_size: fn(Term) -> Size) -> List<Size> {
+  var found = List<Size>(), nodes: List<Size> = [0]
+  for at, term in terms.first_items(@longest + links.max_extra_words) {
+    piece = term.key[..piece_size(term)]
+    reached = nodes.filter_map(node => @node_after(node, piece))
+    for node in reached { found.extend(@ending_at[node]) }
+    nodes = if term.is_filler and at > 0 { once_each(nodes + reached) } else { reached }
+    if nodes.is_empty() { break }
+  }
+
+  found
+}
+
+fn Vocabulary.node_after(self, start: Size, letters: [Char]) -> Size? {
+  var node = start
+  for letter in letters { node = try @next.get((node, letter)) }
+  node
+}
+
+pub fn once_each(take ids: List<Size>) -> List<Size> {
+  ids.sort()
+  ids.dedup()
+  ids
+}
+
+// A hash of the first few letters that are left of a word when some are dropped. An edit is undone
+// by dropping at most one letter on each side, so a word and its typo always have a stem in common.
+// With only the first letters, a long word has no more stems than a short one.
+type Stem = u64
+
+const stem_size = 6
+
+fn stems_of(key: [Char]) -> List<Stem> {
+  var stems = List<Stem>()
+  add_stems(key, 0, stem_size, typos.allowed_edits(key.size), edit stems)
+  stems
+}
+
+// Adds the stems that go on from `stem` with up to `room` of the letters in `rest`.
+// allow(deep-input): each call has less room or fewer drops, and those start at 6 and at most 2.
+fn add_stems(rest: [Char], stem: Stem, room: Size, drops: Size, edit stems: List<Stem>) {
+  decreases room + drops
+
+  if room == 0 or rest.is_empty() {
+    stems.push(stem)
+    return
+  }
+
+  add_stems(rest[1..], stem *% 1_000_003 +% u64(Int(rest[0])), room - 1, drops, edit stems)
+  if drops > 0 { add_stems(rest[1..], stem, room, drops - 1, edit stems) }
+}

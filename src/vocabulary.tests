@@ -1,0 +1,70 @@
+import random
+import ./lexicon { Lexicon }
+
+fn random_word(edit rng: random.Rng, letters: [Char]) -> List<Char> {
+  size = [1, 1, 2, 3, 4, 4, 5, 6, 7, 8, 9, 12][rng.below(12)]
+  List.filled_by(size, _ => letters[rng.below(letters.size)])
+}
+
+// Makes up to two edits, of any kind and in any place.
+fn mistyped(edit rng: random.Rng, take word: List<Char>) -> List<Char> {
+  for _ in 0..rng.below(3) {
+    at = rng.below(word.size)
+    match rng.below(4) {
+      0 => word.insert(rng.below(word.size + 1), 'y')
+      1 => if word.size > 1 { word.remove(at) }
+      2 => if at > 0 { word.swap(at - 1, at) }
+      else => word[at] = 'z'
+    }
+  }
+
+  word
+}
+
+fn written(word: [Char]) -> Text { word.map(letter => "{letter}").join("") }
+
+// A few words, and then others that are made from them.
+fn random_words(edit rng: random.Rng) -> List<Text> {
+  letters = rng.sample("abcdefghix".char_list(), rng.between(2, 10))
+  var words = List.filled_by(5, _ => random_word(edit rng, letters))
+  for _ in 0..10 {
+    from = rng.below(5)
+    run = words[from..rng.between(from + 1, min(from + 4, 5))].filter(_ => rng.chance(0.8))
+    if run.is_empty() { continue }
+    is_acronym = rng.chance(0.2)
+    words.push(mistyped(edit rng, if is_acronym { run.map(word => word[0]) } else { run.join([]) }))
+  }
+
+  words.map(word => written(word))
+}
+
+test "every word that has a link with a word or a run is looked up" (seed: u32) {
+  var rng = random.new(seed)
+  words = random_words(edit rng)
+  terms = Lexicon([], fillers: rng.sample(words, 3)).read(words.join(" ")).terms
+  vocabulary = Vocabulary(terms)
+  for at, term in terms {
+    (like_word, like_run) = (vocabulary.like_word(term), vocabulary.like_run(terms[at..]))
+    for id, word in terms {
+      if links.runs_at_start(word, terms[at..]) != [] { expect like_run.has(id) }
+
+      // An initial is looked up from the letter's side.
+      if links.word_to_word(term, word) is some((variation, _)) {
+        expect like_word.has(id) or (variation is :initial and word.key.size == 1)
+      }
+    }
+  }
+}
+
+test "a lookup leaves out words that are nothing like it" {
+  terms = Lexicon([]).read("North Field Northfeild NF Nort Zenith N").terms
+  vocabulary = Vocabulary(terms)
+  expect vocabulary.like_word(terms[0]) == [0, 4]
+  expect vocabulary.like_word(terms[6]) == [0, 2, 3, 4, 6]
+  expect vocabulary.like_run(terms).filter(id => id > 0 and id < 6) == [2, 3]
+}
+
+test "an acronym is looked up past as many fillers as it may pass over" {
+  terms = Lexicon([], fillers: ["of"]).read("B " + "of ".repeat(8) + "A BA").terms
+  expect Vocabulary([terms[10]]).like_run(terms) == [0]
+}
