@@ -1,6 +1,7 @@
 // Finds the groups of duplicates in a collection, and the doubts between them.
 
 import ./bonds { Bond }
+import ./close_pairs
 import ./comparing { Comparison }
 import ./grouping { Pair }
 import ./lexicon { Name }
@@ -43,12 +44,11 @@ pub fn find(names: [Name], min_score: F64, keep_apart: [(Text, Text)]) -> Duplic
   apart = known.kept_apart(keep_apart)
   copies = known.copies
   var found = List<Bond>()
-  for b in 0..copies.size {
-    for a in 0..b {
-      if apart.has(Pair(a, b)) { continue }
-      if bonds.bond_between(Pair(a, b), copies, names, min_score) is some(bond) { found.push(bond) }
+  close_pairs.for_each(copies.map(same => same.least), min_score, pair => {
+    if not apart.has(pair) and bonds.bond_between(pair, copies, names, min_score) is some(bond) {
+      found.push(bond)
     }
-  }
+  })
 
   found.sort_by(bond => (-bond.likeness.highest(), bond.first_names.low, bond.first_names.high))
   complete = found.filter(bond => bond.likeness.is_complete()).map(bond => bond.spellings)

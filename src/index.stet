@@ -26,9 +26,9 @@ fn has_all(letters: Letters, wanted: Letters) -> Bool { (wanted & ~letters) == 0
 fn count_missing(letters: Letters, from: Letters) -> Int { (letters & ~from).count_ones() }
 
 // All that decides what a word can be linked with, and what it weighs.
-type Identity = (List<Char>, WordKind, Bool)
+pub type Identity = (List<Char>, WordKind, Bool)
 
-fn identity_of(term: Term) -> Identity { (term.key, term.kind, term.is_filler) }
+pub fn identity_of(term: Term) -> Identity { (term.key, term.kind, term.is_filler) }
 
 // A distinct word of the collection, and the names that have it.
 type Entry { term: Term, names: List<Size> }
@@ -115,10 +115,7 @@ pub fn Index.ceilings(self, query: Name, names: [Name]) -> List<Rank> {
     invariant ranks.all_distinct(rank => rank.index) and every rank in ranks { rank.index < index }
 
     if total.agreement == 0 { continue }
-
-    // Links that compete for a word can add up to more than the names weigh.
-    unexplained = max(100 * (query_weight + @weights[index]) - total.explained, 0)
-    ranks.push(Rank { score: scoring.share_of(total.agreement, unexplained), index })
+    ranks.push(Rank { score: total.ceiling(query_weight + @weights[index]), index })
   }
 
   ranks

@@ -28,6 +28,12 @@ pub fn Worth.beats(self, other: Worth) -> Bool {
   (@agreement, @explained) > (other.agreement, other.explained)
 }
 
+// The most that two names with this weight in all can score, if their links are worth this much.
+pub fn Worth.ceiling(self, weight: Int) -> F64 {
+  // Links that compete for a word can add up to more than the names weigh.
+  share_of(@agreement, max(100 * weight - @explained, 0))
+}
+
 pub fn worth_of(link: Link, left: [Term], right: [Term]) -> Worth {
   a = weight_of(left[link.left.from..link.left.to])
   b = weight_of(right[link.right.from..link.right.to])
@@ -85,7 +91,7 @@ pub spec fn is_fair(score: F64, chosen: [Link], left: Name, right: Name) -> Bool
   0.0 <= score <= if is_left_spare and is_right_spare { 0.5 } else { 1.0 }
 }
 
-pub fn share_of(agreement: Size, unexplained: Size) -> F64 {
+fn share_of(agreement: Size, unexplained: Size) -> F64 {
   claim 0.0 <= result <= 1.0
   claim if agreement == 0 { result == 0.0 } else { result >= 1e-20 }
   claim if agreement > 0 and unexplained == 0 { result == 1.0 }

@@ -15,17 +15,14 @@ pub type Vocabulary {
   longest: Size = 0,
 }
 
-// Numbers and symbols are left out, since they have no variations.
 pub fn Vocabulary.new(words: [Term]) -> Vocabulary {
   var vocabulary = Vocabulary {}
-  for id, word in words {
-    if links.is_letters(word) { vocabulary.add(word.key, id) }
-  }
-
+  for id, word in words { vocabulary.add(word, id) }
   vocabulary
 }
 
-fn Vocabulary.add(edit self, key: [Char], id: Size) {
+fn Vocabulary.add(edit self, word: Term, id: Size) {
+  key = word.key
   var node: Size = 0
   for letter in key {
     unused = @ending_at.size
@@ -34,6 +31,9 @@ fn Vocabulary.add(edit self, key: [Char], id: Size) {
   }
 
   @ending_at[node].push(id)
+
+  // Numbers and symbols have no variations.
+  if not links.is_letters(word) { return }
   @by_initial.get_or_insert(key[0], []).push(id)
   for stem in stems_of(key) { @by_stem.get_or_insert(stem, []).push(id) }
   @longest = max(@longest, key.size)
@@ -41,6 +41,7 @@ fn Vocabulary.add(edit self, key: [Char], id: Size) {
 
 // The words that have the same key, or are a typo of this one, or that it's the initial of.
 pub fn Vocabulary.like_word(self, word: Term) -> List<Size> {
+  if not links.is_letters(word) { return @spelled_by([word], term => term.key.size) }
   if word.key.size > 1 { return @near(word.key) }
   @by_initial.get(word.key[0]) else []
 }

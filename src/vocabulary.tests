@@ -41,7 +41,7 @@ fn random_words(edit rng: random.Rng) -> List<Text> {
 test "every word that has a link with a word or a run is looked up" (seed: u32) {
   var rng = random.new(seed)
   words = random_words(edit rng)
-  terms = Lexicon([], fillers: rng.sample(words, 3)).read(words.join(" ")).terms
+  terms = Lexicon([], fillers: rng.sample(words, 3)).read(words.join(" ") + " 1 & 1").terms
   vocabulary = Vocabulary(terms)
   for at, term in terms {
     (like_word, like_run) = (vocabulary.like_word(term), vocabulary.like_run(terms[at..]))

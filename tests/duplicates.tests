@@ -126,3 +126,8 @@ test "names with one spelling may differ in whether they're alike to another" {
   expect matcher.compare(names[0], names[1]).score.to_fixed(3) == "0.298"
   expect outline(matcher.find_duplicates(0.5)) == ["[0, 2] main 0 lowest 1.000", "1 ? 2 at 0.596"]
 }
+
+test "a number is found with its equal, though it's a filler in only one of the names" {
+  matcher = Matcher(["No 1", "1"], fillers: ["No 1"])
+  expect matcher.find_duplicates(0.0).groups.size == 1
+}

@@ -126,6 +126,10 @@ test "a search finds a name by each kind of variation alone, in either direction
   matcher = matcher_with_tables([name])
   score = matcher.compare(query, name).score
   expect matcher.search(query, min_score: score).map(candidate => candidate.name) == [name]
+
+  // Duplicates are looked for in another way.
+  both = matcher_with_tables([query, name])
+  expect both.find_duplicates(both.compare(query, name).score).groups.size == 1
 }
 
 // "㊀" is a number, and has the key of the letter "一".

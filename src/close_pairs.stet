@@ -1,0 +1,167 @@
+// Finds the pairs of names that could reach a score, without looking at every pair. index.stet does
+// that for one query. This first works out which words of a whole collection can be linked, which
+// only pays when every name is a query. Every kind of link in links.stet needs a way to be found
+// here.
+
+import ./grouping { Pair }
+import ./index { Identity, identity_of }
+import ./lexicon { Name, Term, weight_of }
+import ./links { Percent, Span }
+import ./scoring { Worth }
+import ./vocabulary { Vocabulary, once_each }
+
+// Calls `visit` once with each pair that scores above 0 and at least `min_score`, and a few others.
+pub fn for_each(names: [read Name], min_score: F64, visit: fn(Pair)) {
+  network = Network(names)
+
+  // For each part, what its links with the current name are worth.
+  var worths = List.filled(network.parts.size, Worth {})
+  for index, name in names {
+    for place in network.places[index] {
+      own = network.parts[place.part]
+      for other, similarity in own.partners {
+        worth = Worth(similarity, own.weight, network.parts[other].weight)
+        worths[other] = worths[other].plus(worth)
+      }
+    }
+
+    for other in network.later_names(index, telling_words(name.terms, min_score)) {
+      var total = Worth {}
+      for part in network.parts_of[other] { total = total.plus(worths[part]) }
+      if total.ceiling(network.weights[index] + network.weights[other]) >= min_score {
+        visit(Pair(index, other))
+      }
+    }
+
+    for place in network.places[index] {
+      for other, _ in network.parts[place.part].partners { worths[other] = Worth {} }
+    }
+  }
+}
+
+// Marks enough of a name's words that one of them has to be linked for it to reach `min_score`.
+// That leaves out the lightest words, which are the ones that most names have.
+fn telling_words(terms: [Term], min_score: F64) -> List<Bool> {
+  var is_telling = List.filled(terms.size, true), light = 0
+  total = weight_of(terms)
+  for at in List.filled_by(terms.size, at => at).sorted_by(at => terms[at].weight) {
+    // At best these words are linked with their equals, and the other name has no more.
+    light += terms[at].weight
+    if Worth(100, light, light).ceiling(total + light) >= min_score { break }
+    is_telling[at] = false
+  }
+
+  is_telling
+}
+
+// A word or a run of words that can be one side of a link, and the names that have it, in order.
+// `partners` are the parts that can be the other side, each with the closest such link.
+type Part { weight: Int, names: List<Size> = [], partners: Map<Size, Percent> = Map() }
+
+type Place { part: Size, span: Span }
+
+type Network {
+  // The first are the distinct words.
+  parts: List<Part> = [],
+  runs: Map<List<Size>, Size> = Map(),  // from the ids of a run's words to its own
+  places: List<List<Place>> = [],       // for each name
+  parts_of: List<List<Size>> = [],      // for each name
+  weights: List<Int> = [],              // for each name
+}
+
+fn Network.new(names: [read Name]) -> Network {
+  var words = List<Term>(), ids = Map<Identity, Size>()
+  var word_ids = List<List<Size>>()
+  for name in names {
+    word_ids.push(name.terms.map(term => {
+      id = ids.get_or_insert(identity_of(term), words.size)
+      if id == words.size { words.push(term) }
+      id
+    }))
+  }
+
+  known = Vocabulary(words)
+  var network = Network { parts: words.map(word => Part { weight: word.weight }) }
+  for id, word in words {
+    for other in known.like_word(word) {
+      if links.word_to_word(word, words[other]) is some((_, similarity)) {
+        network.connect(id, other, similarity)
+      }
+    }
+  }
+
+  var parts_by_meaning = Map<Size, Set<Size>>()
+  for index, name in names {
+    own = word_ids[index]
+    var places = Set<Place>()
+    for from, id in own {
+      places.add(Place { part: id, span: links.one_word(from) })
+      for other in known.like_run(name.terms[from..]) {
+        for run in links.runs_at_start(words[other], name.terms[from..]) {
+          place = network.place_of(own, Span { from, to: from + run.size })
+          network.connect(place.part, other, run.similarity)
+          places.add(place)
+        }
+      }
+    }
+
+    for meaning in name.meanings {
+      place = network.place_of(own, Span { from: meaning.from, to: meaning.to })
+      parts_by_meaning.get_or_insert(meaning.id, Set()).add(place.part)
+      places.add(place)
+    }
+
+    network.add_name(places.into_list(), weight_of(name.terms))
+  }
+
+  for _, parts in parts_by_meaning {
+    for a in parts {
+      for b in parts {
+        if a < b { network.connect(a, b, links.abbreviation_similarity) }
+      }
+    }
+  }
+
+  network
+}
+
+// The place of these words of a name, which become a part if they aren't one yet.
+fn Network.place_of(edit self, word_ids: [Size], span: Span) -> Place {
+  run = word_ids[span.from..span.to]
+  if run is [word] { return Place { part: word, span } }
+  part = @runs.get_or_insert(run, @parts.size)
+  if part == @parts.size {
+    @parts.push(Part { weight: run.sum(word => @parts[word].weight) })
+  }
+
+  Place { part, span }
+}
+
+fn Network.connect(edit self, a: Size, b: Size, similarity: Percent) {
+  for (own, other) in [(a, b), (b, a)] {
+    edit closest = @parts[own].partners.get_or_insert(other, similarity)
+    closest = max(closest, similarity)
+  }
+}
+
+fn Network.add_name(edit self, take places: List<Place>, weight: Int) {
+  parts = once_each(places.map(place => place.part))
+  for part in parts { @parts[part].names.push(@places.size) }
+  @parts_of.push(parts)
+  @places.push(places)
+  @weights.push(weight)
+}
+
+// The names after the one at `index` that can be linked with one of its marked words.
+fn Network.later_names(self, index: Size, is_marked: [Bool]) -> List<Size> {
+  marked = @places[index].filter(place => is_marked[place.span.from..place.span.to].has(true))
+  var found = Set<Size>()
+  for part in once_each(marked.map(place => place.part)) {
+    for other, _ in @parts[part].partners {
+      names = @parts[other].names
+      found.extend(names[names.partition_point(name => name <= index)..])
+    }
+  }
+
+  found.into_list()
+}
