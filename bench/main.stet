@@ -1,29 +1,9 @@
 // Times a matcher on made-up company names. The argument is how many, and is 100,000 by default.
 import namematch { Matcher }
 import random
+import ./made_up
 
 const query_count = 200
-
-fn made_up_word(edit rng: random.Rng) -> Text {
-  var word = ""
-  for _ in 0..rng.between(2, 4) {
-    word.push("bcdfghjklmnprstvwz"[rng.below(18)])
-    word.push("aeiou"[rng.below(5)])
-    if rng.chance(0.3) { word.push("lnrst"[rng.below(5)]) }
-  }
-
-  word
-}
-
-// As in real names, a few words are very common and most are rare.
-fn made_up_name(edit rng: random.Rng, vocabulary: [Text]) -> Text {
-  words = List.filled_by(rng.between(2, 4), _ => {
-    rank = F64(vocabulary.size).pow(rng.float().sqrt()).to_int() else panic("a rank is finite")
-    vocabulary[rank - 1]
-  })
-
-  words.join(" ") + ["", " Co", " Company", " Inc", " Group"][rng.below(5)]
-}
 
 // Moves the first word to the end, and drops its last letter.
 fn garbled(name: Str) -> Text {
@@ -39,8 +19,7 @@ fn main() -> u8 {
   }
 
   var rng = random.new(1)
-  vocabulary = List.filled_by(size, _ => made_up_word(edit rng))
-  names = List.filled_by(size, _ => made_up_name(edit rng, vocabulary))
+  names = made_up.names(edit rng, size)
   wanted = List.filled_by(query_count, _ => names[rng.below(size)])
 
   start = Clock.monotonic()
@@ -61,6 +40,13 @@ fn main() -> u8 {
     each_took = (Clock.monotonic() - search_start) / query_count
     Console.print("search for the best {limit}: {each_took}, {found} of {query_count} found")
   }
+
+  duplicates_start = Clock.monotonic()
+  duplicates = matcher.find_duplicates(0.8)
+  took = Clock.monotonic() - duplicates_start
+  Console.print(
+    "duplicates at 0.8: {took}, {duplicates.groups.size} groups, {duplicates.doubts.size} doubts"
+  )
 
   0
 }

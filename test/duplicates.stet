@@ -1,0 +1,39 @@
+// Checks that duplicates are found in time in large collections.
+import namematch { Matcher }
+import random
+import ../bench/made_up
+
+const copy_count = 50_000
+
+// The times include learning the names.
+fn is_in_time(what: Str, names: [Text], min_score: F64, groups: Size, limit: Duration) -> Bool {
+  start = Clock.monotonic()
+  matcher = Matcher(names, abbreviations: [("Co", "Company")], fillers: ["Inc"])
+  found = matcher.find_duplicates(min_score).groups.size
+  took = Clock.monotonic() - start
+  Console.print("{what}: {found} of {groups} groups in {took}, with {limit} allowed")
+  found == groups and took < limit
+}
+
+// The name after punctuation that's different for each `at`, and sorts in that order.
+fn retyped(name: Str, at: Size) -> Text {
+  at.to_radix(2, 16).replace("0", "(").replace("1", "[") + name
+}
+
+fn main() -> u8 {
+  var rng = random.new(1)
+  benchmark = made_up.names(edit rng, 100_000)
+  copies: List<Text> = ["Acme Papre"] + List.filled(copy_count - 1, "Acme Paper")
+  typings = List.filled_by(copy_count, at => retyped(["Acme Paper", "Acme Papre"][at % 2], at))
+  tangled = List.filled(copy_count, "a aa ".repeat(6)) + ["aa a aaa ".repeat(4)]
+  payments = List.filled_by(copy_count, at => "Acme Paper Invoice {at / 2}")
+  results = [
+    is_in_time("the benchmark", benchmark, 0.8, 290, 1m),
+    is_in_time("copies", copies, 0.4, 1, 10s),
+    is_in_time("copies that are all typed differently", typings, 0.4, 1, 10s),
+    is_in_time("copies that are slow to compare", tangled, 0.1, 1, 10s),
+    is_in_time("numbered payments", payments, 0.8, copy_count / 2, 10s),
+  ]
+
+  if results.has(false) { 1 } else { 0 }
+}
