@@ -35,7 +35,10 @@ fn Vocabulary.add(edit self, word: Term, id: Size) {
   // Numbers and symbols have no variations.
   if not links.is_letters(word) { return }
   @by_initial.get_or_insert(key[0], []).push(id)
-  for stem in stems_of(key) { @by_stem.get_or_insert(stem, []).push(id) }
+  for end in End.all {
+    for stem in stems_of(key, end) { @by_stem.get_or_insert(stem, []).push(id) }
+  }
+
   @longest = max(@longest, key.size)
 }
 
@@ -56,13 +59,25 @@ pub fn Vocabulary.like_run(self, terms: [Term]) -> List<Size> {
   )
 }
 
+// Either end finds every typo. Thousands of words may begin alike, as the branches of a Chinese
+// bank do, so this goes by the end that fewer share.
 fn Vocabulary.near(self, key: [Char]) -> List<Size> {
+  (front, back) = (@sharing_stems(key, :front), @sharing_stems(key, :back))
+  fewer = if front.sum(ids => ids.size) <= back.sum(ids => ids.size) { front } else { back }
   var found = List<Size>()
-  for stem in stems_of(key) {
-    if @by_stem.get(stem) is some(ids) { found.extend(ids) }
+  for ids in fewer { found.extend(ids) }
+  once_each(found)
+}
+
+fn Vocabulary.sharing_stems(self, key: [Char], end: End) -> List<[Size]> {
+  from self
+
+  var found = List<[Size]>()
+  for stem in stems_of(key, end) {
+    if @by_stem.get(stem) is some(ids) { found.push(ids) }
   }
 
-  once_each(found)
+  found
 }
 
 // The words that are spelled when each term in turn gives its first `piece_size` letters, or is a
@@ -92,16 +107,18 @@ pub fn once_each(take ids: List<Size>) -> List<Size> {
   ids
 }
 
-// A hash of the first few letters that are left of a word when some are dropped. An edit is undone
-// by dropping at most one letter on each side, so a word and its typo always have a stem in common.
-// With only the first letters, a long word has no more stems than a short one.
+// A hash of the few letters at one end of a word, once some have been dropped. An edit is undone by
+// dropping at most one letter on each side, so a word and its typo have a stem in common at each
+// end. With only a few letters in each, a long word has no more stems than a short one.
 type Stem = u64
+type End = front | back
 
 const stem_size = 6
 
-fn stems_of(key: [Char]) -> List<Stem> {
+fn stems_of(key: [Char], end: End) -> List<Stem> {
+  letters = if end is :front { copy key } else { key.reversed() }
   var stems = List<Stem>()
-  add_stems(key, 0, stem_size, typos.allowed_edits(key.size), edit stems)
+  add_stems(letters, u64(Int(end)), stem_size, typos.allowed_edits(key.size), edit stems)
   stems
 }
 

@@ -68,3 +68,10 @@ test "an acronym is looked up past as many fillers as it may pass over" {
   terms = Lexicon([], fillers: ["of"]).read("B " + "of ".repeat(8) + "A BA").terms
   expect Vocabulary([terms[10]]).like_run(terms) == [0]
 }
+
+test "a lookup leaves out the other words that begin alike, or that end alike" {
+  (before, after) = each(("International", ""), ("", "international"))
+  text = ["paper", "steel", "glass", "papre"].map(word => before + word + after).join(" ")
+  terms = Lexicon([]).read(text).terms
+  expect Vocabulary(terms).like_word(terms[0]) == [0, 3]
+}
