@@ -30,6 +30,7 @@ pub type Score = F64 where 0.0 <= it <= 1.0
 pub type Matcher { lexicon: Lexicon, collection: Collection }
   // The names were read with this lexicon, as a query will be.
   claim every name in @collection.names { identical(name, @lexicon.read(name.text)) }
+  claim duplicates.are_read_alike(@collection.names)
 
 // Learns from `names` which words are distinctive. With no names, all words weigh the same.
 // Each of `abbreviations` is a short form and then its long form, as in ("Co", "Company").
@@ -99,5 +100,10 @@ pub fn Matcher.find_duplicates(
   min_score: Score,
   keep_apart: [(Text, Text)] = [],
 ) -> Duplicates fails KeepApartError {
+  claim fails == any (left, right) in keep_apart { spellings.is_refused(left, right) }
+  claim if succeeds {
+    duplicates.keeps_the_rules(result, @collection.names, min_score, keep_apart)
+  }
+
   duplicates.find(@collection.names, min_score, keep_apart)
 }

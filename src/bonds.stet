@@ -11,10 +11,22 @@ import ./spellings { Copies }
 
 // The score of two names if they're alike unless kept apart, and otherwise 0.
 fn likeness(a: Name, b: Name, min_score: F64) -> F64 {
+  claim if result > 0.0 { are_close(a, b, min_score) }
+
   alignment = comparing.align(a, b)
   is_alike =
     alignment.score >= min_score and not scoring.has_number_conflict(alignment.chosen, a, b)
   if is_alike { alignment.score } else { 0.0 }
+}
+
+// Comparing the names gives a score above 0 and at least the minimum, and they don't each have a
+// number left over.
+pub spec fn are_close(a: Name, b: Name, min_score: F64) -> Bool {
+  opaque
+  alignment = comparing.align(a, b)
+  alignment.score > 0.0
+    and alignment.score >= min_score
+    and not scoring.have_spare_numbers(alignment.chosen, a, b)
 }
 
 // The likeness of a name of one spelling with a name of another, by where its own name goes.
@@ -57,11 +69,25 @@ pub data Bond {
 }
 
 pub fn bond_between(spellings: Pair, copies: [Copies], names: [Name], min_score: F64) -> Bond? {
+  claim if result is some(bond) {
+    bond.spellings == spellings and is_real(bond, copies, min_score)
+  }
+
   (low, high) = (copies[spellings.low], copies[spellings.high])
   found = Likeness(low, high, min_score)
   if found.highest() == 0.0 { return none }
   (a, b) = (first_best(low, high, found, names), first_best(high, low, found.mirrored(), names))
   Bond { spellings, likeness: found, first_names: if a.low <= b.low { a } else { b } }
+}
+
+// A complete bond comes from two names that are close.
+pub spec fn is_real(bond: Bond, copies: [Copies], min_score: F64) -> Bool {
+  not bond.likeness.is_complete() or have_close_names(bond.spellings, copies, min_score)
+}
+
+pub spec fn have_close_names(spellings: Pair, copies: [Copies], min_score: F64) -> Bool {
+  spellings.high < copies.size
+    and are_close(copies[spellings.low].least, copies[spellings.high].greatest, min_score)
 }
 
 // The first of `own` that's in a pair with the highest score, and the first name that it has that

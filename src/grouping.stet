@@ -2,6 +2,7 @@
 
 // Two items, or two groups, either way round.
 pub type Pair { pub readonly low: Size, pub readonly high: Size }
+  claim @low <= @high
 
 pub fn Pair.new(a: Size, b: Size) -> Pair { Pair { low: min(a, b), high: max(a, b) } }
 
@@ -50,24 +51,24 @@ fn Groups.are_alike(self, a: Size, b: Size, alike: Set<Pair>) -> Bool {
   @members[a].all(x => @members[b].all(y => alike.has(Pair(x, y))))
 }
 
-// Returns the number of each item's group, which is below `count`. Each of the alike pairs in turn
-// joins its two groups, if every item in one is alike to every item in the other.
-pub fn join(count: Size, pairs: [Pair]) -> List<Size> {
-  claim result.size == count and are_all_alike(result, Set.of(pairs))
+// Returns the number of each item's group, which is below `count`. The alike pairs are taken in the
+// order that they were added. Each joins its two groups, if every item in one is alike to every
+// item in the other.
+pub fn join(count: Size, alike: Set<Pair>) -> List<Size> {
+  claim result.size == count and are_all_alike(result, alike)
 
   // Two groups with a pair between them stay separate only for a reason.
-  claim every pair in pairs { is_settled(pair, result, Set.of(pairs)) }
+  claim every pair in alike { is_settled(pair, result, alike) }
 
-  alike = Set.of(pairs)
   var groups = Groups(count)
 
   // Groups only grow, so two that were refused needn't be checked again. They seldom are, since the
   // larger of two groups keeps its number.
   var refused = Set<Pair>()
-  for at, pair in pairs {
+  for pair in alike {
     invariant groups.group_of.size == count and are_all_alike(groups.group_of, alike)
     invariant every two in refused { is_refused(two, groups.group_of, alike) }
-    invariant every i in 0..at { is_settled(pairs[i], groups.group_of, alike) }
+    invariant every done in alike { _rest.has(done) or is_settled(done, groups.group_of, alike) }
 
     (a, b) = (groups.group_of[pair.low], groups.group_of[pair.high])
     if a == b or refused.has(Pair(a, b)) { continue }

@@ -146,7 +146,7 @@ fn Lexicon.limit_weights(edit self, entries: [Abbreviation]) {
 
 // `words.split` for proofs, which then needn't show that it returns. To a proof, a function with an
 // optional result gives none if it doesn't.
-spec fn words_of(text: Str) -> [Word] { try_split(text) else [] }
+pub spec fn words_of(text: Str) -> [Word] { try_split(text) else [] }
 
 fn try_split(text: Str) -> List<Word>? { words.split(text) }
 

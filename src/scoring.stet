@@ -80,6 +80,10 @@ pub fn score(chosen: [Link], left: Name, right: Name) -> F64 {
 // A score is from 0 to 1, and is at most a half if each name has a number that wasn't paired, in
 // digits or in the table's words.
 pub spec fn is_fair(score: F64, chosen: [Link], left: Name, right: Name) -> Bool {
+  0.0 <= score <= if have_spare_numbers(chosen, left, right) { 0.5 } else { 1.0 }
+}
+
+pub spec fn have_spare_numbers(chosen: [Link], left: Name, right: Name) -> Bool {
   is_left_spare = any at in 0..left.terms.size {
     left.counts_as_number(at) and every link in chosen { not link.left.covers(at) }
   }
@@ -88,7 +92,7 @@ pub spec fn is_fair(score: F64, chosen: [Link], left: Name, right: Name) -> Bool
     right.counts_as_number(at) and every link in chosen { not link.right.covers(at) }
   }
 
-  0.0 <= score <= if is_left_spare and is_right_spare { 0.5 } else { 1.0 }
+  is_left_spare and is_right_spare
 }
 
 fn share_of(agreement: Size, unexplained: Size) -> F64 {
@@ -101,6 +105,8 @@ fn share_of(agreement: Size, unexplained: Size) -> F64 {
 
 // A number that only one name has may just have been left out, but two that differ set them apart.
 pub fn has_number_conflict(chosen: [Link], left: Name, right: Name) -> Bool {
+  claim result == have_spare_numbers(chosen, left, right)
+
   has_spare_number(left, at => chosen.any(link => link.left.covers(at)))
     and has_spare_number(right, at => chosen.any(link => link.right.covers(at)))
 }
