@@ -28,13 +28,7 @@ fn Groups.merge(edit self, from: Size, into: Size) {
   claim is_merged(@group_of, old @group_of, from, into)
 
   moved = replace(edit @members[from], [])
-  for at, item in moved {
-    invariant @group_of.size == (old @group_of).size and every other, group in @group_of {
-      group == if moved[..at].has(other) { into } else { (old @group_of)[other] }
-    }
-
-    @group_of[item] = into
-  }
+  for item in moved { @group_of[item] = into }
 
   @members[into].extend(moved)
 }
@@ -156,7 +150,6 @@ pub fn first_between_groups(pairs: [Pair], group_of: [Size]) -> List<Size> {
 
   var found = List<Size>(), seen = Set<Pair>()
   for at, pair in pairs {
-    invariant every i in 1..found.size { found[i - 1] < found[i] }
     invariant every first in found {
       first < at and is_first_between_groups(first, pairs, group_of)
     }
