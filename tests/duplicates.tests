@@ -127,6 +127,17 @@ test "names with one spelling may differ in whether they're alike to another" {
   expect outline(matcher.find_duplicates(0.5)) == ["[0, 2] main 0 lowest 1.000", "1 ? 2 at 0.596"]
 }
 
+test "then a doubt is still the first pair of names that are alike, and in that order" {
+  // A name with 12 is alike to just those without it whose punctuation sorts after its own.
+  names: List<Text> = ["_dozen 12 dozen", "(doz dozen 5", "?dozen 12 dozen", "[doz dozen 5"]
+    + ["!dozen 12 dozen", "¿doz dozen 7", " doz dozen 7"]
+    + List.filled(4, "12 Zenith")
+
+  doubts = Matcher(names, [("Doz", "12"), ("Doz", "Dozen")]).find_duplicates(0.5).doubts
+  expect doubts.map(doubt => (doubt.left_index, doubt.right_index)) == [(0, 5), (1, 4)]
+  expect doubts[0].comparison.score == doubts[1].comparison.score
+}
+
 test "a number is found with its equal, though it's a filler in only one of the names" {
   matcher = Matcher(["No 1", "1"], fillers: ["No 1"])
   expect matcher.find_duplicates(0.0).groups.size == 1
