@@ -66,12 +66,6 @@ None.
 - A short form of several words, such as "d/b/a" or "M12", weighs what its words do.
 - A word that isn't in the collection weighs the most. With no collection, all words but fillers weigh
   the same.
-- Alike pairs are taken with the highest score first, then by their earlier name, then by their later.
-  A pair joins its two groups if every name in one is alike to every name in the other. Two groups that
-  stay separate get one doubt, which is the first of their alike pairs.
-- A group's main name has its commonest spelling. A tie goes to the member whose lowest score against
-  the others is highest, and then to the earliest.
-- A pair to keep apart applies to all names with its two spellings, either way round, and changes no
-  score. It's refused if a side has no words or both have the same spelling.
 - At a minimum of 0.8, the duplicates among the benchmark's 100,000 names are found in under a minute.
   50,000 copies of a name take under 10 seconds.
+- If several pairs to keep apart would be refused, the error shows the first.

@@ -38,6 +38,56 @@ demo/main.stet is a longer example. Build it with `stet build demo/main.stet -o 
 | `Matcher(names, abbreviations, fillers)` | Learns from the names. Both tables are optional, and none is built in. An abbreviation is `(short, long)`, and any entry may have several words. It fails with an `AbbreviationError` if a side has no words, the sides have different numbers, or the table makes one word or phrase a word for two numbers. |
 | `compare(left, right)` | Returns a `Comparison`, with a `score` from 0 to 1, `pairings`, `left_leftovers` and `right_leftovers`. Each phrase in those has its text, byte offsets and word positions. The names needn't be in the collection. |
 | `search(query, limit, min_score)` | Returns the best `Candidate`s first, each with its `index`, `name` and `comparison`. By default that's up to 10 that score above 0. Ties keep the collection's order. |
+| `find_duplicates(min_score, keep_apart)` | Returns the collection's `groups` of duplicates, and the `doubts` that a person should look at. `min_score` is from 0 to 1, and has no default. `keep_apart` is optional. |
+
+## Duplicates
+```stet
+import vendor/namematch { Matcher }
+
+fn main() {
+  names: List<Text> = [
+    "Acme Papre", "Acme Paper", "ACME PAPER", "Kara Mill", "Kars Mill", "Fars Mill",
+    "Hebei Steel", "Hubei Steel",
+  ]
+
+  found = Matcher(names).find_duplicates(0.8, keep_apart: [("Hebei Steel", "Hubei Steel")])
+  for group in found.groups {
+    Console.print("Keep {group.main.name}: {group.members.map(member => member.index)}")
+  }
+
+  for doubt in found.doubts {
+    score = doubt.comparison.score.to_fixed(2)
+    Console.print("Check {doubt.left_name} and {doubt.right_name}: {score}")
+  }
+}
+```
+```text
+Keep Acme Paper: [0, 1, 2]
+Keep Kara Mill: [3, 4]
+Check Kars Mill and Fars Mill: 0.85
+```
+Two names are *alike* if they score above 0 and at least `min_score`, don't each have a number left
+over, in digits or in your table's words, and aren't kept apart. Two names have the same *spelling* if
+they have the same words in the same order.
+
+**Groups.** Each name starts on its own. The alike pairs are taken with the highest score first, then
+by the position of their earlier name, and then of their later one. A pair joins its two groups if
+every name in one is alike to every name in the other, so a chain of close names can't pull different
+ones together. The groups of two or more are returned, in the order of their first names. Each has:
+- `members`, in the collection's order. Each has its `index`, its `name`, and its `comparison` with the
+  main name, which is on the left.
+- `main`, the member to keep. It has the spelling that most members have. A tie goes to the one whose
+  lowest score against the others is highest, and then to the earliest.
+- `lowest_score`, between any two members.
+
+**Doubts.** If two groups stay separate though a name in one is alike to a name in the other, the first
+such pair is a doubt. A name on its own counts as a group here. A doubt has `left_index`, `left_name`,
+`right_index`, `right_name` and their `comparison`, with the earlier name on the left. Doubts come in
+the order that pairs are taken.
+
+**Keeping names apart.** A pair applies, either way round, to all names with its two spellings. It
+needn't be in the collection, and changes no score. The call fails with a `KeepApartError` that holds
+the pair if a side has no words (`no_words`), or both have the same spelling (`same_spelling`).
 
 ## How words are paired
 Case, accents and punctuation are ignored, and so is the order of the words.
@@ -94,6 +144,8 @@ Scores depend on the collection, so choose a `min_score` by trying it on your ow
 - Numbers needn't keep their order, so "Model 12 Rev 13" scores 1 against "Model 13 Rev 12".
 - A Roman numeral isn't looked for inside a word, so "HenryVIII" is a typo of "HenryVII".
 - A tie between two choices of pairings usually goes to the earlier word, and not to the higher score.
+  Which name's words count as earlier can depend on case and punctuation. So in rare cases, two names
+  with one spelling score differently against a third, and only one of them is alike to it.
 
 ## Speed
 On bench/main.stet's made-up names, a comparison takes about 5 µs.
@@ -111,6 +163,19 @@ that repeats them 100,000 times. A search may make such a comparison with each n
 No two names of up to 500 bytes should take over 3 s. The slowest that a random search found took
 0.6 s, and 1.5 s for 1,000 bytes. The one known exception is a table that gives one meaning to a dozen
 or more phrases that overlap, such as "a", "a a" and "a a a".
+
+Finding the duplicates among those 100,000 names takes 3 s at a minimum of 0.8, with 350 MB in all, and
+7 s at 0.4. For 1,000,000 it takes 80 s and 2.9 GB at 0.8. Copies cost little, and 50,000 of a short
+name take 0.1 s. These make it slow:
+- **A low minimum.** Time and memory grow with the number of pairs of spellings that come near it. At 0
+  that's every two that share a word, so just 5,000 of those names take 7 s.
+- **Many spellings that are all close.** 2,000 in one group take 3 s, and twice as many take four times
+  as long. Names that differ only in a number cost the same, if the rest of them reaches the minimum.
+- **Words that can be paired with very many others,** as an initial can. With one in each of the 100,000
+  names, it takes a minute. Thousands of words that both begin and end with the same 8 letters are slow
+  too.
+- **Very long names.** Each different text in a group is compared with the main name, and that includes
+  the main name itself.
 
 ## What's proved, and what's tested
 Each proof is about the calls that return.
@@ -142,6 +207,18 @@ Each proof is about the calls that return.
 - A name that scores enough is left out only if the list is full of names that are ahead of it,
   provided that the index didn't underrate it. That the index never does is only tested.
 
+**Proved of the duplicates:**
+- No name is in two groups. A group has two or more of your names, in order, with the main one among
+  them.
+- Two names that you keep apart, or any with their spellings, are never in one group.
+- Any two members have the same spelling, or else your collection has two names with their spellings
+  that are alike. That the two members themselves are alike is only tested.
+- Each member's and each doubt's indexes and names are from your collection, and its comparison is the
+  one that `compare` gives.
+- The call fails just when a pair to keep apart has a side with no words, or one spelling on both.
+- Of the alike pairs of spellings that were found, each is in one group, or its two groups get one
+  doubt. This is proved of the step that picks the doubts. Finding the pairs is only tested.
+
 **Proved of the weights:**
 - The count that a word's weight is worked out from is the number of your names that have the word.
 - A one-word abbreviation, read as a name, weighs no more than any long form that your table lists
@@ -170,6 +247,9 @@ taken for a digit is in a number.
   number.
 - That the index never underrates a name, and so `search` gives exactly what calling `compare` on
   every name would.
+- That the groups, main names, lowest scores and doubts are exactly what comparing every pair would
+  give, and so that no duplicate is missed. They're compared with a plain version, on drawn collections.
+- That the duplicates among the benchmark's names take under a minute, and 50,000 copies under 10 s.
 - That the time grows in step with one long name or a large table, and that short names are never
   slow, on made-up ones.
 
