@@ -1,7 +1,11 @@
 # Notes
 
 ## Open questions
-None.
+- Should a numeral pass for another one cut short, as "VII" would for "VIII", or "Six" for "Sixteen"?
+  The ticket for `cut_short` makes no exception, but such words are kept from being typos of each other,
+  and "Henry VII" would score 0.875 against "Henry VIII". For now they aren't paired.
+- Should a cut have to leave Chinese numerals whole, as a typo does? For now they're "otherwise letters",
+  so "第二十" (20th) passes for "第二十一" (21st) cut short.
 
 ## Rules that must always hold
 1. No word is used twice or lost: each is in one pairing, or else is a leftover. No word is left over
@@ -21,12 +25,16 @@ None.
     kept apart.
 11. No duplicate is missed: two alike names are in one group, or their two groups have a doubt.
 12. The groups and doubts are exactly what comparing every pair of names would give.
+13. In a pairing that's `cut_short`, the shorter word has at least three characters, isn't a filler, and
+    is exactly how the longer one begins. Rule 3 comes first, so "123" isn't "1234" cut short.
+14. `cut_short` makes no difference to two names that have no such pair of words.
 
 ## Other rules that a user would notice
 - A number is anything written in digits. Roman numerals and English number words are ordinary words
-  too ("Mix", "DC"), so they get a weaker rule: one is never taken for a typo or an initial of another.
-  So "II" isn't an acronym of "III Investors", though "DC" is still "D C" joined. In an acronym, a
-  filler such as "di" doesn't count as a numeral. A character such as Ⅷ is never part of a longer word.
+  too ("Mix", "DC"), so they get a weaker rule: one is never taken for a typo or an initial of another,
+  or for another cut short. So "II" isn't an acronym of "III Investors", though "DC" is still "D C"
+  joined, and "Div" is "Division" cut short. In an acronym, a filler such as "di" doesn't count as a
+  numeral. A character such as Ⅷ is never part of a longer word.
 - 007 equals 7, 1,000 equals 1000 and 5th equals 5. But 1.10 isn't 1.1, since it may be a version, and
   1,500 is never one and a half.
 - Thousands are set off only in a number's first digits, and in one way. So "1:50 000", "1,000 000" and
@@ -59,6 +67,8 @@ None.
 - Joined words and acronyms cover neighboring words in order. They may pass over a filler, but never
   a number. A word stands for at most 8 more words than it has letters.
 - A filler is never an acronym or an initial, and has no initial. One of under 5 letters has no typos.
+- A cut word's characters are counted once case and accents are ignored, as a typo's are. So "ß" and
+  "Æ" are two each.
 - Two short forms of one long form are paired. Two long forms of one short form aren't, unless it's a
   number.
 - An abbreviation of a filler is light, but isn't a filler for pairing. A long form is never made
