@@ -111,7 +111,7 @@ test "a word is paired with its parts" {
     == "Northfield=North Field joined; Paper=Paper same"
   expect matcher.outline("J P Morgan", "JPMorgan") == "J P Morgan=JPMorgan joined"
   expect matcher.outline("AT&T", "ATT") == "AT&T=ATT joined"
-  expect matcher.outline("Northfield", "Field North") == "<Northfield; >Field; >North"
+  expect matcher.outline("Northfield", "Field North") == "Northfield=North cut_short; >Field"
 }
 
 test "one of two joined words may have a typo" {
@@ -120,7 +120,7 @@ test "one of two joined words may have a typo" {
   expect matcher.outline(word, "North Field") == "{word}=North Field joined_typo"
   expect matcher.outline("Internationals", "International Co")
     == "Internationals=International typo; >Co"
-  expect matcher.outline("HenryVIII", "Henry VII") == "<HenryVIII; >Henry; >VII"
+  expect matcher.outline("HenryVIII", "Henry VII") == "HenryVIII=Henry cut_short; >VII"
 }
 
 test "an acronym is paired with neighboring words" {
@@ -132,8 +132,9 @@ test "an acronym is paired with neighboring words" {
 }
 
 test "numbers are never joined or passed over" {
-  (a, b) = each(("12", "1 2"), ("12", "10 20"), ("AB", "Acme 2 Bolts"), ("Redbox", "Red 2 Box"))
+  (a, b) = each(("12", "1 2"), ("12", "10 20"), ("AB", "Acme 2 Bolts"), ("Gobox", "Go 2 Box"))
   expect Matcher([]).compare(a, b).pairings.is_empty()
+  expect Matcher([]).outline("Redbox", "Red 2 Box") == "Redbox=Red cut_short; >2; >Box"
 }
 
 const fillers: List<Text> = ["a", "The", "of", "for", "Inc.", "limited", "doing business as", "-"]
@@ -329,7 +330,7 @@ test "an abbreviation of a filler is still paired as an ordinary word" {
   matcher = Matcher([], ltd, fillers: ["Limited"])
   (other, variation) = each(("London Tile Depot", "acronym"), ("L", "initial"), ("Ltda", "typo"))
   expect matcher.outline("Ltd", other) == "Ltd={other} {variation}"
-  expect matcher.outline("AcmeSteel", "Acme Ltd Steel") == "<AcmeSteel; >Acme; >Ltd; >Steel"
+  expect matcher.outline("AcmeSteel", "Acme Ltd Steel") == "AcmeSteel=Acme cut_short; >Ltd; >Steel"
 }
 
 test "the way that a character is typed doesn't change a name" {

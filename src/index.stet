@@ -127,8 +127,8 @@ fn Index.add_links_to_words(self, terms: [Term], available: Letters, edit totals
   word = terms[0]
   (own, next) = (sketch_of(word.key), sketch_of(terms[min(1, terms.size - 1)].key))
   for at, other in @sketches {
-    // The other word may have `word` as its initial or its first part, or the next term as its last
-    // part. Or it may be made of pieces of the terms, as an acronym is.
+    // The other word may begin with `word`, or have the next term as its last part. Or it may be
+    // made of pieces of the terms, as an acronym or a cut word is.
     could_begin_with_word = (other.first == own.first) & has_all(other.letters, own.letters)
     could_end_with_next = (other.last == next.last) & has_all(other.letters, next.letters)
     could_be_spelled = (other.first == own.first) & has_all(available, other.letters)

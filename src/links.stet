@@ -16,12 +16,17 @@ pub type Variation =
   | acronym       // "IBM" and "International Business Machines"
   | joined        // "Northfield" and "North Field"
   | joined_typo   // "Northfeild" and "North Field"
+  | cut_short     // "Manuf" and "Manufacturing"
 
 pub type Percent = Int where 0 <= it <= 100
 
 pub const abbreviation_similarity = 95
 const joined_similarity = 95
+const cut_short_similarity = 75
 const initial_similarity = 60
+
+// The fewest characters that a word can be cut to.
+pub const min_cut_size = 3
 
 // The words of a name at the positions `from..to`.
 pub data Span { from: Size, to: Size } where from < to
@@ -58,12 +63,12 @@ pub spec fn keeps_numerals(a: [Term], b: [Term], variation: Variation) -> Bool {
     and not (b.size == 1 and b[0].kind is :numeral and guesses_at_numerals(a, variation))
 }
 
-// Whether the link takes just the initial of a numeral, or has a typo and nothing but numerals.
+// Whether the link takes just the initial of a numeral, or has a typo or a cut and only numerals.
 spec fn guesses_at_numerals(terms: [Term], variation: Variation) -> Bool {
   match variation {
     :same | :abbreviation | :joined => false
     :acronym => any term in terms { term.kind is :numeral and not term.is_filler }
-    :initial | :typo | :joined_typo => every term in terms { term.kind is :numeral }
+    :initial | :typo | :joined_typo | :cut_short => every term in terms { term.kind is :numeral }
   }
 }
 
@@ -137,12 +142,22 @@ pub fn find(left: Name, right: Name) -> List<Link> {
 
   claim has_same_links(result, left.terms, right.terms)
 
-  links = single_words(left.terms, right.terms)
-    + abbreviated(left, right)
+  listed = abbreviated(left, right)
+  links = without_listed_cuts(single_words(left.terms, right.terms), listed)
+    + listed
     + word_to_run(left.terms, right.terms)
     + word_to_run(right.terms, left.terms).map(link => link.mirrored())
 
   number_words.without_mixed_numbers(links, left, right)
+}
+
+// Two words that the table pairs aren't a cut as well. That link would never be chosen, but it
+// could change how a tie between others is settled.
+fn without_listed_cuts(take links: List<Link>, listed: [Link]) -> List<Link> {
+  if listed.is_empty() or links.all(link => link.variation is not :cut_short) { return links }
+  spans = Set.of(listed.map(link => (link.left, link.right)))
+  links.retain(link => link.variation is not :cut_short or not spans.has((link.left, link.right)))
+  links
 }
 
 fn single_words(left: [Term], right: [Term]) -> List<Link> {
@@ -165,11 +180,16 @@ pub fn word_to_word(a: Term, b: Term) -> (Variation, Percent)? {
   if a.key == b.key and a.kind == b.kind { return (:same, 100) }
   if not can_vary(a, b) { return none }
   if is_initial(a, b) or is_initial(b, a) { return (:initial, initial_similarity) }
-  if is_short_filler(a) or is_short_filler(b) { return none }
-  (:typo, typo_similarity(try typos.count(a.key, b.key), max(a.key.size, b.key.size)))
+  can_be_typo = not is_short_filler(a) and not is_short_filler(b)
+  if can_be_typo and typos.count(a.key, b.key) is some(edits) {
+    return (:typo, typo_similarity(edits, max(a.key.size, b.key.size)))
+  }
+
+  if is_cut_short(a, b) or is_cut_short(b, a) { return (:cut_short, cut_short_similarity) }
+  none
 }
 
-// "VII" isn't a typo of "VIII", and "V" isn't its initial.
+// "VII" isn't "VIII" mistyped or cut short, and "V" isn't its initial.
 fn can_vary(a: Term, b: Term) -> Bool {
   is_letters(a) and is_letters(b) and not (a.kind is :numeral and b.kind is :numeral)
 }
@@ -178,6 +198,13 @@ pub fn is_letters(term: Term) -> Bool { term.kind is :letters | :numeral }
 
 fn is_initial(letter: Term, word: Term) -> Bool {
   letter.key == word.key[..1] and not letter.is_filler and not word.is_filler
+}
+
+// "The" isn't "Theater" cut short. But "Comp" is "Company", even if that's a filler.
+fn is_cut_short(short: Term, long: Term) -> Bool {
+  min_cut_size <= short.key.size < long.key.size
+    and not short.is_filler
+    and begins_with(long.key, short.key)
 }
 
 // "Ford" isn't a typo of "for", nor "Zinc" of "Inc". But "Compnay" is one of "Company".

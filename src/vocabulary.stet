@@ -42,10 +42,11 @@ fn Vocabulary.add(edit self, word: Term, id: Size) {
   @longest = max(@longest, key.size)
 }
 
-// The words that have the same key, or are a typo of this one, or that it's the initial of.
+// The words that have the same key, or are this one mistyped or cut short, or that it's the initial
+// of.
 pub fn Vocabulary.like_word(self, word: Term) -> List<Size> {
   if not links.is_letters(word) { return @spelled_by([word], term => term.key.size) }
-  if word.key.size > 1 { return @near(word.key) }
+  if word.key.size > 1 { return once_each(@near(word.key) + @cut_from(word.key)) }
   @by_initial.get(word.key[0]) else []
 }
 
@@ -75,6 +76,18 @@ fn Vocabulary.sharing_stems(self, key: [Char], end: End) -> List<[Size]> {
   var found = List<[Size]>()
   for stem in stems_of(key, end) {
     if @by_stem.get(stem) is some(ids) { found.push(ids) }
+  }
+
+  found
+}
+
+// The shorter words that `key` begins with. Going from the longer word takes just one path through
+// the tree, however many words begin alike.
+fn Vocabulary.cut_from(self, key: [Char]) -> List<Size> {
+  var found = List<Size>(), node: Size = 0
+  for size in 1..key.size {
+    node = @next.get((node, key[size - 1])) else break
+    if size >= links.min_cut_size { found.extend(@ending_at[node]) }
   }
 
   found

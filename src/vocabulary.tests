@@ -48,8 +48,11 @@ test "every word that has a link with a word or a run is looked up" (seed: u32) 
     for id, word in terms {
       if links.runs_at_start(word, terms[at..]) != [] { expect like_run.has(id) }
 
-      // An initial is looked up from the letter's side.
-      if links.word_to_word(term, word) is some((variation, _)) {
+      // A cut word is looked up from the longer word's side, and an initial from the letter's.
+      (variation, _) = links.word_to_word(term, word) else continue
+      if variation is :cut_short and term.key.size < word.key.size {
+        expect vocabulary.like_word(word).has(at)
+      } else {
         expect like_word.has(id) or (variation is :initial and word.key.size == 1)
       }
     }

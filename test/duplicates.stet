@@ -28,7 +28,7 @@ fn main() -> u8 {
   tangled = List.filled(copy_count, "a aa ".repeat(6)) + ["aa a aaa ".repeat(4)]
   payments = List.filled_by(copy_count, at => "Acme Paper Invoice {at / 2}")
   results = [
-    is_in_time("the benchmark", benchmark, 0.8, 290, 1m),
+    is_in_time("the benchmark", benchmark, 0.8, 302, 1m),
     is_in_time("copies", copies, 0.4, 1, 10s),
     is_in_time("copies that are all typed differently", typings, 0.4, 1, 10s),
     is_in_time("copies that are slow to compare", tangled, 0.1, 1, 10s),

@@ -94,7 +94,8 @@ test "each character for a Roman numeral is a word, whatever letters touch it" {
 test "a typo doesn't change a Chinese numeral" {
   (a, b, score) = each(
     ("北京市第一中学", "北京市第二中学", 0.0),
-    ("北京市 第一中学", "北京市第二中学", 0.0),
+    ("北京 第一中学", "北京第二中学", 0.0),
+    ("北京市 第一中学", "北京市第二中学", 0.5),  // Just "北京市" is paired, as a cut word.
     ("北京市第十二中学", "北京市第二十中学", 0.0),
     ("北京市第一中学", "北京市第一中字", 0.85),
   )

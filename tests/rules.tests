@@ -120,6 +120,10 @@ test "a search finds a name by each kind of variation alone, in either direction
     ("AT&T", "ATT"),
     ("Northfeild", "North Field"),
     ("Morthfield", "North Field"),
+    ("Man", "Manufacturing"),
+    ("Manufactur", "Manufacturing"),
+    ("Comp", "Company"),
+    ("Мос", "Москва"),
   )
 
   (query, name) = each((a, b), (b, a))

@@ -6,6 +6,7 @@ const vocabulary = """
   North Nrth Field Feild Northfield Northfeild Morthfield Southfield NF N F Paper Papre Pager P
   Co Company Compnay Corp PC NPC NFPC of the & and Bank America BA BOA BankAmerica St Saint Street
   NYC New York NewYork et al Etal 1 2 12 012 13 1.2 1st First dozen V VI VII VIII NorthVIII Café cafe
+  Nor Northf Comp Amer Theater Doz Fir 123 12345
   """
 
 pub fn random_name(edit rng: random.Rng, most_words: Size = 5) -> Text {
