@@ -33,12 +33,19 @@ fn shortened(edit rng: random.Rng, name: Str) -> Text {
   chars.map(char => "{char}").join("")
 }
 
+// The start of a name, as a field of a bank statement has it.
+fn chopped(edit rng: random.Rng, name: Str) -> Text {
+  chars = name.char_list()
+  chars[..rng.between(1, chars.size)].map(char => "{char}").join("")
+}
+
 // With `entries`, they're read with a table of up to that many of their own phrases.
 pub fn tangled_names(edit rng: random.Rng, entries: Size = 0) -> List<Name> {
   // "i" and "x" make numerals, and "ш" has the same bit in the index as "h".
   letters = rng.sample("abhixш1&".char_list(), rng.between(2, 4))
   var texts = List.filled_by(5, _ => random_name(edit rng, letters, 3))
   for at in 0..3 { texts.push(shortened(edit rng, texts[at])) }
+  texts.push(chopped(edit rng, texts[0]))
 
   fillers = List.filled_by(2, _ => random_name(edit rng, letters, 2))
   var table = List<Abbreviation>()

@@ -67,6 +67,11 @@ test "a lookup leaves out words that are nothing like it" {
   expect vocabulary.like_run(terms).filter(id => id > 0 and id < 6) == [2, 3]
 }
 
+test "a lookup has each start of the word that's long enough to be a cut" {
+  terms = Lexicon([]).read("Manufacturing Ma Man Manuf Manual Manufactur").terms
+  expect Vocabulary(terms).like_word(terms[0]) == [0, 2, 3, 5]
+}
+
 test "an acronym is looked up past as many fillers as it may pass over" {
   terms = Lexicon([], fillers: ["of"]).read("B " + "of ".repeat(8) + "A BA").terms
   expect Vocabulary([terms[10]]).like_run(terms) == [0]

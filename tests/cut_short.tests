@@ -1,5 +1,6 @@
 // A word is paired with a longer one that begins with it.
 import namematch { Matcher }
+import random
 
 // The score of two names, their pairings, and then the leftovers of each.
 fn outline(matcher: Matcher, left: Str, right: Str) -> Text {
@@ -117,6 +118,40 @@ test "a number is never another one cut short" {
 test "a numeral is cut like any word, if the other word isn't one" {
   (short, long) = each(("Div", "Division"), ("Ten", "Tennessee"), ("Thous", "Thousand"))
   expect outline(Matcher([]), short, long) == "0.750: {short}={long} cut_short"
+}
+
+// With so few letters, one word often begins another. None of them makes a numeral.
+fn random_word(edit rng: random.Rng) -> Text {
+  List.filled_by(rng.between(1, 10), _ => if rng.chance(0.85) { "a" } else { "b" }).join("")
+}
+
+// The variation for a word and a longer one that begins with it, in README.md's words.
+fn plain_variation(short: Str, long: Str, fillers: [Text]) -> Text? {
+  (is_short_filler, is_long_filler) = (fillers.has(short), fillers.has(long))
+  has_no_typos = (is_short_filler and short.size < 5) or (is_long_filler and long.size < 5)
+  edits = if long.size >= 8 { 2 } else if long.size >= 4 { 1 } else { 0 }
+  if long.size - short.size <= edits and not has_no_typos { return "typo" }
+  if is_short_filler { return none }
+  if short.size == 1 and not is_long_filler { return "initial" }
+  if short.size >= 3 { "cut_short" } else { none }
+}
+
+test "two words are paired as a cut just where they should be" (seed: u32) {
+  var rng = random.new(seed)
+  words = List.filled_by(12, _ => random_word(edit rng))
+  fillers = rng.sample(words, 3)
+  matcher = Matcher([], fillers: fillers)
+  for a in words {
+    for b in words {
+      (short, long) = if a.size < b.size { (a, b) } else { (b, a) }
+      variation = matcher.compare(a, b).pairings.first().map(it => "{it.variation.name}")
+      if short != long and long.starts_with(short) {
+        expect variation == plain_variation(short, long, fillers)
+      } else {
+        expect variation != "cut_short"
+      }
+    }
+  }
 }
 
 fn found(matcher: Matcher, query: Str) -> List<Text> {
