@@ -17,15 +17,20 @@ pub fn for_each(names: [read Name], min_score: F64, visit: fn(Pair)) {
   // For each part, what its links with the current name are worth.
   var worths = List.filled(network.parts.size, Worth {})
   for index, name in names {
+    is_telling = telling_words(name.terms, network.reaches(index, name.terms.size), min_score)
+    others = network.later_names(index, is_telling, min_score)
+    part_count = others.sum(other => network.parts_of[other].size)
+
+    var linked = List<Size>()
     for place in network.places[index] {
       own = network.parts[place.part]
-      for other, similarity in own.partners {
-        worth = Worth(similarity, own.weight, network.parts[other].weight)
-        worths[other] = worths[other].plus(worth)
-      }
+      network.for_partners(own, others, part_count, (part, similarity) => {
+        if worths[part].agreement == 0 { linked.push(part) }
+        worths[part] = worths[part].plus(Worth(similarity, own.weight, network.parts[part].weight))
+      })
     }
 
-    for other in network.later_names(index, telling_words(name.terms, min_score)) {
+    for other in others {
       var total = Worth {}
       for part in network.parts_of[other] { total = total.plus(worths[part]) }
       if total.ceiling(network.weights[index] + network.weights[other]) >= min_score {
@@ -33,21 +38,21 @@ pub fn for_each(names: [read Name], min_score: F64, visit: fn(Pair)) {
       }
     }
 
-    for place in network.places[index] {
-      for other, _ in network.parts[place.part].partners { worths[other] = Worth {} }
-    }
+    for part in linked { worths[part] = Worth {} }
   }
 }
 
 // Marks enough of a name's words that one of them has to be linked for it to reach `min_score`.
-// That leaves out the lightest words, which are the ones that most names have.
-fn telling_words(terms: [Term], min_score: F64) -> List<Bool> {
-  var is_telling = List.filled(terms.size, true), light = 0
+// That leaves out the words that reach the most names. Those are usually the lightest, but a rare
+// word may begin with a common one.
+fn telling_words(terms: [Term], reaches: [Int], min_score: F64) -> List<Bool> {
+  var is_telling = List.filled(terms.size, true), left_out = 0
   total = weight_of(terms)
-  for at in List.filled_by(terms.size, at => at).sorted_by(at => terms[at].weight) {
+  for at in List.filled_by(terms.size, at => at).sorted_by(at => -reaches[at]) {
     // At best these words are linked with their equals, and the other name has no more.
-    light += terms[at].weight
-    if Worth(100, light, light).ceiling(total + light) >= min_score { break }
+    weight = left_out + terms[at].weight
+    if Worth(100, weight, weight).ceiling(total + weight) >= min_score { continue }
+    left_out = weight
     is_telling[at] = false
   }
 
@@ -56,7 +61,12 @@ fn telling_words(terms: [Term], min_score: F64) -> List<Bool> {
 
 // A word or a run of words that can be one side of a link, and the names that have it, in order.
 // `partners` are the parts that can be the other side, each with the closest such link.
-type Part { weight: Int, names: List<Size> = [], partners: Map<Size, Percent> = Map() }
+type Part {
+  weight: Int,
+  names: List<Size> = [],
+  partners: Map<Size, Percent> = Map(),
+  reach: Int = 0,  // how many names its partners have in all
+}
 
 type Place { part: Size, span: Span }
 
@@ -122,7 +132,15 @@ fn Network.new(names: [read Name]) -> Network {
     }
   }
 
+  network.count_reaches()
   network
+}
+
+fn Network.count_reaches(edit self) {
+  counts = @parts.map(part => part.names.size)
+  for edit part in @parts {
+    for other, _ in part.partners { part.reach += counts[other] }
+  }
 }
 
 // The place of these words of a name, which become a part if they aren't one yet.
@@ -152,16 +170,45 @@ fn Network.add_name(edit self, take places: List<Place>, weight: Int) {
   @weights.push(weight)
 }
 
-// The names after the one at `index` that can be linked with one of its marked words.
-fn Network.later_names(self, index: Size, is_marked: [Bool]) -> List<Size> {
+// For each word of the name at `index`, the reach of all the parts that it's in.
+fn Network.reaches(self, index: Size, word_count: Size) -> List<Int> {
+  var reaches = List.filled(word_count, 0)
+  for place in @places[index] {
+    for at in place.span.from..place.span.to { reaches[at] += @parts[place.part].reach }
+  }
+
+  reaches
+}
+
+// The names after the one at `index` that can be linked with one of its marked words, by a link
+// that doesn't itself rule out `min_score`.
+fn Network.later_names(self, index: Size, is_marked: [Bool], min_score: F64) -> List<Size> {
   marked = @places[index].filter(place => is_marked[place.span.from..place.span.to].has(true))
   var found = Set<Size>()
   for part in once_each(marked.map(place => place.part)) {
-    for other, _ in @parts[part].partners {
-      names = @parts[other].names
-      found.extend(names[names.partition_point(name => name <= index)..])
+    own = @parts[part]
+    rest = @weights[index] - own.weight
+    for id, similarity in own.partners {
+      // At best the rest of the name is linked with its equal, and the other name has no more.
+      other = @parts[id]
+      best = Worth(similarity, own.weight, other.weight).plus(Worth(100, rest, rest))
+      if best.ceiling(own.weight + other.weight + 2 * rest) < min_score { continue }
+      found.extend(other.names[other.names.partition_point(name => name <= index)..])
     }
   }
 
   found.into_list()
+}
+
+// Calls `visit` once with each partner of `own` that these names have, and perhaps with others.
+// The names have `part_count` parts in all, and a word that begins thousands has far more partners.
+fn Network.for_partners(self, own: Part, names: [Size], part_count: Int, visit: fn(Size, Percent)) {
+  if own.partners.size <= part_count {
+    for part, similarity in own.partners { visit(part, similarity) }
+    return
+  }
+
+  for part in once_each(names.flat_map(name => @parts_of[name])) {
+    if own.partners.get(part) is some(similarity) { visit(part, similarity) }
+  }
 }

@@ -20,6 +20,18 @@ fn retyped(name: Str, at: Size) -> Text {
   at.to_radix(2, 16).replace("0", "(").replace("1", "[") + name
 }
 
+// "San" and one or two rare words. In half of these there's no space after it, so it could be any
+// of thousands of words cut short.
+fn branch(edit rng: random.Rng) -> Text {
+  var name: Text = ["San", "San "][rng.below(2)]
+  for _ in 0..rng.between(1, 2) {
+    for _ in 0..10 { name.push("abcdefghijklmnopqrstuvwxyz"[rng.below(26)]) }
+    name.push(' ')
+  }
+
+  name
+}
+
 fn main() -> u8 {
   var rng = random.new(1)
   benchmark = made_up.names(edit rng, 100_000)
@@ -27,12 +39,16 @@ fn main() -> u8 {
   typings = List.filled_by(copy_count, at => retyped(["Acme Paper", "Acme Papre"][at % 2], at))
   tangled = List.filled(copy_count, "a aa ".repeat(6)) + ["aa a aaa ".repeat(4)]
   payments = List.filled_by(copy_count, at => "Acme Paper Invoice {at / 2}")
+
+  // The last two are duplicates, and two of the drawn ones are a typo apart by chance.
+  branches = List.filled_by(100_000, _ => branch(edit rng)) + ["San Fran", "San Francisco"]
   results = [
     is_in_time("the benchmark", benchmark, 0.8, 302, 1m),
     is_in_time("copies", copies, 0.4, 1, 10s),
     is_in_time("copies that are all typed differently", typings, 0.4, 1, 10s),
     is_in_time("copies that are slow to compare", tangled, 0.1, 1, 10s),
     is_in_time("numbered payments", payments, 0.8, copy_count / 2, 10s),
+    is_in_time("words that begin with a common word", branches, 0.75, 2, 30s),
   ]
 
   if results.has(false) { 1 } else { 0 }
