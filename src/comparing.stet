@@ -128,6 +128,7 @@ pub spec fn keeps_the_rules(comparison: Comparison, left: Name, right: Name) -> 
       keeps_numbers(pairing, left, right)
         and keeps_number_words(pairing, left, right)
         and is_well_labeled(pairing, left, right)
+        and keeps_cuts(pairing, left, right)
     }
 }
 
@@ -213,6 +214,15 @@ spec fn is_well_labeled(pairing: Pairing, left: Name, right: Name) -> Bool {
     and links.are_same_word(left.terms[a.from], right.terms[b.from])
 }
 
+// The rule for a word that's cut short.
+spec fn keeps_cuts(pairing: Pairing, left: Name, right: Name) -> Bool {
+  (a, b) = (pairing.left, pairing.right)
+  if pairing.variation is not :cut_short { return true }
+  a.from <= a.to <= left.terms.size
+    and b.from <= b.to <= right.terms.size
+    and links.is_a_cut(left.terms[a.from..a.to], right.terms[b.from..b.to])
+}
+
 // The same as `scoring.is_fair`, in terms of what the caller sees.
 spec fn has_fair_score(comparison: Comparison, left: Name, right: Name) -> Bool {
   is_left_spare = any at in 0..left.terms.size {
@@ -230,7 +240,9 @@ spec fn has_fair_score(comparison: Comparison, left: Name, right: Name) -> Bool 
 
 fn pairing_of(link: Link, left: Name, right: Name) -> Pairing {
   claim if links.is_sound(link, left.terms, right.terms) {
-    keeps_numbers(result, left, right) and is_well_labeled(result, left, right)
+    keeps_numbers(result, left, right)
+      and is_well_labeled(result, left, right)
+      and keeps_cuts(result, left, right)
   }
 
   claim if keeps_numbers_apart(left, link.left, right, link.right, link.variation) {

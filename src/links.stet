@@ -55,6 +55,19 @@ pub spec fn is_sound(link: Link, left: [Term], right: [Term]) -> Bool {
       right[link.right.from..link.right.to],
       link.variation,
     )
+    and (link.variation is not :cut_short
+      or is_a_cut(left[link.left.from..link.left.to], right[link.right.from..link.right.to]))
+}
+
+// Each side is one word, and one of them is the other cut short.
+pub spec fn is_a_cut(a: [Term], b: [Term]) -> Bool {
+  a.size == 1 and b.size == 1 and (is_cut_from(a[0], b[0]) or is_cut_from(b[0], a[0]))
+}
+
+spec fn is_cut_from(short: Term, long: Term) -> Bool {
+  3 <= short.key.size < long.key.size
+    and not short.is_filler
+    and short.key == long.key[..short.key.size]
 }
 
 // A numeral isn't a guess at other numerals, on either side of a link.
@@ -287,7 +300,10 @@ pub fn runs_at_start(word: Term, terms: [Term]) -> List<Run> {
     word.kind is not :number and run.size <= terms.size and has_no_number(terms[..run.size])
   }
 
-  claim every run in result { run.variation is not :same and 0 < run.similarity < 100 }
+  claim every run in result {
+    run.variation is not :same | :cut_short and 0 < run.similarity < 100
+  }
+
   claim every run in result {
     run.size >= 2
       and not (word.kind is :numeral and guesses_at_numerals(terms[..run.size], run.variation))
