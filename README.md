@@ -1,6 +1,7 @@
 # namematch
 Compares names of organizations, products or places word by word. It allows for reordering, initials,
-joined words and typos, and learns from your own names which words are distinctive.
+joined words, typos and words that are cut short, and learns from your own names which words are
+distinctive.
 
 Add it to a project with `stet add PATH/TO/THIS/FOLDER vendor/namematch`, and then:
 
@@ -100,7 +101,12 @@ Case, accents and punctuation are ignored, and so is the order of the words.
 | `acronym` | IBM and International Business Machines | 0.9, or 0.7 for two letters |
 | `typo` | Papre and Paper: one edit if the longer word has 4 letters, or two if it has 8 | 0.75 to 0.9 |
 | `joined_typo` | Northfeild and North Field: two words, one of them intact | 0.73 to 0.85 |
+| `cut_short` | Manuf and Manufacturing: a word of at least 3 characters, and a longer one that begins with it | 0.75 |
 | `initial` | J and John | 0.6 |
+
+Two words that are a typo, or are paired by your table, keep that variation and aren't `cut_short`. A
+filler is never the word that's cut short, though it may be the longer one. A number is never cut, and
+a Roman numeral or number word isn't a cut of another, so "VII" and "VIII" stay apart.
 
 Other variations don't combine, so "Co" isn't paired with "Compnay". Text that's written without
 spaces, such as Chinese, is one long word. A typo, joined or not, has to leave the characters
@@ -143,6 +149,7 @@ Scores depend on the collection, so choose a `min_score` by trying it on your ow
   the same as "1e5", "Ø.5" as "Ø5" and "Zone:-5" as "Zone:5". But "5 €-10 €" has minus 10.
 - Numbers needn't keep their order, so "Model 12 Rev 13" scores 1 against "Model 13 Rev 12".
 - A Roman numeral isn't looked for inside a word, so "HenryVIII" is a typo of "HenryVII".
+- A whole word can pass for a cut one, as "Clare" does for "Clarendon", and "第二十" for "第二十一".
 - A tie between two choices of pairings usually goes to the earlier word, and not to the higher score.
   Which name's words count as earlier can depend on case and punctuation. So in rare cases, two names
   with one spelling score differently against a third, and only one of them is alike to it.
@@ -190,8 +197,10 @@ Each proof is about the calls that return.
   is an abbreviation with no number on one side, such as "1st" for "First".
 - If one side of a pairing is a word for a number, the other is the same word, or that number or a word
   for it, or has no other number in it, in digits or in your table's words.
-- A Roman numeral or number word is never paired with another as a typo or an initial, nor as an
-  acronym of words that include one, fillers aside.
+- A Roman numeral or number word is never paired with another as a typo, an initial or a cut, nor as
+  an acronym of words that include one, fillers aside.
+- A pairing that's `cut_short` has one word on each side. The shorter has at least three characters,
+  isn't a filler, and is exactly how the longer begins, once case and accents are ignored.
 - The score is from 0 to 1, and is 0 just when nothing was paired.
 - It's at most 0.5 if both names have a number that wasn't paired, in digits or in your table's words,
   unless that word is a filler. So if each has digits that the other lacks, only an abbreviation from
@@ -237,7 +246,10 @@ taken for a digit is in a number.
   fillers and short forms lighter.
 - The exact weights and the score's formula, and that names with different words score under 1.
 - That each variation other than `same` is found where it should be, and nowhere else. Typos are
-  compared with the textbook algorithm, and drawn in Chinese to see that they keep its numerals.
+  compared with the textbook algorithm, and drawn in Chinese to see that they keep its numerals. Cuts
+  are compared with a plain version, on drawn words.
+- That a typo or your table comes before a cut, and that names with no cut word compare as they would
+  without that variation. The last has only examples.
 - That the pairings are the best possible, compared with trying every combination, also beside a long
   and repetitive name.
 - That the order of the entries in your tables never changes a score.
