@@ -185,7 +185,9 @@ name take 0.1 s. These make it slow:
   the main name itself.
 
 ## What's proved, and what's tested
-Each proof is about the calls that return.
+Each proof is about the calls that return. The proofs start from a name's words as they were read. Where
+a word ends, which words are the same, and which are fillers, numerals or words for a number is only
+tested.
 
 **Proved of every comparison,** whether it comes from `compare` or from `search`:
 - Each word of each name is in exactly one pairing or leftover, and a leftover is one word.
@@ -195,16 +197,16 @@ Each proof is about the calls that return.
 - Only two of the same word are paired as `same`, and only those have a similarity of 1.
 - The two sides of a pairing have the same numbers, as often and in the same order. The one exception
   is an abbreviation with no number on one side, such as "1st" for "First".
-- If one side of a pairing is a word for a number, the other is the same word, or that number or a word
-  for it, or has no other number in it, in digits or in your table's words.
+- A word for a number is never paired with words that have a different number among them, in digits or
+  in your table's words. But it can always be paired with the same word, or a form of its own number.
 - A Roman numeral or number word is never paired with another as a typo, an initial or a cut, nor as
   an acronym of words that include one, fillers aside.
 - A pairing that's `cut_short` has one word on each side. The shorter has at least three characters,
   isn't a filler, and is exactly how the longer begins, once case and accents are ignored.
 - The score is from 0 to 1, and is 0 just when nothing was paired.
 - It's at most 0.5 if both names have a number that wasn't paired, in digits or in your table's words,
-  unless that word is a filler. So if each has digits that the other lacks, only an abbreviation from
-  your table can lift it above that.
+  unless that word is a filler. So if each has a number in digits that the other lacks, it's above 0.5
+  only if some pairing is an `abbreviation`.
 - It's 1 if the names have the same words, each as often, in any order, and have at least one.
 - Swapping the two names gives the same score.
 
@@ -213,23 +215,25 @@ Each proof is about the calls that return.
 - The best come first, and ties keep the collection's order.
 - Each candidate's `index` and `name` are from your collection, and its comparison is the one that
   `compare` gives.
-- A name that scores enough is left out only if the list is full of names that are ahead of it,
-  provided that the index didn't underrate it. That the index never does is only tested.
+- A name that scores enough is left out only if the list is full of names that are ahead of it. This
+  is proved only in part: a search first looks up the names that could match and the most that each
+  could score, and it's only tested that this lookup never misses or underrates one.
 
 **Proved of the duplicates:**
 - No name is in two groups. A group has two or more of your names, in order, with the main one among
   them.
 - Two names that you keep apart, or any with their spellings, are never in one group.
-- Any two members have the same spelling, or else your collection has two names with their spellings
-  that are alike. That the two members themselves are alike is only tested.
+- Any two members of a group have the same spelling, or are spelled like two of your names that are
+  alike. That the two members themselves are alike is only tested.
 - Each member's and each doubt's indexes and names are from your collection, and its comparison is the
   one that `compare` gives.
 - The call fails just when a pair to keep apart has a side with no words, or one spelling on both.
-- Of the alike pairs of spellings that were found, each is in one group, or its two groups get one
-  doubt. This is proved of the step that picks the doubts. Finding the pairs is only tested.
+- Two alike names are in one group, or their two groups have one doubt. This is proved only of the step
+  that picks the doubts from the pairs that it's given. That the call finds every alike pair and returns
+  every group and doubt is only tested, and so is that a doubt's two names are alike.
 
 **Proved of the weights:**
-- The count that a word's weight is worked out from is the number of your names that have the word.
+- The names that have each word are counted correctly. Turning that count into a weight is only tested.
 - A one-word abbreviation, read as a name, weighs no more than any long form that your table lists
   for it.
 
@@ -237,11 +241,11 @@ Each proof is about the calls that return.
 taken for a digit is in a number.
 
 **Only tested:**
-- The rest of the splitting, which the proofs above start from: which characters are letters and
-  digits, where a word ends, which words are numerals, and which words and numbers are the same.
-  Numbers are drawn as values, and written with signs, points, commas, leading zeros and ordinals, in
-  four scripts. Groups of thousands are drawn too. Other ways to type a character are taken from
-  Unicode's tables.
+- The rest of reading a name: which characters are letters and digits, where a word ends, which words
+  are fillers or numerals, how case and accents are ignored, and which numbers are the same. Numbers
+  are drawn at random, and written with signs, points, commas, leading zeros and ordinals, in four
+  scripts. Groups of thousands are drawn too. Other ways to type a character are taken from Unicode's
+  tables.
 - That a word in fewer names never weighs less, on drawn collections, and that your tables only make
   fillers and short forms lighter.
 - The exact weights and the score's formula, and that names with different words score under 1.
@@ -253,12 +257,11 @@ taken for a digit is in a number.
 - That the pairings are the best possible, compared with trying every combination, also beside a long
   and repetitive name.
 - That the order of the entries in your tables never changes a score.
-- Which phrases are words for a number, and where a name has them, which the proofs above also start
-  from. They're compared with a model, on drawn tables.
+- Which phrases are words for a number, and where a name has them. They're compared with a model, on
+  drawn tables.
 - That a table is refused just when an entry has no words, changes a number or gives a word a second
   number.
-- That the index never underrates a name, and so `search` gives exactly what calling `compare` on
-  every name would.
+- That `search` gives exactly what calling `compare` on every name would.
 - That the groups, main names, lowest scores and doubts are exactly what comparing every pair would
   give, and so that no duplicate is missed. They're compared with a plain version, on drawn collections.
 - That the duplicates among the benchmark's names take under a minute, and 50,000 copies under 10 s.
