@@ -198,7 +198,7 @@ tested.
 - The two sides of a pairing have the same numbers, as often and in the same order. The one exception
   is an abbreviation with no number on one side, such as "1st" for "First".
 - A word for a number is never paired with words that have a different number among them, in digits or
-  in your table's words. But it can always be paired with the same word, or a form of its own number.
+  in your table's words. The exceptions are the same word, and another form of its own number.
 - A Roman numeral or number word is never paired with another as a typo, an initial or a cut, nor as
   an acronym of words that include one, fillers aside.
 - A pairing that's `cut_short` has one word on each side. The shorter has at least three characters,
