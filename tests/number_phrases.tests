@@ -1,0 +1,94 @@
+// A word or phrase for a number that lies inside a longer phrase for a different one.
+import namematch { Matcher }
+
+// The score of two names, either way round, and then their leftovers.
+fn outline(matcher: Matcher, left: Str, right: Str) -> Text {
+  comparison = matcher.compare(left, right)
+  expect matcher.compare(right, left).score == comparison.score
+  leftovers = (comparison.left_leftovers + comparison.right_leftovers).map(word => word.text)
+  ([comparison.score.to_fixed(3)] + leftovers).join(" ")
+}
+
+const streets: List<(Text, Text)> = [("1st", "First"), ("21st", "Twenty First")]
+
+test "First Street doesn't pass for Twenty First Street" {
+  (name, expected) = each(
+    ("1st Street Dental Clinic", "0.333 1st Twenty First"),
+    ("First Street Dental Clinic", "0.444 Twenty"),
+    ("21st Street Dental Clinic", "0.981"),
+    ("Street Dental Clinic", "0.750 Twenty First"),
+  )
+
+  expect outline(Matcher([], streets), name, "Twenty First Street Dental Clinic") == expected
+}
+
+test "it does if the table lacks the longer phrase" {
+  (name, expected) = each(
+    ("1st Street Dental Clinic", "0.878 Twenty"),
+    ("First Street Dental Clinic", "0.889 Twenty"),
+  )
+
+  expect outline(Matcher([], streets[..1]), name, "Twenty First Street Dental Clinic") == expected
+}
+
+test "the words of the longer phrase are still paired, and a number outside it still counts" {
+  (a, b, score) = each(
+    ("Twenty First Street", "Street First Twenty", "1.000"),
+    ("Twenty First Street", "Twenty Frist Street", "0.933"),
+    ("Twenty First Street First Bank", "First Bank", "0.571"),
+    ("Twenty First Street First Bank", "1st Bank", "0.557"),
+  )
+
+  expect outline(Matcher([], streets), a, b).starts_with(score)
+}
+
+test "the two streets are never duplicates, or a doubt" {
+  names = ["1st", "Twenty First", "First", "21st"].map(street => "{street} Street Dental Clinic")
+  found = Matcher(names, streets).find_duplicates(each(0.8, 0.2))
+  expect found.groups.map(group => group.members.map(member => member.index)) == [[0, 2], [1, 3]]
+  expect found.doubts == []
+}
+
+const clubs: List<(Text, Text)> = [("1", "One"), ("100", "One Hundred"), ("101", "One Hundred One")]
+
+test "a phrase may itself lie inside a longer one" {
+  (a, b, expected) = each(
+    ("Club One Hundred", "Club 1", "0.200 One Hundred 1"),
+    ("Club One Hundred", "Club One", "0.400 Hundred"),
+    ("Club One Hundred", "Club One Hundred One", "0.429 One"),
+    ("Club One Hundred", "Club 100", "0.963"),
+    ("Club One Hundred One", "Club 100", "0.167 One Hundred One 100"),
+    ("Club One Hundred One", "Club 101", "0.951"),
+    ("One Hundred", "1 Hundred", "0.250 One 1"),
+  )
+
+  expect outline(Matcher([], clubs), a, b) == expected
+}
+
+test "an entry with more words can't pair a number with part of a phrase either" {
+  matcher = Matcher([], streets + [("1st Ave", "First Avenue")])
+  expect outline(matcher, "1st Ave Clinic", "First Avenue Clinic") == "0.967"
+  expect outline(matcher, "1st Ave Clinic", "Twenty First Avenue Clinic")
+    == "0.250 1st Twenty First"
+}
+
+test "a filler doesn't count as the number that the other name lacks" {
+  matcher = Matcher([], streets, fillers: ["First"])
+  expect outline(matcher, "First Street", "Twenty First Street") == "0.696 Twenty"
+}
+
+test "names with the same words are alike, even if each lacks a number of the other's" {
+  matcher = Matcher(
+    ["Twenty First Second Thirty", "First Twenty Thirty Second"],
+    streets + [("2nd", "Second"), ("32nd", "Thirty Second")],
+  )
+
+  expect matcher.find_duplicates(1.0).groups.size == 1
+  expect outline(matcher, "Twenty First Second Thirty", "First Twenty Thirty Second") == "1.000"
+}
+
+test "two phrases that only overlap both count" {
+  matcher = Matcher([], clubs + [("21", "Twenty One")])
+  expect outline(matcher, "Twenty One Hundred", "21") == "0.623 Hundred"
+  expect outline(matcher, "Twenty One Hundred", "100") == "0.623 Twenty"
+}
