@@ -61,3 +61,23 @@ proof fn number_keys_has(terms: [Term]) {
     any term in terms { term.key == key }
   }
 }
+
+// "1st" never passes for the "First" of "Twenty First": unless they're the same word, a number or a
+// word for one isn't paired with words that lie in a phrase for a different number.
+pub proof fn part_of_a_phrase_never_passes(comparison: Comparison, left: Name, right: Name) {
+  require comparing.keeps_the_rules(comparison, left, right)
+
+  claim every pairing in comparison.pairings {
+    pairing.variation is :same
+      or not (takes_a_part(left, pairing.left, right, pairing.right)
+        or takes_a_part(right, pairing.right, left, pairing.left))
+  }
+}
+
+spec fn takes_a_part(name: Name, side: Phrase, other: Name, other_side: Phrase) -> Bool {
+  any number in name.numbers {
+    (number.from, number.to) == (side.from, side.to) and any phrase in other.numbers {
+      phrase.id != number.id and phrase.from <= other_side.from and other_side.to <= phrase.to
+    }
+  }
+}

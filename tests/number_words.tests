@@ -1,5 +1,5 @@
 // Words that the caller's table gives for numbers.
-import namematch { Abbreviation, Matcher, Phrase }
+import namematch { Abbreviation, Comparison, Matcher, Phrase }
 import random
 import ./samples { plain_search }
 
@@ -230,36 +230,130 @@ test "only what the table pairs, or gives for one number, is an abbreviation" (s
   }
 }
 
-// The numbers of the phrases that the word at `at` is in.
-fn values_around(table: [Entry], name: Str, at: Size) -> List<Text> {
+const nested_words: List<Text> = ["setenta", "sesenta", "mil"]
+
+// With so few words, the phrases of a table often lie inside each other, or overlap.
+fn few_words(edit rng: random.Rng, most: Size, chance_of_number: F64 = 0.0) -> Text {
+  List
+    .filled_by(rng.between(1, most), _ => {
+      choices: [Text] = if rng.chance(chance_of_number) { numbers } else { nested_words }
+      choices[rng.below(choices.size)]
+    })
+    .join(" ")
+}
+
+fn nested_table(edit rng: random.Rng) -> List<Entry> {
+  var table = List<Entry>()
+  for at in 0..10 {
+    number = numbers[rng.below(numbers.size)]
+    entry =
+      (if at < 6 { number } else { "{number} {few_words(edit rng, 1)}" }, few_words(edit rng, 3))
+    if not is_faulty(table + [entry]) { table.push(entry) }
+  }
+
+  table
+}
+
+// A table, and names to try with it.
+fn random_sample(edit rng: random.Rng, count: Size) -> (List<Entry>, List<Text>) {
+  if rng.chance(0.5) {
+    (allowed_table(edit rng), List.filled_by(count, _ => random_name(edit rng)))
+  } else {
+    (nested_table(edit rng), List.filled_by(count, _ => few_words(edit rng, 4, 0.15)))
+  }
+}
+
+// The words `from..to` of a name are a number, or a word or phrase for one.
+type Use { from: Int, to: Int, text: Text, value: Text }
+
+// The uses that count, and those that lie inside a longer one of a different number.
+fn uses_in(table: [Entry], name: Str) -> (List<Use>, List<Use>) {
   words = name.words().list()
-  var values = List<Text>()
-  for from in max(at - 1, 0)..=at {
-    for to in at + 1..=min(from + 2, words.size) {
-      values.extend(values_of(table, words[from..to].join(" ")))
+  var all = List<Use>()
+  for from in 0..words.size {
+    for to in from + 1..=min(from + 3, words.size) {
+      text = words[from..to].join(" ")
+      for value in values_of(table, text) { all.push(Use { from, to, text, value }) }
     }
   }
 
-  values
+  inner = all.filter(a => all.any(b => b.from <= a.from and a.to <= b.to and a.value != b.value))
+  (all.filter(use => not inner.has(use)), inner)
 }
 
-fn has_spare_number(table: [Entry], filler: Str, name: Str, leftovers: [Phrase]) -> Bool {
-  leftovers.any(word => word.text != filler and values_around(table, name, word.from) != [])
+fn has_spare_number(
+  table: [Entry],
+  filler: Str,
+  name: Str,
+  leftovers: [Phrase],
+  other: Str,
+) -> Bool {
+  ((own, _), (others, inner)) = (uses_in(table, name), uses_in(table, other))
+  own.any(use => {
+    is_left_over = leftovers.any(word => word.text != filler and use.from <= word.from < use.to)
+    is_only_inside =
+      others.all(it => it.value != use.value) and inner.any(it => it.text == use.text)
+    is_left_over or (is_only_inside and use.text.words().any(word => word != filler))
+  })
 }
 
-test "a score is halved just when each name has a number left over, in any form" (seed: u32) {
+fn are_set_apart(table: [Entry], filler: Str, a: Str, b: Str, comparison: Comparison) -> Bool {
+  has_spare_number(table, filler, a, comparison.left_leftovers, b)
+    and has_spare_number(table, filler, b, comparison.right_leftovers, a)
+    and a.words().list().sorted() != b.words().list().sorted()
+}
+
+test "a score is halved, and names aren't alike, just when each has a number left over" (
+  seed: u32,
+) {
   var rng = random.new(seed)
-  (table, filler) = (allowed_table(edit rng), ["s", "mil", "setenta", "of"][rng.below(4)])
+  (table, names) = random_sample(edit rng, 20)
+  filler = ["s", "mil", "setenta", "of"][rng.below(4)]
   matcher = Matcher([], table, fillers: ["{filler}"])
 
   // With so much in common, the names score over 0.5 unless it's halved.
   common = " 1 2 3 4 5 7 8 9 10 11"
-  for _ in 0..10 {
-    (a, b) = (random_name(edit rng), random_name(edit rng))
+  for pair in names.chunks(2) {
+    (a, b) = (pair[0], pair[1])
     comparison = matcher.compare(a + common, b + common)
-    is_halved = has_spare_number(table, filler, a, comparison.left_leftovers)
-      and has_spare_number(table, filler, b, comparison.right_leftovers)
-    expect (comparison.score <= 0.5) == is_halved
+    expect (comparison.score <= 0.5) == are_set_apart(table, filler, a, b, comparison)
+
+    both = Matcher([a + common, b + common], table, fillers: ["{filler}"])
+    expect both.find_duplicates(0.0).groups.is_empty()
+      == are_set_apart(table, filler, a, b, both.compare(a + common, b + common))
+  }
+}
+
+// One side of the pairing has a number, and the other has just part of a phrase for a different
+// one.
+fn takes_a_part(own: [Use], side: Phrase, others: [Use], other_side: Phrase) -> Bool {
+  is_side = own.any(use => (use.from, use.to) == (side.from, side.to))
+  is_other_side = others.any(use => (use.from, use.to) == (other_side.from, other_side.to))
+  own.any(
+    use => side.from <= use.from and use.to <= side.to and others.any(phrase => {
+      shared = min(phrase.to, other_side.to) - max(phrase.from, other_side.from)
+
+      // Two whole phrases for one number are paired, even if another overlaps one of them.
+      is_overlap = is_side and is_other_side and shared < other_side.to - other_side.from
+      phrase.value != use.value and 0 < shared < phrase.to - phrase.from and not is_overlap
+    })
+  )
+}
+
+test "a number is never paired with part of a phrase for another, but for a word's equal" (
+  seed: u32,
+) {
+  var rng = random.new(seed)
+  (table, names) = random_sample(edit rng, 10)
+  matcher = Matcher([], table)
+  uses = names.map(name => uses_in(table, name).0)
+  for i, a in names {
+    for j, b in names {
+      for pairing in matcher.compare(a, b).pairings {
+        expect pairing.variation is :same
+          or not takes_a_part(uses[i], pairing.left, uses[j], pairing.right)
+      }
+    }
   }
 }
 
@@ -302,9 +396,9 @@ test "a word for a number changes nothing against a name that has no number" (se
 
 test "a search with words for numbers gives what comparing with every name does" (seed: u32) {
   var rng = random.new(seed)
-  names = List.filled_by(12, _ => random_name(edit rng))
-  matcher = Matcher(names, allowed_table(edit rng))
-  query = random_name(edit rng)
+  (table, drawn) = random_sample(edit rng, 13)
+  (query, names) = (drawn[0], drawn[1..])
+  matcher = Matcher(names, table)
   for limit in [1, 3, 100] {
     expect matcher.search(query, limit) == plain_search(matcher, names, query).first_items(limit)
   }
