@@ -13,6 +13,8 @@
 2. Swapping the two names gives the same score.
 3. A number, or the table's word for one, is never paired with a different number or a word for one.
    Two names that each have a number left over, in digits or in those words, never score above 0.5.
+   Nor is a number or a word for one paired with part of a phrase for a different number, except that
+   a word is paired with its equal.
 4. A score is from 0 to 1, and names with the same words in any order score 1.
 5. A rarer word never weighs less than a commoner one, unless the caller's tables make it lighter.
 6. A search never misses a better name: it gives what comparing the query with every name would.
@@ -48,6 +50,12 @@
 - A word for a number, or a part of such a phrase, isn't paired with words that have another number
   among them, even if the table lists the two. So with words for 6, 5 and 1, "VI" isn't "V I" joined.
   But a word is always paired with its equal, and a phrase with any form of its own number.
+- An entry with more words doesn't get round that. With words for 21, ("1st Ave", "First Avenue") isn't
+  used in "Twenty First Avenue".
+- Two phrases for numbers that overlap both count, if neither lies inside the other. So "Twenty One
+  Hundred" can be paired with 21 or with 100.
+- A name lacks a number if it has no form of it that counts there, in digits or in the table's words.
+  A form that's a filler is enough to have it.
 - A name with no words scores 0, even against itself.
 - Letters and digits are separate words, so "A380" is the same as "A 380".
 - A `.`, `,`, `/` or `:` between digits is part of the number, and a hyphen isn't. A minus sign or a

@@ -124,6 +124,11 @@ with `("1st", "First")`. An entry such as `("3M", "Minnesota Mining")` doesn't m
 - Words for the same number are paired as an abbreviation, even if both are its long forms.
 - A leftover counts as a number if it's a word for one, or is in such a phrase in its name. A filler
   doesn't, unless it's digits.
+- Where a word or phrase for a number lies inside a longer phrase for a different number, only the
+  longer one counts there. So with `("21st", "Twenty First")` too, its "First" isn't paired with "1st".
+- Equal words are still paired. But a word or phrase for a number counts as a number left over if the
+  other name lacks that number, and has those words inside such a longer phrase. So "First Street" and
+  "Twenty First Street" each have one. Fillers never count, and nor do names with the same words.
 
 ## The score
 A word weighs more the fewer of your names it's in, and a filler weighs almost nothing. A one-word
@@ -199,6 +204,8 @@ tested.
   is an abbreviation with no number on one side, such as "1st" for "First".
 - A word for a number is never paired with words that have a different number among them, in digits or
   in your table's words. The exceptions are the same word, and another form of its own number.
+- A number or a word for one is never paired with words that lie inside a phrase for a different number,
+  except that a word is paired with its equal.
 - A Roman numeral or number word is never paired with another as a typo, an initial or a cut, nor as
   an acronym of words that include one, fillers aside.
 - A pairing that's `cut_short` has one word on each side. The shorter has at least three characters,
@@ -206,7 +213,8 @@ tested.
 - The score is from 0 to 1, and is 0 just when nothing was paired.
 - It's at most 0.5 if both names have a number that wasn't paired, in digits or in your table's words,
   unless that word is a filler. So if each has a number in digits that the other lacks, it's above 0.5
-  only if some pairing is an `abbreviation`.
+  only if some pairing is an `abbreviation`. A number counts here too if its words were found only inside
+  a longer phrase of the other name, unless the names have the same words. Finding them is only tested.
 - It's 1 if the names have the same words, each as often, in any order, and have at least one.
 - Swapping the two names gives the same score.
 
@@ -257,8 +265,8 @@ taken for a digit is in a number.
 - That the pairings are the best possible, compared with trying every combination, also beside a long
   and repetitive name.
 - That the order of the entries in your tables never changes a score.
-- Which phrases are words for a number, and where a name has them. They're compared with a model, on
-  drawn tables.
+- Which phrases are words for a number, where a name has them, and which lie inside a longer one. They're
+  compared with a model, on drawn tables.
 - That a table is refused just when an entry has no words, changes a number or gives a word a second
   number.
 - That `search` gives exactly what calling `compare` on every name would.

@@ -235,7 +235,13 @@ spec fn has_fair_score(comparison: Comparison, left: Name, right: Name) -> Bool 
       and every pairing in comparison.pairings { not pairing.right.covers(at) }
   }
 
-  0.0 <= comparison.score <= if is_left_spare and is_right_spare { 0.5 } else { 1.0 }
+  has_same_words = comparison.pairings.size == left.terms.size == right.terms.size
+    and every pairing in comparison.pairings { pairing.variation is :same }
+
+  is_halved = (is_left_spare or (not has_same_words and left.has_number_inside(right)))
+    and (is_right_spare or (not has_same_words and right.has_number_inside(left)))
+
+  0.0 <= comparison.score <= if is_halved { 0.5 } else { 1.0 }
 }
 
 fn pairing_of(link: Link, left: Name, right: Name) -> Pairing {

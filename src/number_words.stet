@@ -4,9 +4,9 @@ import ./lexicon { Name }
 import ./links { Link, Span, Variation }
 import ./phrases { Mention }
 
-// If one side is a word for a number, or is part of one, the other side has no other number in it.
-// But two forms of one number may, since "One Hundred" has a word for 1. And a word can always be
-// linked with its equal, as "Hundred" is in "One Hundred" and "Two Hundred".
+// If one side is a word for a number, or has just part of one, the other side has no other number
+// in it. But two forms of one number may, since a phrase for another may overlap one of them. And a
+// word can always be linked with its equal, as "Hundred" is in "One Hundred" and "Two Hundred".
 pub spec fn keeps_numbers_apart(
   left: Name,
   a: Span,
@@ -28,10 +28,16 @@ spec fn are_one_number(left: Name, a: Span, right: Name, b: Span) -> Bool {
 
 spec fn meets_other_number(name: Name, span: Span, other: Name, other_span: Span) -> Bool {
   any word in name.numbers {
-    word.from <= span.from
-      and span.to <= word.to
+    (is_whole(span, word) or has_part(span, word))
       and any at in other_span.from..other_span.to { is_other_number(other, at, word.id) }
   }
+}
+
+spec fn is_whole(span: Span, word: Mention) -> Bool { (span.from, span.to) == (word.from, word.to) }
+
+// The span has some of the phrase's words, but not all.
+spec fn has_part(span: Span, word: Mention) -> Bool {
+  max(span.from, word.from) < min(span.to, word.to) and (word.from < span.from or span.to < word.to)
 }
 
 // The word at `at` is in another of the table's numbers, or is one that the table doesn't have.
@@ -64,20 +70,12 @@ pub fn without_mixed_numbers(take links: List<Link>, left: Name, right: Name) ->
 // A name, and the table's numbers that each of its words is in. With those, the time to check a
 // link doesn't grow with the name.
 type Layout { name: read Name, numbers: List<List<Mention>> }
-  claim @numbers.size == @name.terms.size and every at, found in @numbers {
-    (every number in found { @name.numbers.has(number) and number.covers(at) })
-      and every number in @name.numbers { not number.covers(at) or found.has(number) }
-  }
+  claim @numbers.size == @name.terms.size and phrases.are_by_word(@numbers, @name.numbers)
 
 fn Layout.new(name: Name) -> Layout {
   claim identical(result.name, name)
 
-  var numbers = List.filled(name.terms.size, List<Mention>())
-  for number in name.numbers {
-    for at in number.from..number.to { numbers[at].push(number) }
-  }
-
-  Layout { name, numbers }
+  Layout { name, numbers: phrases.by_word(name.numbers, name.terms.size) }
 }
 
 fn Layout.has_number_of(self, span: Span, other: Layout, other_span: Span) -> Bool {
@@ -92,9 +90,12 @@ fn Layout.has_number_of(self, span: Span, other: Layout, other_span: Span) -> Bo
 fn Layout.is_at_odds(self, span: Span, other: Layout, other_span: Span) -> Bool {
   claim result or not meets_other_number(@name, span, other.name, other_span)
 
-  @numbers[span.from].any(
-    word => span.to <= word.to and other.has_other_number(other_span, word.id)
-  )
+  @numbers[span.from].any(word => {
+    (word.from < span.from or span.to <= word.to) and other.has_other_number(other_span, word.id)
+  })
+    or @numbers[span.to - 1].any(
+      word => span.to < word.to and other.has_other_number(other_span, word.id)
+    )
 }
 
 fn Layout.has_other_number(self, span: Span, id: Size) -> Bool {

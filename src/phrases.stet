@@ -54,3 +54,37 @@ pub fn coverage(mentions: [Mention], word_count: Size) -> List<Bool> {
   for mention in mentions { covered[mention.from..mention.to].fill(true) }
   covered
 }
+
+// For each of a name's words, the mentions that it's in.
+pub fn by_word(mentions: [Mention], word_count: Size) -> List<List<Mention>> {
+  claim result.size == word_count and are_by_word(result, mentions)
+
+  var found = List.filled(word_count, List<Mention>())
+  for mention in mentions {
+    for at in mention.from..mention.to { found[at].push(mention) }
+  }
+
+  found
+}
+
+pub spec fn are_by_word(found: [List<Mention>], mentions: [Mention]) -> Bool {
+  every at, here in found {
+    (every mention in here { mentions.has(mention) and mention.covers(at) })
+      and every mention in mentions { not mention.covers(at) or here.has(mention) }
+  }
+}
+
+// The mentions that lie inside one with a different id.
+pub fn nested(mentions: [Mention], word_count: Size) -> Set<Mention> {
+  claim every a in mentions {
+    a.from >= a.to or result.has(a) or every b in mentions { not a.is_nested_in(b) }
+  }
+
+  if mentions.size < 2 { return Set() }
+  around = by_word(mentions, word_count)
+  Set.of(mentions.filter(a => around[a.from].any(b => a.is_nested_in(b))))
+}
+
+pub fn Mention.is_nested_in(self, other: Mention) -> Bool {
+  other.from <= @from and @to <= other.to and @id != other.id
+}

@@ -77,12 +77,14 @@ pub fn score(chosen: [Link], left: Name, right: Name) -> F64 {
   if has_number_conflict(chosen, left, right) { share / 2.0 } else { share }
 }
 
-// A score is from 0 to 1, and is at most a half if each name has a number that wasn't paired, in
-// digits or in the table's words.
+// A score is from 0 to 1, and is at most a half if each name has a number left over.
 pub spec fn is_fair(score: F64, chosen: [Link], left: Name, right: Name) -> Bool {
   0.0 <= score <= if have_spare_numbers(chosen, left, right) { 0.5 } else { 1.0 }
 }
 
+// Each name has a number that wasn't paired, in digits or in the table's words. A number counts too
+// if the other name has its words only inside a longer phrase, unless the names have the same
+// words.
 pub spec fn have_spare_numbers(chosen: [Link], left: Name, right: Name) -> Bool {
   is_left_spare = any at in 0..left.terms.size {
     left.counts_as_number(at) and every link in chosen { not link.left.covers(at) }
@@ -92,7 +94,11 @@ pub spec fn have_spare_numbers(chosen: [Link], left: Name, right: Name) -> Bool 
     right.counts_as_number(at) and every link in chosen { not link.right.covers(at) }
   }
 
-  is_left_spare and is_right_spare
+  has_same_words = chosen.size == left.terms.size == right.terms.size
+    and every link in chosen { link.variation is :same }
+
+  (is_left_spare or (not has_same_words and left.has_number_inside(right)))
+    and (is_right_spare or (not has_same_words and right.has_number_inside(left)))
 }
 
 fn share_of(agreement: Size, unexplained: Size) -> F64 {
@@ -107,8 +113,13 @@ fn share_of(agreement: Size, unexplained: Size) -> F64 {
 pub fn has_number_conflict(chosen: [Link], left: Name, right: Name) -> Bool {
   claim result == have_spare_numbers(chosen, left, right)
 
-  has_spare_number(left, at => chosen.any(link => link.left.covers(at)))
-    and has_spare_number(right, at => chosen.any(link => link.right.covers(at)))
+  has_same_words = chosen.size == left.terms.size == right.terms.size
+    and chosen.all(link => link.variation is :same)
+
+  (has_spare_number(left, at => chosen.any(link => link.left.covers(at)))
+      or (not has_same_words and left.has_number_inside(right)))
+    and (has_spare_number(right, at => chosen.any(link => link.right.covers(at)))
+      or (not has_same_words and right.has_number_inside(left)))
 }
 
 fn has_spare_number(name: Name, is_paired: fn(Size) -> Bool) -> Bool {

@@ -43,6 +43,13 @@ fn use_long_name(name: Text) {
   _ = Matcher(["Zenith"]).search(name)
 }
 
+// Each "a" but the last is inside a phrase for another number.
+fn use_nested_numbers(size: Size) {
+  matcher = Matcher([], [("1", "a"), ("2", "the a")])
+  _ = matcher.compare("the a ".repeat(size) + "a", "a")
+  _ = matcher.compare("a ".repeat(size), "the a")
+}
+
 // `shape` is a phrase with a _ where the entries differ.
 fn use_large_tables(shape: Str, size: Size) {
   phrases = List.filled_by(size, at => shape.replace("_", "{at}"))
@@ -98,6 +105,8 @@ fn main() -> u8 {
       slow.push("a name that repeats \"{unit}\"")
     }
   }
+
+  if not grows_in_step(16000, use_nested_numbers) { slow.push("phrases for numbers that nest") }
 
   for shape in ["_", "Bank of _", "_ Bank", "Bank of _ Trust"] {
     if not grows_in_step(4000, size => use_large_tables(shape, size)) {
