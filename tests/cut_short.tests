@@ -98,8 +98,24 @@ test "a cut competes for words as any pairing does" {
 }
 
 test "a whole word can pass for a cut one" {
-  (short, long) = each(("Clare", "Clarendon"), ("第二十", "第二十一"))
-  expect outline(Matcher([]), short, long) == "0.750: {short}={long} cut_short"
+  expect outline(Matcher([]), "Clare", "Clarendon") == "0.750: Clare=Clarendon cut_short"
+}
+
+test "a cut never falls inside a Chinese number, but may at either end of one" {
+  (short, long, score) = each(
+    ("北京 第二十 中学", "北京 第二十一 中学", "0.667"),
+    ("第二十", "第二十一", "0.000"),
+    ("北京地铁十", "北京地铁十三", "0.000"),
+    ("北京地铁十", "北京地铁十三号线", "0.000"),
+    ("北京地铁十", "北京地铁十号线", "0.750"),
+    ("北京地铁", "北京地铁十三", "0.750"),
+    ("中国石油", "中国石油天然气集团", "0.750"),
+  )
+
+  (a, b) = each((short, long), (long, short))
+  comparison = Matcher([]).compare(a, b)
+  expect comparison.score.to_fixed(3) == score
+  expect comparison.pairings.any(pairing => pairing.variation is :cut_short) == (score == "0.750")
 }
 
 test "a number is never another one cut short" {
