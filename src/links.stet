@@ -64,10 +64,12 @@ pub spec fn is_a_cut(a: [Term], b: [Term]) -> Bool {
   a.size == 1 and b.size == 1 and (is_cut_from(a[0], b[0]) or is_cut_from(b[0], a[0]))
 }
 
+// The characters on the two sides of the cut aren't both in a Chinese number.
 spec fn is_cut_from(short: Term, long: Term) -> Bool {
   3 <= short.key.size < long.key.size
     and not short.is_filler
     and short.key == long.key[..short.key.size]
+    and not long.key[short.key.size - 1..short.key.size + 1].all(numbers.is_chinese_numeral)
 }
 
 // A numeral isn't a guess at other numerals, on either side of a link.

@@ -151,3 +151,23 @@ test "a Chinese word has the typos of any other, but for those that change its n
     }
   }
 }
+
+// Each run of numerals in the name.
+fn chinese_numbers_in(name: [Char]) -> List<Text> {
+  text_of(name.map(char => if chinese_numerals.contains("{char}") { char } else { ' ' }))
+    .words()
+    .map(number => "{number}")
+}
+
+test "a Chinese word has the cuts of any other, but for those that change a number" (seed: u32) {
+  var rng = random.new(seed)
+  (matcher, letters) = (Matcher([]), chinese_letters.char_list())
+  word = List.filled_by(rng.between(4, 12), _ => letters[rng.below(letters.size)])
+  for size in 3..word.size {
+    (short, long) = (text_of(word[..size]), text_of(word))
+    kept = chinese_numbers_in(word[..size])
+    are_whole = kept == chinese_numbers_in(word).first_items(kept.size)
+    expect matcher.compare(short, long).pairings.size == Int(are_whole)
+    expect matcher.compare(long, short).pairings.size == Int(are_whole)
+  }
+}
