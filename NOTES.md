@@ -1,11 +1,8 @@
 # Notes
 
 ## Open questions
-- Should a numeral pass for another one cut short, as "VII" would for "VIII", or "Six" for "Sixteen"?
-  The ticket for `cut_short` makes no exception, but such words are kept from being typos of each other,
-  and "Henry VII" would score 0.875 against "Henry VIII". For now they aren't paired.
-- Should a cut have to leave Chinese numerals whole, as a typo does? For now they're "otherwise letters",
-  so "第二十" (20th) passes for "第二十一" (21st) cut short.
+- Should one Chinese numeral be the initial of a longer number? A cut can't split one, but the ticket
+  says nothing of initials. So "十" (10) is still paired with "十三" (13), at 0.6.
 
 ## Rules that must always hold
 1. No word is used twice or lost: each is in one pairing, or else is a leftover. No word is left over
@@ -29,6 +26,7 @@
 12. The groups and doubts are exactly what comparing every pair of names would give.
 13. In a pairing that's `cut_short`, the shorter word has at least three characters, isn't a filler, and
     is exactly how the longer one begins. Rule 3 comes first, so "123" isn't "1234" cut short.
+    A cut never splits a Chinese number.
 14. `cut_short` makes no difference to two names that have no such pair of words.
 
 ## Other rules that a user would notice

@@ -110,7 +110,8 @@ a Roman numeral or number word isn't a cut of another, so "VII" and "VIII" stay 
 
 Other variations don't combine, so "Co" isn't paired with "Compnay". Text that's written without
 spaces, such as Chinese, is one long word. A typo, joined or not, has to leave the characters
-〇零一二三四五六七八九十百千万 as they were, in the same order. They're otherwise letters.
+〇零一二三四五六七八九十百千万 as they were, in the same order, and a cut can't fall between two of them.
+They're otherwise letters.
 
 ## Numbers
 Thousands may be set off by commas, apostrophes or single spaces, as in "12,500", "12'500" and
@@ -154,7 +155,7 @@ Scores depend on the collection, so choose a `min_score` by trying it on your ow
   the same as "1e5", "Ø.5" as "Ø5" and "Zone:-5" as "Zone:5". But "5 €-10 €" has minus 10.
 - Numbers needn't keep their order, so "Model 12 Rev 13" scores 1 against "Model 13 Rev 12".
 - A Roman numeral isn't looked for inside a word, so "HenryVIII" is a typo of "HenryVII".
-- A whole word can pass for a cut one, as "Clare" does for "Clarendon", and "第二十" for "第二十一".
+- A whole word can pass for a cut one, as "Clare" does for "Clarendon".
 - A tie between two choices of pairings usually goes to the earlier word, and not to the higher score.
   Which name's words count as earlier can depend on case and punctuation. So in rare cases, two names
   with one spelling score differently against a third, and only one of them is alike to it.
@@ -209,7 +210,8 @@ tested.
 - A Roman numeral or number word is never paired with another as a typo, an initial or a cut, nor as
   an acronym of words that include one, fillers aside.
 - A pairing that's `cut_short` has one word on each side. The shorter has at least three characters,
-  isn't a filler, and is exactly how the longer begins, once case and accents are ignored.
+  isn't a filler, and is exactly how the longer begins, once case and accents are ignored. The cut
+  isn't between two Chinese numerals.
 - The score is from 0 to 1, and is 0 just when nothing was paired.
 - It's at most 0.5 if both names have a number that wasn't paired, in digits or in your table's words,
   unless that word is a filler. So if each has a number in digits that the other lacks, it's above 0.5
@@ -259,7 +261,7 @@ taken for a digit is in a number.
 - The exact weights and the score's formula, and that names with different words score under 1.
 - That each variation other than `same` is found where it should be, and nowhere else. Typos are
   compared with the textbook algorithm, and drawn in Chinese to see that they keep its numerals. Cuts
-  are compared with a plain version, on drawn words.
+  are compared with a plain version, on drawn words, and drawn in Chinese too.
 - That a typo or your table comes before a cut, and that names with no cut word compare as they would
   without that variation. The last has only examples.
 - That the pairings are the best possible, compared with trying every combination, also beside a long

@@ -220,6 +220,12 @@ fn is_cut_short(short: Term, long: Term) -> Bool {
   min_cut_size <= short.key.size < long.key.size
     and not short.is_filler
     and begins_with(long.key, short.key)
+    and not splits_a_number(long.key, short.key.size)
+}
+
+// "第二十" (20th) isn't "第二十一" (21st) cut short.
+fn splits_a_number(key: [Char], at: Size) -> Bool {
+  numbers.is_chinese_numeral(key[at - 1]) and numbers.is_chinese_numeral(key[at])
 }
 
 // "Ford" isn't a typo of "for", nor "Zinc" of "Inc". But "Compnay" is one of "Company".
