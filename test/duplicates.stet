@@ -5,14 +5,21 @@ import ../bench/made_up
 
 const copy_count = 50_000
 
-// The times include learning the names.
-fn is_in_time(what: Str, names: [Text], min_score: F64, groups: Size, limit: Duration) -> Bool {
+// The times include learning the names. `wanted` is how many groups and doubts there should be.
+fn is_in_time(
+  what: Str,
+  names: [Text],
+  min_score: F64,
+  wanted: (Size, Size),
+  limit: Duration,
+) -> Bool {
   start = Clock.monotonic()
   matcher = Matcher(names, abbreviations: [("Co", "Company")], fillers: ["Inc"])
-  found = matcher.find_duplicates(min_score).groups.size
+  found = matcher.find_duplicates(min_score)
   took = Clock.monotonic() - start
-  Console.print("{what}: {found} of {groups} groups in {took}, with {limit} allowed")
-  found == groups and took < limit
+  counts = (found.groups.size, found.doubts.size)
+  Console.print("{what}: {counts} of {wanted} groups and doubts in {took}, with {limit} allowed")
+  counts == wanted and took < limit
 }
 
 // The name after punctuation that's different for each `at`, and sorts in that order.
@@ -32,6 +39,26 @@ fn branch(edit rng: random.Rng) -> Text {
   name
 }
 
+fn letters(edit rng: random.Rng, size: Size) -> Text {
+  var text = ""
+  for _ in 0..size { text.push("ABCDEFGHIJKLMNOPQRSTUVWXYZ"[rng.below(26)]) }
+  text
+}
+
+fn payee(edit rng: random.Rng) -> Text { "PAYPAL{["", " "][rng.below(2)]}{letters(edit rng, 10)}" }
+
+fn are_statements_in_time() -> Bool {
+  var rng = random.new(1)
+  towns = List.filled_by(100, _ => letters(edit rng, 7))
+  with_towns = List.filled_by(100_000, _ => {
+    "{payee(edit rng)} {towns[rng.below(100)]} {["GB", "US", "DE"][rng.below(3)]}"
+  })
+
+  by_card = List.filled_by(100_000, _ => "DEBIT CARD PAYMENT TO {payee(edit rng)} LUXEMBOURG")
+  is_in_time("payees and towns", with_towns, 0.8, (0, 0), 10s)
+    & is_in_time("card payments", by_card, 0.7, (1, 0), 10s)
+}
+
 fn main() -> u8 {
   var rng = random.new(1)
   benchmark = made_up.names(edit rng, 100_000)
@@ -43,12 +70,13 @@ fn main() -> u8 {
   // The last two are duplicates, and two of the drawn ones are a typo apart by chance.
   branches = List.filled_by(100_000, _ => branch(edit rng)) + ["San Fran", "San Francisco"]
   results = [
-    is_in_time("the benchmark", benchmark, 0.8, 302, 1m),
-    is_in_time("copies", copies, 0.4, 1, 10s),
-    is_in_time("copies that are all typed differently", typings, 0.4, 1, 10s),
-    is_in_time("copies that are slow to compare", tangled, 0.1, 1, 10s),
-    is_in_time("numbered payments", payments, 0.8, copy_count / 2, 10s),
-    is_in_time("words that begin with a common word", branches, 0.75, 2, 30s),
+    is_in_time("the benchmark", benchmark, 0.8, (302, 20), 1m),
+    is_in_time("copies", copies, 0.4, (1, 0), 10s),
+    is_in_time("copies that are all typed differently", typings, 0.4, (1, 0), 10s),
+    is_in_time("copies that are slow to compare", tangled, 0.1, (1, 0), 10s),
+    is_in_time("numbered payments", payments, 0.8, (copy_count / 2, 0), 10s),
+    is_in_time("words that begin with a common word", branches, 0.75, (2, 0), 30s),
+    are_statements_in_time(),
   ]
 
   if results.has(false) { 1 } else { 0 }
