@@ -26,3 +26,9 @@ fn made_up_name(edit rng: random.Rng, vocabulary: [Text]) -> Text {
 
   words.join(" ") + ["", " Co", " Company", " Inc", " Group"][rng.below(5)]
 }
+
+pub fn letters(edit rng: random.Rng, size: Size) -> Text {
+  var text = ""
+  for _ in 0..size { text.push("ABCDEFGHIJKLMNOPQRSTUVWXYZ"[rng.below(26)]) }
+  text
+}

@@ -1,7 +1,7 @@
 // Checks that duplicates are found in time in large collections.
 import namematch { Matcher }
 import random
-import ../bench/made_up
+import ../bench/made_up { letters }
 
 const copy_count = 50_000
 
@@ -37,12 +37,6 @@ fn branch(edit rng: random.Rng) -> Text {
   }
 
   name
-}
-
-fn letters(edit rng: random.Rng, size: Size) -> Text {
-  var text = ""
-  for _ in 0..size { text.push("ABCDEFGHIJKLMNOPQRSTUVWXYZ"[rng.below(26)]) }
-  text
 }
 
 fn payee(edit rng: random.Rng) -> Text { "PAYPAL{["", " "][rng.below(2)]}{letters(edit rng, 10)}" }
