@@ -11,35 +11,64 @@ import ./scoring { Worth }
 import ./vocabulary { Vocabulary, once_each }
 
 // Calls `visit` once with each pair that scores above 0 and at least `min_score`, and a few others.
-pub fn for_each(names: [read Name], min_score: F64, visit: fn(Pair)) {
-  network = Network(names)
+//
+// Either name of a pair can find the other, but not always as cheaply. "PAYPAL ACME" has a rare
+// word to go by, while "PAYPALACME" leads to every name with "PAYPAL". So a name waits if its
+// lookup would take more steps than the budget, which grows with each round. By its turn, the names
+// that were cheaper are out of the network.
+pub fn for_each(names: [read Name], min_score: F64, visit: fn(Pair), first_budget: Size = 64) {
+  require first_budget > 0
+
+  var network = Network(names), budget = first_budget
+  var waiting: List<Size> = List.filled_by(names.size, index => index)
 
   // For each part, what its links with the current name are worth.
   var worths = List.filled(network.parts.size, Worth {})
-  for index, name in names {
-    is_telling = telling_words(name.terms, network.reaches(index, name.terms.size), min_score)
-    others = network.later_names(index, is_telling, min_score)
-    part_count = others.sum(other => network.parts_of[other].size)
-
-    var linked = List<Size>()
-    for place in network.places[index] {
-      own = network.parts[place.part]
-      network.for_partners(own, others, part_count, (part, similarity) => {
-        if worths[part].agreement == 0 { linked.push(part) }
-        worths[part] = worths[part].plus(Worth(similarity, own.weight, network.parts[part].weight))
-      })
-    }
-
-    for other in others {
-      var total = Worth {}
-      for part in network.parts_of[other] { total = total.plus(worths[part]) }
-      if total.ceiling(network.weights[index] + network.weights[other]) >= min_score {
+  while not waiting.is_empty() {
+    network.start_round()
+    for index in waiting {
+      terms = names[index].terms
+      is_telling = telling_words(terms, network.reaches(index, terms.size), min_score)
+      others = network.linked_names(index, is_telling, min_score, budget) else continue
+      network.for_close_names(index, others, min_score, edit worths, other => {
         visit(Pair(index, other))
-      }
+      })
+
+      network.is_done[index] = true
     }
 
-    for part in linked { worths[part] = Worth {} }
+    waiting.retain(index => not network.is_done[index])
+    budget *= 8
   }
+}
+
+// Calls `visit` with each of `others` whose links with the name at `index` could reach `min_score`.
+// `worths` are all 0 before and after.
+fn Network.for_close_names(
+  self,
+  index: Size,
+  others: [Size],
+  min_score: F64,
+  edit worths: [Worth],
+  visit: fn(Size),
+) {
+  part_count = others.sum(other => @parts_of[other].size)
+  var linked = List<Size>()
+  for place in @places[index] {
+    own = @parts[place.part]
+    @for_partners(own, others, part_count, (part, similarity) => {
+      if worths[part].agreement == 0 { linked.push(part) }
+      worths[part] = worths[part].plus(Worth(similarity, own.weight, @parts[part].weight))
+    })
+  }
+
+  for other in others {
+    var total = Worth {}
+    for part in @parts_of[other] { total = total.plus(worths[part]) }
+    if total.ceiling(@weights[index] + @weights[other]) >= min_score { visit(other) }
+  }
+
+  for part in linked { worths[part] = Worth {} }
 }
 
 // Marks enough of a name's words that one of them has to be linked for it to reach `min_score`.
@@ -59,7 +88,7 @@ fn telling_words(terms: [Term], reaches: [Int], min_score: F64) -> List<Bool> {
   is_telling
 }
 
-// A word or a run of words that can be one side of a link, and the names that have it, in order.
+// A word or a run of words that can be one side of a link, and the names that have it.
 // `partners` are the parts that can be the other side, each with the closest such link.
 type Part {
   weight: Int,
@@ -77,6 +106,7 @@ type Network {
   places: List<List<Place>> = [],       // for each name
   parts_of: List<List<Size>> = [],      // for each name
   weights: List<Int> = [],              // for each name
+  is_done: List<Bool> = [],             // for each name, whether all its pairs have been found
 }
 
 fn Network.new(names: [read Name]) -> Network {
@@ -132,13 +162,16 @@ fn Network.new(names: [read Name]) -> Network {
     }
   }
 
-  network.count_reaches()
   network
 }
 
-fn Network.count_reaches(edit self) {
+// Takes out the names that are done, and any partner that only they had, and counts the reaches.
+fn Network.start_round(edit self) {
+  for edit part in @parts { part.names.retain(name => not @is_done[name]) }
   counts = @parts.map(part => part.names.size)
   for edit part in @parts {
+    part.partners.retain((other, _) => counts[other] > 0)
+    part.reach = 0
     for other, _ in part.partners { part.reach += counts[other] }
   }
 }
@@ -168,6 +201,7 @@ fn Network.add_name(edit self, take places: List<Place>, weight: Int) {
   @parts_of.push(parts)
   @places.push(places)
   @weights.push(weight)
+  @is_done.push(false)
 }
 
 // For each word of the name at `index`, the reach of all the parts that it's in.
@@ -180,20 +214,37 @@ fn Network.reaches(self, index: Size, word_count: Size) -> List<Int> {
   reaches
 }
 
-// The names after the one at `index` that can be linked with one of its marked words, by a link
-// that doesn't itself rule out `min_score`.
-fn Network.later_names(self, index: Size, is_marked: [Bool], min_score: F64) -> List<Size> {
+// The names that aren't done and can be linked with a marked word of the one at `index`, by a link
+// that doesn't itself rule out `min_score`. Returns none if that takes more steps than `budget`.
+fn Network.linked_names(
+  self,
+  index: Size,
+  is_marked: [Bool],
+  min_score: F64,
+  budget: Size,
+) -> List<Size>? {
   marked = @places[index].filter(place => is_marked[place.span.from..place.span.to].has(true))
-  var found = Set<Size>()
+  var reached = List<Size>(), steps = 0
   for part in once_each(marked.map(place => place.part)) {
     own = @parts[part]
     rest = @weights[index] - own.weight
+    steps += own.partners.size
+    if steps > budget { return none }
     for id, similarity in own.partners {
       // At best the rest of the name is linked with its equal, and the other name has no more.
       other = @parts[id]
       best = Worth(similarity, own.weight, other.weight).plus(Worth(100, rest, rest))
       if best.ceiling(own.weight + other.weight + 2 * rest) < min_score { continue }
-      found.extend(other.names[other.names.partition_point(name => name <= index)..])
+      reached.push(id)
+      steps += other.names.size
+    }
+  }
+
+  if steps > budget { return none }
+  var found = Set<Size>()
+  for part in reached {
+    for name in @parts[part].names {
+      if name != index and not @is_done[name] { found.add(name) }
     }
   }
 

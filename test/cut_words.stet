@@ -33,16 +33,18 @@ fn Shape.names(self, seed: u32, is_brand_first: Bool) -> List<Text> {
   })
 }
 
-fn time_for(names: [Text], min_score: F64) -> Duration {
+// The time for each name or doubt. At a low minimum a cut makes many pairs alike, and those do have
+// to be compared.
+fn pace(names: [Text], min_score: F64) -> Duration {
   start = Clock.monotonic()
-  _ = Matcher(names).find_duplicates(min_score)
-  Clock.monotonic() - start
+  doubts = Matcher(names).find_duplicates(min_score).doubts
+  (Clock.monotonic() - start) / (names.size + doubts.size)
 }
 
 // A busy machine can spoil a timing, so it gets three tries.
 fn is_about_as_fast(names: [Text], others: [Text], min_score: F64) -> Bool {
   for _ in 0..3 {
-    if time_for(names, min_score) < time_for(others, min_score) * 2 { return true }
+    if pace(names, min_score) < pace(others, min_score) * 2 { return true }
   }
 
   false
