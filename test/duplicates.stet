@@ -53,6 +53,19 @@ fn are_statements_in_time() -> Bool {
     & is_in_time("card payments", by_card, 0.7, (1, 0), 10s)
 }
 
+// Each has four characters of its own, between the place and "Trading Co., Ltd.".
+fn companies_in(place: Str) -> List<Text> {
+  var rng = random.new(1)
+  List.filled_by(50_000, _ => {
+    var name = "{place}"
+    for _ in 0..4 {
+      name.push_char(Char.of(u32(0x6000 + rng.below(3000))) else panic("a letter"))
+    }
+
+    name + "贸易有限公司"
+  })
+}
+
 fn main() -> u8 {
   var rng = random.new(1)
   benchmark = made_up.names(edit rng, 100_000)
@@ -71,6 +84,14 @@ fn main() -> u8 {
     is_in_time("numbered payments", payments, 0.8, (copy_count / 2, 0), 10s),
     is_in_time("words that begin with a common word", branches, 0.75, (2, 0), 30s),
     are_statements_in_time(),
+    is_in_time("one district", companies_in("苏州工业园区"), 0.8, (806, 21), 10s),
+    is_in_time(
+      "a long one",
+      companies_in("新疆维吾尔自治区乌鲁木齐经济技术开发区"),
+      0.8,
+      (806, 21),
+      10s,
+    ),
   ]
 
   if results.has(false) { 1 } else { 0 }
