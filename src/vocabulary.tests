@@ -83,3 +83,24 @@ test "a lookup leaves out the other words that begin alike, or that end alike" {
   terms = Lexicon([]).read(text).terms
   expect Vocabulary(terms).like_word(terms[0]) == [0, 3]
 }
+
+const alphabets: List<(Int, Int)> = [(0x61, 26), (0x430, 32), (0x6000, 3000)]
+
+// An alphabet is its first letter, and how many it has.
+fn drawn_text(edit rng: random.Rng, alphabet: (Int, Int), size: Size) -> Text {
+  written(List.filled_by(size, _ => {
+    Char.of(u32(alphabet.0 + rng.below(alphabet.1))) else panic("it's a letter")
+  }))
+}
+
+test "a lookup leaves out most words, however much they all share at each end" (seed: u32) {
+  var rng = random.new(seed)
+  alphabet = alphabets[rng.below(alphabets.size)]
+  (before, after) =
+    (drawn_text(edit rng, alphabet, rng.below(20)), drawn_text(edit rng, alphabet, rng.below(20)))
+  own_size = if alphabet.1 > 100 { rng.between(4, 6) } else { rng.between(8, 12) }
+  words = List.filled_by(200, _ => "{before}{drawn_text(edit rng, alphabet, own_size)}{after}")
+  terms = Lexicon([]).read(words.join(" ")).terms
+  vocabulary = Vocabulary(terms)
+  expect terms[..20].sum(term => vocabulary.like_word(term).size) < 20 * terms.size / 4
+}
