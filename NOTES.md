@@ -83,5 +83,6 @@
 - A word that isn't in the collection weighs the most. With no collection, all words but fillers weigh
   the same.
 - At a minimum of 0.8, the duplicates among the benchmark's 100,000 names are found in under a minute.
-  50,000 copies of a name take under 10 seconds.
+  50,000 copies of a name take under 10 seconds. So do 100,000 lines of a bank statement, whose words
+  may begin with a common one, and 50,000 companies from one Chinese district.
 - If several pairs to keep apart would be refused, the error shows the first.

@@ -185,8 +185,11 @@ name take 0.1 s. These make it slow:
 - **Many spellings that are all close.** 2,000 in one group take 3 s, and twice as many take four times
   as long. Names that differ only in a number cost the same, if the rest of them reaches the minimum.
 - **Words that can be paired with very many others,** as an initial can. With one in each of the 100,000
-  names, it takes a minute. Thousands of words that both begin and end with the same 8 letters are slow
-  too.
+  names, it takes a minute.
+- **Long words that have little of their own.** 50,000 Chinese names with one place and one ending take
+  1 to 3 s if each has four characters of its own, however long the place is. With three they take 7 s,
+  and with two they're all close. Latin words that begin and end alike take 6 s with six letters of their
+  own, and 20 s with five. Thousands that differ only in the order of their middle letters are slow too.
 - **Very long names.** Each different text in a group is compared with the main name, and that includes
   the main name itself.
 
@@ -275,6 +278,8 @@ taken for a digit is in a number.
 - That the groups, main names, lowest scores and doubts are exactly what comparing every pair would
   give, and so that no duplicate is missed. They're compared with a plain version, on drawn collections.
 - That the duplicates among the benchmark's names take under a minute, and 50,000 copies under 10 s.
+  100,000 lines of a bank statement, or 50,000 companies of one Chinese district, take under 10 s too.
+  Cut words at most double the time for each name or doubt, on statements of drawn shapes.
 - That the time grows in step with one long name or a large table, and that short names are never
   slow, on made-up ones.
 

@@ -3,7 +3,7 @@
 
 import ./lexicon { Term }
 import ./links
-import ./typos
+import ./stems { StemIndex }
 
 // A word's id is its position in the list that this was made from.
 pub type Vocabulary {
@@ -11,12 +11,12 @@ pub type Vocabulary {
   next: Map<(Size, Char), Size> = Map(),
   ending_at: List<List<Size>> = [[]],
   by_initial: Map<Char, List<Size>> = Map(),
-  by_stem: Map<Stem, List<Size>> = Map(),
+  stems: StemIndex,
   longest: Size = 0,
 }
 
 pub fn Vocabulary.new(words: [Term]) -> Vocabulary {
-  var vocabulary = Vocabulary {}
+  var vocabulary = Vocabulary { stems: StemIndex(words) }
   for id, word in words { vocabulary.add(word, id) }
   vocabulary
 }
@@ -35,10 +35,6 @@ fn Vocabulary.add(edit self, word: Term, id: Size) {
   // Numbers and symbols have no variations.
   if not links.is_letters(word) { return }
   @by_initial.get_or_insert(key[0], []).push(id)
-  for end in End.all {
-    for stem in stems_of(key, end) { @by_stem.get_or_insert(stem, []).push(id) }
-  }
-
   @longest = max(@longest, key.size)
 }
 
@@ -46,7 +42,10 @@ fn Vocabulary.add(edit self, word: Term, id: Size) {
 // of.
 pub fn Vocabulary.like_word(self, word: Term) -> List<Size> {
   if not links.is_letters(word) { return @spelled_by([word], term => term.key.size) }
-  if word.key.size > 1 { return once_each(@near(word.key) + @cut_from(word.key)) }
+  if word.key.size > 1 {
+    return once_each(@stems.near(word.key) + @cut_from(word.key))
+  }
+
   @by_initial.get(word.key[0]) else []
 }
 
@@ -56,29 +55,8 @@ pub fn Vocabulary.like_run(self, terms: [Term]) -> List<Size> {
   once_each(
     @spelled_by(terms, term => term.key.size)
       + @spelled_by(terms, _ => 1)
-      + @near(terms[0].key + terms[1].key)
+      + @stems.near(terms[0].key + terms[1].key)
   )
-}
-
-// Either end finds every typo. Thousands of words may begin alike, as the branches of a Chinese
-// bank do, so this goes by the end that fewer share.
-fn Vocabulary.near(self, key: [Char]) -> List<Size> {
-  (front, back) = (@sharing_stems(key, :front), @sharing_stems(key, :back))
-  fewer = if front.sum(ids => ids.size) <= back.sum(ids => ids.size) { front } else { back }
-  var found = List<Size>()
-  for ids in fewer { found.extend(ids) }
-  once_each(found)
-}
-
-fn Vocabulary.sharing_stems(self, key: [Char], end: End) -> List<[Size]> {
-  from self
-
-  var found = List<[Size]>()
-  for stem in stems_of(key, end) {
-    if @by_stem.get(stem) is some(ids) { found.push(ids) }
-  }
-
-  found
 }
 
 // The shorter words that `key` begins with. Going from the longer word takes just one path through
@@ -118,33 +96,4 @@ pub fn once_each(take ids: List<Size>) -> List<Size> {
   ids.sort()
   ids.dedup()
   ids
-}
-
-// A hash of the few letters at one end of a word, once some have been dropped. An edit is undone by
-// dropping at most one letter on each side, so a word and its typo have a stem in common at each
-// end. With only a few letters in each, a long word has no more stems than a short one.
-type Stem = u64
-type End = front | back
-
-const stem_size = 6
-
-fn stems_of(key: [Char], end: End) -> List<Stem> {
-  letters = if end is :front { copy key } else { key.reversed() }
-  var stems = List<Stem>()
-  add_stems(letters, u64(Int(end)), stem_size, typos.allowed_edits(key.size), edit stems)
-  stems
-}
-
-// Adds the stems that go on from `stem` with up to `room` of the letters in `rest`.
-// allow(deep-input): each call has less room or fewer drops, and those start at 6 and at most 2.
-fn add_stems(rest: [Char], stem: Stem, room: Size, drops: Size, edit stems: List<Stem>) {
-  decreases room + drops
-
-  if room == 0 or rest.is_empty() {
-    stems.push(stem)
-    return
-  }
-
-  add_stems(rest[1..], stem *% 1_000_003 +% u64(Int(rest[0])), room - 1, drops, edit stems)
-  if drops > 0 { add_stems(rest[1..], stem, room, drops - 1, edit stems) }
 }
