@@ -384,3 +384,16 @@ test "so does a tie where the closest pairings aren't the best" {
   expect pairings.map(pairing => Int(pairing.left.from)) == [0, 1, 2, 3, 4, 5, 6, 7, 600, 601, 602]
   expect pairings.map(pairing => Int(pairing.right.from)) == [0, 1, 2, 3, 4, 5, 6, 7, 8, 11, 10]
 }
+
+test "a short filler isn't a typo of two words, though it may be them joined" {
+  matcher = Matcher([], fillers: ["SARL", "Corp", "Limited"])
+  (a, b, score) = each(
+    ("Dupont SARL", "S. Carl Dupont", "0.483"),
+    ("Baker Corp", "Baker, Cory P.", "0.483"),
+    ("Dupont SARL", "Dupont SA RL", "0.955"),
+    ("Acme Limited", "Acme Lim Ted", "0.839"),
+  )
+
+  expect matcher.score(a, b).to_fixed(3) == score and matcher.score(b, a).to_fixed(3) == score
+  expect Matcher([]).score("Dupont SARL", "S. Carl Dupont").to_fixed(3) == "0.830"
+}
