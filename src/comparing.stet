@@ -129,6 +129,7 @@ pub spec fn keeps_the_rules(comparison: Comparison, left: Name, right: Name) -> 
         and keeps_number_words(pairing, left, right)
         and is_well_labeled(pairing, left, right)
         and keeps_cuts(pairing, left, right)
+        and keeps_fillers(pairing, left, right)
     }
 }
 
@@ -223,6 +224,18 @@ spec fn keeps_cuts(pairing: Pairing, left: Name, right: Name) -> Bool {
     and links.is_a_cut(left.terms[a.from..a.to], right.terms[b.from..b.to])
 }
 
+// The rule that a short filler has no typos.
+spec fn keeps_fillers(pairing: Pairing, left: Name, right: Name) -> Bool {
+  (a, b) = (pairing.left, pairing.right)
+  a.from <= a.to <= left.terms.size
+    and b.from <= b.to <= right.terms.size
+    and links.keeps_short_fillers(
+      left.terms[a.from..a.to],
+      right.terms[b.from..b.to],
+      pairing.variation,
+    )
+}
+
 // The same as `scoring.is_fair`, in terms of what the caller sees.
 spec fn has_fair_score(comparison: Comparison, left: Name, right: Name) -> Bool {
   is_left_spare = any at in 0..left.terms.size {
@@ -249,6 +262,7 @@ fn pairing_of(link: Link, left: Name, right: Name) -> Pairing {
     keeps_numbers(result, left, right)
       and is_well_labeled(result, left, right)
       and keeps_cuts(result, left, right)
+      and keeps_fillers(result, left, right)
   }
 
   claim if keeps_numbers_apart(left, link.left, right, link.right, link.variation) {

@@ -55,6 +55,11 @@ pub spec fn is_sound(link: Link, left: [Term], right: [Term]) -> Bool {
       right[link.right.from..link.right.to],
       link.variation,
     )
+    and keeps_short_fillers(
+      left[link.left.from..link.left.to],
+      right[link.right.from..link.right.to],
+      link.variation,
+    )
     and (link.variation is not :cut_short
       or is_a_cut(left[link.left.from..link.left.to], right[link.right.from..link.right.to]))
 }
@@ -70,6 +75,25 @@ spec fn is_cut_from(short: Term, long: Term) -> Bool {
     and not short.is_filler
     and short.key == long.key[..short.key.size]
     and not long.key[short.key.size - 1..short.key.size + 1].all(numbers.is_chinese_numeral)
+}
+
+// A filler of under 5 letters has no typos. In a link with a typo it can only be one of two joined
+// words, and then the other side has it intact.
+pub spec fn keeps_short_fillers(a: [Term], b: [Term], variation: Variation) -> Bool {
+  variation is not :typo | :joined_typo or (are_fillers_intact(a, b) and are_fillers_intact(b, a))
+}
+
+spec fn are_fillers_intact(terms: [Term], others: [Term]) -> Bool {
+  every at, term in terms {
+    not (term.is_filler and term.key.size < 5)
+      or (terms.size == 2
+        and others.size == 1
+        and if at == 0 {
+          begins_with(others[0].key, term.key)
+        } else {
+          ends_with(others[0].key, term.key)
+        })
+  }
 }
 
 // A numeral isn't a guess at other numerals, on either side of a link.
@@ -315,6 +339,10 @@ pub fn runs_at_start(word: Term, terms: [Term]) -> List<Run> {
   claim every run in result {
     run.size >= 2
       and not (word.kind is :numeral and guesses_at_numerals(terms[..run.size], run.variation))
+  }
+
+  claim every run in result {
+    keeps_short_fillers([word], terms[..run.size], run.variation)
   }
 
   var runs = List<Run>()

@@ -1,0 +1,38 @@
+// A filler of under 5 letters has no typos, joined or not.
+import namematch { Matcher }
+import random
+
+// With so few letters, words are often each other's typos. None of them makes a numeral.
+fn random_word(edit rng: random.Rng, most: Size) -> Text {
+  List.filled_by(rng.between(1, most), _ => if rng.chance(0.7) { "a" } else { "b" }).join("")
+}
+
+fn are_typos(matcher: Matcher, a: Str, b: Str) -> Bool {
+  matcher.compare(a, b).pairings is [pairing]
+    and pairing.variation is :typo | :joined_typo
+    and (pairing.left.text, pairing.right.text) == (a, b)
+}
+
+test "a short filler is never the word with the typo, and a longer one has any word's typos" (
+  seed: u32,
+) {
+  var rng = random.new(seed)
+  for _ in 0..30 {
+    (filler, other) = (random_word(edit rng, 6), random_word(edit rng, 6))
+    beside = random_word(edit rng, 2)
+    matcher = Matcher([], fillers: [filler])
+    for name in [other, "{other} {beside}", "{beside} {other}"] {
+      if filler.size < 5 {
+        expect not are_typos(matcher, filler, name) and not are_typos(matcher, name, filler)
+      } else if name == other {
+        expect are_typos(matcher, filler, name) == are_typos(Matcher([]), filler, name)
+      }
+    }
+
+    // In two words that are joined, it has to be the one that's intact.
+    joined = "{other}{beside}"
+    if filler.size < 5 and are_typos(matcher, joined, "{filler} {beside}") {
+      expect joined.starts_with(filler)
+    }
+  }
+}
