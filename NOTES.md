@@ -28,6 +28,7 @@
     is exactly how the longer one begins. Rule 3 comes first, so "123" isn't "1234" cut short.
     A cut never splits a Chinese number.
 14. `cut_short` makes no difference to two names that have no such pair of words.
+15. A filler of under 5 letters has no typos, joined or not.
 
 ## Other rules that a user would notice
 - A number is anything written in digits. Roman numerals and English number words are ordinary words
@@ -72,7 +73,7 @@
 - A filler of several words applies only where they're together. One with no words is ignored.
 - Joined words and acronyms cover neighboring words in order. They may pass over a filler, but never
   a number. A word stands for at most 8 more words than it has letters.
-- A filler is never an acronym or an initial, and has no initial. One of under 5 letters has no typos.
+- A filler is never an acronym or an initial, and has no initial.
 - A cut word's characters are counted once case and accents are ignored, as a typo's are. So "ß" and
   "Æ" are two each.
 - Two short forms of one long form are paired. Two long forms of one short form aren't, unless it's a

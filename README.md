@@ -108,6 +108,8 @@ Two words that are a typo, or are paired by your table, keep that variation and 
 filler is never the word that's cut short, though it may be the longer one. A number is never cut, and
 a Roman numeral or number word isn't a cut of another, so "VII" and "VIII" stay apart.
 
+A filler of under 5 letters has no typos, joined or not. So "SARL" is "SA RL", but isn't "S. Carl".
+
 Other variations don't combine, so "Co" isn't paired with "Compnay". Text that's written without
 spaces, such as Chinese, is one long word. A typo, joined or not, has to leave the characters
 〇零一二三四五六七八九十百千万 as they were, in the same order, and a cut can't fall between two of them.
@@ -215,6 +217,8 @@ tested.
 - A pairing that's `cut_short` has one word on each side. The shorter has at least three characters,
   isn't a filler, and is exactly how the longer begins, once case and accents are ignored. The cut
   isn't between two Chinese numerals.
+- A filler of under 5 letters is never paired as a typo, joined or not, except as the intact one of two
+  joined words.
 - The score is from 0 to 1, and is 0 just when nothing was paired.
 - It's at most 0.5 if both names have a number that wasn't paired, in digits or in your table's words,
   unless that word is a filler. So if each has a number in digits that the other lacks, it's above 0.5

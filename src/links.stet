@@ -360,9 +360,10 @@ pub fn runs_at_start(word: Term, terms: [Term]) -> List<Run> {
     }
   }
 
-  // "Seventeen" isn't a typo of "Seven Ten".
+  // "Seventeen" isn't a typo of "Seven Ten", nor the filler "SARL" of "S. Carl".
   are_all_numerals = word.kind is :numeral and terms[..2].all(term => term.kind is :numeral)
-  if not are_all_numerals and joined_typo_edits(word.key, terms[0], terms[1]) is some(edits) {
+  can_be_typo = not are_all_numerals and not is_short_filler(word)
+  if can_be_typo and joined_typo_edits(word.key, terms[0], terms[1]) is some(edits) {
     letters = max(word.key.size, terms[0].key.size + terms[1].key.size)
     similarity = typo_similarity(edits, letters) * joined_similarity / 100
     runs.push(Run { size: 2, variation: :joined_typo, similarity })

@@ -28,11 +28,21 @@ test "a short filler is never the word with the typo, and a longer one has any w
         expect are_typos(matcher, filler, name) == are_typos(Matcher([]), filler, name)
       }
     }
+  }
+}
 
-    // In two words that are joined, it has to be the one that's intact.
-    joined = "{other}{beside}"
-    if filler.size < 5 and are_typos(matcher, joined, "{filler} {beside}") {
-      expect joined.starts_with(filler)
+test "in two words that are joined with a typo, a short filler is the one that's intact" (
+  seed: u32,
+) {
+  var rng = random.new(seed)
+  for _ in 0..30 {
+    (filler, typed) = (random_word(edit rng, 4), random_word(edit rng, 4))
+    matcher = Matcher([], fillers: [filler])
+    for word in ["paper", "papre"] {
+      if are_typos(matcher, typed + word, "{filler} paper") { expect typed.starts_with(filler) }
+      if are_typos(matcher, word + typed, "paper {filler}") { expect typed.ends_with(filler) }
     }
+
+    expect are_typos(matcher, filler + "papre", "{filler} paper")
   }
 }
