@@ -131,7 +131,8 @@ with `("1st", "First")`. An entry such as `("3M", "Minnesota Mining")` doesn't m
   longer one counts there. So with `("21st", "Twenty First")` too, its "First" isn't paired with "1st".
 - Equal words are still paired. But a word or phrase for a number counts as a number left over if the
   other name lacks that number, and has those words inside such a longer phrase. So "First Street" and
-  "Twenty First Street" each have one. Fillers never count, and nor do names with the same words.
+  "Twenty First Street" each have one. A filler never counts, and names with the same words still
+  score 1 and are alike.
 
 ## The score
 A word weighs more the fewer of your names it's in, and a filler weighs almost nothing. A one-word
@@ -158,6 +159,13 @@ Scores depend on the collection, so choose a `min_score` by trying it on your ow
 - Numbers needn't keep their order, so "Model 12 Rev 13" scores 1 against "Model 13 Rev 12".
 - A Roman numeral isn't looked for inside a word, so "HenryVIII" is a typo of "HenryVII".
 - A whole word can pass for a cut one, as "Clare" does for "Clarendon".
+- A Chinese name without spaces is one word, so two companies that differ by a character or two can pass
+  as a typo.
+- Roman numerals and number words halve a score only if your table lists them. If it lists words for both
+  1 and 100, "1 Hundred" isn't "One Hundred".
+- A symbol weighs little, so "S21+" is close to "S21".
+- A filler's short form, such as "Inc", can be a cut or an acronym of other words, unless it's listed as a
+  filler too.
 - A tie between two choices of pairings usually goes to the earlier word, and not to the higher score.
   Which name's words count as earlier can depend on case and punctuation. So in rare cases, two names
   with one spelling score differently against a third, and only one of them is alike to it.
@@ -211,7 +219,7 @@ tested.
 - A word for a number is never paired with words that have a different number among them, in digits or
   in your table's words. The exceptions are the same word, and another form of its own number.
 - A number or a word for one is never paired with words that lie inside a phrase for a different number,
-  except that a word is paired with its equal.
+  except that a word is paired with its equal. That's of the words and phrases that count where they lie.
 - A Roman numeral or number word is never paired with another as a typo, an initial or a cut, nor as
   an acronym of words that include one, fillers aside.
 - A pairing that's `cut_short` has one word on each side. The shorter has at least three characters,
