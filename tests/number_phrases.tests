@@ -87,6 +87,13 @@ test "names with the same words are alike, even if each lacks a number of the ot
   expect outline(matcher, "Twenty First Second Thirty", "First Twenty Thirty Second") == "1.000"
 }
 
+test "a word inside a longer phrase is paired as a part of that, and not as its own number" {
+  matcher = Matcher([], [("6", "Setenta"), ("60", "Setenta Mil"), ("60", "S"), ("70", "M")])
+  expect outline(matcher, "Setenta", "S") == "0.000 Setenta S"
+  expect outline(matcher, "Setenta Mil", "S M") == "0.623 M"
+  expect outline(matcher, "Setenta Mil", "S Mil") == "0.800"
+}
+
 test "two phrases that only overlap both count" {
   matcher = Matcher([], clubs + [("21", "Twenty One")])
   expect outline(matcher, "Twenty One Hundred", "21") == "0.623 Hundred"

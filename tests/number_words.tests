@@ -357,26 +357,29 @@ test "a number is never paired with part of a phrase for another, but for a word
   }
 }
 
+// The numbers that a side is, or is a part of, are all that the other side touches. Two forms of
+// one number are paired whatever else they touch.
+fn agrees(own: [Use], side: Phrase, others: [Use], other_side: Phrase) -> Bool {
+  whole = own.first_where(use => (use.from, use.to) == (side.from, side.to))
+  other_whole = others.first_where(use => (use.from, use.to) == (other_side.from, other_side.to))
+  if whole is some(a) and other_whole is some(b) { return a.value == b.value }
+  touched = others.filter(use => use.from < other_side.to and other_side.from < use.to)
+  own
+    .filter(use => use.from <= side.from and side.to <= use.to)
+    .all(use => touched.all(other => other.value == use.value))
+}
+
 test "a word for a number is never paired with another number, or a word for one" (seed: u32) {
   var rng = random.new(seed)
   table = allowed_table(edit rng)
   matcher = Matcher([], table)
   for _ in 0..40 {
     (a, b) = (random_name(edit rng), random_name(edit rng))
+    (lefts, rights) = (uses_in(table, a).0, uses_in(table, b).0)
     for pairing in matcher.compare(a, b).pairings {
-      for (word, other) in [
-        (pairing.left.text, pairing.right.text),
-        (pairing.right.text, pairing.left.text),
-      ] {
-        [number] = values_of(table, word) else continue
-        parts = if values_of(table, other) == [] {
-          other.words().map(part => "{part}")
-        } else {
-          [other]
-        }
-
-        expect parts.flat_map(part => values_of(table, part)).all(value => value == number)
-      }
+      if pairing.variation is :same { continue }
+      expect agrees(lefts, pairing.left, rights, pairing.right)
+      expect agrees(rights, pairing.right, lefts, pairing.left)
     }
   }
 }
