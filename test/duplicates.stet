@@ -13,13 +13,19 @@ fn is_in_time(
   wanted: (Size, Size),
   limit: Duration,
 ) -> Bool {
-  start = Clock.monotonic()
-  matcher = Matcher(names, abbreviations: [("Co", "Company")], fillers: ["Inc"])
-  found = matcher.find_duplicates(min_score)
-  took = Clock.monotonic() - start
-  counts = (found.groups.size, found.doubts.size)
-  Console.print("{what}: {counts} of {wanted} groups and doubts in {took}, with {limit} allowed")
-  counts == wanted and took < limit
+  // A busy machine can spoil a timing, so it gets three tries.
+  for _ in 0..3 {
+    start = Clock.monotonic()
+    matcher = Matcher(names, abbreviations: [("Co", "Company")], fillers: ["Inc"])
+    found = matcher.find_duplicates(min_score)
+    took = Clock.monotonic() - start
+    counts = (found.groups.size, found.doubts.size)
+    Console.print("{what}: {counts} of {wanted} groups and doubts in {took}, with {limit} allowed")
+    if counts != wanted { return false }
+    if took < limit { return true }
+  }
+
+  false
 }
 
 // The name after punctuation that's different for each `at`, and sorts in that order.
