@@ -161,6 +161,9 @@ Scores depend on the collection, so choose a `min_score` by trying it on your ow
 - A whole word can pass for a cut one, as "Clare" does for "Clarendon".
 - A Chinese name without spaces is one word, so two companies that differ by a character or two can pass
   as a typo.
+- One Chinese numeral can be the initial of a longer number, so "北京 地铁 十 号线" (line 10) scores 0.9
+  against "北京 地铁 十三 号线" (line 13). To keep them apart, list ("10", "十") and ("13", "十三") in your
+  table. Then both numerals are left over, and the score is 0.375.
 - Roman numerals and number words halve a score only if your table lists them. If it lists words for both
   1 and 100, "1 Hundred" isn't "One Hundred".
 - A symbol weighs little, so "S21+" is close to "S21".
@@ -202,6 +205,11 @@ name take 0.1 s. These make it slow:
   own, and 20 s with five. Thousands that differ only in the order of their middle letters are slow too.
 - **Very long names.** Each different text in a group is compared with the main name, and that includes
   the main name itself.
+
+The tests hold the package to these times, at a minimum of 0.8. The duplicates among the benchmark's
+100,000 names are found in under a minute. Those among 100,000 lines of a bank statement, whose words may
+begin with a common one, take under 10 s, and so do those among 50,000 companies of one Chinese district.
+50,000 copies of a name take under 10 s even at 0.4.
 
 ## What's proved, and what's tested
 Each proof is about the calls that return. The proofs start from a name's words as they were read. Where
