@@ -1,3 +1,5 @@
+import ./tests/outlines { outline, rounded_score, score }
+
 const companies: List<Text> = [
   "Northfield Paper Co",
   "Southgate Paper Company",
@@ -6,23 +8,12 @@ const companies: List<Text> = [
   "Zenith Trading Company",
 ]
 
-// The pairings of two names, and then the leftovers of each.
-fn Matcher.outline(self, left: Str, right: Str) -> Text {
-  comparison = @compare(left, right)
-  pairings = comparison.pairings.map(p => "{p.left.text}={p.right.text} {p.variation.name}")
-  lefts = comparison.left_leftovers.map(word => "<{word.text}")
-  rights = comparison.right_leftovers.map(word => ">{word.text}")
-  (pairings + lefts + rights).join("; ")
-}
-
-fn Matcher.score(self, left: Str, right: Str) -> F64 { @compare(left, right).score }
-
 test "words are paired in any order, and the rest are left over" {
   matcher = Matcher(companies)
-  expect matcher.outline("Acme Paper Mill", "PAPER, Acme & Sons")
+  expect outline(matcher, "Acme Paper Mill", "PAPER, Acme & Sons")
     == "Acme=Acme same; Paper=PAPER same; <Mill; >&; >Sons"
-  expect matcher.score("Acme Paper", "paper, ACME") == 1.0
-  expect matcher.score("Acme Paper", "Zenith Steel") == 0.0
+  expect score(matcher, "Acme Paper", "paper, ACME") == 1.0
+  expect score(matcher, "Acme Paper", "Zenith Steel") == 0.0
 }
 
 test "a pairing says where its words are" {
@@ -38,58 +29,59 @@ test "a pairing says where its words are" {
 
 test "a repeated word needs a partner each time" {
   matcher = Matcher([])
-  expect matcher.outline("Walla Walla", "Walla") == "Walla=Walla same; <Walla"
-  expect matcher.score("Walla Walla", "Walla") == 2.0 / 3.0
+  expect outline(matcher, "Walla Walla", "Walla") == "Walla=Walla same; <Walla"
+  expect score(matcher, "Walla Walla", "Walla") == 2.0 / 3.0
 }
 
 test "sharing a rare word counts for more than sharing a common one" {
   matcher = Matcher(companies)
 
   // "Acme" weighs 139 and "Company" 79.
-  expect matcher.score("Acme Company", "Acme") == 278.0 / (278.0 + 79.0)
-  expect matcher.score("Acme Company", "Company") == 158.0 / (158.0 + 139.0)
+  expect score(matcher, "Acme Company", "Acme") == 278.0 / (278.0 + 79.0)
+  expect score(matcher, "Acme Company", "Company") == 158.0 / (158.0 + 139.0)
 }
 
 test "a name with no words matches nothing" {
-  expect Matcher(companies).score(each("", " -- "), each("", "...", "Acme")) == 0.0
+  expect score(Matcher(companies), each("", " -- "), each("", "...", "Acme")) == 0.0
 }
 
 test "numbers are paired only if they're equal" {
   matcher = Matcher([])
-  expect matcher.outline("Model 12", "Model 13") == "Model=Model same; <12; >13"
-  expect matcher.outline("1000001", "1000002") == "<1000001; >1000002"
-  expect matcher.outline("v1.5", "v5.1") == "v=v same; <1.5; >5.1"
-  expect matcher.score("Model 012", "model-12") == 1.0
+  expect outline(matcher, "Model 12", "Model 13") == "Model=Model same; <12; >13"
+  expect outline(matcher, "1000001", "1000002") == "<1000001; >1000002"
+  expect outline(matcher, "v1.5", "v5.1") == "v=v same; <1.5; >5.1"
+  expect score(matcher, "Model 012", "model-12") == 1.0
 }
 
 test "different numbers halve the score, and a missing one doesn't" {
   matcher = Matcher([])
-  expect matcher.score("Acme Turbo Model 12", "Acme Turbo Model 13") == 0.375
-  expect matcher.score("Acme Turbo Model 12", "Acme Turbo Model") == 6.0 / 7.0
+  expect score(matcher, "Acme Turbo Model 12", "Acme Turbo Model 13") == 0.375
+  expect score(matcher, "Acme Turbo Model 12", "Acme Turbo Model") == 6.0 / 7.0
 }
 
 test "a typo costs less in a longer word" {
   matcher = Matcher([])
-  expect matcher.outline("Nortfield Papre", "Paper Northfield")
+  expect outline(matcher, "Nortfield Papre", "Paper Northfield")
     == "Nortfield=Northfield typo; Papre=Paper typo"
-  expect matcher.score("Papre", "Paper") == 0.8 and matcher.score("Nortfield", "Northfield") == 0.9
+  expect score(matcher, "Papre", "Paper") == 0.8
+    and score(matcher, "Nortfield", "Northfield") == 0.9
 }
 
 test "a word goes to its equal before its typo" {
-  expect Matcher([]).outline("Pager Paper", "Paper") == "Paper=Paper same; <Pager"
+  expect outline(Matcher([]), "Pager Paper", "Paper") == "Paper=Paper same; <Pager"
 }
 
 test "misspelling a common word doesn't make it distinctive" {
   matcher = Matcher(companies)
-  expect matcher.score("Acme Compnay", "Zenith Company")
-    < matcher.score("Acme Company", "Zenith Company")
+  expect score(matcher, "Acme Compnay", "Zenith Company")
+    < score(matcher, "Acme Company", "Zenith Company")
 }
 
 test "a letter is paired with one word that begins with it" {
   matcher = Matcher([])
-  expect matcher.outline("J. Smith", "Smith, John James")
+  expect outline(matcher, "J. Smith", "Smith, John James")
     == "J=John initial; Smith=Smith same; >James"
-  expect matcher.outline("Jo Smith", "John Smith") == "Smith=Smith same; <Jo; >John"
+  expect outline(matcher, "Jo Smith", "John Smith") == "Smith=Smith same; <Jo; >John"
 }
 
 test "a number is never a typo or an initial, however it's written" {
@@ -107,49 +99,49 @@ test "a number is never a typo or an initial, however it's written" {
 
 test "a word is paired with its parts" {
   matcher = Matcher([])
-  expect matcher.outline("Northfield Paper", "Paper, North Field")
+  expect outline(matcher, "Northfield Paper", "Paper, North Field")
     == "Northfield=North Field joined; Paper=Paper same"
-  expect matcher.outline("J P Morgan", "JPMorgan") == "J P Morgan=JPMorgan joined"
-  expect matcher.outline("AT&T", "ATT") == "AT&T=ATT joined"
-  expect matcher.outline("Northfield", "Field North") == "Northfield=North cut_short; >Field"
+  expect outline(matcher, "J P Morgan", "JPMorgan") == "J P Morgan=JPMorgan joined"
+  expect outline(matcher, "AT&T", "ATT") == "AT&T=ATT joined"
+  expect outline(matcher, "Northfield", "Field North") == "Northfield=North cut_short; >Field"
 }
 
 test "one of two joined words may have a typo" {
   matcher = Matcher([])
   word = each("Northfeild", "Nrothfield")
-  expect matcher.outline(word, "North Field") == "{word}=North Field joined_typo"
-  expect matcher.outline("Internationals", "International Co")
+  expect outline(matcher, word, "North Field") == "{word}=North Field joined_typo"
+  expect outline(matcher, "Internationals", "International Co")
     == "Internationals=International typo; >Co"
-  expect matcher.outline("HenryVIII", "Henry VII") == "HenryVIII=Henry cut_short; >VII"
+  expect outline(matcher, "HenryVIII", "Henry VII") == "HenryVIII=Henry cut_short; >VII"
 }
 
 test "an acronym is paired with neighboring words" {
   matcher = Matcher([])
-  expect matcher.outline("I.B.M. Japan", "International Business Machines Japan")
+  expect outline(matcher, "I.B.M. Japan", "International Business Machines Japan")
     == "I.B.M=International Business Machines acronym; Japan=Japan same"
-  expect matcher.outline("Procter & Gamble", "PG") == "Procter & Gamble=PG acronym"
+  expect outline(matcher, "Procter & Gamble", "PG") == "Procter & Gamble=PG acronym"
   expect matcher.compare("IBM", "International Big Office Machines").pairings.is_empty()
 }
 
 test "numbers are never joined or passed over" {
   (a, b) = each(("12", "1 2"), ("12", "10 20"), ("AB", "Acme 2 Bolts"), ("Gobox", "Go 2 Box"))
   expect Matcher([]).compare(a, b).pairings.is_empty()
-  expect Matcher([]).outline("Redbox", "Red 2 Box") == "Redbox=Red cut_short; >2; >Box"
+  expect outline(Matcher([]), "Redbox", "Red 2 Box") == "Redbox=Red cut_short; >2; >Box"
 }
 
 const fillers: List<Text> = ["a", "The", "of", "for", "Inc.", "limited", "doing business as", "-"]
 
 test "a filler counts for very little" {
   matcher = Matcher(companies, fillers: fillers)
-  expect 0.93 < matcher.score("The Acme Paper, Inc.", "Acme Paper") < 1.0
-  expect matcher.score("The Acme, Inc.", "The Zenith, Inc.") < 0.13
-  expect matcher.score("The The", "the the") == 1.0
+  expect 0.93 < score(matcher, "The Acme Paper, Inc.", "Acme Paper") < 1.0
+  expect score(matcher, "The Acme, Inc.", "The Zenith, Inc.") < 0.13
+  expect score(matcher, "The The", "the the") == 1.0
 }
 
 test "the words of a filler phrase are fillers only when they're together" {
   matcher = Matcher([], fillers: fillers)
-  expect matcher.score("doing business as Acme", "Acme") == 138.0 / 168.0
-  expect matcher.score("Acme Business", "Acme") == 2.0 / 3.0
+  expect score(matcher, "doing business as Acme", "Acme") == 138.0 / 168.0
+  expect score(matcher, "Acme Business", "Acme") == 2.0 / 3.0
 }
 
 test "an acronym or a joined word may use a filler or pass over it" {
@@ -169,7 +161,7 @@ test "a filler doesn't stand in for a real word" {
   matcher = Matcher([], fillers: fillers)
   (a, b) = each(("for", "Ford"), ("a", "Acme"), ("T", "the"), ("Inc", "Iowa Nail Co"))
   expect matcher.compare(a, b).pairings.is_empty()
-  expect matcher.outline("Limted", "Limited") == "Limted=Limited typo"
+  expect outline(matcher, "Limted", "Limited") == "Limted=Limited typo"
 }
 
 const abbreviations: List<(Text, Text)> = [
@@ -187,9 +179,9 @@ const abbreviations: List<(Text, Text)> = [
 test "the example in the spec" {
   matcher = Matcher(companies, abbreviations)
   (a, b) = ("Northfield Paper Co", "Paper Company, North Field")
-  expect matcher.outline(a, b)
+  expect outline(matcher, a, b)
     == "Northfield=North Field joined; Paper=Paper same; Co=Company abbreviation"
-  expect 0.93 < matcher.score(a, b) < 1.0
+  expect 0.93 < score(matcher, a, b) < 1.0
 }
 
 test "an abbreviation is paired with its long form, and with another for the same thing" {
@@ -201,21 +193,21 @@ test "an abbreviation is paired with its long form, and with another for the sam
     ("&", "and"),
     ("1st", "First"),
   )
-  expect Matcher([], abbreviations).outline(a, b) == "{a}={b} abbreviation"
+  expect outline(Matcher([], abbreviations), a, b) == "{a}={b} abbreviation"
 }
 
 test "two meanings of one abbreviation stay apart" {
-  expect Matcher([], abbreviations).score("Saint", "Street") == 0.0
+  expect score(Matcher([], abbreviations), "Saint", "Street") == 0.0
 }
 
 test "a table can't make two numbers match" {
-  expect Matcher([], abbreviations + [("13 pk", "dozen")]).score("12", "13 pk") == 0.0
+  expect score(Matcher([], abbreviations + [("13 pk", "dozen")]), "12", "13 pk") == 0.0
   expect Matcher([], [("M12", "Model 13")]) fails :different_numbers(Abbreviation {
     short: "M12",
     long: "Model 13",
   })
 
-  expect Matcher([], [("M12", "Model 12")]).score("M12", "Model 12") == 0.95
+  expect score(Matcher([], [("M12", "Model 12")]), "M12", "Model 12") == 0.95
 }
 
 test "an abbreviation needs words on both sides" {
@@ -224,21 +216,21 @@ test "an abbreviation needs words on both sides" {
 
 test "the pairings are the best together, and not the best one at a time" {
   matcher = Matcher([])
-  expect matcher.outline("Marten Martin", "Martin Martina")
+  expect outline(matcher, "Marten Martin", "Martin Martina")
     == "Marten=Martin typo; Martin=Martina typo"
-  expect matcher.outline("J Jones", "Jones John") == "J=John initial; Jones=Jones same"
+  expect outline(matcher, "J Jones", "Jones John") == "J=John initial; Jones=Jones same"
 }
 
 test "a word isn't taken from its equal just to use up heavier words" {
   matcher = Matcher(companies)
-  expect matcher.outline("Paper", "Pager Paper") == "Paper=Paper same; >Pager"
-  expect matcher.outline("BP", "BP Plastics") == "BP=BP same; >Plastics"
-  expect matcher.outline("Adams", "A Adams") == "Adams=Adams same; >A"
+  expect outline(matcher, "Paper", "Pager Paper") == "Paper=Paper same; >Pager"
+  expect outline(matcher, "BP", "BP Plastics") == "BP=BP same; >Plastics"
+  expect outline(matcher, "Adams", "A Adams") == "Adams=Adams same; >A"
 }
 
 test "reordered words score 1 even if that changes which are fillers" {
   matcher = Matcher([], fillers: ["red martin", "blue marten"])
-  expect matcher.score("red martin marten blue", "martin red blue marten") == 1.0
+  expect score(matcher, "red martin marten blue", "martin red blue marten") == 1.0
 }
 
 fn Matcher.found(self, query: Str, limit: Size = 10, min_score: Score = 0.0) -> List<Int> {
@@ -280,25 +272,25 @@ test "an abbreviation of an abbreviation is as light as it, whichever is listed 
   ]
   table: List<(Text, Text)> = [("Co", "Corp"), ("Corp", "Corporation")]
   matcher = Matcher(names, each(table, table.reversed()))
-  expect matcher.score(each("Beta Co", "Beta Corp"), "Beta").to_fixed(3) == "0.784"
+  expect rounded_score(matcher, each("Beta Co", "Beta Corp"), "Beta") == "0.784"
 }
 
 test "a tie between two meanings goes to the earlier word, whichever is listed first" {
   table: List<(Text, Text)> = [("Doz", "12"), ("Doz", "Dozen")]
   matcher = Matcher([], each(table, table.reversed()))
   (a, b) = ("Doz Eggs Size 3", "12 Eggs Dozen")
-  expect matcher.score(a, b).to_fixed(3) == "0.557"
-  expect matcher.outline(a, b) == "Doz=12 abbreviation; Eggs=Eggs same; <Size; <3; >Dozen"
+  expect rounded_score(matcher, a, b) == "0.557"
+  expect outline(matcher, a, b) == "Doz=12 abbreviation; Eggs=Eggs same; <Size; <3; >Dozen"
 }
 
 const ltd: List<(Text, Text)> = [("Ltd", "Limited")]
 
 test "an abbreviation of a filler counts for as little" {
   matcher = Matcher([], ltd, fillers: ["Limited"])
-  expect matcher.score("Acme Ltd", "Acme").to_fixed(3) == "0.932"
-  expect matcher.score("Acme Ltd", "Zenith Ltd").to_fixed(3) == "0.127"
-  expect matcher.score("Acme Ltd", "Acme Limited").to_fixed(3) == "0.994"
-  expect matcher.outline("Acme Ltd", "Acme Limited") == "Acme=Acme same; Ltd=Limited abbreviation"
+  expect rounded_score(matcher, "Acme Ltd", "Acme") == "0.932"
+  expect rounded_score(matcher, "Acme Ltd", "Zenith Ltd") == "0.127"
+  expect rounded_score(matcher, "Acme Ltd", "Acme Limited") == "0.994"
+  expect outline(matcher, "Acme Ltd", "Acme Limited") == "Acme=Acme same; Ltd=Limited abbreviation"
 }
 
 test "sharing an abbreviation of a filler doesn't lift a name in a search" {
@@ -311,26 +303,26 @@ test "sharing an abbreviation of a filler doesn't lift a name in a search" {
 test "an abbreviation of a filler phrase weighs what the whole phrase does" {
   matcher = Matcher([], [("dba", "doing business as")], fillers: ["doing business as"])
   name = each("Acme dba Zenith", "Acme doing business as Zenith")
-  expect matcher.score(name, "Acme Zenith").to_fixed(3) == "0.902"
+  expect rounded_score(matcher, name, "Acme Zenith") == "0.902"
 }
 
 test "an abbreviation weighs what its lightest meaning does, and the others keep their weight" {
   matcher = Matcher([], [("St", "Saint"), ("St", "Street")], fillers: ["Street"])
-  expect matcher.score("St Paul", "Paul").to_fixed(3) == "0.932"
-  expect matcher.score("Saint Paul", "Paul").to_fixed(3) == "0.667"
+  expect rounded_score(matcher, "St Paul", "Paul") == "0.932"
+  expect rounded_score(matcher, "Saint Paul", "Paul") == "0.667"
 }
 
 test "a long form isn't made lighter by a short form that's a filler" {
   matcher = Matcher([], ltd, fillers: ["Ltd"])
-  expect matcher.score("Acme Ltd", "Acme").to_fixed(3) == "0.932"
-  expect matcher.score("Acme Limited", "Acme").to_fixed(3) == "0.667"
+  expect rounded_score(matcher, "Acme Ltd", "Acme") == "0.932"
+  expect rounded_score(matcher, "Acme Limited", "Acme") == "0.667"
 }
 
 test "an abbreviation of a filler is still paired as an ordinary word" {
   matcher = Matcher([], ltd, fillers: ["Limited"])
   (other, variation) = each(("London Tile Depot", "acronym"), ("L", "initial"), ("Ltda", "typo"))
-  expect matcher.outline("Ltd", other) == "Ltd={other} {variation}"
-  expect matcher.outline("AcmeSteel", "Acme Ltd Steel") == "AcmeSteel=Acme cut_short; >Ltd; >Steel"
+  expect outline(matcher, "Ltd", other) == "Ltd={other} {variation}"
+  expect outline(matcher, "AcmeSteel", "Acme Ltd Steel") == "AcmeSteel=Acme cut_short; >Ltd; >Steel"
 }
 
 test "the way that a character is typed doesn't change a name" {
@@ -343,12 +335,12 @@ test "the way that a character is typed doesn't change a name" {
     ("\u{ffe5}100", "¥100"),
   )
 
-  expect Matcher([]).score(a, b) == 1.0
+  expect score(Matcher([]), a, b) == 1.0
 }
 
 test "another form of a slash, a colon or a point doesn't let a number be reordered" {
   mark = each("\u{2215}", "\u{2236}", "\u{fe52}")
-  expect Matcher([]).score("1{mark}2", "2{mark}1") == 0.0
+  expect score(Matcher([]), "1{mark}2", "2{mark}1") == 0.0
 }
 
 test "an acronym passes over up to 8 fillers" {
@@ -367,8 +359,8 @@ test "a name of hundreds of different words still gets the best pairings" {
 test "a name of 12 words gets the best pairings against a long, repetitive one" {
   matcher = Matcher([])
   (a, b) = ("Lot ".repeat(120) + "Paper Pager", "Lot ".repeat(10) + "Paper Taper")
-  expect matcher.score(a, b).to_fixed(3) == "0.173" and matcher.score(b, a) == matcher.score(a, b)
-  expect matcher.outline(a, b).contains("Paper=Taper typo; Pager=Paper typo")
+  expect rounded_score(matcher, a, b) == "0.173"
+  expect outline(matcher, a, b).contains("Paper=Taper typo; Pager=Paper typo")
 }
 
 test "a tie in a long, repetitive name goes to the earlier words" {
@@ -387,13 +379,13 @@ test "so does a tie where the closest pairings aren't the best" {
 
 test "a short filler isn't a typo of two words, though it may be them joined" {
   matcher = Matcher([], fillers: ["SARL", "Corp", "Limited"])
-  (a, b, score) = each(
+  (a, b, expected) = each(
     ("Dupont SARL", "S. Carl Dupont", "0.483"),
     ("Baker Corp", "Baker, Cory P.", "0.483"),
     ("Dupont SARL", "Dupont SA RL", "0.955"),
     ("Acme Limited", "Acme Lim Ted", "0.839"),
   )
 
-  expect matcher.score(a, b).to_fixed(3) == score and matcher.score(b, a).to_fixed(3) == score
-  expect Matcher([]).score("Dupont SARL", "S. Carl Dupont").to_fixed(3) == "0.830"
+  expect rounded_score(matcher, a, b) == expected
+  expect rounded_score(Matcher([]), "Dupont SARL", "S. Carl Dupont") == "0.830"
 }

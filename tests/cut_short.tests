@@ -1,32 +1,25 @@
 // A word is paired with a longer one that begins with it.
 import namematch { Matcher }
 import random
-
-// The score of two names, their pairings, and then the leftovers of each.
-fn outline(matcher: Matcher, left: Str, right: Str) -> Text {
-  comparison = matcher.compare(left, right)
-  pairings = comparison.pairings.map(p => "{p.left.text}={p.right.text} {p.variation.name}")
-  lefts = comparison.left_leftovers.map(word => "<{word.text}")
-  rights = comparison.right_leftovers.map(word => ">{word.text}")
-  "{comparison.score.to_fixed(3)}: {(pairings + lefts + rights).join("; ")}"
-}
+import ./outlines { scored_outline }
 
 test "either name may have the cut word, in any position and however it's typed" {
   matcher = Matcher([])
-  expect outline(matcher, "Southgate Manuf.", "Southgate Manufacturing")
+  expect scored_outline(matcher, "Southgate Manuf.", "Southgate Manufacturing")
     == "0.875: Southgate=Southgate same; Manuf=Manufacturing cut_short"
-  expect outline(matcher, "Southgate Manufacturing", "MANUFACTU SOUTHGATE")
+  expect scored_outline(matcher, "Southgate Manufacturing", "MANUFACTU SOUTHGATE")
     == "0.875: Southgate=SOUTHGATE same; Manufacturing=MANUFACTU cut_short"
-  expect outline(matcher, "Soc Gén", "Societe Generale")
+  expect scored_outline(matcher, "Soc Gén", "Societe Generale")
     == "0.750: Soc=Societe cut_short; Gén=Generale cut_short"
 }
 
 test "a cut word has at least three characters" {
   matcher = Matcher([])
-  expect outline(matcher, "Gen Mills", "General Mills")
+  expect scored_outline(matcher, "Gen Mills", "General Mills")
     == "0.875: Gen=General cut_short; Mills=Mills same"
-  expect outline(matcher, "Ge Mills", "General Mills") == "0.500: Mills=Mills same; <Ge; >General"
-  expect outline(matcher, "G Mills", "General Mills")
+  expect scored_outline(matcher, "Ge Mills", "General Mills")
+    == "0.500: Mills=Mills same; <Ge; >General"
+  expect scored_outline(matcher, "G Mills", "General Mills")
     == "0.800: G=General initial; Mills=Mills same"
 }
 
@@ -44,10 +37,10 @@ test "characters are counted without their accents, and not in bytes" {
 
 test "a typo or an entry in the table comes before a cut" {
   matcher = Matcher([])
-  expect outline(matcher, "Pump", "Pumps") == "0.800: Pump=Pumps typo"
-  expect outline(matcher, "Ban", "Bank") == "0.750: Ban=Bank typo"
-  expect outline(matcher, "Corp", "Corporation") == "0.750: Corp=Corporation cut_short"
-  expect outline(Matcher([], [("Corp", "Corporation")]), "Corp", "Corporation")
+  expect scored_outline(matcher, "Pump", "Pumps") == "0.800: Pump=Pumps typo"
+  expect scored_outline(matcher, "Ban", "Bank") == "0.750: Ban=Bank typo"
+  expect scored_outline(matcher, "Corp", "Corporation") == "0.750: Corp=Corporation cut_short"
+  expect scored_outline(Matcher([], [("Corp", "Corporation")]), "Corp", "Corporation")
     == "0.950: Corp=Corporation abbreviation"
 }
 
@@ -68,8 +61,9 @@ test "a short form that begins its long form doesn't win a tie for that" {
 
 test "a filler may be the longer word, but never the cut one" {
   matcher = Matcher([], fillers: ["the", "Company"])
-  expect outline(matcher, "The Works", "Theater Works") == "0.636: Works=Works same; <The; >Theater"
-  expect outline(matcher, "Acme Comp", "Acme Company")
+  expect scored_outline(matcher, "The Works", "Theater Works")
+    == "0.636: Works=Works same; <The; >Theater"
+  expect scored_outline(matcher, "Acme Comp", "Acme Company")
     == "0.886: Acme=Acme same; Comp=Company cut_short"
 }
 
@@ -93,12 +87,14 @@ test "a cut word is exactly how one longer word begins" {
 
 test "a cut competes for words as any pairing does" {
   matcher = Matcher([])
-  expect outline(matcher, "Elec Electric", "Electric") == "0.667: Electric=Electric same; <Elec"
-  expect outline(matcher, "Northfield", "North Field") == "0.927: Northfield=North Field joined"
+  expect scored_outline(matcher, "Elec Electric", "Electric")
+    == "0.667: Electric=Electric same; <Elec"
+  expect scored_outline(matcher, "Northfield", "North Field")
+    == "0.927: Northfield=North Field joined"
 }
 
 test "a whole word can pass for a cut one" {
-  expect outline(Matcher([]), "Clare", "Clarendon") == "0.750: Clare=Clarendon cut_short"
+  expect scored_outline(Matcher([]), "Clare", "Clarendon") == "0.750: Clare=Clarendon cut_short"
 }
 
 test "a cut never falls inside a Chinese number, but may at either end of one" {
@@ -133,7 +129,7 @@ test "a number is never another one cut short" {
 
 test "a numeral is cut like any word, if the other word isn't one" {
   (short, long) = each(("Div", "Division"), ("Ten", "Tennessee"), ("Thous", "Thousand"))
-  expect outline(Matcher([]), short, long) == "0.750: {short}={long} cut_short"
+  expect scored_outline(Matcher([]), short, long) == "0.750: {short}={long} cut_short"
 }
 
 // With so few letters, one word often begins another. None of them makes a numeral.

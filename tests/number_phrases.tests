@@ -1,13 +1,6 @@
 // A word or phrase for a number that lies inside a longer phrase for a different one.
 import namematch { Matcher }
-
-// The score of two names, either way round, and then their leftovers.
-fn outline(matcher: Matcher, left: Str, right: Str) -> Text {
-  comparison = matcher.compare(left, right)
-  expect matcher.compare(right, left).score == comparison.score
-  leftovers = (comparison.left_leftovers + comparison.right_leftovers).map(word => word.text)
-  ([comparison.score.to_fixed(3)] + leftovers).join(" ")
-}
+import ./outlines { score_and_leftovers }
 
 const streets: List<(Text, Text)> = [("1st", "First"), ("21st", "Twenty First")]
 
@@ -19,7 +12,8 @@ test "First Street doesn't pass for Twenty First Street" {
     ("Street Dental Clinic", "0.750 Twenty First"),
   )
 
-  expect outline(Matcher([], streets), name, "Twenty First Street Dental Clinic") == expected
+  expect score_and_leftovers(Matcher([], streets), name, "Twenty First Street Dental Clinic")
+    == expected
 }
 
 test "it does if the table lacks the longer phrase" {
@@ -28,7 +22,8 @@ test "it does if the table lacks the longer phrase" {
     ("First Street Dental Clinic", "0.889 Twenty"),
   )
 
-  expect outline(Matcher([], streets[..1]), name, "Twenty First Street Dental Clinic") == expected
+  expect score_and_leftovers(Matcher([], streets[..1]), name, "Twenty First Street Dental Clinic")
+    == expected
 }
 
 test "the words of the longer phrase are still paired, and a number outside it still counts" {
@@ -39,7 +34,7 @@ test "the words of the longer phrase are still paired, and a number outside it s
     ("Twenty First Street First Bank", "1st Bank", "0.557"),
   )
 
-  expect outline(Matcher([], streets), a, b).starts_with(score)
+  expect score_and_leftovers(Matcher([], streets), a, b).starts_with(score)
 }
 
 test "the two streets are never duplicates, or a doubt" {
@@ -62,19 +57,19 @@ test "a phrase may itself lie inside a longer one" {
     ("One Hundred", "1 Hundred", "0.250 One 1"),
   )
 
-  expect outline(Matcher([], clubs), a, b) == expected
+  expect score_and_leftovers(Matcher([], clubs), a, b) == expected
 }
 
 test "an entry with more words can't pair a number with part of a phrase either" {
   matcher = Matcher([], streets + [("1st Ave", "First Avenue")])
-  expect outline(matcher, "1st Ave Clinic", "First Avenue Clinic") == "0.967"
-  expect outline(matcher, "1st Ave Clinic", "Twenty First Avenue Clinic")
+  expect score_and_leftovers(matcher, "1st Ave Clinic", "First Avenue Clinic") == "0.967"
+  expect score_and_leftovers(matcher, "1st Ave Clinic", "Twenty First Avenue Clinic")
     == "0.250 1st Twenty First"
 }
 
 test "a filler doesn't count as the number that the other name lacks" {
   matcher = Matcher([], streets, fillers: ["First"])
-  expect outline(matcher, "First Street", "Twenty First Street") == "0.696 Twenty"
+  expect score_and_leftovers(matcher, "First Street", "Twenty First Street") == "0.696 Twenty"
 }
 
 test "names with the same words are alike, even if each lacks a number of the other's" {
@@ -84,18 +79,19 @@ test "names with the same words are alike, even if each lacks a number of the ot
   )
 
   expect matcher.find_duplicates(1.0).groups.size == 1
-  expect outline(matcher, "Twenty First Second Thirty", "First Twenty Thirty Second") == "1.000"
+  expect score_and_leftovers(matcher, "Twenty First Second Thirty", "First Twenty Thirty Second")
+    == "1.000"
 }
 
 test "a word inside a longer phrase is paired as a part of that, and not as its own number" {
   matcher = Matcher([], [("6", "Setenta"), ("60", "Setenta Mil"), ("60", "S"), ("70", "M")])
-  expect outline(matcher, "Setenta", "S") == "0.000 Setenta S"
-  expect outline(matcher, "Setenta Mil", "S M") == "0.623 M"
-  expect outline(matcher, "Setenta Mil", "S Mil") == "0.800"
+  expect score_and_leftovers(matcher, "Setenta", "S") == "0.000 Setenta S"
+  expect score_and_leftovers(matcher, "Setenta Mil", "S M") == "0.623 M"
+  expect score_and_leftovers(matcher, "Setenta Mil", "S Mil") == "0.800"
 }
 
 test "two phrases that only overlap both count" {
   matcher = Matcher([], clubs + [("21", "Twenty One")])
-  expect outline(matcher, "Twenty One Hundred", "21") == "0.623 Hundred"
-  expect outline(matcher, "Twenty One Hundred", "100") == "0.623 Twenty"
+  expect score_and_leftovers(matcher, "Twenty One Hundred", "21") == "0.623 Hundred"
+  expect score_and_leftovers(matcher, "Twenty One Hundred", "100") == "0.623 Twenty"
 }

@@ -1,13 +1,8 @@
 // Words that the caller's table gives for numbers.
 import namematch { Abbreviation, Comparison, Matcher, Phrase }
 import random
+import ./outlines { rounded_score }
 import ./samples { plain_search }
-
-fn rounded_score(matcher: Matcher, a: Str, b: Str) -> Text {
-  score = matcher.compare(a, b).score
-  expect matcher.compare(b, a).score == score
-  score.to_fixed(3)
-}
 
 const spelled: List<(Text, Text)> = [
   ("7", "VII"),

@@ -2,15 +2,10 @@
 import namematch { Matcher }
 import random
 import /src/words
-
-fn score(a: Str, b: Str) -> F64 {
-  matcher = Matcher([])
-  expect matcher.compare(a, b).score == matcher.compare(b, a).score
-  matcher.compare(a, b).score
-}
+import ./outlines { rounded_score, score }
 
 test "a thousand doesn't pass for a million" {
-  expect score("Gift Card 1 000", "Gift Card 1 000 000").to_fixed(3) == "0.333"
+  expect rounded_score(Matcher([]), "Gift Card 1 000", "Gift Card 1 000 000") == "0.333"
 }
 
 test "thousands are one number, as far as the text can tell" {
@@ -27,7 +22,7 @@ test "thousands are one number, as far as the text can tell" {
     ("Lot .5 000", "Lot 0 0.5"),
   )
 
-  expect score(a, b) == 1.0
+  expect score(Matcher([]), a, b) == 1.0
 }
 
 fn pick(edit rng: random.Rng, choices: [Text]) -> Text { choices[rng.below(choices.size)] }
