@@ -1,19 +1,20 @@
 // Names whose words are linked in every way, for the tests of the two ways to find close names.
 import random
+import /tests/drawing { mistyped, pick, random_letters }
 import ./abbreviations { Abbreviation }
 import ./lexicon { Lexicon, Name }
 
 // With only a few letters, words are often each other's typos, parts and initials by chance.
 fn random_word(edit rng: random.Rng, letters: [Char]) -> Text {
-  size = [1, 1, 2, 2, 3, 4, 4, 5, 8, 9][rng.below(10)]
-  List.filled_by(size, _ => "{letters[rng.below(letters.size)]}").join("")
+  size = pick(edit rng, [1, 1, 2, 2, 3, 4, 4, 5, 8, 9])
+  Text.from_chars(random_letters(edit rng, letters, size))
 }
 
 fn random_name(edit rng: random.Rng, letters: [Char], most_words: Size) -> Text {
   List.filled_by(rng.between(1, most_words), _ => random_word(edit rng, letters)).join(" ")
 }
 
-// A name's words or their initials run together, with up to two letters changed or dropped.
+// A name's words or their initials run together, with up to two edits.
 fn shortened(edit rng: random.Rng, name: Str) -> Text {
   is_acronym = rng.chance(0.3)
   var chars = List<Char>()
@@ -21,22 +22,13 @@ fn shortened(edit rng: random.Rng, name: Str) -> Text {
     chars.extend(word.char_list().first_items(if is_acronym { 1 } else { 9 }))
   }
 
-  for _ in 0..rng.below(3) {
-    at = rng.below(chars.size)
-    if chars.size > 1 and rng.chance(0.5) {
-      chars.remove(at)
-    } else {
-      chars[at] = ['y', 'z'][rng.below(2)]
-    }
-  }
-
-  chars.map(char => "{char}").join("")
+  Text.from_chars(mistyped(edit rng, chars, ['y', 'z']))
 }
 
 // The start of a name, as a field of a bank statement has it.
 fn chopped(edit rng: random.Rng, name: Str) -> Text {
   chars = name.char_list()
-  chars[..rng.between(1, chars.size)].map(char => "{char}").join("")
+  Text.from_chars(chars[..rng.between(1, chars.size)])
 }
 
 // With `entries`, they're read with a table of up to that many of their own phrases.

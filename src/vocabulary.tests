@@ -1,27 +1,10 @@
 import random
+import /tests/drawing { mistyped, pick, random_letters }
 import ./lexicon { Lexicon }
 
 fn random_word(edit rng: random.Rng, letters: [Char]) -> List<Char> {
-  size = [1, 1, 2, 3, 4, 4, 5, 6, 7, 8, 9, 12][rng.below(12)]
-  List.filled_by(size, _ => letters[rng.below(letters.size)])
+  random_letters(edit rng, letters, pick(edit rng, [1, 1, 2, 3, 4, 4, 5, 6, 7, 8, 9, 12]))
 }
-
-// Makes up to two edits, of any kind and in any place.
-fn mistyped(edit rng: random.Rng, take word: List<Char>) -> List<Char> {
-  for _ in 0..rng.below(3) {
-    at = rng.below(word.size)
-    match rng.below(4) {
-      0 => word.insert(rng.below(word.size + 1), 'y')
-      1 => if word.size > 1 { word.remove(at) }
-      2 => if at > 0 { word.swap(at - 1, at) }
-      else => word[at] = 'z'
-    }
-  }
-
-  word
-}
-
-fn written(word: [Char]) -> Text { word.map(letter => "{letter}").join("") }
 
 // A few words, and then others that are made from them.
 fn random_words(edit rng: random.Rng) -> List<Text> {
@@ -32,10 +15,11 @@ fn random_words(edit rng: random.Rng) -> List<Text> {
     run = words[from..rng.between(from + 1, min(from + 4, 5))].filter(_ => rng.chance(0.8))
     if run.is_empty() { continue }
     is_acronym = rng.chance(0.2)
-    words.push(mistyped(edit rng, if is_acronym { run.map(word => word[0]) } else { run.join([]) }))
+    joined = if is_acronym { run.map(word => word[0]) } else { run.join([]) }
+    words.push(mistyped(edit rng, joined, ['y', 'z']))
   }
 
-  words.map(word => written(word))
+  words.map(word => Text.from_chars(word))
 }
 
 test "every word that has a link with a word or a run is looked up" (seed: u32) {
@@ -88,14 +72,14 @@ const alphabets: List<(Int, Int)> = [(0x61, 26), (0x430, 32), (0x6000, 3000)]
 
 // An alphabet is its first letter, and how many it has.
 fn drawn_text(edit rng: random.Rng, alphabet: (Int, Int), size: Size) -> Text {
-  written(List.filled_by(size, _ => {
+  Text.from_chars(List.filled_by(size, _ => {
     Char.of(u32(alphabet.0 + rng.below(alphabet.1))) else panic("it's a letter")
   }))
 }
 
 test "a lookup leaves out most words, however much they all share at each end" (seed: u32) {
   var rng = random.new(seed)
-  alphabet = alphabets[rng.below(alphabets.size)]
+  alphabet = pick(edit rng, alphabets)
   (before, after) =
     (drawn_text(edit rng, alphabet, rng.below(20)), drawn_text(edit rng, alphabet, rng.below(20)))
   own_size = if alphabet.1 > 100 { rng.between(4, 6) } else { rng.between(8, 12) }

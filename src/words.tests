@@ -1,7 +1,5 @@
 // The keys of a name's words, with a space between them.
-fn keys(name: Str) -> Text {
-  split(name).map(word => word.key.map(char => "{char}").join("")).join(" ")
-}
+fn keys(name: Str) -> Text { split(name).map(word => Text.from_chars(word.key)).join(" ") }
 
 test "spaces and punctuation separate words" {
   expect keys("Paper Company, North-Field (UK)") == "paper company north field uk"
@@ -49,7 +47,7 @@ const tricky_chars = "aZé一ß\u{301}\u{ad}stndh 0127٢²₄½⁻-−.,/:'’\"
 
 test "each letter and digit is in a word, and each digit in a number" (picks: List<u8>) {
   chars = tricky_chars.char_list()
-  name = picks.map(pick => "{chars[Int(pick) % chars.size]}").join("")
+  name = Text.from_chars(picks.map(pick => chars[Int(pick) % chars.size]))
   found = split(name)
   for (at, char) in unicode.char_indices(name) {
     kind = found.first_where(word => word.start <= at < word.end)?.kind

@@ -1,6 +1,7 @@
 // A word is paired with a longer one that begins with it.
 import namematch { Matcher }
 import random
+import ./drawing { word_of_a_and_b }
 import ./outlines { scored_outline }
 
 test "either name may have the cut word, in any position and however it's typed" {
@@ -132,11 +133,6 @@ test "a numeral is cut like any word, if the other word isn't one" {
   expect scored_outline(Matcher([]), short, long) == "0.750: {short}={long} cut_short"
 }
 
-// With so few letters, one word often begins another. None of them makes a numeral.
-fn random_word(edit rng: random.Rng) -> Text {
-  List.filled_by(rng.between(1, 10), _ => if rng.chance(0.85) { "a" } else { "b" }).join("")
-}
-
 // The variation for a word and a longer one that begins with it, in README.md's words.
 fn plain_variation(short: Str, long: Str, fillers: [Text]) -> Text? {
   (is_short_filler, is_long_filler) = (fillers.has(short), fillers.has(long))
@@ -150,7 +146,7 @@ fn plain_variation(short: Str, long: Str, fillers: [Text]) -> Text? {
 
 test "two words are paired as a cut just where they should be" (seed: u32) {
   var rng = random.new(seed)
-  words = List.filled_by(12, _ => random_word(edit rng))
+  words = List.filled_by(12, _ => word_of_a_and_b(edit rng, 10, 0.85))
   fillers = rng.sample(words, 3)
   matcher = Matcher([], fillers: fillers)
   for a in words {

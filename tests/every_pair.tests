@@ -1,6 +1,7 @@
 // Compares `find_duplicates` with a plain version that compares every pair of names.
 import namematch { Comparison, Doubt, Duplicates, Group, Matcher, Member, Phrase }
 import random
+import ./drawing { pick }
 import ./samples { matcher_with_tables, random_name }
 
 // `number_words` are the words for numbers in the matcher's table.
@@ -103,7 +104,7 @@ fn retyped(edit rng: random.Rng, name: Str) -> Text {
 }
 
 fn draw_from(edit rng: random.Rng, pool: [Text], count: Size) -> List<Text> {
-  List.filled_by(count, _ => retyped(edit rng, pool[rng.below(pool.size)]))
+  List.filled_by(count, _ => retyped(edit rng, pick(edit rng, pool)))
 }
 
 fn Sample.check(self, edit rng: random.Rng, rounds: Size = 6) {
@@ -136,7 +137,7 @@ fn varied(edit rng: random.Rng, name: Str) -> Text {
 test "the duplicates are what comparing every pair gives" (seed: u32) {
   var rng = random.new(seed)
   var pool = List.filled_by(rng.between(1, 8), _ => random_name(edit rng, 4))
-  for _ in 0..rng.below(10) { pool.push(varied(edit rng, pool[rng.below(pool.size)])) }
+  for _ in 0..rng.below(10) { pool.push(varied(edit rng, pick(edit rng, pool))) }
   names = draw_from(edit rng, pool, rng.between(1, 20))
   Sample { matcher: matcher_with_tables(names), names, number_words: ["first", "dozen"] }.check(
     edit rng
@@ -148,7 +149,7 @@ test "the duplicates are what comparing every pair gives" (seed: u32) {
 test "so they are where a tie decides whether names are alike" (seed: u32) {
   var rng = random.new(seed)
   var pool: List<Text> = ["doz dozen 5", "dozen 12 dozen"]
-  for _ in 0..rng.below(4) { pool.push(varied(edit rng, pool[rng.below(pool.size)])) }
+  for _ in 0..rng.below(4) { pool.push(varied(edit rng, pick(edit rng, pool))) }
   var names = draw_from(edit rng, pool, rng.between(2, 8))
   lowered = names.map(name => name.lower_ascii())
   more = lowered.count(name => name.contains("dozen")) - lowered.count(name => name.contains("12"))

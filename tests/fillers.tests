@@ -1,11 +1,7 @@
 // A filler of under 5 letters has no typos, joined or not.
 import namematch { Matcher }
 import random
-
-// With so few letters, words are often each other's typos. None of them makes a numeral.
-fn random_word(edit rng: random.Rng, most: Size) -> Text {
-  List.filled_by(rng.between(1, most), _ => if rng.chance(0.7) { "a" } else { "b" }).join("")
-}
+import ./drawing { word_of_a_and_b }
 
 fn are_typos(matcher: Matcher, a: Str, b: Str) -> Bool {
   matcher.compare(a, b).pairings is [pairing]
@@ -18,8 +14,8 @@ test "a short filler is never the word with the typo, and a longer one has any w
 ) {
   var rng = random.new(seed)
   for _ in 0..30 {
-    (filler, other) = (random_word(edit rng, 6), random_word(edit rng, 6))
-    beside = random_word(edit rng, 2)
+    (filler, other) = (word_of_a_and_b(edit rng, 6, 0.7), word_of_a_and_b(edit rng, 6, 0.7))
+    beside = word_of_a_and_b(edit rng, 2, 0.7)
     matcher = Matcher([], fillers: [filler])
     for name in [other, "{other} {beside}", "{beside} {other}"] {
       if filler.size < 5 {
@@ -36,7 +32,7 @@ test "in two words that are joined with a typo, a short filler is the one that's
 ) {
   var rng = random.new(seed)
   for _ in 0..30 {
-    (filler, typed) = (random_word(edit rng, 4), random_word(edit rng, 4))
+    (filler, typed) = (word_of_a_and_b(edit rng, 4, 0.7), word_of_a_and_b(edit rng, 4, 0.7))
     matcher = Matcher([], fillers: [filler])
     for word in ["paper", "papre"] {
       if are_typos(matcher, typed + word, "{filler} paper") { expect typed.starts_with(filler) }

@@ -1,6 +1,7 @@
 // Words that the caller's table gives for numbers.
 import namematch { Abbreviation, Comparison, Matcher, Phrase }
 import random
+import ./drawing { pick }
 import ./outlines { rounded_score }
 import ./samples { plain_search }
 
@@ -115,7 +116,7 @@ const phrases: List<Text> = [
 
 fn random_phrase(edit rng: random.Rng, chance_of_number: F64) -> Text {
   choices = if rng.chance(chance_of_number) { numbers } else { phrases }
-  choices[rng.below(choices.size)]
+  pick(edit rng, choices)
 }
 
 fn random_table(edit rng: random.Rng) -> List<Entry> {
@@ -232,7 +233,7 @@ fn few_words(edit rng: random.Rng, most: Size, chance_of_number: F64 = 0.0) -> T
   List
     .filled_by(rng.between(1, most), _ => {
       choices: [Text] = if rng.chance(chance_of_number) { numbers } else { nested_words }
-      choices[rng.below(choices.size)]
+      pick(edit rng, choices)
     })
     .join(" ")
 }
@@ -240,7 +241,7 @@ fn few_words(edit rng: random.Rng, most: Size, chance_of_number: F64 = 0.0) -> T
 fn nested_table(edit rng: random.Rng) -> List<Entry> {
   var table = List<Entry>()
   for at in 0..10 {
-    number = numbers[rng.below(numbers.size)]
+    number = pick(edit rng, numbers)
     entry =
       (if at < 6 { number } else { "{number} {few_words(edit rng, 1)}" }, few_words(edit rng, 3))
     if not is_faulty(table + [entry]) { table.push(entry) }
@@ -382,7 +383,7 @@ test "a word for a number is never paired with another number, or a word for one
 test "a word for a number changes nothing against a name that has no number" (seed: u32) {
   var rng = random.new(seed)
   words = phrases.filter(phrase => digits_in(phrase) == [])
-  word = words[rng.below(words.size)]
+  word = pick(edit rng, words)
   (plain, matcher) = (Matcher([]), Matcher([], [("7", word)]))
   for _ in 0..20 {
     (a, b) = ("{word} {random_name(edit rng)}", random_name(edit rng))

@@ -2,12 +2,11 @@
 import namematch { Comparison, Matcher }
 import random
 import unicode
+import ./drawing { pick }
 
 // `places` are the digits after the point, if there is one. Two of these are the same number only
 // if they're equal, since 1.10 isn't 1.1.
 data Number { is_negative: Bool, whole: Int, places: Text }
-
-fn pick(edit rng: random.Rng, choices: [Text]) -> Text { choices[rng.below(choices.size)] }
 
 fn random_number(edit rng: random.Rng) -> Number {
   // Zeros and ones decide most about commas and ordinals.
@@ -66,7 +65,9 @@ const minus_signs: List<Text> = [
 
 fn in_script(plain: Str, script: Str) -> Text {
   chars = script.char_list()
-  plain.bytes.map(byte => "{chars[scripts[0].find(byte) else panic("a digit or a mark")]}").join("")
+  Text.from_chars(
+    plain.bytes.map(byte => chars[scripts[0].find(byte) else panic("a digit or a mark")])
+  )
 }
 
 fn Number.written(self, edit rng: random.Rng) -> Text {
@@ -126,7 +127,7 @@ fn Number.in_a_name(self, edit rng: random.Rng) -> (Text, Text) {
     return (pick(edit rng, joiners) + written, written)
   }
 
-  (before, after) = surroundings[rng.below(surroundings.size)]
+  (before, after) = pick(edit rng, surroundings)
   (before + written + after, written)
 }
 
@@ -191,7 +192,7 @@ test "parts that are joined by punctuation are one number, and keep their order"
 
 test "a raised or lowered number is paired only with its value" (a: i8, b: i8) {
   small = each("⁰¹²³⁴⁵⁶⁷⁸⁹⁻", "₀₁₂₃₄₅₆₇₈₉₋").char_list()
-  written = "{a}".bytes.map(byte => "{small[byte.to_digit(10) else 10]}").join("")
+  written = Text.from_chars("{a}".bytes.map(byte => small[byte.to_digit(10) else 10]))
   other = each(Int(a), -Int(a), Int(b))
   expect Matcher([]).compare("x{written}", "x {other}").pairings.size == 1 + Int(a == other)
 }

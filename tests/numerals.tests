@@ -1,6 +1,7 @@
 // A Roman numeral or a number word is never taken for a typo or an initial of another.
 import namematch { Matcher }
 import random
+import ./drawing { mistyped, random_letters }
 
 test "a numeral isn't an acronym or a typo of words that have another numeral" {
   (a, b) =
@@ -107,8 +108,6 @@ test "a typo doesn't change a Chinese numeral" {
 const chinese_numerals = "〇零一二三四五六七八九十百千万"
 const chinese_letters = "{chinese_numerals}北京市第中学"
 
-fn text_of(chars: [Char]) -> Text { chars.map(char => "{char}").join("") }
-
 fn chinese_numerals_in(name: Str) -> List<Char> {
   name.char_list().filter(char => chinese_numerals.contains("{char}"))
 }
@@ -116,7 +115,9 @@ fn chinese_numerals_in(name: Str) -> List<Char> {
 // The same name in letters that are never numerals.
 fn in_cyrillic(name: Str) -> Text {
   (from, to) = ("{chinese_letters} ".char_list(), "абвгдежзиклмнопрстуфх ".char_list())
-  text_of(name.char_list().map(char => to[from.find(char) else panic("it's one of the letters")]))
+  Text.from_chars(
+    name.char_list().map(char => to[from.find(char) else panic("it's one of the letters")])
+  )
 }
 
 test "a Chinese word has the typos of any other, but for those that change its numerals" (
@@ -125,20 +126,10 @@ test "a Chinese word has the typos of any other, but for those that change its n
   var rng = random.new(seed)
   (matcher, letters) = (Matcher([]), chinese_letters.char_list())
   for _ in 0..40 {
-    word = List.filled_by(rng.between(4, 12), _ => letters[rng.below(letters.size)])
-    var other = copy word
-    for _ in 0..rng.between(1, 2) {
-      (at, letter) = (rng.below(other.size - 1), letters[rng.below(letters.size)])
-      match rng.below(4) {
-        0 => other[at] = letter
-        1 => other.insert(at, letter)
-        2 => other.swap(at, at + 1)
-        else => { other.remove(at) }
-      }
-    }
-
+    word = random_letters(edit rng, letters, rng.between(4, 12))
+    var other = mistyped(edit rng, word, letters, fewest_edits: 1)
     if rng.chance(0.5) { other.insert(rng.between(1, other.size - 1), ' ') }
-    (a, b) = (text_of(word), text_of(other))
+    (a, b) = (Text.from_chars(word), Text.from_chars(other))
     comparison = matcher.compare(a, b)
     for pairing in comparison.pairings {
       expect pairing.variation is not :typo | :joined_typo
@@ -154,7 +145,7 @@ test "a Chinese word has the typos of any other, but for those that change its n
 
 // Each run of numerals in the name.
 fn chinese_numbers_in(name: [Char]) -> List<Text> {
-  text_of(name.map(char => if chinese_numerals.contains("{char}") { char } else { ' ' }))
+  Text.from_chars(name.map(char => if chinese_numerals.contains("{char}") { char } else { ' ' }))
     .words()
     .map(number => "{number}")
 }
@@ -162,9 +153,9 @@ fn chinese_numbers_in(name: [Char]) -> List<Text> {
 test "a Chinese word has the cuts of any other, but for those that change a number" (seed: u32) {
   var rng = random.new(seed)
   (matcher, letters) = (Matcher([]), chinese_letters.char_list())
-  word = List.filled_by(rng.between(4, 12), _ => letters[rng.below(letters.size)])
+  word = random_letters(edit rng, letters, rng.between(4, 12))
   for size in 3..word.size {
-    (short, long) = (text_of(word[..size]), text_of(word))
+    (short, long) = (Text.from_chars(word[..size]), Text.from_chars(word))
     kept = chinese_numbers_in(word[..size])
     are_whole = kept == chinese_numbers_in(word).first_items(kept.size)
     expect matcher.compare(short, long).pairings.size == Int(are_whole)

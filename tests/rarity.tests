@@ -1,6 +1,7 @@
 // Rule 5, on drawn collections and as a user sees it.
 import namematch { Matcher }
 import random
+import ./drawing { pick }
 
 // Each row is the ways to write one word. No two of the words can be paired.
 const spellings: List<List<Text>> = [
@@ -14,9 +15,7 @@ const spellings: List<List<Text>> = [
   ["Paper", "Pa\u{ad}per"],
 ]
 
-fn written(edit rng: random.Rng, word: Size) -> Text {
-  spellings[word][rng.below(spellings[word].size)]
-}
+fn written(edit rng: random.Rng, word: Size) -> Text { pick(edit rng, spellings[word]) }
 
 // Each name is a list of rows of `spellings`. A name may be empty, repeat a word or repeat another
 // name, and a word may be in no name or in all.

@@ -2,6 +2,7 @@
 import namematch { Abbreviation, Matcher, Phrase }
 import random
 import /src/lexicon { Lexicon, Name }
+import ./drawing { pick }
 import ./samples { plain_search, random_name, word_for }
 
 // With so few words, entries often form chains and circles, and share a short or a long form.
@@ -10,7 +11,7 @@ const vocabulary: List<Text> = [
 ]
 
 fn random_phrase(edit rng: random.Rng, most_words: Size) -> Text {
-  List.filled_by(rng.between(1, most_words), _ => vocabulary[rng.below(vocabulary.size)]).join(" ")
+  List.filled_by(rng.between(1, most_words), _ => pick(edit rng, vocabulary)).join(" ")
 }
 
 // Most entries have one word on a side.

@@ -2,6 +2,7 @@
 import namematch { Matcher }
 import random
 import /src/words
+import ./drawing { pick }
 import ./outlines { rounded_score, score }
 
 test "a thousand doesn't pass for a million" {
@@ -24,8 +25,6 @@ test "thousands are one number, as far as the text can tell" {
 
   expect score(Matcher([]), a, b) == 1.0
 }
-
-fn pick(edit rng: random.Rng, choices: [Text]) -> Text { choices[rng.below(choices.size)] }
 
 // Writes groups of digits with commas where the rule makes them one number, and dashes elsewhere.
 // Each number takes as many groups as it can.
@@ -51,15 +50,14 @@ fn keys(name: Str) -> List<List<Char>> { words.split(name).map(word => word.key)
 
 fn in_arabic_digits(text: Str) -> Text {
   digits = "٠١٢٣٤٥٦٧٨٩".char_list()
-  text.char_list()
-    .map(char => "{if char.to_digit(10) is some(at) { digits[at] } else { char }}")
-    .join("")
+  Text.from_chars(text.char_list()
+    .map(char => if char.to_digit(10) is some(at) { digits[at] } else { char }))
 }
 
 test "any groups of digits are read as the rule's commas would be" (seed: u32) {
   var rng = random.new(seed)
   for _ in 0..40 {
-    groups = List.filled_by(rng.between(1, 6), _ => {
+    groups: List<Text> = List.filled_by(rng.between(1, 6), _ => {
       pick(edit rng, [
         "000", "000", "000", "500", "747", "012", "1", "25", "0", "00", "0000", "1000",
       ])
