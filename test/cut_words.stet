@@ -2,6 +2,7 @@
 import namematch { Matcher }
 import random
 import ../bench/made_up { letters }
+import ./tries { passes_in_three_tries }
 
 const name_count = 20_000
 
@@ -41,13 +42,8 @@ fn pace(names: [Text], min_score: F64) -> Duration {
   (Clock.monotonic() - start) / (names.size + doubts.size)
 }
 
-// A busy machine can spoil a timing, so it gets three tries.
 fn is_about_as_fast(names: [Text], others: [Text], min_score: F64) -> Bool {
-  for _ in 0..3 {
-    if pace(names, min_score) < pace(others, min_score) * 2 { return true }
-  }
-
-  false
+  passes_in_three_tries(() => pace(names, min_score) < pace(others, min_score) * 2)
 }
 
 fn main() -> u8 {

@@ -2,6 +2,7 @@
 import namematch { Matcher }
 import random
 import ../bench/made_up { letters }
+import ./tries { passes_in_three_tries }
 
 const copy_count = 50_000
 
@@ -13,19 +14,19 @@ fn is_in_time(
   wanted: (Size, Size),
   limit: Duration,
 ) -> Bool {
-  // A busy machine can spoil a timing, so it gets three tries.
-  for _ in 0..3 {
+  var are_counts_right = true
+  is_fast = passes_in_three_tries(() => {
     start = Clock.monotonic()
     matcher = Matcher(names, abbreviations: [("Co", "Company")], fillers: ["Inc"])
     found = matcher.find_duplicates(min_score)
     took = Clock.monotonic() - start
     counts = (found.groups.size, found.doubts.size)
     Console.print("{what}: {counts} of {wanted} groups and doubts in {took}, with {limit} allowed")
-    if counts != wanted { return false }
-    if took < limit { return true }
-  }
+    if counts != wanted { are_counts_right = false }
+    took < limit
+  })
 
-  false
+  is_fast and are_counts_right
 }
 
 // The name after punctuation that's different for each `at`, and sorts in that order.

@@ -2,6 +2,7 @@
 // no short name is slow.
 import namematch { Matcher }
 import random
+import ./tries { passes_in_three_tries }
 
 // One of each kind of character, a filler and an abbreviation.
 const pieces: List<Text> = [
@@ -22,17 +23,14 @@ const pieces: List<Text> = [
 ]
 
 // Eight times the size should take 8 times as long, and would take 64 times with quadratic work.
-// A busy machine can spoil a timing, so it gets three tries.
 fn grows_in_step<E>(size: Size, work: fn(Size) fails E) -> Bool {
-  for _ in 0..3 {
+  passes_in_three_tries(() => {
     start = Clock.monotonic()
     work(size / 8)
     middle = Clock.monotonic()
     work(size)
-    if Clock.monotonic() - middle < (middle - start) * 24 + 20ms { return true }
-  }
-
-  false
+    Clock.monotonic() - middle < (middle - start) * 24 + 20ms
+  })
 }
 
 fn use_long_name(name: Text) {
