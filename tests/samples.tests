@@ -1,7 +1,28 @@
-// Random names, from words that are easily mistaken for each other, and a slow search.
+// Names and tables for the tests, and a slow search.
 import namematch { Candidate, Matcher }
 import random
 
+pub const companies: List<Text> = [
+  "Northfield Paper Co",
+  "Southgate Paper Company",
+  "Northfield Steel Company",
+  "Acme Paper Company",
+  "Zenith Trading Company",
+]
+
+pub const common_abbreviations: List<(Text, Text)> = [
+  ("Co.", "Company"),
+  ("St", "Saint"),
+  ("St", "Street"),
+  ("Intl", "International"),
+  ("Int", "International"),
+  ("NYC", "New York"),
+  ("&", "and"),
+  ("1st", "First"),
+  ("12", "dozen"),
+]
+
+// These are easily mistaken for each other.
 const vocabulary = """
   North Nrth Field Feild Northfield Northfeild Morthfield Southfield NF N F Paper Papre Pager P
   Co Company Compnay Corp PC NPC NFPC of the & and Bank America BA BOA BankAmerica St Saint Street
