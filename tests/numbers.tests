@@ -1,8 +1,42 @@
-// Rule 3, on numbers that are drawn as values and then written in many ways.
+// Rule 3, on examples and on numbers that are drawn as values and then written in many ways.
 import namematch { Comparison, Matcher }
 import random
 import unicode
 import ./drawing { pick }
+import ./outlines { outline, score }
+
+test "numbers are paired only if they're equal" {
+  matcher = Matcher([])
+  expect outline(matcher, "Model 12", "Model 13") == "Model=Model same; <12; >13"
+  expect outline(matcher, "1000001", "1000002") == "<1000001; >1000002"
+  expect outline(matcher, "v1.5", "v5.1") == "v=v same; <1.5; >5.1"
+  expect score(matcher, "Model 012", "model-12") == 1.0
+}
+
+test "different numbers halve the score, and a missing one doesn't" {
+  matcher = Matcher([])
+  expect score(matcher, "Acme Turbo Model 12", "Acme Turbo Model 13") == 0.375
+  expect score(matcher, "Acme Turbo Model 12", "Acme Turbo Model") == 6.0 / 7.0
+}
+
+test "a number is never a typo or an initial, however it's written" {
+  (a, b) = each(
+    ("1", "12"),
+    ("12345678", "12345679"),
+    ("VII", "VIII"),
+    ("V", "VI"),
+    ("Sixty", "Sixth"),
+    ("Seventh", "Seventy"),
+  )
+
+  expect Matcher([]).compare(a, b).pairings.is_empty()
+}
+
+test "numbers are never joined or passed over" {
+  (a, b) = each(("12", "1 2"), ("12", "10 20"), ("AB", "Acme 2 Bolts"), ("Gobox", "Go 2 Box"))
+  expect Matcher([]).compare(a, b).pairings.is_empty()
+  expect outline(Matcher([]), "Redbox", "Red 2 Box") == "Redbox=Red cut_short; >2; >Box"
+}
 
 // `places` are the digits after the point, if there is one. Two of these are the same number only
 // if they're equal, since 1.10 isn't 1.1.
@@ -188,6 +222,11 @@ test "parts that are joined by punctuation are one number, and keep their order"
   expect matcher.compare("{a}{mark}{b}", "{a}{other_mark}{b}").score == F64(Int(mark == other_mark))
   other = each("{b}{other_mark}{a}", "{a} {b}", "{a}-{b}", "{a}{b}")
   expect matcher.compare("{a}{mark}{b}", other).score == 0.0
+}
+
+test "another form of a slash, a colon or a point doesn't let a number be reordered" {
+  mark = each("\u{2215}", "\u{2236}", "\u{fe52}")
+  expect score(Matcher([]), "1{mark}2", "2{mark}1") == 0.0
 }
 
 test "a raised or lowered number is paired only with its value" (a: i8, b: i8) {

@@ -1,7 +1,23 @@
-// Rule 5, on drawn collections and as a user sees it.
+// Rule 5 as a user sees it, on examples and on drawn collections.
 import namematch { Matcher }
 import random
 import ./drawing { pick }
+import ./outlines { score }
+import ./samples { companies }
+
+test "sharing a rare word counts for more than sharing a common one" {
+  matcher = Matcher(companies)
+
+  // "Acme" weighs 139 and "Company" 79.
+  expect score(matcher, "Acme Company", "Acme") == 278.0 / (278.0 + 79.0)
+  expect score(matcher, "Acme Company", "Company") == 158.0 / (158.0 + 139.0)
+}
+
+test "misspelling a common word doesn't make it distinctive" {
+  matcher = Matcher(companies)
+  expect score(matcher, "Acme Compnay", "Zenith Company")
+    < score(matcher, "Acme Company", "Zenith Company")
+}
 
 // Each row is the ways to write one word. No two of the words can be paired.
 const spellings: List<List<Text>> = [

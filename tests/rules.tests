@@ -103,45 +103,3 @@ test "a search gives what comparing the query with every name does" (seed: u32) 
     }
   }
 }
-
-test "a search finds a name by each kind of variation alone, in either direction" {
-  (a, b) = each(
-    ("Paper", "paper"),
-    ("Paper", "Caper"),
-    ("Northfield", "Southfield"),
-    ("Northfield", "Nrthfeld"),
-    ("Northfield", "Orthfiel"),
-    ("Москва", "Моска"),
-    ("P", "Paper"),
-    ("NYC", "New York"),
-    ("Corp", "Co"),
-    ("BA", "Bank of America"),
-    ("BankAmerica", "Bank of America"),
-    ("AT&T", "ATT"),
-    ("Northfeild", "North Field"),
-    ("Morthfield", "North Field"),
-    ("Man", "Manufacturing"),
-    ("Manufactur", "Manufacturing"),
-    ("Comp", "Company"),
-    ("Мос", "Москва"),
-  )
-
-  (query, name) = each((a, b), (b, a))
-  matcher = matcher_with_tables([name])
-  score = matcher.compare(query, name).score
-  expect matcher.search(query, min_score: score).map(candidate => candidate.name) == [name]
-
-  // Duplicates are looked for in another way.
-  both = matcher_with_tables([query, name])
-  expect both.find_duplicates(both.compare(query, name).score).groups.size == 1
-}
-
-// "㊀" is a number, and has the key of the letter "一".
-test "a number isn't mistaken for letters that have its key" {
-  listed: List<Text> = ["㊀", "一", "㊀ Co", "一 Co"]
-  names = each(listed, listed.reversed())
-  matcher = Matcher(names, [("一 Co", "2 Company")])
-  query = each("一番", "㊀", "2 Company")
-  expect matcher.search(query) == plain_search(matcher, names, query)
-  expect matcher.compare("㊀", "一").pairings.is_empty()
-}

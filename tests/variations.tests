@@ -1,6 +1,19 @@
-// Examples of typos, initials, joined words and acronyms.
+// Examples of equal words, typos, initials, joined words and acronyms.
 import namematch { Matcher }
 import ./outlines { outline, score }
+
+test "the way that a character is typed doesn't change a name" {
+  (a, b) = each(
+    ("É.D.F.", "E\u{301}.D.F."),
+    ("5ᵗʰ Avenue", "5th Avenue"),
+    ("\u{1e62}an\u{2bf}ā\u{2be}", "Sana"),
+    ("1\u{2215}2", "1/2"),
+    ("1\u{fe52}5", "1.5"),
+    ("\u{ffe5}100", "¥100"),
+  )
+
+  expect score(Matcher([]), a, b) == 1.0
+}
 
 test "a typo costs less in a longer word" {
   matcher = Matcher([])
