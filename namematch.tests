@@ -2,7 +2,7 @@
 import ./tests/outlines { outline, score }
 import ./tests/samples { common_abbreviations, companies }
 
-test "the example in the spec" {
+test "the two names in SPEC.md have every word paired" {
   matcher = Matcher(companies, common_abbreviations)
   (a, b) = ("Northfield Paper Co", "Paper Company, North Field")
   expect outline(matcher, a, b)

@@ -17,7 +17,7 @@ test "two groups are joined if all their items are alike" {
   expect first_between_groups(pairs, group_of) == []
 }
 
-test "an earlier pair comes first" {
+test "of two pairs that compete for an item, the earlier is joined" {
   expect firsts(join(3, Set.of([Pair(1, 2), Pair(0, 1)]))) == [0, 1, 1]
 }
 

@@ -40,7 +40,7 @@ test "a tie in a long, repetitive name goes to the earlier words" {
     == List.filled_by(12, at => (2 * at, Int(at)))
 }
 
-test "so does a tie where the closest pairings aren't the best" {
+test "a tie in a long name goes to the earlier words, even where the closest pairings aren't the best" {
   matcher = Matcher([], [("Doz", "12"), ("Doz", "Dozen")])
   (a, b) = ("Lot ".repeat(600) + "Doz Paper Pager", "Lot ".repeat(8) + "12 Dozen Paper Taper")
   pairings = matcher.compare(a, b).pairings

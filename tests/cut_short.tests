@@ -24,7 +24,7 @@ test "a cut word has at least three characters" {
     == "0.800: G=General initial; Mills=Mills same"
 }
 
-test "characters are counted without their accents, and not in bytes" {
+test "a cut word's characters are counted without their accents, and not in bytes" {
   (short, long, score) = each(
     ("Ge\u{301}", "Générale", 0.0),
     ("Мо", "Москва", 0.0),
@@ -45,7 +45,7 @@ test "a typo or an entry in the table comes before a cut" {
     == "0.950: Corp=Corporation abbreviation"
 }
 
-test "the table comes first in each way of choosing pairings" {
+test "the table comes before a cut in each way of choosing pairings" {
   (left_count, right_count) = each((3, 2), (600, 12), (70, 66))
   matcher = Matcher([], [("Corp", "Corporation")])
   pairings =
@@ -54,7 +54,7 @@ test "the table comes first in each way of choosing pairings" {
     and pairings.all(pairing => pairing.variation is :abbreviation)
 }
 
-test "a short form that begins its long form doesn't win a tie for that" {
+test "a short form doesn't win a tie by also being its long form cut short" {
   matcher = Matcher([], [("Doz", "12"), ("Doz", "Dozen")])
   expect matcher.compare("doz dozen 5", "dozen 12 dozen").score == 0.325
   expect matcher.compare("doz dozen 5", "DOZEN 12 DOZEN").score == 0.65

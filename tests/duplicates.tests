@@ -127,7 +127,7 @@ test "names with one spelling may differ in whether they're alike to another" {
   expect outline(matcher.find_duplicates(0.5)) == ["[0, 2] main 0 lowest 1.000", "1 ? 2 at 0.596"]
 }
 
-test "then a doubt is still the first pair of names that are alike, and in that order" {
+test "a doubt is the first alike pair, even if only some names of each spelling are alike" {
   // A name with 12 is alike to just those without it whose punctuation sorts after its own.
   names: List<Text> = ["_dozen 12 dozen", "(doz dozen 5", "?dozen 12 dozen", "[doz dozen 5"]
     + ["!dozen 12 dozen", "¿doz dozen 7", " doz dozen 7"]

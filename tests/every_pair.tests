@@ -146,7 +146,9 @@ test "the duplicates are what comparing every pair gives" (seed: u32) {
 
 // "Doz" is worth as much with "12" as with "Dozen" if those are in as many names. Which it gets
 // depends on how the two names are typed, and decides whether each has a number left over.
-test "so they are where a tie decides whether names are alike" (seed: u32) {
+test "the duplicates are what every pair gives, where a tie decides whether names are alike" (
+  seed: u32,
+) {
   var rng = random.new(seed)
   var pool: List<Text> = ["doz dozen 5", "dozen 12 dozen"]
   for _ in 0..rng.below(4) { pool.push(varied(edit rng, pick(edit rng, pool))) }
@@ -162,7 +164,9 @@ test "so they are where a tie decides whether names are alike" (seed: u32) {
 }
 
 // With over 64 words the closest pairings are taken first, and a tie between those changes a score.
-test "so they are where a tie decides how alike names are" (seed: u32) {
+test "the duplicates are what every pair gives, where a tie decides how alike names are" (
+  seed: u32,
+) {
   var rng = random.new(seed)
   rest = List.filled_by(62, at => " {at}").join("")
   pool = ["north field northfieldmill", "northfield mill northfield"].map(name => name + rest)

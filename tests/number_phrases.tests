@@ -16,7 +16,7 @@ test "First Street doesn't pass for Twenty First Street" {
     == expected
 }
 
-test "it does if the table lacks the longer phrase" {
+test "First Street passes for Twenty First Street if the table lacks the longer phrase" {
   (name, expected) = each(
     ("1st Street Dental Clinic", "0.878 Twenty"),
     ("First Street Dental Clinic", "0.889 Twenty"),
@@ -26,7 +26,7 @@ test "it does if the table lacks the longer phrase" {
     == expected
 }
 
-test "the words of the longer phrase are still paired, and a number outside it still counts" {
+test "a longer phrase's words are paired, and a word for a number outside that phrase counts" {
   (a, b, score) = each(
     ("Twenty First Street", "Street First Twenty", "1.000"),
     ("Twenty First Street", "Twenty Frist Street", "0.933"),
@@ -37,7 +37,7 @@ test "the words of the longer phrase are still paired, and a number outside it s
   expect score_and_leftovers(Matcher([], streets), a, b).starts_with(score)
 }
 
-test "the two streets are never duplicates, or a doubt" {
+test "First Street and Twenty First Street are never duplicates, or a doubt" {
   names = ["1st", "Twenty First", "First", "21st"].map(street => "{street} Street Dental Clinic")
   found = Matcher(names, streets).find_duplicates(each(0.8, 0.2))
   expect found.groups.map(group => group.members.map(member => member.index)) == [[0, 2], [1, 3]]
@@ -46,7 +46,7 @@ test "the two streets are never duplicates, or a doubt" {
 
 const clubs: List<(Text, Text)> = [("1", "One"), ("100", "One Hundred"), ("101", "One Hundred One")]
 
-test "a phrase may itself lie inside a longer one" {
+test "a phrase for a number doesn't count inside a longer phrase for another" {
   (a, b, expected) = each(
     ("Club One Hundred", "Club 1", "0.200 One Hundred 1"),
     ("Club One Hundred", "Club One", "0.400 Hundred"),
@@ -60,7 +60,7 @@ test "a phrase may itself lie inside a longer one" {
   expect score_and_leftovers(Matcher([], clubs), a, b) == expected
 }
 
-test "an entry with more words can't pair a number with part of a phrase either" {
+test "an entry with more words can't pair a number with part of a phrase for another" {
   matcher = Matcher([], streets + [("1st Ave", "First Avenue")])
   expect score_and_leftovers(matcher, "1st Ave Clinic", "First Avenue Clinic") == "0.967"
   expect score_and_leftovers(matcher, "1st Ave Clinic", "Twenty First Avenue Clinic")
@@ -90,7 +90,7 @@ test "a word inside a longer phrase is paired as a part of that, and not as its 
   expect score_and_leftovers(matcher, "Setenta Mil", "S Mil") == "0.800"
 }
 
-test "two phrases that only overlap both count" {
+test "two phrases for numbers that only overlap both count" {
   matcher = Matcher([], clubs + [("21", "Twenty One")])
   expect score_and_leftovers(matcher, "Twenty One Hundred", "21") == "0.623 Hundred"
   expect score_and_leftovers(matcher, "Twenty One Hundred", "100") == "0.623 Twenty"

@@ -47,7 +47,7 @@ test "a word for a number that's left over halves the score, as the number would
   expect rounded_score(Matcher([], ordinals), a, b) == score
 }
 
-test "so does a word of a phrase for a number, where the name has that phrase" {
+test "a leftover counts as a number if its name has it in a phrase for one" {
   matcher = Matcher([], spelled)
   comparison = matcher.compare("Club One Hundred", "Club Two Hundred")
   leftovers = comparison.left_leftovers + comparison.right_leftovers
@@ -72,7 +72,7 @@ test "words for different numbers aren't typos of each other" {
   expect rounded_score(Matcher([], spelled), "Calle Sesenta", "Calle Setenta") == "0.250"
 }
 
-test "nor are they paired by any other variation, whole or in part" {
+test "words for different numbers aren't initials or acronyms of each other, or joined, even in part" {
   (a, b) = each(
     ("V", "Vingt"),
     ("Cd", "Cent Dix"),

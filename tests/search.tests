@@ -22,7 +22,7 @@ test "a search may find nothing" {
   expect Matcher([]).found("Acme") == []
 }
 
-test "equal scores keep the collection's order, and may equal the minimum" {
+test "in a search, equal scores keep the collection's order, and may equal the minimum" {
   matcher = Matcher(["Acme Ltd", "", "ACME", "Acme", "acme"])
   expect matcher.found("Acme", limit: 2) == [2, 3]
   expect matcher.found("Acme", min_score: 1.0) == [2, 3, 4]
