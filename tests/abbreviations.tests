@@ -1,6 +1,6 @@
 // Examples of what the table of abbreviations pairs, and what its short forms weigh.
 import namematch { Abbreviation, Matcher }
-import ./outlines { outline, rounded_score, score }
+import ./outlines { outline, rounded_score, score, scored_outline }
 import ./samples { common_abbreviations }
 
 test "an abbreviation is paired with its long form, and with another for the same thing" {
@@ -31,6 +31,17 @@ test "a table can't make two numbers match" {
 
 test "an abbreviation needs words on both sides" {
   expect Matcher([], [each(("", "Company"), ("Co", "--"))]) fails :no_words(_)
+}
+
+test "the error for a refused entry shows it" {
+  (short, long, expected) = each(
+    ("Co", "--", `"Co" for "--" has no words on one side`),
+    ("M12", "Model 13", `"M12" for "Model 13" changes a number`),
+  )
+
+  var message = ""
+  _ = Matcher([], [(short, long)]) catch e { message = "{e}" }
+  expect message == expected
 }
 
 test "a tie between two meanings goes to the earlier word, whichever is listed first" {
@@ -90,4 +101,20 @@ test "an abbreviation of a filler is still paired as an ordinary word" {
   (other, variation) = each(("London Tile Depot", "acronym"), ("L", "initial"), ("Ltda", "typo"))
   expect outline(matcher, "Ltd", other) == "Ltd={other} {variation}"
   expect outline(matcher, "AcmeSteel", "Acme Ltd Steel") == "AcmeSteel=Acme cut_short; >Ltd; >Steel"
+}
+
+test "an abbreviation of a filler can be a cut word, unless it's a filler too" {
+  table: List<(Text, Text)> = [("Inc", "Incorporated")]
+  (a, b) = ("Acme Inc", "Acme Incinerators")
+  expect scored_outline(Matcher([], table, fillers: ["Incorporated"]), a, b)
+    == "0.886: Acme=Acme same; Inc=Incinerators cut_short"
+  expect scored_outline(Matcher([], table, fillers: ["Incorporated", "Inc"]), a, b)
+    == "0.636: Acme=Acme same; <Inc; >Incinerators"
+}
+
+test "a short form of several words weighs what they do, even if it stands for a filler" {
+  table: List<(Text, Text)> = [("d/b/a", "doing business as")]
+  (a, b) = ("Acme d/b/a Zenith", "Acme Zenith")
+  expect rounded_score(Matcher([], table, fillers: ["doing business as"]), a, b) == "0.571"
+  expect rounded_score(Matcher([], table, fillers: ["doing business as", "d/b/a"]), a, b) == "0.902"
 }

@@ -105,6 +105,19 @@ test "a pair to keep apart is refused if a side has no words or both are spelled
   expect matcher.find_duplicates(0.8, [(left, right)]) fails :no_words(NamePair { left, right })
 }
 
+test "if several pairs to keep apart are refused, the error holds the first" {
+  pairs: List<(Text, Text)> = [("Acme Co", "ACME CO."), ("Acme", "--")]
+  expect Matcher([]).find_duplicates(0.8, pairs) fails :same_spelling(NamePair {
+    left: "Acme Co",
+    right: "ACME CO.",
+  })
+
+  expect Matcher([]).find_duplicates(0.8, pairs.reversed()) fails :no_words(NamePair {
+    left: "Acme",
+    right: "--",
+  })
+}
+
 test "the error for a refused pair shows it" {
   (left, right, reason) =
     each(("Acme", "--", "one has no words"), ("Acme Co", "ACME CO.", "they have the same spelling"))

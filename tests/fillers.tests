@@ -2,7 +2,7 @@
 import namematch { Matcher }
 import random
 import ./drawing { word_of_a_and_b }
-import ./outlines { outline, rounded_score, score }
+import ./outlines { outline, rounded_score, score, score_and_leftovers }
 import ./samples { companies }
 
 const fillers: List<Text> = ["a", "The", "of", "for", "Inc.", "limited", "doing business as", "-"]
@@ -12,6 +12,10 @@ test "a filler counts for very little" {
   expect 0.93 < score(matcher, "The Acme Paper, Inc.", "Acme Paper") < 1.0
   expect score(matcher, "The Acme, Inc.", "The Zenith, Inc.") < 0.13
   expect score(matcher, "The The", "the the") == 1.0
+}
+
+test "a symbol counts for as little as a filler" {
+  expect score_and_leftovers(Matcher([]), "Galaxy S21+", "Galaxy S21") == "0.976 +"
 }
 
 test "the words of a filler phrase are fillers only when they're together" {

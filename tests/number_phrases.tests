@@ -1,6 +1,6 @@
 // A word or phrase for a number that lies inside a longer phrase for a different one.
 import namematch { Matcher }
-import ./outlines { score_and_leftovers }
+import ./outlines { score_and_leftovers, scored_outline }
 
 const streets: List<(Text, Text)> = [("1st", "First"), ("21st", "Twenty First")]
 
@@ -94,4 +94,18 @@ test "two phrases for numbers that only overlap both count" {
   matcher = Matcher([], clubs + [("21", "Twenty One")])
   expect score_and_leftovers(matcher, "Twenty One Hundred", "21") == "0.623 Hundred"
   expect score_and_leftovers(matcher, "Twenty One Hundred", "100") == "0.623 Twenty"
+}
+
+test "two phrases for one number are paired whole, and word by word if the table lacks them" {
+  table: List<(Text, Text)> = [
+    ("1", "One"),
+    ("1st", "First"),
+    ("21", "Twenty One"),
+    ("21st", "Twenty First"),
+  ]
+  (a, b) = ("Club Twenty One", "Club Twenty First")
+  expect scored_outline(Matcher([], table), a, b)
+    == "0.967: Club=Club same; Twenty One=Twenty First abbreviation"
+  expect scored_outline(Matcher([], table[..2]), a, b)
+    == "0.983: Club=Club same; Twenty=Twenty same; One=First abbreviation"
 }

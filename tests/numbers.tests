@@ -38,6 +38,15 @@ test "numbers are never joined or passed over" {
   expect outline(Matcher([]), "Redbox", "Red 2 Box") == "Redbox=Red cut_short; >2; >Box"
 }
 
+test "numbers needn't keep their order" {
+  expect score(Matcher([]), "Model 12 Rev 13", "Model 13 Rev 12") == 1.0
+}
+
+test "a dash isn't a sign if it doesn't touch its number, or follows a letter or a label" {
+  (a, b) = each(("-$5", "$5"), ("1e-5", "1e5"), ("Zone:-5", "Zone:5"))
+  expect score(Matcher([]), a, b) == 1.0
+}
+
 // `places` are the digits after the point, if there is one. Two of these are the same number only
 // if they're equal, since 1.10 isn't 1.1.
 data Number { is_negative: Bool, whole: Int, places: Text }

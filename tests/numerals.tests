@@ -2,6 +2,7 @@
 import namematch { Matcher }
 import random
 import ./drawing { mistyped, random_letters }
+import ./outlines { score_and_leftovers, scored_outline }
 
 test "a numeral isn't an acronym or a typo of words that have another numeral" {
   (a, b) =
@@ -21,6 +22,10 @@ test "a Roman numeral's own character isn't a letter of the word before it" {
   name = each("Mark", "ドラゴンクエスト")
   comparison = Matcher([]).compare("{name}Ⅱ", "{name}Ⅲ")
   expect comparison.left_leftovers.map(word => word.text) == ["Ⅱ"]
+}
+
+test "a Roman numeral isn't looked for inside a word" {
+  expect scored_outline(Matcher([]), "HenryVIII", "HenryVII") == "0.880: HenryVIII=HenryVII typo"
 }
 
 test "a numeral is still an ordinary word beside words that aren't numerals" {
@@ -103,6 +108,13 @@ test "a typo doesn't change a Chinese numeral" {
 
   matcher = Matcher([])
   expect matcher.compare(a, b).score == score and matcher.compare(b, a).score == score
+}
+
+test "one Chinese numeral is the initial of a longer number, unless the table lists them" {
+  (a, b) = ("北京 地铁 十 号线", "北京 地铁 十三 号线")
+  expect scored_outline(Matcher([]), a, b)
+    == "0.900: 北京=北京 same; 地铁=地铁 same; 十=十三 initial; 号线=号线 same"
+  expect score_and_leftovers(Matcher([], [("10", "十"), ("13", "十三")]), a, b) == "0.375 十 十三"
 }
 
 const chinese_numerals = "〇零一二三四五六七八九十百千万"

@@ -26,6 +26,17 @@ test "thousands are one number, as far as the text can tell" {
   expect score(Matcher([]), a, b) == 1.0
 }
 
+test "thousands are set off only in a number's first digits, and in one way" {
+  (a, b) = each(
+    ("Map 1:50 000", "Map 1:50 0"),
+    ("Lot 1,000 000", "Lot 1000 0"),
+    ("Lot 1'000 000", "Lot 1000 0"),
+    ("Lot 1'000'25", "Lot 1000 25"),
+  )
+
+  expect score(Matcher([]), a, b) == 1.0
+}
+
 // Writes groups of digits with commas where the rule makes them one number, and dashes elsewhere.
 // Each number takes as many groups as it can.
 fn with_commas(groups: [Text], is_by_spaces: Bool) -> Text {
