@@ -1,16 +1,11 @@
 // What the caller's collection and tables say about words.
 
+part short_form_weights
+
 import ./abbreviations { Abbreviation, Meanings }
 import ./phrases { Mention, PhraseTable }
-import ./words { Word, WordKind }
-
-pub type Weight = Int where 1 <= it <= 10_000
-
-// Not quite nothing, so that "S21" is closer to "S21" than to "S21+", and "The The" has a weight.
-const filler_weight = 10
-
-// What a word weighs where it isn't a filler.
-type WordWeight = Weight where it >= filler_weight
+import ./weights { Weight, WordWeight, filler_weight, learn_weights, rarity }
+import ./words { Word, WordKind, words_of }
 
 // A word of a name, with what the lexicon knows about it.
 pub data Term {
@@ -101,104 +96,6 @@ pub fn Lexicon.new(
   lexicon
 }
 
-fn learn_weights(names: [Text]) -> Map<List<Char>, WordWeight> {
-  var weights = Map<List<Char>, WordWeight>()
-  for key, count in name_counts(names) { weights[key] = rarity(count, names.size) }
-  weights
-}
-
-// How many of the names each word is in.
-fn name_counts(names: [Text]) -> Map<List<Char>, Int> {
-  claim every key: List<Char> {
-    (result.get(key) else 0) == names.count(name => has_key(name, key))
-  }
-
-  var counts = Map<List<Char>, Int>()
-  for at, name in names {
-    invariant every key: List<Char> {
-      (counts.get(key) else 0) == names[..at].count(other => has_key(other, key))
-    }
-
-    spec before = counts
-    keys = Set.of(words.split(name).map(word => word.key))
-    prove every key: List<Char> { keys.has(key) == has_key(name, key) }
-    for key in keys {
-      invariant every other: List<Char> {
-        (counts.get(other) else 0)
-          == (before.get(other) else 0) + Int(keys.has(other) and not _rest.has(other))
-      }
-
-      counts.increment(key)
-    }
-  }
-
-  counts
-}
-
-spec fn has_key(name: Str, key: [Char]) -> Bool {
-  any word in words_of(name) { word.key == key }
-}
-
-// "Co" isn't distinctive just because the collection always spells out "Company".
-// A long form may have short forms in it, so an entry is looked at again whenever one of those gets
-// lighter. Weights only fall, so this ends even if the entries go round in a circle.
-fn Lexicon.limit_weights(edit self, entries: [Abbreviation]) {
-  claim every entry in entries { @is_limited(words_of(entry.short), words_of(entry.long)) }
-
-  dependents = entries_by_long_word(entries)
-  var waiting = List.filled_by(entries.size, at => at)
-  while waiting.pop() is some(at) {
-    invariant every i, entry in entries {
-      waiting.has(i) or @is_limited(words_of(entry.short), words_of(entry.long))
-    }
-
-    [short] = words.split(entries[at].short) else continue
-    long_weight = weight_of(@read(entries[at].long).terms)
-    if long_weight >= @weight(short.key) { continue }
-    spec before = self
-    @weights[short.key] = long_weight
-    if dependents.get(short.key) is some(affected) { waiting.extend(affected) }
-
-    // An entry that isn't waiting doesn't have this word in its long form.
-    prove every i, entry in entries { waiting.has(i) or @weighs_as(before, words_of(entry.long)) }
-
-    prove every i, entry in entries {
-      waiting.has(i) or @is_limited(words_of(entry.short), words_of(entry.long))
-    } by {
-      long = words_of(entry.long)
-      same_weights(self, before, long, @fillers.mentions(long))
-    }
-  }
-}
-
-// `words.split` for proofs, which then needn't show that it returns. To a proof, a function with an
-// optional result gives none if it doesn't.
-pub spec fn words_of(text: Str) -> [Word] { try_split(text) else [] }
-
-fn try_split(text: Str) -> List<Word>? { words.split(text) }
-
-spec fn Lexicon.is_limited(self, short: [Word], long: [Word]) -> Bool {
-  short.size != 1 or @weight(short[0].key) <= @weights_in(long, @fillers.mentions(long)).sum()
-}
-
-spec fn Lexicon.weighs_as(self, other: Lexicon, name: [Word]) -> Bool {
-  every word in name { @weight(word.key) == other.weight(word.key) }
-}
-
-// For each word, the positions of the entries that have it in their long form.
-fn entries_by_long_word(entries: [Abbreviation]) -> Map<List<Char>, List<Size>> {
-  claim every at, entry in entries {
-    every word in words_of(entry.long) { result.get(word.key) is some(found) and found.has(at) }
-  }
-
-  var found = Map<List<Char>, List<Size>>()
-  for at, entry in entries {
-    for word in words.split(entry.long) { found.get_or_insert(word.key, []).push(at) }
-  }
-
-  found
-}
-
 fn filler_table(fillers: [Text]) -> PhraseTable {
   var known = PhraseTable()
   for id, filler in fillers {
@@ -208,14 +105,6 @@ fn filler_table(fillers: [Text]) -> PhraseTable {
   }
 
   known
-}
-
-// The inverse document frequency of a word that's in `count` of `total` names, in hundredths. It's
-// smoothed so that a word in every name still counts. Weights are whole numbers so that a score
-// doesn't depend on the order in which they're added up.
-fn rarity(count: Size, total: Size) -> WordWeight {
-  (100.0 * (1.0 + F64(total + 1) / F64(count + 1)).ln()).round().to_int()
-    else panic("the logarithm of a number above 1 is finite")
 }
 
 pub fn Lexicon.read(self, text: Str) -> Name {
@@ -268,8 +157,4 @@ spec fn Lexicon.weights_in(self, name: [Word], fillers: [Mention]) -> [Int] {
     is_filler = name[at].kind is :symbol or fillers.any(filler => filler.from <= at < filler.to)
     if is_filler { filler_weight } else { Int(@weight(name[at].key)) }
   })
-}
-
-proof fn same_weights(a: Lexicon, b: Lexicon, name: [Word], fillers: [Mention]) {
-  claim if a.weighs_as(b, name) { a.weights_in(name, fillers) == b.weights_in(name, fillers) }
 }

@@ -1,8 +1,8 @@
 // Tells which names have the same words in the same order.
 
 import ./grouping { Pair }
-import ./lexicon { Name, words_of }
-import ./words { WordKind }
+import ./lexicon { Name }
+import ./words { WordKind, words_of }
 
 // All that decides whether two words are the same.
 pub type WordId = (List<Char>, WordKind)

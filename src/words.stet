@@ -371,3 +371,9 @@ fn class_of(char: Char) -> Class {
     }
   }
 }
+
+// `split` for proofs, which then needn't show that it returns. To a proof, a function with an
+// optional result gives none if it doesn't.
+pub spec fn words_of(text: Str) -> [Word] { try_split(text) else [] }
+
+fn try_split(text: Str) -> List<Word>? { split(text) }
