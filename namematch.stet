@@ -6,8 +6,9 @@ pub module
 import ./src/abbreviations as short_forms
 import ./src/comparing
 import ./src/duplicates
-import ./src/lexicon { Lexicon, weight_of }
+import ./src/lexicon { Lexicon }
 import ./src/links
+import ./src/names { weight_of }
 import ./src/searching { Collection }
 import ./src/spellings
 

@@ -1,8 +1,8 @@
 // Laws that relate several calls. This file is only here for its proofs.
 import ./namematch { Matcher }
 import ./src/comparing { Comparison, Phrase }
-import ./src/lexicon { Name, Term }
 import ./src/links
+import ./src/names { Name, Term }
 
 pub proof fn swapping_keeps_the_score(matcher: Matcher, a: Str, b: Str) {
   claim if matcher.compare(a, b) returns forward {

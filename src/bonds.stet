@@ -5,7 +5,7 @@
 
 import ./comparing { goes_first }
 import ./grouping { Pair }
-import ./lexicon { Name }
+import ./names { Name }
 import ./scoring
 import ./spellings { Copies }
 

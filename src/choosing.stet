@@ -1,7 +1,7 @@
 // Chooses among links that compete for the same words.
 
-import ./lexicon { Term }
 import ./links { Link, Span }
+import ./names { Term }
 import ./same_words { are_exact, could_be_exact }
 import ./scoring { Worth, worth_of }
 import ./subsets

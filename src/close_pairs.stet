@@ -5,8 +5,8 @@
 
 import ./grouping { Pair }
 import ./index { Identity, identity_of }
-import ./lexicon { Name, Term, weight_of }
 import ./links { Percent, Span }
+import ./names { Name, Term, weight_of }
 import ./scoring { Worth }
 import ./vocabulary { Vocabulary, once_each }
 

@@ -1,8 +1,8 @@
 // Pairs up the words of two names, and describes the outcome.
 
 import ./choosing
-import ./lexicon { Name }
 import ./links { Link, Percent, Span, Variation }
+import ./names { Name }
 import ./number_words { keeps_numbers_apart }
 import ./same_words { have_same_words }
 import ./scoring

@@ -2,7 +2,8 @@
 import random
 import /tests/drawing { mistyped, pick, random_letters }
 import ./abbreviations { Abbreviation }
-import ./lexicon { Lexicon, Name }
+import ./lexicon { Lexicon }
+import ./names { Name }
 
 // With only a few letters, words are often each other's typos, parts and initials by chance.
 fn random_word(edit rng: random.Rng, letters: [Char]) -> Text {

@@ -6,7 +6,7 @@ import ./bonds { Bond }
 import ./close_pairs
 import ./comparing { Comparison }
 import ./grouping { Pair }
-import ./lexicon { Name }
+import ./names { Name }
 import ./spellings { Copies, Spellings, WordId, is_listed, spelled }
 
 // The name at `index` in the collection. In the comparison, the group's main name is on the left.

@@ -1,8 +1,8 @@
 // Finds the names that a query could match, and a ceiling on each one's score, without comparing
 // the query with them all. Every kind of link in links.stet needs a way to be found here.
 
-import ./lexicon { Name, Term, weight_of }
 import ./links
+import ./names { Name, Term, weight_of }
 import ./scoring { Worth }
 import ./typos
 import ./words { WordKind }

@@ -1,7 +1,7 @@
 // Finds every way that words of one name could be paired with words of another.
 
 import ./abbreviations
-import ./lexicon { Name, Term }
+import ./names { Name, Term }
 import ./number_words { keeps_numbers_apart }
 import ./numbers
 import ./phrases { Mention }

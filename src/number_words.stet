@@ -1,7 +1,7 @@
 // Keeps a word that the caller's table gives for a number from being linked with another number.
 
-import ./lexicon { Name }
 import ./links { Link, Span, Variation }
+import ./names { Name }
 import ./phrases { Mention }
 
 // If one side is a word for a number, or has just part of one, the other side has no other number

@@ -1,8 +1,8 @@
 // The counting that shows why names with the same words score 1. None of this is built.
 
 import ./choosing { closest_win, compete, share_no_word }
-import ./lexicon { Term }
 import ./links { Link, are_same_word, has_same_links, is_sound, links_shared_words }
+import ./names { Term }
 
 // The names have the same words, each as many times, in any order.
 pub spec fn have_same_words(left: [Term], right: [Term]) -> Bool {

@@ -1,7 +1,7 @@
 // Turns the links that were chosen into a score.
 
-import ./lexicon { Name, Term, weight_of }
 import ./links { Link, Percent }
+import ./names { Name, Term, weight_of }
 import ./phrases
 import ./same_words { are_exact, weight_at }
 

@@ -2,7 +2,7 @@
 
 import ./comparing { Alignment, Comparison }
 import ./index { Index, Rank }
-import ./lexicon { Name }
+import ./names { Name }
 
 // The name at `index` in the collection. In the comparison, the query is on the left.
 pub data Candidate { index: Size, name: Text, comparison: Comparison }

@@ -1,7 +1,7 @@
 // Tells which names have the same words in the same order.
 
 import ./grouping { Pair }
-import ./lexicon { Name }
+import ./names { Name }
 import ./words { WordKind, words_of }
 
 // All that decides whether two words are the same.

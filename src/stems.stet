@@ -1,7 +1,7 @@
 // Looks up the words that could be a typo of a word, without trying them all.
 
-import ./lexicon { Term }
 import ./links
+import ./names { Term }
 import ./typos
 
 // A word's id is its position in the list that this was made from.

@@ -1,8 +1,8 @@
 // Finds the best links with a short name, however many of them compete. It fills in a table with a
 // row for every set of the short name's words, so each link costs a few microseconds.
 
-import ./lexicon { Term }
 import ./links { Link }
+import ./names { Term }
 import ./scoring { Worth, worth_of }
 
 // The most words that the right name may have.

@@ -1,8 +1,8 @@
 // Looks up the words that could be linked with a word or a run of words, without trying them all.
 // Each lookup may return too many, and links.stet decides.
 
-import ./lexicon { Term }
 import ./links
+import ./names { Term }
 import ./stems { StemIndex }
 
 // A word's id is its position in the list that this was made from.

@@ -1,7 +1,8 @@
 // The rules about the caller's tables, on random tables.
 import namematch { Abbreviation, Matcher, Phrase }
 import random
-import /src/lexicon { Lexicon, Name }
+import /src/lexicon { Lexicon }
+import /src/names { Name }
 import ./drawing { pick }
 import ./samples { plain_search, random_name, word_for }
 

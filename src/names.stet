@@ -1,0 +1,76 @@
+// A name as the lexicon has read it.
+
+import ./phrases { Mention }
+import ./weights { Weight }
+import ./words { WordKind }
+
+// A word of a name, with what the lexicon knows about it.
+pub data Term {
+  key: List<Char>,
+  kind: WordKind,
+  start: Size,
+  end: Size,
+  weight: Weight,
+  is_filler: Bool,
+} where not key.is_empty()
+
+pub type Name {
+  pub readonly text: Text,
+  pub readonly terms: List<Term>,
+  // Where the name has a phrase from the table of abbreviations.
+  pub readonly meanings: List<Mention>,
+  // Those of them that are a word for a number, or that number itself, with one id for each number.
+  pub readonly numbers: List<Mention>,
+  // The words for a number that lie inside a phrase for a different one, as "First" does in "Twenty
+  // First". Only the longer phrase counts there, so these are in neither list above.
+  inner_numbers: List<Mention>,
+} where are_within(meanings, terms.size) and are_within(numbers, terms.size)
+  claim every a in @numbers {
+    every b in @numbers { not a.is_nested_in(b) }
+  }
+
+// `meanings` are all the table's phrases in the name, and `numbers` are those that are for a
+// number.
+pub fn Name.new(
+  text: Str,
+  take terms: List<Term>,
+  take meanings: List<Mention>,
+  take numbers: List<Mention>,
+) -> Name {
+  claim result.text == text and identical(result.terms, old terms)
+
+  inner = phrases.nested(numbers, terms.size)
+  meanings.retain(meaning => not inner.has(meaning))
+  numbers.retain(number => not inner.has(number))
+  Name { text, terms, meanings, numbers, inner_numbers: inner.into_list() }
+}
+
+fn are_within(mentions: [Mention], size: Size) -> Bool {
+  mentions.all(mention => mention.from < mention.to <= size)
+}
+
+// Whether the word at `at` is a number, or is in a word for one and isn't a filler.
+pub spec fn Name.counts_as_number(self, at: Int) -> Bool {
+  0 <= at < @terms.size
+    and (@terms[at].kind is :number
+      or (not @terms[at].is_filler and any number in @numbers { number.covers(at) }))
+}
+
+// Whether the name has words for a number that `other` lacks, and `other` has those words inside a
+// phrase for a different number. They're paired with their equals, but they don't mean the same.
+pub fn Name.has_number_inside(self, other: Name) -> Bool {
+  if other.inner_numbers.is_empty() { return false }
+  other_ids = Set.of(other.numbers.map(number => number.id))
+  @numbers.any(number => {
+    not other_ids.has(number.id)
+      and other.inner_numbers.any(it => it.id == number.id and @has_words_of(number, other, it))
+  })
+}
+
+// The two mentions have the same words, and this name's aren't all fillers.
+fn Name.has_words_of(self, own: Mention, other: Name, theirs: Mention) -> Bool {
+  (a, b) = (@terms[own.from..own.to], other.terms[theirs.from..theirs.to])
+  a.map(term => term.key) == b.map(term => term.key) and not a.all(term => term.is_filler)
+}
+
+pub fn weight_of(terms: [Term]) -> Int { terms.sum(term => Int(term.weight)) }
