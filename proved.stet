@@ -30,7 +30,7 @@ pub proof fn different_numbers_never_pass(comparison: Comparison, left: Name, ri
 
 spec fn has_own_number(name: Name, other: Name) -> Bool {
   any term in name.terms {
-    term.kind is :number and every rival in other.terms { rival.key != term.key }
+    term.word.kind is :number and every rival in other.terms { rival.word.key != term.word.key }
   }
 }
 
@@ -39,8 +39,8 @@ spec fn has_partners(terms: [Term], phrase: Phrase, others: [Term]) -> Bool {
   every at, term in terms {
     at < phrase.from
       or at >= phrase.to
-      or term.kind is not :number
-      or any other in others { other.key == term.key }
+      or term.word.kind is not :number
+      or any other in others { other.word.key == term.word.key }
   }
 }
 
@@ -54,11 +54,11 @@ proof fn numbers_have_partners(terms: [Term], a: Phrase, others: [Term], b: Phra
 
 proof fn number_keys_has(terms: [Term]) {
   claim every term in terms {
-    term.kind is not :number or links.number_keys(terms).has(term.key)
+    term.word.kind is not :number or links.number_keys(terms).has(term.word.key)
   }
 
   claim every key in links.number_keys(terms) {
-    any term in terms { term.key == key }
+    any term in terms { term.word.key == key }
   }
 }
 

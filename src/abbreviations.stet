@@ -40,9 +40,7 @@ pub fn Meanings.new(entries: [Abbreviation]) -> Meanings {
   for entry in entries {
     (short, long) = (words.split(entry.short), words.split(entry.long))
     if short.is_empty() or long.is_empty() { fail AbbreviationError.no_words(entry) }
-    if not numbers_agree(numbers_in(short), numbers_in(long)) {
-      fail AbbreviationError.different_numbers(entry)
-    }
+    if not numbers_agree(short, long) { fail AbbreviationError.different_numbers(entry) }
 
     if is_number(short) {
       meanings.add(long, short, entry)
@@ -56,7 +54,7 @@ pub fn Meanings.new(entries: [Abbreviation]) -> Meanings {
   for entry in entries {
     number = number_by_long_form.get(keys_of(words.split(entry.long))) else continue
     short = words.split(entry.short)
-    if numbers_agree(numbers_in(short), numbers_in(number)) { meanings.add(short, number, entry) }
+    if numbers_agree(short, number) { meanings.add(short, number, entry) }
   }
 
   meanings
@@ -85,10 +83,11 @@ pub fn Meanings.is_for_a_number(self, mention: Mention) -> Bool { @number_ids.ha
 fn is_number(phrase: [Word]) -> Bool { phrase is [word] and word.kind is :number }
 
 // A table may spell a number out, as in "1st" for "First", but may not change it.
-pub fn numbers_agree(a: [List<Char>], b: [List<Char>]) -> Bool {
-  a.is_empty() or b.is_empty() or a == b
+pub fn numbers_agree(a: [Word], b: [Word]) -> Bool {
+  (x, y) = (numbers_in(a), numbers_in(b))
+  x.is_empty() or y.is_empty() or x == y
 }
 
-fn numbers_in(phrase: [Word]) -> List<List<Char>> {
+fn numbers_in(phrase: [Word]) -> Keys {
   phrase.filter(word => word.kind is :number).map(word => word.key)
 }

@@ -1,8 +1,9 @@
 import random
 import ./links { one_word }
+import ./words { Word }
 
 fn term(weight: Int) -> Term {
-  Term { key: ['a'], kind: :letters, start: 0, end: 1, weight, is_filler: false }
+  Term { word: Word { key: ['a'], kind: :letters, start: 0, end: 1 }, weight, is_filler: false }
 }
 
 fn random_span(edit rng: random.Rng, word_count: Size) -> Span {

@@ -161,8 +161,8 @@ spec fn quotes_its_words(comparison: Comparison, left: Name, right: Name) -> Boo
 
 spec fn is_quote(phrase: Phrase, name: Name) -> Bool {
   phrase.from < phrase.to <= name.terms.size
-    and phrase.start == name.terms[phrase.from].start
-    and phrase.end == name.terms[phrase.to - 1].end
+    and phrase.start == name.terms[phrase.from].word.start
+    and phrase.end == name.terms[phrase.to - 1].word.end
     and phrase.start <= phrase.end <= name.text.size
     and phrase.text.bytes == name.text.bytes[phrase.start..phrase.end]
 }
@@ -305,6 +305,6 @@ fn leftovers(name: Name, paired: [Phrase]) -> List<Phrase> {
 fn phrase(name: Name, span: Span) -> Phrase {
   claim is_quote(result, name) and (result.from, result.to) == (span.from, span.to)
 
-  (start, end) = (name.terms[span.from].start, name.terms[span.to - 1].end)
+  (start, end) = (name.terms[span.from].word.start, name.terms[span.to - 1].word.end)
   Phrase { text: name.text[start..end], start, end, from: span.from, to: span.to }
 }

@@ -19,7 +19,7 @@ fn letters_of(key: [Char]) -> Letters {
   letters
 }
 
-fn initials_of(terms: [Term]) -> Letters { letters_of(terms.map(term => term.key[0])) }
+fn initials_of(terms: [Term]) -> Letters { letters_of(terms.map(term => term.word.key[0])) }
 
 fn has_all(letters: Letters, wanted: Letters) -> Bool { (wanted & ~letters) == 0 }
 
@@ -28,7 +28,7 @@ fn count_missing(letters: Letters, from: Letters) -> Int { (letters & ~from).cou
 // All that decides what a word can be linked with, and what it weighs.
 pub type Identity = (List<Char>, WordKind, Bool)
 
-pub fn identity_of(term: Term) -> Identity { (term.key, term.kind, term.is_filler) }
+pub fn identity_of(term: Term) -> Identity { (term.word.key, term.word.kind, term.is_filler) }
 
 // A distinct word of the collection, and the names that have it.
 type Entry { term: Term, names: List<Size> }
@@ -71,7 +71,7 @@ pub fn Index.new(names: [Name]) -> Index {
   }
 
   Index {
-    sketches: entries.map(entry => sketch_of(entry.term.key)),
+    sketches: entries.map(entry => sketch_of(entry.term.word.key)),
     entries,
     initials: names.map(name => initials_of(name.terms)),
     weights: names.map(name => weight_of(name.terms)),
@@ -101,10 +101,10 @@ pub fn Index.ceilings(self, query: Name, names: [Name]) -> List<Rank> {
   claim result.all_distinct(rank => rank.index)
 
   var totals = List.filled(names.size, Worth {}), available: Letters = 0
-  for at, word in reverse query.terms {
-    available |= letters_of(word.key)
+  for at, term in reverse query.terms {
+    available |= letters_of(term.word.key)
     @add_links_to_words(query.terms[at..], available, edit totals)
-    @add_links_to_runs(word, names, edit totals)
+    @add_links_to_runs(term, names, edit totals)
   }
 
   @add_abbreviations(query, edit totals)
@@ -124,10 +124,10 @@ pub fn Index.ceilings(self, query: Name, names: [Name]) -> List<Rank> {
 // Adds the links between the first one or more of `terms` and a single word of a name.
 // `available` has the letters of all the terms.
 fn Index.add_links_to_words(self, terms: [Term], available: Letters, edit totals: [Worth]) {
-  word = terms[0]
-  (own, next) = (sketch_of(word.key), sketch_of(terms[min(1, terms.size - 1)].key))
+  first = terms[0]
+  (own, next) = (sketch_of(first.word.key), sketch_of(terms[min(1, terms.size - 1)].word.key))
   for at, other in @sketches {
-    // The other word may begin with `word`, or have the next term as its last part. Or it may be
+    // The other word may begin with `first`, or have the next term as its last part. Or it may be
     // made of pieces of the terms, as an acronym or a cut word is.
     could_begin_with_word = (other.first == own.first) & has_all(other.letters, own.letters)
     could_end_with_next = (other.last == next.last) & has_all(other.letters, next.letters)
@@ -136,8 +136,8 @@ fn Index.add_links_to_words(self, terms: [Term], available: Letters, edit totals
     if not could_have_parts and not could_be_typo(own, other) { continue }
 
     entry = @entries[at]
-    if links.word_to_word(word, entry.term) is some((_, similarity)) {
-      add(Worth(similarity, word.weight, entry.term.weight), entry.names, edit totals)
+    if links.word_to_word(first, entry.term) is some((_, similarity)) {
+      add(Worth(similarity, first.weight, entry.term.weight), entry.names, edit totals)
     }
 
     for run in links.runs_at_start(entry.term, terms) {
@@ -155,11 +155,11 @@ fn could_be_typo(a: Sketch, b: Sketch) -> Bool {
     & ((a.size - b.size).abs() <= edits)
 }
 
-// Adds the links between `word` and several words of a name.
-fn Index.add_links_to_runs(self, word: Term, names: [Name], edit totals: [Worth]) {
-  if word.key.size < 2 or not links.is_letters(word) { return }
-  alone = [word]
-  for index in @names_with_parts_of(word) {
+// Adds the links between `single` and several words of a name.
+fn Index.add_links_to_runs(self, single: Term, names: [Name], edit totals: [Worth]) {
+  if single.word.key.size < 2 or not links.is_letters(single) { return }
+  alone = [single]
+  for index in @names_with_parts_of(single) {
     terms = names[index].terms
     for link in links.word_to_run(alone, terms) {
       totals[index] = totals[index].plus(scoring.worth_of(link, alone, terms))
@@ -167,14 +167,15 @@ fn Index.add_links_to_runs(self, word: Term, names: [Name], edit totals: [Worth]
   }
 }
 
-// The names that have the start or the end of `word` as a word, or all of its letters as initials.
-fn Index.names_with_parts_of(self, word: Term) -> List<Size> {
-  own = sketch_of(word.key)
+// The names that have the start or the end of `single` as a word, or all of its letters as
+// initials.
+fn Index.names_with_parts_of(self, single: Term) -> List<Size> {
+  own = sketch_of(single.word.key)
   var found = List<Size>()
   for at, other in @sketches {
     if not has_all(own.letters, other.letters) or other.size >= own.size { continue }
-    part = @entries[at].term.key
-    if links.begins_with(word.key, part) or links.ends_with(word.key, part) {
+    part = @entries[at].term.word.key
+    if links.begins_with(single.word.key, part) or links.ends_with(single.word.key, part) {
       found.extend(@entries[at].names)
     }
   }

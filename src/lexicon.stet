@@ -69,14 +69,7 @@ pub fn Lexicon.read(self, text: Str) -> Name {
   for at, word in take name {
     is_filler = word.kind is :symbol or is_listed[at]
     weight = if is_filler { filler_weight } else { @weight(word.key) }
-    terms.push(Term {
-      key: word.key,
-      kind: word.kind,
-      start: word.start,
-      end: word.end,
-      weight,
-      is_filler,
-    })
+    terms.push(Term { word, weight, is_filler })
   }
 
   numbers = meanings.filter(meaning => @meanings.is_for_a_number(meaning))
@@ -86,10 +79,7 @@ pub fn Lexicon.read(self, text: Str) -> Name {
 // The terms are the words, with their keys, kinds and offsets.
 pub spec fn has_words(terms: [Term], written: [Word]) -> Bool {
   opaque
-  terms.size == written.size and every at, word in written {
-    term = terms[at]
-    (term.key, term.kind, term.start, term.end) == (word.key, word.kind, word.start, word.end)
-  }
+  terms.size == written.size and every at, word in written { terms[at].word == word }
 }
 
 fn Lexicon.weight(self, key: [Char]) -> WordWeight { @weights.get(key) else @unseen_weight }

@@ -1,7 +1,7 @@
 // Finds every way that words of one name could be paired with words of another.
 
 import ./abbreviations
-import ./names { Name, Term }
+import ./names { Name, Term, keys_match }
 import ./number_words { keeps_numbers_apart }
 import ./numbers
 import ./phrases { Mention }
@@ -71,10 +71,12 @@ pub spec fn is_a_cut(a: [Term], b: [Term]) -> Bool {
 
 // The characters on the two sides of the cut aren't both in a Chinese number.
 spec fn is_cut_from(short: Term, long: Term) -> Bool {
-  3 <= short.key.size < long.key.size
+  3 <= short.word.key.size < long.word.key.size
     and not short.is_filler
-    and short.key == long.key[..short.key.size]
-    and not long.key[short.key.size - 1..short.key.size + 1].all(numbers.is_chinese_numeral)
+    and short.word.key == long.word.key[..short.word.key.size]
+    and not long.word.key[short.word.key.size - 1..short.word.key.size + 1].all(
+      numbers.is_chinese_numeral
+    )
 }
 
 // A filler of under 5 letters has no typos. In a link with a typo it can only be one of two joined
@@ -85,29 +87,31 @@ pub spec fn keeps_short_fillers(a: [Term], b: [Term], variation: Variation) -> B
 
 spec fn are_fillers_intact(terms: [Term], others: [Term]) -> Bool {
   every at, term in terms {
-    not (term.is_filler and term.key.size < 5)
+    not (term.is_filler and term.word.key.size < 5)
       or (terms.size == 2
         and others.size == 1
         and if at == 0 {
-          begins_with(others[0].key, term.key)
+          begins_with(others[0].word.key, term.word.key)
         } else {
-          ends_with(others[0].key, term.key)
+          ends_with(others[0].word.key, term.word.key)
         })
   }
 }
 
 // A numeral isn't a guess at other numerals, on either side of a link.
 pub spec fn keeps_numerals(a: [Term], b: [Term], variation: Variation) -> Bool {
-  not (a.size == 1 and a[0].kind is :numeral and guesses_at_numerals(b, variation))
-    and not (b.size == 1 and b[0].kind is :numeral and guesses_at_numerals(a, variation))
+  not (a.size == 1 and a[0].word.kind is :numeral and guesses_at_numerals(b, variation))
+    and not (b.size == 1 and b[0].word.kind is :numeral and guesses_at_numerals(a, variation))
 }
 
 // Whether the link takes just the initial of a numeral, or has a typo or a cut and only numerals.
 spec fn guesses_at_numerals(terms: [Term], variation: Variation) -> Bool {
   match variation {
     :same | :abbreviation | :joined => false
-    :acronym => any term in terms { term.kind is :numeral and not term.is_filler }
-    :initial | :typo | :joined_typo | :cut_short => every term in terms { term.kind is :numeral }
+    :acronym => any term in terms { term.word.kind is :numeral and not term.is_filler }
+    :initial | :typo | :joined_typo | :cut_short => every term in terms {
+      term.word.kind is :numeral
+    }
   }
 }
 
@@ -141,14 +145,16 @@ pub spec fn same_numbers(a: [Term], b: [Term], variation: Variation) -> Bool {
 }
 
 spec fn has_no_number(terms: [Term]) -> Bool {
-  every term in terms { term.kind is not :number }
+  every term in terms { term.word.kind is not :number }
 }
 
 pub spec fn number_keys(terms: [Term]) -> [List<Char>] {
-  terms.filter(term => term.kind is :number).map(term => term.key)
+  terms.map(term => term.word).filter(word => word.kind is :number).map(word => word.key)
 }
 
-pub spec fn are_same_word(a: Term, b: Term) -> Bool { a.key == b.key and a.kind == b.kind }
+pub spec fn are_same_word(a: Term, b: Term) -> Bool {
+  a.word.key == b.word.key and a.word.kind == b.word.kind
+}
 
 // Whether each word of `left` is linked with each place where `right` has it too.
 pub spec fn has_same_links(links: [Link], left: [Term], right: [Term]) -> Bool {
@@ -216,12 +222,12 @@ fn single_words(left: [Term], right: [Term]) -> List<Link> {
 }
 
 pub fn word_to_word(a: Term, b: Term) -> (Variation, Percent)? {
-  if a.key == b.key and a.kind == b.kind { return (:same, 100) }
+  if a.word.key == b.word.key and a.word.kind == b.word.kind { return (:same, 100) }
   if not can_vary(a, b) { return none }
   if is_initial(a, b) or is_initial(b, a) { return (:initial, initial_similarity) }
   can_be_typo = not is_short_filler(a) and not is_short_filler(b)
-  if can_be_typo and typos.count(a.key, b.key) is some(edits) {
-    return (:typo, typo_similarity(edits, max(a.key.size, b.key.size)))
+  if can_be_typo and typos.count(a.word.key, b.word.key) is some(edits) {
+    return (:typo, typo_similarity(edits, max(a.word.key.size, b.word.key.size)))
   }
 
   if is_cut_short(a, b) or is_cut_short(b, a) { return (:cut_short, cut_short_similarity) }
@@ -230,21 +236,21 @@ pub fn word_to_word(a: Term, b: Term) -> (Variation, Percent)? {
 
 // "VII" isn't "VIII" mistyped or cut short, and "V" isn't its initial.
 fn can_vary(a: Term, b: Term) -> Bool {
-  is_letters(a) and is_letters(b) and not (a.kind is :numeral and b.kind is :numeral)
+  is_letters(a) and is_letters(b) and not (a.word.kind is :numeral and b.word.kind is :numeral)
 }
 
-pub fn is_letters(term: Term) -> Bool { term.kind is :letters | :numeral }
+pub fn is_letters(term: Term) -> Bool { term.word.kind is :letters | :numeral }
 
-fn is_initial(letter: Term, word: Term) -> Bool {
-  letter.key == word.key[..1] and not letter.is_filler and not word.is_filler
+fn is_initial(letter: Term, full: Term) -> Bool {
+  letter.word.key == full.word.key[..1] and not letter.is_filler and not full.is_filler
 }
 
 // "The" isn't "Theater" cut short. But "Comp" is "Company", even if that's a filler.
 fn is_cut_short(short: Term, long: Term) -> Bool {
-  min_cut_size <= short.key.size < long.key.size
+  min_cut_size <= short.word.key.size < long.word.key.size
     and not short.is_filler
-    and begins_with(long.key, short.key)
-    and not splits_a_number(long.key, short.key.size)
+    and begins_with(long.word.key, short.word.key)
+    and not splits_a_number(long.word.key, short.word.key.size)
 }
 
 // "第二十" (20th) isn't "第二十一" (21st) cut short.
@@ -253,7 +259,7 @@ fn splits_a_number(key: [Char], at: Size) -> Bool {
 }
 
 // "Ford" isn't a typo of "for", nor "Zinc" of "Inc". But "Compnay" is one of "Company".
-fn is_short_filler(term: Term) -> Bool { term.is_filler and term.key.size < 5 }
+fn is_short_filler(term: Term) -> Bool { term.is_filler and term.word.key.size < 5 }
 
 // The share of the letters that are right, but never so high that a typo is as good as none.
 fn typo_similarity(edits: Size, letters: Size) -> Percent {
@@ -295,12 +301,8 @@ fn by_phrase(meanings: [Mention]) -> List<[Mention]> {
 pub fn can_abbreviate(a: [Term], b: [Term]) -> Bool {
   claim if result { same_numbers(a, b, :abbreviation) }
 
-  a.map(term => term.key) != b.map(term => term.key)
-    and abbreviations.numbers_agree(numbers_in(a), numbers_in(b))
-}
-
-fn numbers_in(terms: [Term]) -> List<List<Char>> {
-  terms.filter(term => term.kind is :number).map(term => term.key)
+  not keys_match(a, b)
+    and abbreviations.numbers_agree(a.map(term => term.word), b.map(term => term.word))
 }
 
 // Links one word of `left` with several neighboring words of `right`.
@@ -308,9 +310,9 @@ pub fn word_to_run(left: [Term], right: [Term]) -> List<Link> {
   claim every link in result { is_sound(link, left, right) }
 
   var links = List<Link>()
-  for i, word in left {
+  for i, single in left {
     for from in 0..right.size - 1 {
-      for run in runs_at_start(word, right[from..]) {
+      for run in runs_at_start(single, right[from..]) {
         links.push(Link {
           left: one_word(i),
           right: Span { from, to: from + run.size },
@@ -326,10 +328,10 @@ pub fn word_to_run(left: [Term], right: [Term]) -> List<Link> {
 
 pub data Run { size: Size, variation: Variation, similarity: Percent }
 
-// Returns the ways in which `word` stands for the first few of `terms`.
-pub fn runs_at_start(word: Term, terms: [Term]) -> List<Run> {
+// Returns the ways in which `single` stands for the first few of `terms`.
+pub fn runs_at_start(single: Term, terms: [Term]) -> List<Run> {
   claim every run in result {
-    word.kind is not :number and run.size <= terms.size and has_no_number(terms[..run.size])
+    single.word.kind is not :number and run.size <= terms.size and has_no_number(terms[..run.size])
   }
 
   claim every run in result {
@@ -338,33 +340,39 @@ pub fn runs_at_start(word: Term, terms: [Term]) -> List<Run> {
 
   claim every run in result {
     run.size >= 2
-      and not (word.kind is :numeral and guesses_at_numerals(terms[..run.size], run.variation))
+      and not (single.word.kind is :numeral
+        and guesses_at_numerals(terms[..run.size], run.variation))
   }
 
   claim every run in result {
-    keeps_short_fillers([word], terms[..run.size], run.variation)
+    keeps_short_fillers([single], terms[..run.size], run.variation)
   }
 
   var runs = List<Run>()
-  if terms.size < 2 or not is_letters(word) or not is_letters(terms[0]) { return runs }
+  if terms.size < 2 or not is_letters(single) or not is_letters(terms[0]) { return runs }
 
-  for size in spelling_sizes(word.key, terms, term => term.key.size) {
+  for size in spelling_sizes(single.word.key, terms, term => term.word.key.size) {
     runs.push(Run { size, variation: :joined, similarity: joined_similarity })
   }
 
-  if not word.is_filler {
-    for size in spelling_sizes(word.key, terms, _ => 1) {
+  if not single.is_filler {
+    for size in spelling_sizes(single.word.key, terms, _ => 1) {
       // "II" isn't short for "III Investors".
-      if word.kind is :numeral and terms[..size].any(is_numeral_that_counts) { continue }
-      runs.push(Run { size, variation: :acronym, similarity: acronym_similarity(word.key.size) })
+      if single.word.kind is :numeral and terms[..size].any(is_numeral_that_counts) { continue }
+      runs.push(Run {
+        size,
+        variation: :acronym,
+        similarity: acronym_similarity(single.word.key.size),
+      })
     }
   }
 
   // "Seventeen" isn't a typo of "Seven Ten", nor the filler "SARL" of "S. Carl".
-  are_all_numerals = word.kind is :numeral and terms[..2].all(term => term.kind is :numeral)
-  can_be_typo = not are_all_numerals and not is_short_filler(word)
-  if can_be_typo and joined_typo_edits(word.key, terms[0], terms[1]) is some(edits) {
-    letters = max(word.key.size, terms[0].key.size + terms[1].key.size)
+  are_all_numerals =
+    single.word.kind is :numeral and terms[..2].all(term => term.word.kind is :numeral)
+  can_be_typo = not are_all_numerals and not is_short_filler(single)
+  if can_be_typo and joined_typo_edits(single.word.key, terms[0], terms[1]) is some(edits) {
+    letters = max(single.word.key.size, terms[0].word.key.size + terms[1].word.key.size)
     similarity = typo_similarity(edits, letters) * joined_similarity / 100
     runs.push(Run { size: 2, variation: :joined_typo, similarity })
   }
@@ -373,7 +381,7 @@ pub fn runs_at_start(word: Term, terms: [Term]) -> List<Run> {
 }
 
 // A filler such as the Italian "di" is a numeral only by chance.
-fn is_numeral_that_counts(term: Term) -> Bool { term.kind is :numeral and not term.is_filler }
+fn is_numeral_that_counts(term: Term) -> Bool { term.word.kind is :numeral and not term.is_filler }
 
 // Two initials often agree by chance, and three seldom do.
 fn acronym_similarity(letters: Size) -> Percent {
@@ -389,18 +397,18 @@ pub const max_extra_words = 8
 // "Department of the Interior".
 fn spelling_sizes(key: [Char], terms: [Term], piece_size: fn(Term) -> Size) -> List<Size> {
   claim every size in result {
-    2 <= size <= terms.size and every at in 1..size { terms[at].kind is not :number }
+    2 <= size <= terms.size and every at in 1..size { terms[at].word.kind is not :number }
   }
 
-  first = terms[0].key[..piece_size(terms[0])]
+  first = terms[0].word.key[..piece_size(terms[0])]
   if first.size >= key.size or not begins_with(key, first) { return [] }
 
   // `spelled` has each number of letters that the terms so far could have given.
   var sizes = List<Size>(), spelled: List<Size> = [first.size]
   for at in 1..min(terms.size, key.size + max_extra_words) {
     term = terms[at]
-    if spelled.is_empty() or term.kind is :number { break }
-    piece = term.key[..piece_size(term)]
+    if spelled.is_empty() or term.word.kind is :number { break }
+    piece = term.word.key[..piece_size(term)]
     var next = if term.is_filler { copy spelled } else { List<Size>() }
     for done in spelled {
       if not begins_with(key[done..], piece) { continue }
@@ -419,20 +427,24 @@ fn spelling_sizes(key: [Char], terms: [Term], piece_size: fn(Term) -> Size) -> L
 // anywhere, "International" would swallow the second word of "International Co".
 fn joined_typo_edits(key: [Char], first: Term, second: Term) -> Int? {
   if not is_letters(second) { return none }
-  if begins_with(key, first.key) and part_edits(key[first.key.size..], second) is some(edits) {
+  if begins_with(key, first.word.key)
+      and part_edits(key[first.word.key.size..], second) is some(edits) {
     return edits
   }
 
-  if ends_with(key, second.key) {
-    part_edits(key[..key.size - second.key.size], first)
+  if ends_with(key, second.word.key) {
+    part_edits(key[..key.size - second.word.key.size], first)
   } else {
     none
   }
 }
 
 fn part_edits(part: [Char], term: Term) -> Int? {
-  if is_short_filler(term) or (term.kind is :numeral and numbers.is_numeral(part)) { return none }
-  typos.count(part, term.key)
+  if is_short_filler(term) or (term.word.kind is :numeral and numbers.is_numeral(part)) {
+    return none
+  }
+
+  typos.count(part, term.word.key)
 }
 
 pub fn begins_with(key: [Char], part: [Char]) -> Bool { key.first_items(part.size) == part }

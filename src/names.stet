@@ -2,17 +2,10 @@
 
 import ./phrases { Mention }
 import ./weights { Weight }
-import ./words { WordKind }
+import ./words { Word }
 
 // A word of a name, with what the lexicon knows about it.
-pub data Term {
-  key: List<Char>,
-  kind: WordKind,
-  start: Size,
-  end: Size,
-  weight: Weight,
-  is_filler: Bool,
-} where not key.is_empty()
+pub data Term { word: Word, weight: Weight, is_filler: Bool } where not word.key.is_empty()
 
 pub type Name {
   pub readonly text: Text,
@@ -52,7 +45,7 @@ fn are_within(mentions: [Mention], size: Size) -> Bool {
 // Whether the word at `at` is a number, or is in a word for one and isn't a filler.
 pub spec fn Name.counts_as_number(self, at: Int) -> Bool {
   0 <= at < @terms.size
-    and (@terms[at].kind is :number
+    and (@terms[at].word.kind is :number
       or (not @terms[at].is_filler and any number in @numbers { number.covers(at) }))
 }
 
@@ -70,7 +63,17 @@ pub fn Name.has_number_inside(self, other: Name) -> Bool {
 // The two mentions have the same words, and this name's aren't all fillers.
 fn Name.has_words_of(self, own: Mention, other: Name, theirs: Mention) -> Bool {
   (a, b) = (@terms[own.from..own.to], other.terms[theirs.from..theirs.to])
-  a.map(term => term.key) == b.map(term => term.key) and not a.all(term => term.is_filler)
+  keys_match(a, b) and not a.all(term => term.is_filler)
 }
 
 pub fn weight_of(terms: [Term]) -> Int { terms.sum(term => Int(term.weight)) }
+
+// Whether two phrases have the same keys in the same order.
+pub fn keys_match(a: [Term], b: [Term]) -> Bool {
+  if a.size != b.size { return false }
+  for at, term in a {
+    if term.word.key != b[at].word.key { return false }
+  }
+
+  true
+}

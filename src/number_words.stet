@@ -42,7 +42,7 @@ spec fn has_part(span: Span, word: Mention) -> Bool {
 
 // The word at `at` is in another of the table's numbers, or is one that the table doesn't have.
 spec fn is_other_number(name: Name, at: Int, id: Size) -> Bool {
-  is_digits = 0 <= at < name.terms.size and name.terms[at].kind is :number
+  is_digits = 0 <= at < name.terms.size and name.terms[at].word.kind is :number
   (any number in name.numbers { number.covers(at) and number.id != id })
     or (is_digits and every number in name.numbers { not number.covers(at) })
 }
@@ -102,7 +102,7 @@ fn Layout.has_other_number(self, span: Span, id: Size) -> Bool {
   claim result == any at in span.from..span.to { is_other_number(@name, at, id) }
 
   for at in span.from..span.to {
-    is_unlisted = @name.terms[at].kind is :number and @numbers[at].is_empty()
+    is_unlisted = @name.terms[at].word.kind is :number and @numbers[at].is_empty()
     if is_unlisted or @numbers[at].any(number => number.id != id) { return true }
   }
 

@@ -125,7 +125,7 @@ pub fn has_number_conflict(chosen: [Link], left: Name, right: Name) -> Bool {
 fn has_spare_number(name: Name, is_paired: fn(Size) -> Bool) -> Bool {
   is_spelled_out = phrases.coverage(name.numbers, name.terms.size)
   for at, term in name.terms {
-    is_number = term.kind is :number or (is_spelled_out[at] and not term.is_filler)
+    is_number = term.word.kind is :number or (is_spelled_out[at] and not term.is_filler)
     if is_number and not is_paired(at) { return true }
   }
 

@@ -15,21 +15,24 @@ pub type StemIndex {
   counts: Map<Letter, Int> = Map(),
 }
 
-pub fn StemIndex.new(words: [Term], crowd_size: Size = 8) -> StemIndex {
+pub fn StemIndex.new(terms: [Term], crowd_size: Size = 8) -> StemIndex {
   var index = StemIndex { by_front: Stems {}, by_back: Stems {}, crowd_size }
-  for id, word in words {
+  for id, term in terms {
     // Numbers and symbols have no typos.
-    if not links.is_letters(word) { continue }
-    index.by_front.add(word.key, id)
-    index.by_back.add(word.key.reversed(), id)
+    if not links.is_letters(term) { continue }
+    index.by_front.add(term.word.key, id)
+    index.by_back.add(term.word.key.reversed(), id)
   }
 
   crowded = index.by_front.crowded(crowd_size).intersection(index.by_back.crowded(crowd_size))
   for id in crowded {
-    for letter in letters_of(words[id].key) { index.counts.increment(letter) }
+    for letter in letters_of(terms[id].word.key) { index.counts.increment(letter) }
   }
 
-  for id in crowded { index.by_rarest.add(index.rarest_first(words[id].key), id) }
+  for id in crowded {
+    index.by_rarest.add(index.rarest_first(terms[id].word.key), id)
+  }
+
   index
 }
 

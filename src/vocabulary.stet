@@ -15,14 +15,14 @@ pub type Vocabulary {
   longest: Size = 0,
 }
 
-pub fn Vocabulary.new(words: [Term]) -> Vocabulary {
-  var vocabulary = Vocabulary { stems: StemIndex(words) }
-  for id, word in words { vocabulary.add(word, id) }
+pub fn Vocabulary.new(terms: [Term]) -> Vocabulary {
+  var vocabulary = Vocabulary { stems: StemIndex(terms) }
+  for id, term in terms { vocabulary.add(term, id) }
   vocabulary
 }
 
-fn Vocabulary.add(edit self, word: Term, id: Size) {
-  key = word.key
+fn Vocabulary.add(edit self, term: Term, id: Size) {
+  key = term.word.key
   var node: Size = 0
   for letter in key {
     unused = @ending_at.size
@@ -33,29 +33,29 @@ fn Vocabulary.add(edit self, word: Term, id: Size) {
   @ending_at[node].push(id)
 
   // Numbers and symbols have no variations.
-  if not links.is_letters(word) { return }
+  if not links.is_letters(term) { return }
   @by_initial.get_or_insert(key[0], []).push(id)
   @longest = max(@longest, key.size)
 }
 
 // The words that have the same key, or are this one mistyped or cut short, or that it's the initial
 // of.
-pub fn Vocabulary.like_word(self, word: Term) -> List<Size> {
-  if not links.is_letters(word) { return @spelled_by([word], term => term.key.size) }
-  if word.key.size > 1 {
-    return once_each(@stems.near(word.key) + @cut_from(word.key))
+pub fn Vocabulary.like_word(self, term: Term) -> List<Size> {
+  if not links.is_letters(term) { return @spelled_by([term], it => it.word.key.size) }
+  if term.word.key.size > 1 {
+    return once_each(@stems.near(term.word.key) + @cut_from(term.word.key))
   }
 
-  @by_initial.get(word.key[0]) else []
+  @by_initial.get(term.word.key[0]) else []
 }
 
 // The words that stand for the first few of `terms`.
 pub fn Vocabulary.like_run(self, terms: [Term]) -> List<Size> {
   if terms.size < 2 or not links.is_letters(terms[0]) { return [] }
   once_each(
-    @spelled_by(terms, term => term.key.size)
+    @spelled_by(terms, term => term.word.key.size)
       + @spelled_by(terms, _ => 1)
-      + @stems.near(terms[0].key + terms[1].key)
+      + @stems.near(terms[0].word.key + terms[1].word.key)
   )
 }
 
@@ -76,7 +76,7 @@ fn Vocabulary.cut_from(self, key: [Char]) -> List<Size> {
 fn Vocabulary.spelled_by(self, terms: [Term], piece_size: fn(Term) -> Size) -> List<Size> {
   var found = List<Size>(), nodes: List<Size> = [0]
   for at, term in terms.first_items(@longest + links.max_extra_words) {
-    piece = term.key[..piece_size(term)]
+    piece = term.word.key[..piece_size(term)]
     reached = nodes.filter_map(node => @node_after(node, piece))
     for node in reached { found.extend(@ending_at[node]) }
     nodes = if term.is_filler and at > 0 { once_each(nodes + reached) } else { reached }

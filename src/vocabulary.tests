@@ -22,22 +22,22 @@ fn random_words(edit rng: random.Rng) -> List<Text> {
   words.map(word => Text.from_chars(word))
 }
 
-test "every word that has a link with a word or a run is looked up" (seed: u32) {
+test "every other that has a link with a other or a run is looked up" (seed: u32) {
   var rng = random.new(seed)
   words = random_words(edit rng)
   terms = Lexicon([], fillers: rng.sample(words, 3)).read(words.join(" ") + " 1 & 1").terms
   vocabulary = Vocabulary(terms)
   for at, term in terms {
     (like_word, like_run) = (vocabulary.like_word(term), vocabulary.like_run(terms[at..]))
-    for id, word in terms {
-      if links.runs_at_start(word, terms[at..]) != [] { expect like_run.has(id) }
+    for id, other in terms {
+      if links.runs_at_start(other, terms[at..]) != [] { expect like_run.has(id) }
 
       // A cut word is looked up from the longer word's side, and an initial from the letter's.
-      (variation, _) = links.word_to_word(term, word) else continue
-      if variation is :cut_short and term.key.size < word.key.size {
-        expect vocabulary.like_word(word).has(at)
+      (variation, _) = links.word_to_word(term, other) else continue
+      if variation is :cut_short and term.word.key.size < other.word.key.size {
+        expect vocabulary.like_word(other).has(at)
       } else {
-        expect like_word.has(id) or (variation is :initial and word.key.size == 1)
+        expect like_word.has(id) or (variation is :initial and other.word.key.size == 1)
       }
     }
   }

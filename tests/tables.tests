@@ -58,7 +58,7 @@ test "the order of the entries in the tables never changes a comparison" (seed: 
 // that led here, since going round a circle can't make one lighter.
 fn Sample.model_weights(self, plain: Lexicon, phrase: Str, expanding: [Text] = []) -> List<Int> {
   plain.read(phrase).terms.map(term => {
-    word = "{phrase[term.start..term.end]}"
+    word = "{phrase[term.word.start..term.word.end]}"
     var least = Int(term.weight)
     for (short, long) in @abbreviations {
       if short == word and not expanding.has(word) {
