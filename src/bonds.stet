@@ -6,7 +6,7 @@
 import ./comparing { goes_first }
 import ./grouping { Pair }
 import ./names { Name }
-import ./scoring
+import ./numbers_left_over
 import ./spellings { Copies }
 
 // The score of two names if they're alike unless kept apart, and otherwise 0.
@@ -15,7 +15,7 @@ fn likeness(a: Name, b: Name, min_score: F64) -> F64 {
 
   alignment = comparing.align(a, b)
   is_alike =
-    alignment.score >= min_score and not scoring.has_number_conflict(alignment.chosen, a, b)
+    alignment.score >= min_score and not numbers_left_over.found_in_both(alignment.chosen, a, b)
   if is_alike { alignment.score } else { 0.0 }
 }
 
@@ -26,7 +26,7 @@ pub spec fn are_close(a: Name, b: Name, min_score: F64) -> Bool {
   alignment = comparing.align(a, b)
   alignment.score > 0.0
     and alignment.score >= min_score
-    and not scoring.have_spare_numbers(alignment.chosen, a, b)
+    and not numbers_left_over.exist_in_both(alignment.chosen, a, b)
 }
 
 // The likeness of a name of one spelling with a name of another, by where its own name goes.

@@ -4,6 +4,7 @@ import ./choosing
 import ./links { Link, Percent, Span, Variation }
 import ./names { Name }
 import ./number_words { keeps_numbers_apart }
+import ./numbers_left_over
 import ./same_words { have_same_words }
 import ./scoring
 
@@ -238,21 +239,22 @@ spec fn keeps_fillers(pairing: Pairing, left: Name, right: Name) -> Bool {
 
 // The same as `scoring.is_fair`, in terms of what the caller sees.
 spec fn has_fair_score(comparison: Comparison, left: Name, right: Name) -> Bool {
-  is_left_spare = any at in 0..left.terms.size {
-    left.counts_as_number(at)
-      and every pairing in comparison.pairings { not pairing.left.covers(at) }
-  }
+  pairings = comparison.pairings
+  is_all_equal = pairings.size == left.terms.size == right.terms.size
+    and every pairing in pairings { pairing.variation is :same }
 
-  is_right_spare = any at in 0..right.terms.size {
-    right.counts_as_number(at)
-      and every pairing in comparison.pairings { not pairing.right.covers(at) }
-  }
-
-  has_same_words = comparison.pairings.size == left.terms.size == right.terms.size
-    and every pairing in comparison.pairings { pairing.variation is :same }
-
-  is_halved = (is_left_spare or (not has_same_words and left.has_number_inside(right)))
-    and (is_right_spare or (not has_same_words and right.has_number_inside(left)))
+  is_halved = numbers_left_over.exist_in(
+    left,
+    right,
+    is_all_equal,
+    at => pairings.any(it => it.left.covers(at)),
+  )
+    and numbers_left_over.exist_in(
+      right,
+      left,
+      is_all_equal,
+      at => pairings.any(it => it.right.covers(at)),
+    )
 
   0.0 <= comparison.score <= if is_halved { 0.5 } else { 1.0 }
 }

@@ -16,7 +16,7 @@ pub type Name {
   pub readonly numbers: List<Mention>,
   // The words for a number that lie inside a phrase for a different one, as "First" does in "Twenty
   // First". Only the longer phrase counts there, so these are in neither list above.
-  inner_numbers: List<Mention>,
+  pub readonly inner_numbers: List<Mention>,
 } where are_within(meanings, terms.size) and are_within(numbers, terms.size)
   claim every a in @numbers {
     every b in @numbers { not a.is_nested_in(b) }
@@ -40,30 +40,6 @@ pub fn Name.new(
 
 fn are_within(mentions: [Mention], size: Size) -> Bool {
   mentions.all(mention => mention.from < mention.to <= size)
-}
-
-// Whether the word at `at` is a number, or is in a word for one and isn't a filler.
-pub spec fn Name.counts_as_number(self, at: Int) -> Bool {
-  0 <= at < @terms.size
-    and (@terms[at].word.kind is :number
-      or (not @terms[at].is_filler and any number in @numbers { number.covers(at) }))
-}
-
-// Whether the name has words for a number that `other` lacks, and `other` has those words inside a
-// phrase for a different number. They're paired with their equals, but they don't mean the same.
-pub fn Name.has_number_inside(self, other: Name) -> Bool {
-  if other.inner_numbers.is_empty() { return false }
-  other_ids = Set.of(other.numbers.map(number => number.id))
-  @numbers.any(number => {
-    not other_ids.has(number.id)
-      and other.inner_numbers.any(it => it.id == number.id and @has_words_of(number, other, it))
-  })
-}
-
-// The two mentions have the same words, and this name's aren't all fillers.
-fn Name.has_words_of(self, own: Mention, other: Name, theirs: Mention) -> Bool {
-  (a, b) = (@terms[own.from..own.to], other.terms[theirs.from..theirs.to])
-  keys_match(a, b) and not a.all(term => term.is_filler)
 }
 
 pub fn weight_of(terms: [Term]) -> Int { terms.sum(term => Int(term.weight)) }

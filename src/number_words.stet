@@ -61,7 +61,8 @@ pub fn without_mixed_numbers(take links: List<Link>, left: Name, right: Name) ->
   links.retain(link => {
     link.variation is :same
       or a.has_number_of(link.left, b, link.right)
-      or not (a.is_at_odds(link.left, b, link.right) or b.is_at_odds(link.right, a, link.left))
+      or not (a.mixes_numbers(link.left, b, link.right)
+        or b.mixes_numbers(link.right, a, link.left))
   })
 
   links
@@ -87,15 +88,22 @@ fn Layout.has_number_of(self, span: Span, other: Layout, other_span: Span) -> Bo
   })
 }
 
-fn Layout.is_at_odds(self, span: Span, other: Layout, other_span: Span) -> Bool {
+// Whether `span` is a phrase for a number, or has just part of one, and `other_span` has a
+// different number. Such a phrase reaches an end of the span, so only the first and last words are
+// looked at. One that lies wholly inside a longer span doesn't count, or else a word for 1 would
+// keep "Twenty First Century" from "21C".
+fn Layout.mixes_numbers(self, span: Span, other: Layout, other_span: Span) -> Bool {
   claim result or not meets_other_number(@name, span, other.name, other_span)
 
-  @numbers[span.from].any(word => {
-    (word.from < span.from or span.to <= word.to) and other.has_other_number(other_span, word.id)
+  at_start = @numbers[span.from].any(phrase => {
+    (begins_earlier, fills_span) = (phrase.from < span.from, span.to <= phrase.to)
+    (begins_earlier or fills_span) and other.has_other_number(other_span, phrase.id)
   })
-    or @numbers[span.to - 1].any(
-      word => span.to < word.to and other.has_other_number(other_span, word.id)
-    )
+
+  at_start or @numbers[span.to - 1].any(phrase => {
+    ends_later = span.to < phrase.to
+    ends_later and other.has_other_number(other_span, phrase.id)
+  })
 }
 
 fn Layout.has_other_number(self, span: Span, id: Size) -> Bool {

@@ -2,7 +2,7 @@
 
 import ./links { Link, Percent }
 import ./names { Name, Term, weight_of }
-import ./phrases
+import ./numbers_left_over
 import ./same_words { are_exact, weight_at }
 
 // What links are worth, in weight times percent.
@@ -74,31 +74,12 @@ pub fn score(chosen: [Link], left: Name, right: Name) -> F64 {
   }
 
   share = share_of(worth.agreement, unexplained)
-  if has_number_conflict(chosen, left, right) { share / 2.0 } else { share }
+  if numbers_left_over.found_in_both(chosen, left, right) { share / 2.0 } else { share }
 }
 
 // A score is from 0 to 1, and is at most a half if each name has a number left over.
 pub spec fn is_fair(score: F64, chosen: [Link], left: Name, right: Name) -> Bool {
-  0.0 <= score <= if have_spare_numbers(chosen, left, right) { 0.5 } else { 1.0 }
-}
-
-// Each name has a number that wasn't paired, in digits or in the table's words. A number counts too
-// if the other name has its words only inside a longer phrase, unless the names have the same
-// words.
-pub spec fn have_spare_numbers(chosen: [Link], left: Name, right: Name) -> Bool {
-  is_left_spare = any at in 0..left.terms.size {
-    left.counts_as_number(at) and every link in chosen { not link.left.covers(at) }
-  }
-
-  is_right_spare = any at in 0..right.terms.size {
-    right.counts_as_number(at) and every link in chosen { not link.right.covers(at) }
-  }
-
-  has_same_words = chosen.size == left.terms.size == right.terms.size
-    and every link in chosen { link.variation is :same }
-
-  (is_left_spare or (not has_same_words and left.has_number_inside(right)))
-    and (is_right_spare or (not has_same_words and right.has_number_inside(left)))
+  0.0 <= score <= if numbers_left_over.exist_in_both(chosen, left, right) { 0.5 } else { 1.0 }
 }
 
 fn share_of(agreement: Size, unexplained: Size) -> F64 {
@@ -107,27 +88,4 @@ fn share_of(agreement: Size, unexplained: Size) -> F64 {
   claim if agreement > 0 and unexplained == 0 { result == 1.0 }
 
   if agreement == 0 { 0.0 } else { F64(agreement) / F64(agreement + unexplained) }
-}
-
-// A number that only one name has may just have been left out, but two that differ set them apart.
-pub fn has_number_conflict(chosen: [Link], left: Name, right: Name) -> Bool {
-  claim result == have_spare_numbers(chosen, left, right)
-
-  has_same_words = chosen.size == left.terms.size == right.terms.size
-    and chosen.all(link => link.variation is :same)
-
-  (has_spare_number(left, at => chosen.any(link => link.left.covers(at)))
-      or (not has_same_words and left.has_number_inside(right)))
-    and (has_spare_number(right, at => chosen.any(link => link.right.covers(at)))
-      or (not has_same_words and right.has_number_inside(left)))
-}
-
-fn has_spare_number(name: Name, is_paired: fn(Size) -> Bool) -> Bool {
-  is_spelled_out = phrases.coverage(name.numbers, name.terms.size)
-  for at, term in name.terms {
-    is_number = term.word.kind is :number or (is_spelled_out[at] and not term.is_filler)
-    if is_number and not is_paired(at) { return true }
-  }
-
-  false
 }

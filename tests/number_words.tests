@@ -277,7 +277,7 @@ fn uses_in(table: [Entry], name: Str) -> (List<Use>, List<Use>) {
   (all.filter(use => not inner.has(use)), inner)
 }
 
-fn has_spare_number(
+fn has_number_left_over(
   table: [Entry],
   filler: Str,
   name: Str,
@@ -286,16 +286,16 @@ fn has_spare_number(
 ) -> Bool {
   ((own, _), (others, inner)) = (uses_in(table, name), uses_in(table, other))
   own.any(use => {
-    is_left_over = leftovers.any(word => word.text != filler and use.from <= word.from < use.to)
+    is_unpaired = leftovers.any(word => word.text != filler and use.from <= word.from < use.to)
     is_only_inside =
       others.all(it => it.value != use.value) and inner.any(it => it.text == use.text)
-    is_left_over or (is_only_inside and use.text.words().any(word => word != filler))
+    is_unpaired or (is_only_inside and use.text.words().any(word => word != filler))
   })
 }
 
 fn are_set_apart(table: [Entry], filler: Str, a: Str, b: Str, comparison: Comparison) -> Bool {
-  has_spare_number(table, filler, a, comparison.left_leftovers, b)
-    and has_spare_number(table, filler, b, comparison.right_leftovers, a)
+  has_number_left_over(table, filler, a, comparison.left_leftovers, b)
+    and has_number_left_over(table, filler, b, comparison.right_leftovers, a)
     and a.words().list().sorted() != b.words().list().sorted()
 }
 

@@ -52,7 +52,9 @@ fn numbers_in(phrase: Phrase) -> List<F64> {
   phrase.text.words().filter_map(word => word.trim_suffix("st").to_float())
 }
 
-test "no number is paired with another, and a disagreement keeps the score down" (seed: u32) {
+test "no number is paired with another, and one left over in each name keeps the score down" (
+  seed: u32,
+) {
   with_pairs(seed, (matcher, a, b) => {
     comparison = matcher.compare("{a} {seed % 14}", "{b} 12")
     for pairing in comparison.pairings {
@@ -61,9 +63,9 @@ test "no number is paired with another, and a disagreement keeps the score down"
       expect lefts == rights or is_spelled_out
     }
 
-    has_conflict = comparison.left_leftovers.flat_map(numbers_in) != []
+    each_has_one_left_over = comparison.left_leftovers.flat_map(numbers_in) != []
       and comparison.right_leftovers.flat_map(numbers_in) != []
-    if has_conflict { expect comparison.score <= 0.5 }
+    if each_has_one_left_over { expect comparison.score <= 0.5 }
   })
 }
 
