@@ -1,7 +1,7 @@
 // Laws that relate several calls. This file is only here for its proofs.
 import ./namematch { Matcher }
 import ./src/comparing { Comparison, Phrase }
-import ./src/links
+import ./src/link_rules { number_keys }
 import ./src/names { Name, Term }
 
 pub proof fn swapping_keeps_the_score(matcher: Matcher, a: Str, b: Str) {
@@ -46,7 +46,7 @@ spec fn has_partners(terms: [Term], phrase: Phrase, others: [Term]) -> Bool {
 
 proof fn numbers_have_partners(terms: [Term], a: Phrase, others: [Term], b: Phrase) {
   require a.from <= a.to <= terms.size and b.from <= b.to <= others.size
-  require links.number_keys(terms[a.from..a.to]) == links.number_keys(others[b.from..b.to])
+  require number_keys(terms[a.from..a.to]) == number_keys(others[b.from..b.to])
   claim has_partners(terms, a, others)
 
   number_keys_has(terms[a.from..a.to])
@@ -54,10 +54,10 @@ proof fn numbers_have_partners(terms: [Term], a: Phrase, others: [Term], b: Phra
 
 proof fn number_keys_has(terms: [Term]) {
   claim every term in terms {
-    term.word.kind is not :number or links.number_keys(terms).has(term.word.key)
+    term.word.kind is not :number or number_keys(terms).has(term.word.key)
   }
 
-  claim every key in links.number_keys(terms) {
+  claim every key in number_keys(terms) {
     any term in terms { term.word.key == key }
   }
 }

@@ -1,6 +1,7 @@
 // Pairs up the words of two names, and describes the outcome.
 
 import ./choosing
+import ./link_rules
 import ./links { Link, Percent, Span, Variation }
 import ./names { Name }
 import ./number_words { keeps_numbers_apart }
@@ -66,9 +67,9 @@ pub spec fn is_sound(alignment: Alignment, left: Name, right: Name) -> Bool {
   scoring.is_fair(alignment.score, alignment.chosen, left, right)
     and same_words_score_1(alignment.score, left, right)
     and (alignment.score > 0.0) == (alignment.chosen.size > 0)
-    and links.links_shared_words(alignment.chosen, left.terms, right.terms)
+    and link_rules.links_shared_words(alignment.chosen, left.terms, right.terms)
     and every link in alignment.chosen {
-      links.is_sound(link, left.terms, right.terms)
+      link_rules.is_sound(link, left.terms, right.terms)
         and keeps_numbers_apart(left, link.left, right, link.right, link.variation)
     }
 }
@@ -83,7 +84,7 @@ pub fn describe(alignment: Alignment, left: Name, right: Name) -> Comparison {
   // The last claim is much quicker to prove with its parts proved first.
   claim accounts_for_each_word(result, left.terms.size, right.terms.size)
   claim quotes_its_words(result, left, right) and result.pairings.size == alignment.chosen.size
-  claim if links.links_shared_words(alignment.chosen, left.terms, right.terms) {
+  claim if link_rules.links_shared_words(alignment.chosen, left.terms, right.terms) {
     pairs_shared_words(result, left, right)
   }
 
@@ -126,11 +127,9 @@ pub spec fn keeps_the_rules(comparison: Comparison, left: Name, right: Name) -> 
     and same_words_score_1(comparison.score, left, right)
     and (comparison.score > 0.0) == (comparison.pairings.size > 0)
     and every pairing in comparison.pairings {
-      keeps_numbers(pairing, left, right)
+      is_allowed(pairing, left, right)
         and keeps_number_words(pairing, left, right)
         and is_well_labeled(pairing, left, right)
-        and keeps_cuts(pairing, left, right)
-        and keeps_fillers(pairing, left, right)
     }
 }
 
@@ -172,24 +171,23 @@ spec fn are_single_words(phrases: [Phrase], name: Name) -> Bool {
   every phrase in phrases { is_quote(phrase, name) and phrase.to == phrase.from + 1 }
 }
 
-// The same as `links.links_shared_words`, in terms of what the caller sees. So no word is left over
-// in both names.
+// The same as `link_rules.links_shared_words`, in terms of what the caller sees. So no word is left
+// over in both names.
 spec fn pairs_shared_words(comparison: Comparison, left: Name, right: Name) -> Bool {
   every i, a in left.terms {
     every j, b in right.terms {
-      not links.are_same_word(a, b)
+      not link_rules.are_same_word(a, b)
         or any pairing in comparison.pairings { pairing.left.covers(i) or pairing.right.covers(j) }
     }
   }
 }
 
-// The rules for numbers in digits, and the weaker one for numerals.
-spec fn keeps_numbers(pairing: Pairing, left: Name, right: Name) -> Bool {
+// The rules for numbers, numerals, short fillers and cuts.
+spec fn is_allowed(pairing: Pairing, left: Name, right: Name) -> Bool {
   (a, b) = (pairing.left, pairing.right)
   a.from <= a.to <= left.terms.size
     and b.from <= b.to <= right.terms.size
-    and links.same_numbers(left.terms[a.from..a.to], right.terms[b.from..b.to], pairing.variation)
-    and links.keeps_numerals(left.terms[a.from..a.to], right.terms[b.from..b.to], pairing.variation)
+    and link_rules.may_pair(left.terms[a.from..a.to], right.terms[b.from..b.to], pairing.variation)
 }
 
 // The rule for the table's words for numbers.
@@ -213,28 +211,7 @@ spec fn is_well_labeled(pairing: Pairing, left: Name, right: Name) -> Bool {
   pairing.similarity == 1.0
     and a.from + 1 == a.to <= left.terms.size
     and b.from + 1 == b.to <= right.terms.size
-    and links.are_same_word(left.terms[a.from], right.terms[b.from])
-}
-
-// The rule for a word that's cut short.
-spec fn keeps_cuts(pairing: Pairing, left: Name, right: Name) -> Bool {
-  (a, b) = (pairing.left, pairing.right)
-  if pairing.variation is not :cut_short { return true }
-  a.from <= a.to <= left.terms.size
-    and b.from <= b.to <= right.terms.size
-    and links.is_a_cut(left.terms[a.from..a.to], right.terms[b.from..b.to])
-}
-
-// The rule that a short filler has no typos.
-spec fn keeps_fillers(pairing: Pairing, left: Name, right: Name) -> Bool {
-  (a, b) = (pairing.left, pairing.right)
-  a.from <= a.to <= left.terms.size
-    and b.from <= b.to <= right.terms.size
-    and links.keeps_short_fillers(
-      left.terms[a.from..a.to],
-      right.terms[b.from..b.to],
-      pairing.variation,
-    )
+    and link_rules.are_same_word(left.terms[a.from], right.terms[b.from])
 }
 
 // The same as `scoring.is_fair`, in terms of what the caller sees.
@@ -260,11 +237,8 @@ spec fn has_fair_score(comparison: Comparison, left: Name, right: Name) -> Bool 
 }
 
 fn pairing_of(link: Link, left: Name, right: Name) -> Pairing {
-  claim if links.is_sound(link, left.terms, right.terms) {
-    keeps_numbers(result, left, right)
-      and is_well_labeled(result, left, right)
-      and keeps_cuts(result, left, right)
-      and keeps_fillers(result, left, right)
+  claim if link_rules.is_sound(link, left.terms, right.terms) {
+    is_allowed(result, left, right) and is_well_labeled(result, left, right)
   }
 
   claim if keeps_numbers_apart(left, link.left, right, link.right, link.variation) {

@@ -175,7 +175,7 @@ fn Index.names_with_parts_of(self, single: Term) -> List<Size> {
   for at, other in @sketches {
     if not has_all(own.letters, other.letters) or other.size >= own.size { continue }
     part = @entries[at].term.word.key
-    if links.begins_with(single.word.key, part) or links.ends_with(single.word.key, part) {
+    if words.begins_with(single.word.key, part) or words.ends_with(single.word.key, part) {
       found.extend(@entries[at].names)
     }
   }

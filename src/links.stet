@@ -1,11 +1,15 @@
 // Finds every way that words of one name could be paired with words of another.
 
 import ./abbreviations
+import ./link_rules {
+  guesses_at_numerals, has_no_number, has_same_links, is_sound, keeps_numbers, keeps_short_fillers,
+}
 import ./names { Name, Term, keys_match }
 import ./number_words { keeps_numbers_apart }
 import ./numbers
 import ./phrases { Mention }
 import ./typos
+import ./words { begins_with, ends_with }
 
 // Why words were paired.
 pub type Variation =
@@ -46,138 +50,6 @@ pub fn one_word(at: Size) -> Span { Span { from: at, to: at + 1 } }
 pub data Link { left: Span, right: Span, variation: Variation, similarity: Percent }
 
 pub fn Link.mirrored(self) -> Link { Link { ..self, left: @right, right: @left } }
-
-pub spec fn is_sound(link: Link, left: [Term], right: [Term]) -> Bool {
-  keeps_numbers(link, left, right)
-    and is_well_labeled(link, left, right)
-    and keeps_numerals(
-      left[link.left.from..link.left.to],
-      right[link.right.from..link.right.to],
-      link.variation,
-    )
-    and keeps_short_fillers(
-      left[link.left.from..link.left.to],
-      right[link.right.from..link.right.to],
-      link.variation,
-    )
-    and (link.variation is not :cut_short
-      or is_a_cut(left[link.left.from..link.left.to], right[link.right.from..link.right.to]))
-}
-
-// Each side is one word, and one of them is the other cut short.
-pub spec fn is_a_cut(a: [Term], b: [Term]) -> Bool {
-  a.size == 1 and b.size == 1 and (is_cut_from(a[0], b[0]) or is_cut_from(b[0], a[0]))
-}
-
-// The characters on the two sides of the cut aren't both in a Chinese number.
-spec fn is_cut_from(short: Term, long: Term) -> Bool {
-  3 <= short.word.key.size < long.word.key.size
-    and not short.is_filler
-    and short.word.key == long.word.key[..short.word.key.size]
-    and not long.word.key[short.word.key.size - 1..short.word.key.size + 1].all(
-      numbers.is_chinese_numeral
-    )
-}
-
-// A filler of under 5 letters has no typos. In a link with a typo it can only be one of two joined
-// words, and then the other side has it intact.
-pub spec fn keeps_short_fillers(a: [Term], b: [Term], variation: Variation) -> Bool {
-  variation is not :typo | :joined_typo or (are_fillers_intact(a, b) and are_fillers_intact(b, a))
-}
-
-spec fn are_fillers_intact(terms: [Term], others: [Term]) -> Bool {
-  every at, term in terms {
-    not (term.is_filler and term.word.key.size < 5)
-      or (terms.size == 2
-        and others.size == 1
-        and if at == 0 {
-          begins_with(others[0].word.key, term.word.key)
-        } else {
-          ends_with(others[0].word.key, term.word.key)
-        })
-  }
-}
-
-// A numeral isn't a guess at other numerals, on either side of a link.
-pub spec fn keeps_numerals(a: [Term], b: [Term], variation: Variation) -> Bool {
-  not (a.size == 1 and a[0].word.kind is :numeral and guesses_at_numerals(b, variation))
-    and not (b.size == 1 and b[0].word.kind is :numeral and guesses_at_numerals(a, variation))
-}
-
-// Whether the link takes just the initial of a numeral, or has a typo or a cut and only numerals.
-spec fn guesses_at_numerals(terms: [Term], variation: Variation) -> Bool {
-  match variation {
-    :same | :abbreviation | :joined => false
-    :acronym => any term in terms { term.word.kind is :numeral and not term.is_filler }
-    :initial | :typo | :joined_typo | :cut_short => every term in terms {
-      term.word.kind is :numeral
-    }
-  }
-}
-
-// A link counts for something, and counts in full only if it's between two of the same word.
-spec fn is_well_labeled(link: Link, left: [Term], right: [Term]) -> Bool {
-  (i, j) = (link.left.from, link.right.from)
-  if link.variation is not :same { return 0 < link.similarity < 100 }
-  link.similarity == 100
-    and is_same_link(link, i, j)
-    and i < left.size
-    and j < right.size
-    and are_same_word(left[i], right[j])
-}
-
-// The two sides of the link have the same numbers, as often and in the same order. The one
-// exception is a number that the caller's table spells out, and then the other side has no number
-// at all.
-spec fn keeps_numbers(link: Link, left: [Term], right: [Term]) -> Bool {
-  link.left.from <= link.left.to <= left.size
-    and link.right.from <= link.right.to <= right.size
-    and same_numbers(
-      left[link.left.from..link.left.to],
-      right[link.right.from..link.right.to],
-      link.variation,
-    )
-}
-
-pub spec fn same_numbers(a: [Term], b: [Term], variation: Variation) -> Bool {
-  (variation is :abbreviation and (has_no_number(a) or has_no_number(b)))
-    or number_keys(a) == number_keys(b)
-}
-
-spec fn has_no_number(terms: [Term]) -> Bool {
-  every term in terms { term.word.kind is not :number }
-}
-
-pub spec fn number_keys(terms: [Term]) -> [List<Char>] {
-  terms.map(term => term.word).filter(word => word.kind is :number).map(word => word.key)
-}
-
-pub spec fn are_same_word(a: Term, b: Term) -> Bool {
-  a.word.key == b.word.key and a.word.kind == b.word.kind
-}
-
-// Whether each word of `left` is linked with each place where `right` has it too.
-pub spec fn has_same_links(links: [Link], left: [Term], right: [Term]) -> Bool {
-  every i, a in left {
-    every j, b in right {
-      not are_same_word(a, b) or any link in links { is_same_link(link, i, j) }
-    }
-  }
-}
-
-// If both names have a word, it's linked in at least one of them.
-pub spec fn links_shared_words(chosen: [Link], left: [Term], right: [Term]) -> Bool {
-  every i, a in left {
-    every j, b in right {
-      not are_same_word(a, b) or any link in chosen { link.left.covers(i) or link.right.covers(j) }
-    }
-  }
-}
-
-pub spec fn is_same_link(link: Link, i: Int, j: Int) -> Bool {
-  link.variation is :same
-    and (link.left.from, link.left.to, link.right.from, link.right.to) == (i, i + 1, j, j + 1)
-}
 
 pub fn find(left: Name, right: Name) -> List<Link> {
   claim every link in result { is_sound(link, left.terms, right.terms) }
@@ -299,7 +171,7 @@ fn by_phrase(meanings: [Mention]) -> List<[Mention]> {
 
 // Two short forms can differ in a number, even though each agrees with their long form.
 pub fn can_abbreviate(a: [Term], b: [Term]) -> Bool {
-  claim if result { same_numbers(a, b, :abbreviation) }
+  claim if result { keeps_numbers(a, b, :abbreviation) }
 
   not keys_match(a, b)
     and abbreviations.numbers_agree(a.map(term => term.word), b.map(term => term.word))
@@ -446,7 +318,3 @@ fn part_edits(part: [Char], term: Term) -> Int? {
 
   typos.count(part, term.word.key)
 }
-
-pub fn begins_with(key: [Char], part: [Char]) -> Bool { key.first_items(part.size) == part }
-
-pub fn ends_with(key: [Char], part: [Char]) -> Bool { key.last_items(part.size) == part }

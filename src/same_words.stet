@@ -1,7 +1,8 @@
 // The counting that shows why names with the same words score 1. None of this is built.
 
 import ./choosing { closest_win, compete, share_no_word }
-import ./links { Link, are_same_word, has_same_links, is_sound, links_shared_words }
+import ./link_rules { are_same_word, has_same_links, is_same_link, is_sound, links_shared_words }
+import ./links { Link }
 import ./names { Term }
 
 // The names have the same words, each as many times, in any order.
@@ -19,7 +20,7 @@ spec fn times_in(terms: [Term], word: Term) -> Int {
 pub spec fn are_exact(chosen: [Link], left: [Term], right: [Term]) -> Bool {
   share_no_word(chosen) and every link in chosen {
     (i, j) = (link.left.from, link.right.from)
-    links.is_same_link(link, i, j)
+    is_same_link(link, i, j)
       and link.similarity == 100
       and i < left.size
       and j < right.size

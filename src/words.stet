@@ -50,6 +50,16 @@ pub fn split(name: Str) -> List<Word> {
   words
 }
 
+// `split` for proofs, which then needn't show that it returns. To a proof, a function with an
+// optional result gives none if it doesn't.
+pub spec fn words_of(text: Str) -> [Word] { try_split(text) else [] }
+
+fn try_split(text: Str) -> List<Word>? { split(text) }
+
+pub fn begins_with(key: [Char], part: [Char]) -> Bool { key.first_items(part.size) == part }
+
+pub fn ends_with(key: [Char], part: [Char]) -> Bool { key.last_items(part.size) == part }
+
 // True of any glyph that isn't a digit.
 spec fn is_in_a_number(glyph: Glyph, words: [Word]) -> Bool {
   glyph.class is not :digit | :figure or any word in words {
@@ -371,9 +381,3 @@ fn class_of(char: Char) -> Class {
     }
   }
 }
-
-// `split` for proofs, which then needn't show that it returns. To a proof, a function with an
-// optional result gives none if it doesn't.
-pub spec fn words_of(text: Str) -> [Word] { try_split(text) else [] }
-
-fn try_split(text: Str) -> List<Word>? { split(text) }
