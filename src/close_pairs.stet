@@ -7,8 +7,11 @@ import ./grouping { Pair }
 import ./index { Identity, identity_of }
 import ./links { Percent, Span }
 import ./names { Name, Term, weight_of }
+import ./run_links
 import ./scoring { Worth }
+import ./table_links
 import ./vocabulary { Vocabulary, once_each }
+import ./word_links
 
 // Calls `visit` once with each pair that scores above 0 and at least `min_score`, and a few others.
 //
@@ -124,7 +127,7 @@ fn Network.new(names: [read Name]) -> Network {
   var network = Network { parts: words.map(word => Part { weight: word.weight }) }
   for id, word in words {
     for other in known.like_word(word) {
-      if links.word_to_word(word, words[other]) is some((_, similarity)) {
+      if word_links.word_to_word(word, words[other]) is some((_, similarity)) {
         network.connect(id, other, similarity)
       }
     }
@@ -137,7 +140,7 @@ fn Network.new(names: [read Name]) -> Network {
     for from, id in own {
       places.add(Place { part: id, span: links.one_word(from) })
       for other in known.like_run(name.terms[from..]) {
-        for run in links.runs_at_start(words[other], name.terms[from..]) {
+        for run in run_links.runs_at_start(words[other], name.terms[from..]) {
           place = network.place_of(own, Span { from, to: from + run.size })
           network.connect(place.part, other, run.similarity)
           places.add(place)
@@ -157,7 +160,7 @@ fn Network.new(names: [read Name]) -> Network {
   for _, parts in parts_by_meaning {
     for a in parts {
       for b in parts {
-        if a < b { network.connect(a, b, links.abbreviation_similarity) }
+        if a < b { network.connect(a, b, table_links.abbreviation_similarity) }
       }
     }
   }

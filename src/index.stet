@@ -1,10 +1,12 @@
 // Finds the names that a query could match, and a ceiling on each one's score, without comparing
 // the query with them all. Every kind of link in links.stet needs a way to be found here.
 
-import ./links
 import ./names { Name, Term, weight_of }
+import ./run_links
 import ./scoring { Worth }
+import ./table_links
 import ./typos
+import ./word_links
 import ./words { WordKind }
 
 // A set of letters. Several letters share each bit, so a set may seem to have a letter that it
@@ -136,11 +138,11 @@ fn Index.add_links_to_words(self, terms: [Term], available: Letters, edit totals
     if not could_have_parts and not could_be_typo(own, other) { continue }
 
     entry = @entries[at]
-    if links.word_to_word(first, entry.term) is some((_, similarity)) {
+    if word_links.word_to_word(first, entry.term) is some((_, similarity)) {
       add(Worth(similarity, first.weight, entry.term.weight), entry.names, edit totals)
     }
 
-    for run in links.runs_at_start(entry.term, terms) {
+    for run in run_links.runs_at_start(entry.term, terms) {
       worth = Worth(run.similarity, weight_of(terms[..run.size]), entry.term.weight)
       add(worth, entry.names, edit totals)
     }
@@ -157,11 +159,11 @@ fn could_be_typo(a: Sketch, b: Sketch) -> Bool {
 
 // Adds the links between `single` and several words of a name.
 fn Index.add_links_to_runs(self, single: Term, names: [Name], edit totals: [Worth]) {
-  if single.word.key.size < 2 or not links.is_letters(single) { return }
+  if single.word.key.size < 2 or not single.is_letters() { return }
   alone = [single]
   for index in @names_with_parts_of(single) {
     terms = names[index].terms
-    for link in links.word_to_run(alone, terms) {
+    for link in run_links.find(alone, terms) {
       totals[index] = totals[index].plus(scoring.worth_of(link, alone, terms))
     }
   }
@@ -194,8 +196,8 @@ fn Index.add_abbreviations(self, query: Name, edit totals: [Worth]) {
     terms = query.terms[meaning.from..meaning.to]
     forms = @forms_by_meaning.get(meaning.id) else continue
     for form in forms {
-      if not links.can_abbreviate(terms, form.terms) { continue }
-      worth = Worth(links.abbreviation_similarity, weight_of(terms), weight_of(form.terms))
+      if not table_links.can_abbreviate(terms, form.terms) { continue }
+      worth = Worth(table_links.abbreviation_similarity, weight_of(terms), weight_of(form.terms))
       add(worth, form.names, edit totals)
     }
   }

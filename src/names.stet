@@ -7,6 +7,11 @@ import ./words { Word }
 // A word of a name, with what the lexicon knows about it.
 pub data Term { word: Word, weight: Weight, is_filler: Bool } where not word.key.is_empty()
 
+pub fn Term.is_letters(self) -> Bool { @word.kind is :letters | :numeral }
+
+// "Ford" isn't a typo of "for", nor "Zinc" of "Inc". But "Compnay" is one of "Company".
+pub fn Term.is_short_filler(self) -> Bool { @is_filler and @word.key.size < 5 }
+
 pub type Name {
   pub readonly text: Text,
   pub readonly terms: List<Term>,

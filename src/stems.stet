@@ -1,6 +1,5 @@
 // Looks up the words that could be a typo of a word, without trying them all.
 
-import ./links
 import ./names { Term }
 import ./typos
 
@@ -19,7 +18,7 @@ pub fn StemIndex.new(terms: [Term], crowd_size: Size = 8) -> StemIndex {
   var index = StemIndex { by_front: Stems {}, by_back: Stems {}, crowd_size }
   for id, term in terms {
     // Numbers and symbols have no typos.
-    if not links.is_letters(term) { continue }
+    if not term.is_letters() { continue }
     index.by_front.add(term.word.key, id)
     index.by_back.add(term.word.key.reversed(), id)
   }

@@ -1,9 +1,10 @@
 // Looks up the words that could be linked with a word or a run of words, without trying them all.
 // Each lookup may return too many, and links.stet decides.
 
-import ./links
 import ./names { Term }
+import ./run_links
 import ./stems { StemIndex }
+import ./word_links
 
 // A word's id is its position in the list that this was made from.
 pub type Vocabulary {
@@ -33,7 +34,7 @@ fn Vocabulary.add(edit self, term: Term, id: Size) {
   @ending_at[node].push(id)
 
   // Numbers and symbols have no variations.
-  if not links.is_letters(term) { return }
+  if not term.is_letters() { return }
   @by_initial.get_or_insert(key[0], []).push(id)
   @longest = max(@longest, key.size)
 }
@@ -41,7 +42,7 @@ fn Vocabulary.add(edit self, term: Term, id: Size) {
 // The words that have the same key, or are this one mistyped or cut short, or that it's the initial
 // of.
 pub fn Vocabulary.like_word(self, term: Term) -> List<Size> {
-  if not links.is_letters(term) { return @spelled_by([term], it => it.word.key.size) }
+  if not term.is_letters() { return @spelled_by([term], it => it.word.key.size) }
   if term.word.key.size > 1 {
     return once_each(@stems.near(term.word.key) + @cut_from(term.word.key))
   }
@@ -51,7 +52,7 @@ pub fn Vocabulary.like_word(self, term: Term) -> List<Size> {
 
 // The words that stand for the first few of `terms`.
 pub fn Vocabulary.like_run(self, terms: [Term]) -> List<Size> {
-  if terms.size < 2 or not links.is_letters(terms[0]) { return [] }
+  if terms.size < 2 or not terms[0].is_letters() { return [] }
   once_each(
     @spelled_by(terms, term => term.word.key.size)
       + @spelled_by(terms, _ => 1)
@@ -65,7 +66,7 @@ fn Vocabulary.cut_from(self, key: [Char]) -> List<Size> {
   var found = List<Size>(), node: Size = 0
   for size in 1..key.size {
     node = @next.get((node, key[size - 1])) else break
-    if size >= links.min_cut_size { found.extend(@ending_at[node]) }
+    if size >= word_links.min_cut_size { found.extend(@ending_at[node]) }
   }
 
   found
@@ -75,7 +76,7 @@ fn Vocabulary.cut_from(self, key: [Char]) -> List<Size> {
 // filler and is passed over.
 fn Vocabulary.spelled_by(self, terms: [Term], piece_size: fn(Term) -> Size) -> List<Size> {
   var found = List<Size>(), nodes: List<Size> = [0]
-  for at, term in terms.first_items(@longest + links.max_extra_words) {
+  for at, term in terms.first_items(@longest + run_links.max_extra_words) {
     piece = term.word.key[..piece_size(term)]
     reached = nodes.filter_map(node => @node_after(node, piece))
     for node in reached { found.extend(@ending_at[node]) }

@@ -30,10 +30,10 @@ test "every other that has a link with a other or a run is looked up" (seed: u32
   for at, term in terms {
     (like_word, like_run) = (vocabulary.like_word(term), vocabulary.like_run(terms[at..]))
     for id, other in terms {
-      if links.runs_at_start(other, terms[at..]) != [] { expect like_run.has(id) }
+      if run_links.runs_at_start(other, terms[at..]) != [] { expect like_run.has(id) }
 
       // A cut word is looked up from the longer word's side, and an initial from the letter's.
-      (variation, _) = links.word_to_word(term, other) else continue
+      (variation, _) = word_links.word_to_word(term, other) else continue
       if variation is :cut_short and term.word.key.size < other.word.key.size {
         expect vocabulary.like_word(other).has(at)
       } else {
