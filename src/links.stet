@@ -48,19 +48,10 @@ pub fn find(left: Name, right: Name) -> List<Link> {
   claim has_same_links(result, left.terms, right.terms)
 
   listed = table_links.find(left, right)
-  links = without_listed_cuts(word_links.find(left.terms, right.terms), listed)
+  links = word_links.find(left.terms, right.terms, listed)
     + listed
     + run_links.find(left.terms, right.terms)
     + run_links.find(right.terms, left.terms).map(link => link.mirrored())
 
   number_words.without_mixed_numbers(links, left, right)
-}
-
-// Two words that the table pairs aren't a cut as well. That link would never be chosen, but it
-// could change how a tie between others is settled.
-fn without_listed_cuts(take links: List<Link>, listed: [Link]) -> List<Link> {
-  if listed.is_empty() or links.all(link => link.variation is not :cut_short) { return links }
-  spans = Set.of(listed.map(link => (link.left, link.right)))
-  links.retain(link => link.variation is not :cut_short or not spans.has((link.left, link.right)))
-  links
 }

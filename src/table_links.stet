@@ -35,6 +35,18 @@ pub fn find(left: Name, right: Name) -> List<Link> {
   links
 }
 
+// Whether `listed`, which came from `find`, has a link between these words. A long name may have a
+// million, so this relies on their order.
+pub fn has_link(listed: [Link], left: Span, right: Span) -> Bool {
+  wanted = position(left, right)
+  at = listed.partition_point(link => position(link.left, link.right) < wanted)
+  listed.get(at) is some(link) and position(link.left, link.right) == wanted
+}
+
+fn position(left: Span, right: Span) -> (Size, Size, Size, Size) {
+  (left.from, left.to, right.from, right.to)
+}
+
 fn by_phrase(meanings: [Mention]) -> List<[Mention]> {
   meanings.chunks_by(meaning => (meaning.from, meaning.to))
 }

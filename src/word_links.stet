@@ -4,6 +4,7 @@ import ./link_rules { has_same_links, is_sound }
 import ./links { Link, Percent, Variation, one_word }
 import ./names { Term }
 import ./numbers
+import ./table_links
 import ./typos
 import ./words { begins_with }
 
@@ -13,14 +14,16 @@ const initial_similarity = 60
 // The fewest characters that a word can be cut to.
 pub const min_cut_size = 3
 
-pub fn find(left: [Term], right: [Term]) -> List<Link> {
+// `listed` is what `table_links.find` gives for the two names.
+pub fn find(left: [Term], right: [Term], listed: [Link]) -> List<Link> {
   claim every link in result { is_sound(link, left, right) }
   claim has_same_links(result, left, right)
 
   var links = List<Link>()
   for i, a in left {
     for j, b in right {
-      if word_to_word(a, b) is some((variation, similarity)) {
+      found = word_to_word(a, b, () => table_links.has_link(listed, one_word(i), one_word(j)))
+      if found is some((variation, similarity)) {
         links.push(Link { left: one_word(i), right: one_word(j), variation, similarity })
       }
     }
@@ -29,7 +32,13 @@ pub fn find(left: [Term], right: [Term]) -> List<Link> {
   links
 }
 
-pub fn word_to_word(a: Term, b: Term) -> (Variation, Percent)? {
+// Decides which variation comes first, where two words fit several. `is_listed` tells whether the
+// table pairs them. A lookup can leave it out, since it may find too many links.
+pub fn word_to_word(
+  a: Term,
+  b: Term,
+  is_listed: fn() -> Bool = never_listed,
+) -> (Variation, Percent)? {
   if a.word.key == b.word.key and a.word.kind == b.word.kind { return (:same, 100) }
   if not can_vary(a, b) { return none }
   if is_initial(a, b) or is_initial(b, a) { return (:initial, initial_similarity) }
@@ -38,9 +47,14 @@ pub fn word_to_word(a: Term, b: Term) -> (Variation, Percent)? {
     return (:typo, typo_similarity(edits, max(a.word.key.size, b.word.key.size)))
   }
 
-  if is_cut_short(a, b) or is_cut_short(b, a) { return (:cut_short, cut_short_similarity) }
+  // Two words that the table pairs aren't a cut as well. That link would never be chosen, but it
+  // could change how a tie between others is settled.
+  is_cut = is_cut_short(a, b) or is_cut_short(b, a)
+  if is_cut and not is_listed() { return (:cut_short, cut_short_similarity) }
   none
 }
+
+pub fn never_listed() -> Bool { false }
 
 // "VII" isn't "VIII" mistyped or cut short, and "V" isn't its initial.
 fn can_vary(a: Term, b: Term) -> Bool {
