@@ -69,8 +69,8 @@ test "no other subset of the links is worth more" (seed: u32) {
   chosen = choose(links, left, right)
   expect chosen.all(link => links.has(link))
   expect plain_worth(chosen, left, right) == best
-  expect best_links(links, left, right) is some(found) and plain_worth(found, left, right) == best
-  expect plain_worth(subsets.best_links(links, left, right), left, right) == best
+  expect plans.search(links, left, right) is some(found) and plain_worth(found, left, right) == best
+  expect plain_worth(subsets.search(links, left, right), left, right) == best
 }
 
 fn every_pair(size: Size) -> List<Link> {
@@ -82,10 +82,10 @@ fn every_pair(size: Size) -> List<Link> {
   })
 }
 
-test "the search never gives up on 12 words, and longer names are still paired" {
+test "the search by plans never gives up on 12 words, and longer names are still paired" {
   size = each(12, 13, 64, 65)
   terms = List.filled(size, term(1))
-  expect (best_links(every_pair(size), terms, terms) is none) == (size > 12)
+  expect (plans.search(every_pair(size), terms, terms) is none) == (size > 12)
   expect plain_worth(choose(every_pair(size), terms, terms), terms, terms)
     == (200 * size, 200 * size)
 }
@@ -97,7 +97,7 @@ test "with 12 words on the right, the links are the best however costly the rest
   (agreement, explained) = plain_best(links, left, right)
 
   // The other 8 right words can each have any of the other left words. The last of those has so
-  // many links that `best_links` gives up there, which is quicker than a name of 600 words.
+  // many links that `plans.search` gives up there, which is quicker than a name of 600 words.
   more = rng.between(9, 80)
   for at in List.filled_by(more, at => 6 + at) + List.filled(520, 5 + more) {
     for other in 4..12 {
@@ -111,7 +111,7 @@ test "with 12 words on the right, the links are the best however costly the rest
   }
 
   (long, short) = (left + List.filled(more, term(1)), right + List.filled(8, term(1)))
-  expect best_links(links, long, short) is none
+  expect plans.search(links, long, short) is none
   expect plain_worth(choose(links, long, short), long, short)
     == (agreement + 1600, explained + 1600)
 }

@@ -25,7 +25,10 @@ pub data Span { from: Size, to: Size } where from < to
 
 pub fn Span.covers(self, at: Int) -> Bool { @from <= at < @to }
 
-// A bit for each word, in a name of up to 64.
+// The most words that a name can have for a u64 to hold a bit for each.
+pub const max_words_in_bits = 64
+
+// A bit for each word.
 pub fn Span.bits(self) -> u64 {
   var bits: u64 = 0
   for at in @from..@to { bits |= u64(1) << at }
@@ -38,6 +41,11 @@ pub fn one_word(at: Size) -> Span { Span { from: at, to: at + 1 } }
 pub data Link { left: Span, right: Span, variation: Variation, similarity: Percent }
 
 pub fn Link.mirrored(self) -> Link { Link { ..self, left: @right, right: @left } }
+
+// Whether the links need the same word.
+pub fn clash(a: Link, b: Link) -> Bool { overlap(a.left, b.left) or overlap(a.right, b.right) }
+
+fn overlap(a: Span, b: Span) -> Bool { a.from < b.to and b.from < a.to }
 
 pub fn find(left: Name, right: Name) -> List<Link> {
   claim every link in result { is_sound(link, left.terms, right.terms) }

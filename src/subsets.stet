@@ -1,20 +1,18 @@
 // Finds the best links with a short name, however many of them compete. It fills in a table with a
 // row for every set of the short name's words, so each link costs a few microseconds.
 
+import ./choosing { always_best_size }
 import ./links { Link }
 import ./names { Term }
 import ./scoring { Worth, worth_of }
-
-// The most words that the right name may have.
-pub const max_words = 12
 
 // The link at this position made the best choice for these right words better.
 type Gain { words: u64, link: Size }
 
 // Returns the links that share no word and are worth most together. A tie goes to the earlier
 // words.
-pub fn best_links(links: [Link], left: [Term], right: [Term]) -> List<Link> {
-  require right.size <= max_words
+pub fn search(links: [Link], left: [Term], right: [Term]) -> List<Link> {
+  require right.size <= always_best_size
   claim every link in result { links.has(link) }
 
   ordered = closest_by_end(links)
