@@ -6,11 +6,12 @@
 import ./grouping { Pair }
 import ./index { Identity, identity_of }
 import ./links { Percent, Span }
+import ./lists { once_each }
 import ./names { Name, Term, weight_of }
 import ./run_links
 import ./scoring { Worth }
 import ./table_links
-import ./vocabulary { Vocabulary, once_each }
+import ./vocabulary { Vocabulary }
 import ./word_links
 
 // Calls `visit` once with each pair that scores above 0 and at least `min_score`, and a few others.

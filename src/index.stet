@@ -1,6 +1,7 @@
 // Finds the names that a query could match, and a ceiling on each one's score, without comparing
 // the query with them all. Every kind of link in links.stet needs a way to be found here.
 
+import ./lists { once_each }
 import ./names { Name, Term, weight_of }
 import ./run_links
 import ./scoring { Worth }
@@ -11,21 +12,21 @@ import ./words { WordKind }
 
 // A set of letters. Several letters share each bit, so a set may seem to have a letter that it
 // doesn't, which only costs time.
-type Letters = u32
+type LetterSet = u32
 
-fn bit_of(letter: Char) -> Letters { u32(1) << (Int(letter) % 32) }
+fn bit_of(letter: Char) -> LetterSet { u32(1) << (Int(letter) % 32) }
 
-fn letters_of(key: [Char]) -> Letters {
-  var letters: Letters = 0
+fn letter_set(key: [Char]) -> LetterSet {
+  var letters: LetterSet = 0
   for letter in key { letters |= bit_of(letter) }
   letters
 }
 
-fn initials_of(terms: [Term]) -> Letters { letters_of(terms.map(term => term.word.key[0])) }
+fn initials_of(terms: [Term]) -> LetterSet { letter_set(terms.map(term => term.word.key[0])) }
 
-fn has_all(letters: Letters, wanted: Letters) -> Bool { (wanted & ~letters) == 0 }
+fn has_all(letters: LetterSet, wanted: LetterSet) -> Bool { (wanted & ~letters) == 0 }
 
-fn count_missing(letters: Letters, from: Letters) -> Int { (letters & ~from).count_ones() }
+fn count_missing(letters: LetterSet, from: LetterSet) -> Int { (letters & ~from).count_ones() }
 
 // All that decides what a word can be linked with, and what it weighs.
 pub type Identity = (List<Char>, WordKind, Bool)
@@ -39,17 +40,17 @@ type Entry { term: Term, names: List<Size> }
 type Form { terms: List<Term>, names: List<Size> }
 
 // Enough of a word to rule most others out, kept apart from the entries so that it's quick to scan.
-type Sketch { letters: Letters, first: Char, last: Char, size: Size }
+type Sketch { letters: LetterSet, first: Char, last: Char, size: Size }
 
 fn sketch_of(key: [Char]) -> Sketch {
-  Sketch { letters: letters_of(key), first: key[0], last: key[key.size - 1], size: key.size }
+  Sketch { letters: letter_set(key), first: key[0], last: key[key.size - 1], size: key.size }
 }
 
 pub type Index {
   entries: List<Entry>,
-  sketches: List<Sketch>,   // for each entry
-  initials: List<Letters>,  // for each name
-  weights: List<Int>,       // for each name
+  sketches: List<Sketch>,     // for each entry
+  initials: List<LetterSet>,  // for each name
+  weights: List<Int>,         // for each name
   forms_by_meaning: Map<Size, List<Form>>,
 }
 
@@ -102,9 +103,9 @@ pub data Rank { score: F64, index: Size } where 0.0 <= score <= 1.0
 pub fn Index.ceilings(self, query: Name, names: [Name]) -> List<Rank> {
   claim result.all_distinct(rank => rank.index)
 
-  var totals = List.filled(names.size, Worth {}), available: Letters = 0
+  var totals = List.filled(names.size, Worth {}), available: LetterSet = 0
   for at, term in reverse query.terms {
-    available |= letters_of(term.word.key)
+    available |= letter_set(term.word.key)
     @add_links_to_words(query.terms[at..], available, edit totals)
     @add_links_to_runs(term, names, edit totals)
   }
@@ -125,7 +126,7 @@ pub fn Index.ceilings(self, query: Name, names: [Name]) -> List<Rank> {
 
 // Adds the links between the first one or more of `terms` and a single word of a name.
 // `available` has the letters of all the terms.
-fn Index.add_links_to_words(self, terms: [Term], available: Letters, edit totals: [Worth]) {
+fn Index.add_links_to_words(self, terms: [Term], available: LetterSet, edit totals: [Worth]) {
   first = terms[0]
   (own, next) = (sketch_of(first.word.key), sketch_of(terms[min(1, terms.size - 1)].word.key))
   for at, other in @sketches {
@@ -186,9 +187,7 @@ fn Index.names_with_parts_of(self, single: Term) -> List<Size> {
     if has_all(initials, own.letters) { found.push(index) }
   }
 
-  found.sort()
-  found.dedup()
-  found
+  once_each(found)
 }
 
 fn Index.add_abbreviations(self, query: Name, edit totals: [Worth]) {

@@ -3,6 +3,7 @@
 
 import ./link_rules { guesses_at_numerals, has_no_number, is_sound, keeps_short_fillers }
 import ./links { Link, Percent, Span, Variation, one_word }
+import ./lists { once_each }
 import ./names { Term }
 import ./numbers
 import ./typos
@@ -121,9 +122,7 @@ fn spelling_sizes(key: [Char], terms: [Term], piece_size: fn(Term) -> Size) -> L
       if done + piece.size == key.size { sizes.push(at + 1) } else { next.push(done + piece.size) }
     }
 
-    next.sort()
-    next.dedup()
-    spelled = next
+    spelled = once_each(next)
   }
 
   sizes

@@ -149,20 +149,20 @@ proof fn positions_differ(chosen: [Link], left: [Term], right: [Term]) {
     count_same(chosen, link => link.right.from == at, link => link.right.covers(at))
   }
 
-  once_each(lefts(chosen), left.size)
+  are_positions_by_count(lefts(chosen), left.size)
 
   // The same goes for the right.
-  once_each(rights(chosen), right.size)
+  are_positions_by_count(rights(chosen), right.size)
 }
 
-proof fn once_each(positions: [Int], size: Int) {
+proof fn are_positions_by_count(positions: [Int], size: Int) {
   require every at in positions { 0 <= at < size }
   require every at in 0..size { positions.count(other => other == at) <= 1 }
   claim are_positions(positions, size)
 
   if positions.last() is some(last) {
     rest = positions[..positions.size - 1]
-    once_each(rest, size)
+    are_positions_by_count(rest, size)
     prove rest.count(other => other == last) == 0
   }
 }

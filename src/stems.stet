@@ -11,7 +11,7 @@ pub type StemIndex {
   crowd_size: Size,
   // These two are only of the words that are in a crowd at both ends.
   by_rarest: Stems = Stems {},
-  counts: Map<Letter, Int> = Map(),
+  counts: Map<NumberedLetter, Int> = Map(),
 }
 
 pub fn StemIndex.new(terms: [Term], crowd_size: Size = 8) -> StemIndex {
@@ -25,7 +25,7 @@ pub fn StemIndex.new(terms: [Term], crowd_size: Size = 8) -> StemIndex {
 
   crowded = index.by_front.crowded(crowd_size).intersection(index.by_back.crowded(crowd_size))
   for id in crowded {
-    for letter in letters_of(terms[id].word.key) { index.counts.increment(letter) }
+    for letter in numbered_letters(terms[id].word.key) { index.counts.increment(letter) }
   }
 
   for id in crowded {
@@ -61,9 +61,9 @@ fn flattened(lists: [[Size]]) -> List<Size> {
 
 // A letter of a word, and which of its kind it is there. Where all words have one "a", a second may
 // still be rare.
-type Letter = (Char, Int)
+type NumberedLetter = (Char, Int)
 
-fn letters_of(key: [Char]) -> List<Letter> {
+fn numbered_letters(key: [Char]) -> List<NumberedLetter> {
   var seen = Map<Char, Int>()
   key.map(char => {
     seen.increment(char)
@@ -74,7 +74,10 @@ fn letters_of(key: [Char]) -> List<Letter> {
 // Every word's letters are put in the same order, so two words still differ by no more than they
 // did.
 fn StemIndex.rarest_first(self, key: [Char]) -> List<Char> {
-  letters_of(key).map(letter => (@counts.get(letter) else 0, letter)).sorted().map(it => it.1.0)
+  numbered_letters(key)
+    .map(letter => (@counts.get(letter) else 0, letter))
+    .sorted()
+    .map(it => it.1.0)
 }
 
 // A hash of the first few of a word's letters, once some have been dropped. An edit is undone by

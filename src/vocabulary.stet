@@ -1,6 +1,7 @@
 // Looks up the words that could be linked with a word or a run of words, without trying them all.
 // Each lookup may return too many, and links.stet decides.
 
+import ./lists { once_each }
 import ./names { Term }
 import ./run_links
 import ./stems { StemIndex }
@@ -91,10 +92,4 @@ fn Vocabulary.node_after(self, start: Size, letters: [Char]) -> Size? {
   var node = start
   for letter in letters { node = try @next.get((node, letter)) }
   node
-}
-
-pub fn once_each(take ids: List<Size>) -> List<Size> {
-  ids.sort()
-  ids.dedup()
-  ids
 }
