@@ -3,6 +3,8 @@
 // only pays when every name is a query. Every kind of link in links.stet needs a way to be found
 // here.
 
+part network
+
 import ./grouping { Pair }
 import ./index { Identity, identity_of }
 import ./links { Percent, Span }
@@ -25,19 +27,13 @@ pub fn for_each(names: [read Name], min_score: F64, visit: fn(Pair), first_budge
 
   var network = Network(names), budget = first_budget
   var waiting: List<Size> = List.filled_by(names.size, index => index)
-
-  // For each part, what its links with the current name are worth.
-  var worths = List.filled(network.parts.size, Worth {})
   while not waiting.is_empty() {
     network.start_round()
     for index in waiting {
       terms = names[index].terms
       is_telling = telling_words(terms, network.reaches(index, terms.size), min_score)
       others = network.linked_names(index, is_telling, min_score, budget) else continue
-      network.for_close_names(index, others, min_score, edit worths, other => {
-        visit(Pair(index, other))
-      })
-
+      network.for_close_names(index, others, min_score, other => visit(Pair(index, other)))
       network.is_done[index] = true
     }
 
@@ -46,33 +42,25 @@ pub fn for_each(names: [read Name], min_score: F64, visit: fn(Pair), first_budge
   }
 }
 
-// Calls `visit` with each of `others` whose links with the name at `index` could reach `min_score`.
-// `worths` are all 0 before and after.
-fn Network.for_close_names(
-  self,
-  index: Size,
-  others: [Size],
-  min_score: F64,
-  edit worths: [Worth],
-  visit: fn(Size),
-) {
-  part_count = others.sum(other => @parts_of[other].size)
-  var linked = List<Size>()
+// Takes out the names that are done, and any partner that only they had, and counts the reaches.
+fn Network.start_round(edit self) {
+  for edit part in @parts { part.names.retain(name => not @is_done[name]) }
+  counts = @parts.map(part => part.names.size)
+  for edit part in @parts {
+    part.partners.retain((other, _) => counts[other] > 0)
+    part.reach = 0
+    for other, _ in part.partners { part.reach += counts[other] }
+  }
+}
+
+// For each word of the name at `index`, the reach of all the parts that it's in.
+fn Network.reaches(self, index: Size, word_count: Size) -> List<Int> {
+  var reaches = List.filled(word_count, 0)
   for place in @places[index] {
-    own = @parts[place.part]
-    @for_partners(own, others, part_count, (part, similarity) => {
-      if worths[part].agreement == 0 { linked.push(part) }
-      worths[part] = worths[part].plus(Worth(similarity, own.weight, @parts[part].weight))
-    })
+    for at in place.span.from..place.span.to { reaches[at] += @parts[place.part].reach }
   }
 
-  for other in others {
-    var total = Worth {}
-    for part in @parts_of[other] { total = total.plus(worths[part]) }
-    if total.ceiling(@weights[index] + @weights[other]) >= min_score { visit(other) }
-  }
-
-  for part in linked { worths[part] = Worth {} }
+  reaches
 }
 
 // Marks enough of a name's words that one of them has to be linked for it to reach `min_score`.
@@ -90,132 +78,6 @@ fn telling_words(terms: [Term], reaches: [Int], min_score: F64) -> List<Bool> {
   }
 
   is_telling
-}
-
-// A word or a run of words that can be one side of a link, and the names that have it.
-// `partners` are the parts that can be the other side, each with the closest such link.
-type Part {
-  weight: Int,
-  names: List<Size> = [],
-  partners: Map<Size, Percent> = Map(),
-  reach: Int = 0,  // how many names its partners have in all
-}
-
-type Place { part: Size, span: Span }
-
-type Network {
-  // The first are the distinct words.
-  parts: List<Part> = [],
-  runs: Map<List<Size>, Size> = Map(),  // from the ids of a run's words to its own
-  places: List<List<Place>> = [],       // for each name
-  parts_of: List<List<Size>> = [],      // for each name
-  weights: List<Int> = [],              // for each name
-  is_done: List<Bool> = [],             // for each name, whether all its pairs have been found
-}
-
-fn Network.new(names: [read Name]) -> Network {
-  var words = List<Term>(), ids = Map<Identity, Size>()
-  var word_ids = List<List<Size>>()
-  for name in names {
-    word_ids.push(name.terms.map(term => {
-      id = ids.get_or_insert(identity_of(term), words.size)
-      if id == words.size { words.push(term) }
-      id
-    }))
-  }
-
-  known = Vocabulary(words)
-  var network = Network { parts: words.map(word => Part { weight: word.weight }) }
-  for id, word in words {
-    for other in known.like_word(word) {
-      if word_links.word_to_word(word, words[other]) is some((_, similarity)) {
-        network.connect(id, other, similarity)
-      }
-    }
-  }
-
-  var parts_by_meaning = Map<Size, Set<Size>>()
-  for index, name in names {
-    own = word_ids[index]
-    var places = Set<Place>()
-    for from, id in own {
-      places.add(Place { part: id, span: links.one_word(from) })
-      for other in known.like_run(name.terms[from..]) {
-        for run in run_links.runs_at_start(words[other], name.terms[from..]) {
-          place = network.place_of(own, Span { from, to: from + run.size })
-          network.connect(place.part, other, run.similarity)
-          places.add(place)
-        }
-      }
-    }
-
-    for meaning in name.meanings {
-      place = network.place_of(own, Span { from: meaning.from, to: meaning.to })
-      parts_by_meaning.get_or_insert(meaning.id, Set()).add(place.part)
-      places.add(place)
-    }
-
-    network.add_name(places.into_list(), weight_of(name.terms))
-  }
-
-  for _, parts in parts_by_meaning {
-    for a in parts {
-      for b in parts {
-        if a < b { network.connect(a, b, table_links.abbreviation_similarity) }
-      }
-    }
-  }
-
-  network
-}
-
-// Takes out the names that are done, and any partner that only they had, and counts the reaches.
-fn Network.start_round(edit self) {
-  for edit part in @parts { part.names.retain(name => not @is_done[name]) }
-  counts = @parts.map(part => part.names.size)
-  for edit part in @parts {
-    part.partners.retain((other, _) => counts[other] > 0)
-    part.reach = 0
-    for other, _ in part.partners { part.reach += counts[other] }
-  }
-}
-
-// The place of these words of a name, which become a part if they aren't one yet.
-fn Network.place_of(edit self, word_ids: [Size], span: Span) -> Place {
-  run = word_ids[span.from..span.to]
-  if run is [word] { return Place { part: word, span } }
-  part = @runs.get_or_insert(run, @parts.size)
-  if part == @parts.size {
-    @parts.push(Part { weight: run.sum(word => @parts[word].weight) })
-  }
-
-  Place { part, span }
-}
-
-fn Network.connect(edit self, a: Size, b: Size, similarity: Percent) {
-  for (own, other) in [(a, b), (b, a)] {
-    edit closest = @parts[own].partners.get_or_insert(other, similarity)
-    closest = max(closest, similarity)
-  }
-}
-
-fn Network.add_name(edit self, take places: List<Place>, weight: Int) {
-  parts = once_each(places.map(place => place.part))
-  for part in parts { @parts[part].names.push(@places.size) }
-  @parts_of.push(parts)
-  @places.push(places)
-  @weights.push(weight)
-  @is_done.push(false)
-}
-
-// For each word of the name at `index`, the reach of all the parts that it's in.
-fn Network.reaches(self, index: Size, word_count: Size) -> List<Int> {
-  var reaches = List.filled(word_count, 0)
-  for place in @places[index] {
-    for at in place.span.from..place.span.to { reaches[at] += @parts[place.part].reach }
-  }
-
-  reaches
 }
 
 // The names that aren't done and can be linked with a marked word of the one at `index`, by a link
@@ -255,15 +117,48 @@ fn Network.linked_names(
   found.into_list()
 }
 
-// Calls `visit` once with each partner of `own` that these names have, and perhaps with others.
-// The names have `part_count` parts in all, and a word that begins thousands has far more partners.
-fn Network.for_partners(self, own: Part, names: [Size], part_count: Int, visit: fn(Size, Percent)) {
-  if own.partners.size <= part_count {
-    for part, similarity in own.partners { visit(part, similarity) }
+// Calls `visit` with each of `others` whose links with the name at `index` could reach `min_score`.
+fn Network.for_close_names(
+  edit self,
+  index: Size,
+  others: [Size],
+  min_score: F64,
+  visit: fn(Size),
+) {
+  part_count = others.sum(other => @parts_of[other].size)
+  var linked = List<Size>()
+  for place in @places[index] {
+    own = @parts[place.part]
+    own.for_partners(others, @parts_of, part_count, (part, similarity) => {
+      if @worths[part].agreement == 0 { linked.push(part) }
+      @worths[part] = @worths[part].plus(Worth(similarity, own.weight, @parts[part].weight))
+    })
+  }
+
+  for other in others {
+    var total = Worth {}
+    for part in @parts_of[other] { total = total.plus(@worths[part]) }
+    if total.ceiling(@weights[index] + @weights[other]) >= min_score { visit(other) }
+  }
+
+  for part in linked { @worths[part] = Worth {} }
+}
+
+// Calls `visit` once with each partner that these names have, and perhaps with others. The names
+// have `part_count` parts in all, and a word that begins thousands has far more partners.
+fn Part.for_partners(
+  self,
+  names: [Size],
+  parts_of: [List<Size>],
+  part_count: Int,
+  visit: fn(Size, Percent),
+) {
+  if @partners.size <= part_count {
+    for part, similarity in @partners { visit(part, similarity) }
     return
   }
 
-  for part in once_each(names.flat_map(name => @parts_of[name])) {
-    if own.partners.get(part) is some(similarity) { visit(part, similarity) }
+  for part in once_each(names.flat_map(name => parts_of[name])) {
+    if @partners.get(part) is some(similarity) { visit(part, similarity) }
   }
 }
