@@ -16,13 +16,26 @@ import ./table_links
 import ./vocabulary { Vocabulary }
 import ./word_links
 
+// How many steps a name's lookup may take in the first round, and how many times more in each round
+// than in the last. Every round starts with a pass over the whole network, so small values waste
+// passes. Large ones let a costly name go before the cheap ones that could have found it. Neither
+// changes an answer, and test/duplicates.stet takes about as long with a budget from 4 to 4,096, or
+// a growth from 2 to 256.
+const default_first_budget = 64
+const budget_growth = 8
+
 // Calls `visit` once with each pair that scores above 0 and at least `min_score`, and a few others.
 //
 // Either name of a pair can find the other, but not always as cheaply. "PAYPAL ACME" has a rare
 // word to go by, while "PAYPALACME" leads to every name with "PAYPAL". So a name waits if its
 // lookup would take more steps than the budget, which grows with each round. By its turn, the names
 // that were cheaper are out of the network.
-pub fn for_each(names: [read Name], min_score: F64, visit: fn(Pair), first_budget: Size = 64) {
+pub fn for_each(
+  names: [read Name],
+  min_score: F64,
+  visit: fn(Pair),
+  first_budget: Size = default_first_budget,
+) {
   require first_budget > 0
 
   var network = Network(names), budget = first_budget
@@ -38,7 +51,7 @@ pub fn for_each(names: [read Name], min_score: F64, visit: fn(Pair), first_budge
     }
 
     waiting.retain(index => not network.is_done[index])
-    budget *= 8
+    budget *= budget_growth
   }
 }
 

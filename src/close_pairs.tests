@@ -3,7 +3,7 @@ import ./comparing
 import ./drawn_names { tangled_names }
 import ./lexicon { Lexicon }
 
-fn visited(names: [Name], min_score: F64, first_budget: Size = 64) -> List<Pair> {
+fn visited(names: [Name], min_score: F64, first_budget: Size = default_first_budget) -> List<Pair> {
   var pairs = List<Pair>()
   for_each(names.map(name => name), min_score, pair => pairs.push(pair), first_budget)
   pairs

@@ -3,6 +3,11 @@
 import ./names { Term }
 import ./typos
 
+// Up to this many words with one stem are cheaper to try than to look up a third way. It changes no
+// answer. In test/duplicates.stet, a size of 1 makes ordinary names about a quarter slower, and 128
+// makes the companies of one district two or three times as slow.
+const default_crowd_size = 8
+
 // A word's id is its position in the list that this was made from.
 pub type StemIndex {
   by_front: Stems,
@@ -14,7 +19,7 @@ pub type StemIndex {
   counts: Map<NumberedLetter, Int> = Map(),
 }
 
-pub fn StemIndex.new(terms: [Term], crowd_size: Size = 8) -> StemIndex {
+pub fn StemIndex.new(terms: [Term], crowd_size: Size = default_crowd_size) -> StemIndex {
   var index = StemIndex { by_front: Stems {}, by_back: Stems {}, crowd_size }
   for id, term in terms {
     // Numbers and symbols have no typos.
