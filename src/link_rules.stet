@@ -79,12 +79,11 @@ spec fn is_a_cut(a: [Term], b: [Term]) -> Bool {
 
 // The characters on the two sides of the cut aren't both in a Chinese number.
 spec fn is_cut_from(short: Term, long: Term) -> Bool {
-  3 <= short.word.key.size < long.word.key.size
+  (start, whole) = (short.word.key[..], long.word.key[..])
+  3 <= start.size < whole.size
     and not short.is_filler
-    and short.word.key == long.word.key[..short.word.key.size]
-    and not long.word.key[short.word.key.size - 1..short.word.key.size + 1].all(
-      numbers.is_chinese_numeral
-    )
+    and start == whole[..start.size]
+    and not whole[start.size - 1..start.size + 1].all(numbers.is_chinese_numeral)
 }
 
 // A link counts for something, and counts in full only if it's between two of the same word.

@@ -61,29 +61,25 @@ pub fn runs_at_start(single: Term, terms: [Term]) -> List<Run> {
 
   var runs = List<Run>()
   if terms.size < 2 or not single.is_letters() or not terms[0].is_letters() { return runs }
+  (key, is_numeral) = (single.word.key[..], single.word.kind is :numeral)
 
-  for size in spelling_sizes(single.word.key, terms, term => term.word.key.size) {
+  for size in spelling_sizes(key, terms, term => term.word.key.size) {
     runs.push(Run { size, variation: :joined, similarity: joined_similarity })
   }
 
   if not single.is_filler {
-    for size in spelling_sizes(single.word.key, terms, _ => 1) {
+    for size in spelling_sizes(key, terms, _ => 1) {
       // "II" isn't short for "III Investors".
-      if single.word.kind is :numeral and terms[..size].any(is_numeral_that_counts) { continue }
-      runs.push(Run {
-        size,
-        variation: :acronym,
-        similarity: acronym_similarity(single.word.key.size),
-      })
+      if is_numeral and terms[..size].any(is_numeral_that_counts) { continue }
+      runs.push(Run { size, variation: :acronym, similarity: acronym_similarity(key.size) })
     }
   }
 
   // "Seventeen" isn't a typo of "Seven Ten", nor the filler "SARL" of "S. Carl".
-  are_all_numerals =
-    single.word.kind is :numeral and terms[..2].all(term => term.word.kind is :numeral)
+  are_all_numerals = is_numeral and terms[..2].all(term => term.word.kind is :numeral)
   can_be_typo = not are_all_numerals and not single.is_short_filler()
-  if can_be_typo and joined_typo_edits(single.word.key, terms[0], terms[1]) is some(edits) {
-    letters = max(single.word.key.size, terms[0].word.key.size + terms[1].word.key.size)
+  if can_be_typo and joined_typo_edits(key, terms[0], terms[1]) is some(edits) {
+    letters = max(key.size, terms[0].word.key.size + terms[1].word.key.size)
     similarity = typo_similarity(edits, letters) * joined_similarity / 100
     runs.push(Run { size: 2, variation: :joined_typo, similarity })
   }
