@@ -1,9 +1,16 @@
 # namematch
-Compares names of organizations, products or places word by word. It allows for reordering, initials,
-joined words, typos and words that are cut short, and learns from your own names which words are
-distinctive.
+This package matches names of organizations, products or places that were written in different ways,
+such as "Northfield Paper Co" and "Paper Company, North Field". It does three jobs:
+- It **compares** two names, and gives a score from 0 to 1 with the words that it paired.
+- It **searches** your collection of names for those that are closest to a query.
+- It **finds the duplicates** in your collection, and points out the doubtful ones for a person to check.
 
-Add it to a project with `stet add PATH/TO/THIS/FOLDER vendor/namematch`, and then:
+It goes word by word, and allows for reordering, initials, joined words, typos and words that are cut
+short. It learns from your own names which words are distinctive, and gives those the most weight.
+
+## Getting started
+In your own Stet project, run `stet add PATH/TO/THIS/FOLDER vendor/namematch`. Then put this program in
+src/main.stet, and run it with `stet run src/main.stet`. It compares two names, and then searches for one.
 
 ```stet
 import vendor/namematch { Matcher }
@@ -30,7 +37,7 @@ Paper = Paper (same)
 Co = Company (abbreviation)
 Southgate Paper Company: 0.76
 ```
-demo/main.stet is a longer example. Build it with `stet build demo/main.stet -o tmp/demo`, and try
+demo/main.stet is a longer example. In this folder, build it with `stet build demo/main.stet -o tmp/demo`, and try
 `tmp/demo "Nortfield Steel"`.
 
 ## Calls
@@ -42,6 +49,8 @@ demo/main.stet is a longer example. Build it with `stet build demo/main.stet -o 
 | `find_duplicates(min_score, keep_apart)` | Returns the collection's `groups` of duplicates, and the `doubts` that a person should look at. `min_score` is from 0 to 1, and has no default. `keep_apart` is optional. |
 
 ## Duplicates
+This program sorts a list into groups of duplicates, and prints the name to keep from each.
+
 ```stet
 import vendor/namematch { Matcher }
 
@@ -105,8 +114,7 @@ Case, accents and punctuation are ignored, and so is the order of the words.
 | `initial` | J and John | 0.6 |
 
 Two words that are a typo, or are paired by your table, keep that variation and aren't `cut_short`. A
-filler is never the word that's cut short, though it may be the longer one. A number is never cut, and
-a Roman numeral or number word isn't a cut of another, so "VII" and "VIII" stay apart.
+filler is never the word that's cut short, though it may be the longer one. A number is never cut.
 
 A filler of under 5 letters has no typos, joined or not. So "SARL" is "SA RL", but isn't "S. Carl".
 
@@ -119,6 +127,10 @@ They're otherwise letters.
 Thousands may be set off by commas, apostrophes or single spaces, as in "12,500", "12'500" and
 "1 500 000". With spaces, it's one number only as far as its last group of 000, so "747 400" and
 "2 500" are two numbers each.
+
+A Roman numeral or an English number word is never taken for a typo, an initial or a cut of another, so
+"VII" and "VIII" stay apart. Nor is it an acronym of words that include one, fillers aside, so "II" isn't
+"III Investors".
 
 A word or phrase that your table pairs with a number alone is a *word for* that number, as "First" is
 with `("1st", "First")`. An entry such as `("3M", "Minnesota Mining")` doesn't make one.
@@ -212,16 +224,43 @@ begin with a common one, take under 10 s, and so do those among 50,000 companies
 50,000 copies of a name take under 10 s even at 0.4.
 
 ## What's proved, and what's tested
-Each proof is about the calls that return. The proofs start from a name's words as they were read. Where
-a word ends, which words are the same, and which are fillers, numerals or words for a number is only
-tested.
+**You can rely on these, which are proved for any names and tables:**
+- A comparison uses each word exactly once, in a pairing or as a leftover.
+- Its score is from 0 to 1, and is the same with the names swapped. Names that have words score 1 if
+  they have the same ones, each as often, in any order.
+- A number in digits is never paired with a different one. If each name has one left over, the score is
+  at most 0.5.
+- A search returns the best of its candidates first, each with the comparison that `compare` gives.
+- No name is in two groups of duplicates, and two names that you keep apart are never in one.
 
-**Proved of every comparison,** whether it comes from `compare` or from `search`:
+**These are only tested,** on examples and on drawn names:
+- A name is split into the right words, and each variation is found where it should be.
+- The pairings are the best possible, and the score follows its formula.
+- A search misses no better name, and no duplicate is missed.
+- The calls are fast enough.
+
+Each proof is about the calls that return, and it isn't proved that a call never panics. The proofs start
+from a name's words as they were read. So where a word ends, which words are the same, and which are
+fillers, numerals or words for a number is only tested. The rest of this part gives the details.
+
+### Comparisons
+These are proved of every comparison, whether it comes from `compare` or from `search`.
+
+**Its words**
 - Each word of each name is in exactly one pairing or leftover, and a leftover is one word.
+- No word is left over in both names.
 - A phrase's offsets are where its first word starts and its last word ends, and its text is that part
   of the name. Pairings are in the order of the left name.
-- No word is left over in both names.
+
+**Its variations**
 - Only two of the same word are paired as `same`, and only those have a similarity of 1.
+- A pairing that's `cut_short` has one word on each side. The shorter has at least three characters,
+  isn't a filler, and is exactly how the longer begins, once case and accents are ignored. The cut
+  isn't between two Chinese numerals.
+- A filler of under 5 letters is never paired as a typo, joined or not, except as the intact one of two
+  joined words.
+
+**Its numbers**
 - The two sides of a pairing have the same numbers, as often and in the same order. The one exception
   is an abbreviation with no number on one side, such as "1st" for "First".
 - A word for a number is never paired with words that have a different number among them, in digits or
@@ -230,78 +269,74 @@ tested.
   except that a word is paired with its equal. That's of the words and phrases that count where they lie.
 - A Roman numeral or number word is never paired with another as a typo, an initial or a cut, nor as
   an acronym of words that include one, fillers aside.
-- A pairing that's `cut_short` has one word on each side. The shorter has at least three characters,
-  isn't a filler, and is exactly how the longer begins, once case and accents are ignored. The cut
-  isn't between two Chinese numerals.
-- A filler of under 5 letters is never paired as a typo, joined or not, except as the intact one of two
-  joined words.
-- The score is from 0 to 1, and is 0 just when nothing was paired.
-- It's at most 0.5 if both names have a number that wasn't paired, in digits or in your table's words,
-  unless that word is a filler. So if each has a number in digits that the other lacks, it's above 0.5
-  only if some pairing is an `abbreviation`. A number counts here too if its words were found only inside
-  a longer phrase of the other name, unless the names have the same words. Finding them is only tested.
-- It's 1 if the names have the same words, each as often, in any order, and have at least one.
-- Swapping the two names gives the same score.
 
-**Proved of a search:**
-- It returns at most `limit` names, each once, and each scores above 0 and at least `min_score`.
+**Its score**
+- The score is from 0 to 1, and is 0 just when nothing was paired. Swapping the names doesn't change it.
+- It's 1 if the names have the same words, each as often, in any order, and have at least one.
+- It's at most 0.5 if both names have a number left over. So if each has a number in digits that the
+  other lacks, it's above 0.5 only if some pairing is an `abbreviation`. Finding a number whose words the
+  other name has only inside a longer phrase is only tested.
+
+The rest is only tested:
+- Each variation other than `same` is found where it should be, and nowhere else. Typos are compared
+  with the textbook algorithm, and cuts with a plain version. Both are drawn in Chinese too.
+- A typo or your table comes before a cut.
+- The pairings are as good as trying every combination finds, even beside a long and repetitive name.
+- The score follows its formula, and names with different words score under 1.
+
+### Searches
+These are proved:
+- A search returns at most `limit` names, each once, and each scores above 0 and at least `min_score`.
 - The best come first, and ties keep the collection's order.
 - Each candidate's `index` and `name` are from your collection, and its comparison is the one that
   `compare` gives.
-- A name that scores enough is left out only if the list is full of names that are ahead of it. This
-  is proved only in part: a search first looks up the names that could match and the most that each
-  could score, and it's only tested that this lookup never misses or underrates one.
 
-**Proved of the duplicates:**
+A name that scores enough is left out only if the list is full of names that are ahead of it. That's
+proved only in part. A search first looks up the names that could match and the most that each could
+score, and it's only tested that this lookup never misses or underrates one. The tests also check that
+`search` gives exactly what calling `compare` on every name would.
+
+### Groups and doubts
+These are proved:
 - No name is in two groups. A group has two or more of your names, in order, with the main one among
   them.
 - Two names that you keep apart, or any with their spellings, are never in one group.
 - Any two members of a group have the same spelling, or are spelled like two of your names that are
-  alike. That the two members themselves are alike is only tested.
+  alike.
 - Each member's and each doubt's indexes and names are from your collection, and its comparison is the
   one that `compare` gives.
 - The call fails just when a pair to keep apart has a side with no words, or one spelling on both.
-- Two alike names are in one group, or their two groups have one doubt. This is proved only of the step
-  that picks the doubts from the pairs that it's given. That the call finds every alike pair and returns
-  every group and doubt is only tested, and so is that a doubt's two names are alike.
+- The step that picks the doubts gives one to every two groups that have a pair between them, among the
+  pairs that it's given.
 
-**Proved of the weights:**
-- The names that have each word are counted correctly. Turning that count into a weight is only tested.
+It's only tested that the members themselves are alike, that a doubt's two names are, and that no
+duplicate is missed. The groups, main names, lowest scores and doubts are compared on drawn collections
+with those of a plain version, which compares every pair.
+
+### Reading names and tables
+These are proved:
+- A name's words are in order and don't overlap, and each character that's taken for a digit is in a
+  number.
+- The names that have each word are counted correctly.
 - A one-word abbreviation, read as a name, weighs no more than any long form that your table lists
   for it.
 
-**Proved of splitting a name:** its words are in order and don't overlap, and each character that's
-taken for a digit is in a number.
+The rest is only tested:
+- Letters, digits, fillers and numerals are recognized, words end where they should, case and accents
+  are ignored, and equal numbers are the same. Numbers are drawn at random in many forms and four
+  scripts, and other ways to type a character are taken from Unicode's tables.
+- A count becomes the right weight, so a word in fewer names never weighs less. Your tables only make
+  fillers and short forms lighter, and the order of their entries never changes a score.
+- The words for a number are found in a table and in a name, and so are those that lie inside a longer
+  phrase. They're compared with a model, on drawn tables.
+- A table is refused just when an entry has no words, changes a number or gives a word a second number.
 
-**Only tested:**
-- The rest of reading a name: which characters are letters and digits, where a word ends, which words
-  are fillers or numerals, how case and accents are ignored, and which numbers are the same. Numbers
-  are drawn at random, and written with signs, points, commas, leading zeros and ordinals, in four
-  scripts. Groups of thousands are drawn too. Other ways to type a character are taken from Unicode's
-  tables.
-- That a word in fewer names never weighs less, on drawn collections, and that your tables only make
-  fillers and short forms lighter.
-- The exact weights and the score's formula, and that names with different words score under 1.
-- That each variation other than `same` is found where it should be, and nowhere else. Typos are
-  compared with the textbook algorithm, and drawn in Chinese to see that they keep its numerals. Cuts
-  are compared with a plain version, on drawn words, and drawn in Chinese too.
-- That a typo or your table comes before a cut, and that names with no cut word compare as they would
-  without that variation. The last has only examples.
-- That the pairings are the best possible, compared with trying every combination, also beside a long
-  and repetitive name.
-- That the order of the entries in your tables never changes a score.
-- Which phrases are words for a number, where a name has them, and which lie inside a longer one. They're
-  compared with a model, on drawn tables.
-- That a table is refused just when an entry has no words, changes a number or gives a word a second
-  number.
-- That `search` gives exactly what calling `compare` on every name would.
-- That the groups, main names, lowest scores and doubts are exactly what comparing every pair would
-  give, and so that no duplicate is missed. They're compared with a plain version, on drawn collections.
-- That the duplicates among the benchmark's names take under a minute, and 50,000 copies under 10 s.
-  100,000 lines of a bank statement, or 50,000 companies of one Chinese district, take under 10 s too.
-  Cut words at most double the time for each name or doubt, on statements of drawn shapes.
-- That the time grows in step with one long name or a large table, and that short names are never
-  slow, on made-up ones.
+### Time and panics
+Speed is only tested. Besides the times for duplicates above, the tests check that cut words at most
+double the time for each name or doubt, on bank statements of drawn shapes. They also check that the time
+grows in step with one long name or a large table, and that made-up short names are never slow.
 
-**Checked at run time:** indexes and arithmetic that the compiler can't prove safe, and that no word
-or phrase is empty. That a call never panics isn't proved.
+Indexes and arithmetic that the compiler can't prove safe are checked at run time, and so is the rule
+that no word or phrase is empty.
+
+To check all this yourself, run `stet prove --thorough` and then `stet test --thorough --scripts`.

@@ -1,5 +1,6 @@
-// Compares names of organizations, products or places word by word. It allows for reordering,
-// initials, joined words and typos, and gives rare words the most weight.
+// Compares two names of organizations, products or places, searches a collection for a name, and
+// finds the duplicates in one. It goes word by word, allows for reordering, initials, joined words,
+// typos and words that are cut short, and gives rare words the most weight.
 
 pub module
 
